@@ -1,0 +1,85 @@
+// A cake is a set of squares on a grid. Squares and edges are named by their places in its lists.
+import ./party { Party, common_multiple }
+
+pub type Cherries = Int where 0 <= it <= 2
+
+// How many of the three plans cut along an edge.
+pub type Number = Int where 0 <= it <= 3
+
+pub data Square { column: Size, row: Size, cherries: Cherries = 0 }
+
+// The line between two squares. The second is to the right of the first, or below it.
+pub data Edge { first: Size, second: Size, number: Number? = none }
+
+// An amount of cake.
+pub data Portion { squares: Int, cherries: Int }
+
+pub type Cake { pub readonly squares: List<Square>, pub readonly edges: List<Edge> }
+  claim @squares.size > 0
+  // There's an edge wherever two squares share a side, and nowhere else.
+  claim every edge in @edges { is_real(edge, @squares) }
+  claim every first in 0..@squares.size {
+    every second in 0..@squares.size { is_listed(first, second, @squares, @edges) }
+  }
+  // Every party can share it with nothing left over.
+  claim @squares.size % common_multiple == 0
+  claim @squares.sum(square => square.cherries) % common_multiple == 0
+
+fn is_just_before(first: Square, second: Square) -> Bool {
+  (first.row == second.row and second.column - first.column == 1)
+    or (first.column == second.column and second.row - first.row == 1)
+}
+
+spec fn is_real(edge: Edge, squares: [Square]) -> Bool {
+  edge.first < squares.size
+    and edge.second < squares.size
+    and is_just_before(squares[edge.first], squares[edge.second])
+}
+
+spec fn is_listed(first: Int, second: Int, squares: [Square], edges: [Edge]) -> Bool {
+  not is_just_before(squares[first], squares[second])
+    or edges.any(edge => edge.first == first and edge.second == second)
+}
+
+// Returns none unless every party could share these squares and their cherries equally.
+pub fn Cake.of(squares: [Square], number_between: fn(Int, Int) -> Number?) -> Cake? {
+  if squares.is_empty() or squares.size % common_multiple != 0 { return none }
+  if squares.sum(square => square.cherries) % common_multiple != 0 { return none }
+
+  var edges = List<Edge>()
+  for first in 0..squares.size {
+    invariant every edge in edges { is_real(edge, squares) }
+    invariant every a in 0..first {
+      every b in 0..squares.size { is_listed(a, b, squares, edges) }
+    }
+
+    for second in 0..squares.size {
+      invariant every edge in edges { is_real(edge, squares) }
+      invariant every a in 0..first {
+        every b in 0..squares.size { is_listed(a, b, squares, edges) }
+      }
+
+      invariant every b in 0..second { is_listed(first, b, squares, edges) }
+
+      if is_just_before(squares[first], squares[second]) {
+        edges.push(Edge { first, second, number: number_between(first, second) })
+      }
+    }
+  }
+
+  Cake { squares, edges }
+}
+
+pub fn Cake.columns(self) -> Int { @squares.map(square => square.column + 1).max() else 0 }
+
+pub fn Cake.rows(self) -> Int { @squares.map(square => square.row + 1).max() else 0 }
+
+pub fn Cake.cherries(self) -> Int { @squares.sum(square => square.cherries) }
+
+// What each guest at this party is due.
+pub fn Cake.share(self, party: Party) -> Portion {
+  claim result.squares * party.guests == @squares.size
+  claim result.cherries * party.guests == @cherries()
+
+  Portion { squares: @squares.size / party.guests, cherries: @cherries() / party.guests }
+}
