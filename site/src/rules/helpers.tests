@@ -1,5 +1,7 @@
 import ./cake { Cake }
 import ./drawing { read_cake }
+import ./party { Party }
+import ./sheet { Sheet }
 
 pub fn cake_from(drawing: Str) -> Cake { read_cake(drawing) else panic("that isn't a cake") }
 
@@ -7,4 +9,12 @@ pub fn cake_from(drawing: Str) -> Cake { read_cake(drawing) else panic("that isn
 pub fn between(cake: Cake, first: Int, second: Int) -> Int {
   cake.edges.find_where(edge => edge.first == first and edge.second == second)
     else panic("those squares don't touch")
+}
+
+// Cuts a plan along the borders between letters, which name each square's piece in reading order.
+pub fn cut_into(edit sheet: Sheet, party: Party, pieces: Str) {
+  letters = pieces.replace(" ", "")
+  for at, edge in copy sheet.cake.edges {
+    if letters[edge.first] != letters[edge.second] { sheet.put(party, at, :cut) }
+  }
 }

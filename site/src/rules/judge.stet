@@ -1,0 +1,92 @@
+// Decides whether the cake can be served. Only cuts count here, so an edge that's left open is
+// treated as if it were iced.
+import ./cake { Cake, Edge }
+import ./marks { Mark }
+import ./party { Party }
+import ./regions { cherries_in, follows, hold_together, portion_of, regions }
+import ./sheet { Sheet }
+
+// For each square, the label of the piece that it's in.
+pub type Plan = List<Int>
+
+pub fn separates(plan: [Int], edge: Edge) -> Bool { plan[edge.first] != plan[edge.second] }
+
+// Every piece is connected, and is exactly one guest's share of the squares and of the cherries.
+spec fn is_fair(plan: [Int], cake: Cake, party: Party) -> Bool {
+  plan.size == cake.squares.size
+    and hold_together(plan, cake, cake.edges.map(edge => not separates(plan, edge)))
+    and every piece in plan {
+      plan.count(other => other == piece) * party.guests == cake.squares.size
+        and cherries_in(cake, plan, piece) * party.guests == cake.cherries()
+    }
+}
+
+// The plan's cuts are the ones that the player sees, no more and no fewer.
+spec fn is_drawn(plan: [Int], sheet: Sheet, party: Party) -> Bool {
+  plan.size == sheet.cake.squares.size and every at, edge in sheet.cake.edges {
+    separates(plan, edge) == (sheet.shown(party, at) == :cut)
+  }
+}
+
+// The pieces that one plan's cuts make, if they're fair.
+pub fn fair_plan(sheet: Sheet, party: Party) -> Plan? {
+  claim if result is some(plan) {
+    is_fair(plan, sheet.cake, party) and is_drawn(plan, sheet, party)
+  }
+
+  cake = sheet.cake
+  links = sheet.layer(party).map(mark => mark != :cut)
+  plan = regions(cake, links)
+  for at, edge in cake.edges {
+    if not links[at] and not separates(plan, edge) { return none }
+  }
+
+  share = cake.share(party)
+  if plan.any(piece => portion_of(cake, plan, piece) != share) { return none }
+  plan
+}
+
+pub data Feast { three: Plan, four: Plan, six: Plan }
+
+pub fn Feast.plan(self, party: Party) -> read Plan {
+  match party {
+    :three => @three
+    :four => @four
+    :six => @six
+  }
+}
+
+// The numbered edges that don't yet have all of their cuts.
+pub fn unmet_numbers(sheet: Sheet) -> List<Int> {
+  claim every at in 0..sheet.marks.size { result.has(at) == not is_met(sheet, at) }
+
+  List.filled_by(sheet.marks.size, at => at).filter(at => not is_met(sheet, at))
+}
+
+fn is_met(sheet: Sheet, edge: Int) -> Bool {
+  number = sheet.cake.edges[edge].number else return true
+  [Party.three, Party.four, Party.six].count(party => sheet.shown(party, edge) == :cut) == number
+}
+
+// The three plans, once they're all fair and agree with every number.
+pub fn judge(sheet: Sheet) -> Feast? {
+  claim if result is some(feast) {
+    every party: Party {
+      is_fair(feast.plan(party), sheet.cake, party) and is_drawn(feast.plan(party), sheet, party)
+    }
+  }
+
+  claim if result is some(feast) {
+    every edge in sheet.cake.edges {
+      edge.number is none
+        or edge.number == [feast.three, feast.four, feast.six].count(plan => separates(plan, edge))
+    }
+  }
+
+  if not unmet_numbers(sheet).is_empty() { return none }
+  Feast {
+    three: try fair_plan(sheet, :three),
+    four: try fair_plan(sheet, :four),
+    six: try fair_plan(sheet, :six),
+  }
+}

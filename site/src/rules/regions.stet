@@ -1,0 +1,66 @@
+// Sorts a cake's squares into connected regions. A list of regions has a label for each square,
+// and two squares are in the same region when their labels are equal.
+import ./cake { Cake, Portion }
+
+// Whether the squares on the two sides of every linked edge have the same label.
+pub spec fn follows(labels: [Int], cake: Cake, links: [Bool]) -> Bool {
+  labels.size == cake.squares.size and every at in 0..links.size {
+    not links[at] or labels[cake.edges[at].first] == labels[cake.edges[at].second]
+  }
+}
+
+// Whether each region is held together by its links. If one were in two parts, they could be
+// painted in two colors without any link running from one color to the other.
+pub spec fn hold_together(labels: [Int], cake: Cake, links: [Bool]) -> Bool {
+  every paint: List<Int> {
+    if follows(paint, cake, links) {
+      every a in 0..labels.size {
+        every b in 0..labels.size { labels[a] != labels[b] or paint[a] == paint[b] }
+      }
+    }
+  }
+}
+
+// `links` says for each edge whether it ties its squares together. A region's label is its first
+// square.
+pub fn regions(cake: Cake, links: [Bool]) -> List<Int> {
+  require links.size == cake.edges.size
+  claim follows(result, cake, links)
+  claim hold_together(result, cake, links)
+
+  var labels = List.filled_by(cake.squares.size, square => square)
+  for at, edge in cake.edges {
+    invariant labels.size == cake.squares.size
+    invariant follows(labels, cake, links[..at])
+    invariant hold_together(labels, cake, links)
+
+    (a, b) = (labels[edge.first], labels[edge.second])
+    if links[at] and a != b {
+      labels = labels.map(label => if label == max(a, b) { min(a, b) } else { label })
+    }
+  }
+
+  labels
+}
+
+// How much cake is in the region with this label.
+pub fn portion_of(cake: Cake, labels: [Int], label: Int) -> Portion {
+  require labels.size == cake.squares.size
+  claim result.squares == labels.count(other => other == label)
+  claim result.cherries == cherries_in(cake, labels, label)
+
+  var portion = Portion { squares: 0, cherries: 0 }
+  for square, other in labels {
+    if other == label {
+      portion.squares += 1
+      portion.cherries += cake.squares[square].cherries
+    }
+  }
+
+  portion
+}
+
+pub spec fn cherries_in(cake: Cake, labels: [Int], label: Int) -> Int {
+  range_list(0, labels.size)
+    .sum(square => if labels[square] == label { cake.squares[square].cherries } else { 0 })
+}
