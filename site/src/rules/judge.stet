@@ -34,9 +34,22 @@ pub fn fair_plan(sheet: Sheet, party: Party) -> Plan? {
     is_fair(plan, sheet.cake, party) and is_drawn(plan, sheet, party)
   }
 
+  // No fair plan is ever turned down.
+  claim every plan: Plan {
+    if is_fair(plan, sheet.cake, party) and is_drawn(plan, sheet, party) { result is not none }
+  }
+
   cake = sheet.cake
   links = sheet.layer(party).map(mark => mark != :cut)
   plan = regions(cake, links)
+  prove every other: Plan {
+    if is_fair(other, cake, party) and is_drawn(other, sheet, party) {
+      is_fair(plan, cake, party) and is_drawn(plan, sheet, party)
+    }
+  } by {
+    labels_dont_matter(other, plan, sheet, party, links)
+  }
+
   for at, edge in cake.edges {
     if not links[at] and not separates(plan, edge) { return none }
   }
@@ -44,6 +57,32 @@ pub fn fair_plan(sheet: Sheet, party: Party) -> Plan? {
   share = cake.share(party)
   if plan.any(piece => portion_of(cake, plan, piece) != share) { return none }
   plan
+}
+
+// If the cuts are those of a fair plan, the regions between them are its pieces under other labels.
+proof fn labels_dont_matter(fair: [Int], found: [Int], sheet: Sheet, party: Party, links: [Bool]) {
+  require links == sheet.layer(party).map(mark => mark != :cut)
+  require follows(found, sheet.cake, links) and hold_together(found, sheet.cake, links)
+  claim if is_fair(fair, sheet.cake, party) and is_drawn(fair, sheet, party) {
+    is_fair(found, sheet.cake, party) and is_drawn(found, sheet, party)
+  }
+
+  if not (is_fair(fair, sheet.cake, party) and is_drawn(fair, sheet, party)) { return }
+  cake = sheet.cake
+  prove links == cake.edges.map(edge => not separates(fair, edge))
+  prove follows(fair, cake, links)
+  prove every a in 0..fair.size {
+    every b in 0..fair.size { (fair[a] == fair[b]) == (found[a] == found[b]) }
+  }
+
+  prove links == cake.edges.map(edge => not separates(found, edge))
+  prove every a in 0..fair.size {
+    fair.count(other => other == fair[a]) == found.count(other => other == found[a])
+  }
+
+  prove every a in 0..fair.size {
+    cherries_in(cake, fair, fair[a]) == cherries_in(cake, found, found[a])
+  }
 }
 
 pub data Feast { three: Plan, four: Plan, six: Plan }
