@@ -18,3 +18,11 @@ pub fn cut_into(edit sheet: Sheet, party: Party, pieces: Str) {
     if letters[edge.first] != letters[edge.second] { sheet.put(party, at, :cut) }
   }
 }
+
+// Ices along a path of squares.
+pub fn ice(edit sheet: Sheet, party: Party, path: [Int]) {
+  for i in 1..path.size {
+    edge = between(sheet.cake, min(path[i - 1], path[i]), max(path[i - 1], path[i]))
+    sheet.put(party, edge, :iced)
+  }
+}
