@@ -14,6 +14,10 @@ pub data Edge { first: Size, second: Size, number: Number? = none }
 // An amount of cake.
 pub data Portion { squares: Int, cherries: Int }
 
+pub fn Portion.plus(self, other: Portion) -> Portion {
+  Portion { squares: @squares + other.squares, cherries: @cherries + other.cherries }
+}
+
 pub type Cake { pub readonly squares: List<Square>, pub readonly edges: List<Edge> }
   claim @squares.size > 0
   // There's an edge wherever two squares share a side, and nowhere else.

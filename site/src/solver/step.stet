@@ -1,0 +1,26 @@
+// A deduction of the kind that a person would make, with the reason for it.
+import ../rules/marks { Mark }
+import ../rules/party { Party }
+import ../rules/survey { Fault }
+
+pub type Reason =
+  // The squares are already a whole share.
+  | whole_piece
+  // Icing already holds the squares together, by way of other edges.
+  | same_piece
+  // The squares can't all be in one piece.
+  | cant_merge(Fault)
+  // The squares aren't a share yet, and have only one neighbor left to grow into.
+  | one_way_out
+  // The squares can only grow into these pieces, which all agree about some edges.
+  | few_shapes(List<List<Int>>)
+
+// `effort` is how many shapes a person would have to picture, which is 0 if the step can be seen at
+// a glance.
+pub data Step {
+  party: Party,
+  reason: Reason,
+  squares: List<Int>,
+  marks: List<(Int, Mark)>,
+  effort: Int = 0,
+}
