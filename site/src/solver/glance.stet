@@ -51,7 +51,7 @@ fn steps_around(cake: Cake, survey: Survey, at: Int) -> List<Step> {
   for neighbor in around {
     if neighbor.patch < at { continue }  // That pair has been looked at from the other side.
     fault = fault_in_merging(survey, at, neighbor) else continue
-    squares = patch.squares + survey.patches[neighbor.patch].squares
+    squares = [at, neighbor.patch].flat_map(side => survey.patches[side].squares)
     steps.push(step(survey, :cant_merge(fault), squares, neighbor.edges, :cut))
   }
 

@@ -1,0 +1,31 @@
+// Solves a cake by deduction alone, without ever guessing.
+import ../rules/cake { Cake }
+import ../rules/party { Party }
+import ../rules/sheet { Sheet }
+import ../rules/survey { Survey }
+import ./glance { glance }
+import ./shapes { ponder }
+import ./step { Step }
+
+pub fn take_step(edit sheet: Sheet, step: Step) {
+  for (edge, mark) in step.marks { sheet.put(step.party, edge, mark) }
+}
+
+// Makes every mark that can be deduced by picturing at most `max_effort` shapes at a time.
+pub fn deduce(take cake: Cake, max_effort: Int) -> Sheet {
+  var sheet = Sheet(cake)
+  loop {
+    before = copy sheet.marks
+    for party in Party.all {
+      for step in steps_for(sheet, party, max_effort) { take_step(edit sheet, step) }
+    }
+
+    if sheet.marks == before { return sheet }
+  }
+}
+
+fn steps_for(sheet: Sheet, party: Party, max_effort: Int) -> List<Step> {
+  survey = Survey(sheet, party)
+  steps = glance(sheet.cake, survey)
+  if steps.is_empty() { ponder(sheet.cake, survey, max_effort) } else { steps }
+}
