@@ -59,6 +59,10 @@ pub fn groups(cake: Cake, links: [Bool]) -> (List<Group>, List<Int>) {
   (found, group_of)
 }
 
+pub fn Survey.edges_marked(self, mark: Mark) -> List<Int> {
+  List.filled_by(@marks.size, edge => edge).filter(edge => @marks[edge] == mark)
+}
+
 pub fn Survey.open_among(self, edges: [Int]) -> List<Int> {
   edges.filter(edge => @marks[edge] == :open)
 }
@@ -83,6 +87,10 @@ pub fn Survey.pieces(self) -> List<Group> {
 pub fn Survey.finishing_marks(self, piece: Group) -> List<(Int, Mark)> {
   @open_among(piece.border).map(edge => (edge, Mark.cut))
     + @open_among(piece.inside).map(edge => (edge, Mark.iced))
+}
+
+pub fn Survey.finished_pieces(self) -> List<Group> {
+  @pieces().filter(piece => @finishing_marks(piece).is_empty())
 }
 
 pub type Fault = too_big | too_many_cherries | too_few_cherries | cut_through | unshareable

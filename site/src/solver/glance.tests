@@ -1,5 +1,4 @@
 import ../rules/helpers { between, cake_from, cut_into, ice }
-import ../rules/party { Party }
 import ../rules/sheet { Sheet }
 
 // The party of three's share is four squares and four cherries.

@@ -1,0 +1,35 @@
+// Places on a cake, counted in half squares from its top left corner. So the middle of a square has
+// two odd coordinates, a corner has two even ones, and the middle of an edge has one of each.
+import ../rules/cake { Cake }
+
+pub data Spot { x: Int, y: Int }
+
+pub fn square_spot(cake: Cake, square: Int) -> Spot {
+  Spot { x: 2 * cake.squares[square].column + 1, y: 2 * cake.squares[square].row + 1 }
+}
+
+pub fn edge_spot(cake: Cake, edge: Int) -> Spot {
+  square_spot(cake, cake.edges[edge].first).halfway_to(square_spot(cake, cake.edges[edge].second))
+}
+
+pub fn square_at(cake: Cake, spot: Spot) -> Int? {
+  for square in 0..cake.squares.size {
+    if square_spot(cake, square) == spot { return square }
+  }
+
+  none
+}
+
+pub fn edge_at(cake: Cake, spot: Spot) -> Int? {
+  for edge in 0..cake.edges.size {
+    if edge_spot(cake, edge) == spot { return edge }
+  }
+
+  none
+}
+
+pub fn Spot.moved(self, x: Int, y: Int) -> Spot { Spot { x: @x + x, y: @y + y } }
+
+pub fn Spot.halfway_to(self, other: Spot) -> Spot {
+  Spot { x: (@x + other.x) / 2, y: (@y + other.y) / 2 }
+}

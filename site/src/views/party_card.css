@@ -1,0 +1,40 @@
+.party-card {
+  display: grid;
+  grid-template: auto 1fr auto / minmax(0, 1fr);
+  overflow: hidden;
+  border-radius: 18px;
+  background: var(--paper);
+  box-shadow: var(--lift);
+}
+
+/* The header is an awning, with a scalloped hem. */
+header {
+  display: flex;
+  align-items: center;
+  justify-content: space-between;
+  gap: 0.25rem;
+  padding: 0.6rem 0.6rem 1rem 1rem;
+  background:
+    linear-gradient(var(--awning), var(--awning)) top / 100% calc(100% - 8px) no-repeat,
+    radial-gradient(circle at 50% 0, var(--awning) 8px, transparent 8.5px) bottom / 16px 9px round no-repeat;
+}
+
+h2 { margin: 0; font-size: 1.25rem; line-height: 1.25 }
+.share { margin: 0; font-size: 0.875rem; white-space: nowrap }
+
+.guests { display: flex; min-width: 0; padding-right: 10px }
+.guests svg { width: 46px; min-width: 0; height: 46px; margin-right: -10px; overflow: visible }
+
+footer {
+  display: flex;
+  align-items: center;
+  justify-content: center;
+  min-height: 3rem;
+  padding: 0 1rem 0.4rem;
+  color: var(--muted-foreground);
+  font-size: 0.875rem;
+  line-height: 1.25;
+  text-align: center;
+}
+
+footer p { margin: 0 }
