@@ -1,0 +1,53 @@
+import ../rules/helpers { between, cake_from, ice }
+
+fn loaf() -> Sheet { Sheet(cake_from("o0o1o2o\n\no o o o\n\no o o o")) }
+
+fn three_taps(take sheet: Sheet, edge: Int) -> List<Mark> {
+  var seen = List<Mark>()
+  for _ in 0..3 {
+    cycle(edit sheet, :three, edge)
+    seen.push(sheet.shown(:three, edge))
+  }
+
+  seen
+}
+
+test "taps go round the marks that a number allows" {
+  var sheet = loaf()
+  expect three_taps(sheet, between(sheet.cake, 1, 2)) == [:cut, :iced, :open]
+  expect three_taps(sheet, between(sheet.cake, 0, 1)) == [:iced, :iced, :iced]
+
+  two = between(sheet.cake, 2, 3)
+  sheet.put(:three, two, :cut)
+  sheet.put(:four, two, :iced)
+  cycle(edit sheet, :three, two)
+  expect sheet.is_carried(:three, two)
+}
+
+test "a stroke over a carried mark doesn't make it the player's own" {
+  var sheet = loaf()
+  edges = [between(sheet.cake, 1, 2), between(sheet.cake, 2, 3)]
+  sheet.put(:six, edges[0], :cut)
+  mark_along(edit sheet, :three, edges, :iced)
+  sheet.put(:six, edges[0], :open)
+  expect edges.map(edge => sheet.shown(:three, edge)) == [:open, :iced]
+}
+
+test "toggling a mark twice leaves the edge open" {
+  var sheet = loaf()
+  toggle(edit sheet, :four, 3, :iced)
+  expect sheet.own(:four, 3) == :iced
+  toggle(edit sheet, :four, 3, :iced)
+  expect sheet.is_blank()
+}
+
+test "only a whole share can be finished" {
+  var sheet = loaf()
+  finish_piece(edit sheet, :four, 0)
+  expect sheet.is_blank()
+
+  ice(edit sheet, :four, [0, 4])
+  finish_piece(edit sheet, :four, 0)
+  cuts = [(1, 2), (1, 5), (4, 5), (4, 8)].map(((a, b)) => between(sheet.cake, a, b))
+  expect Survey(sheet, :four).edges_marked(:cut) == cuts
+}
