@@ -1,21 +1,19 @@
 import site
-import ./bakery/menu { menu }
-import ./rules/drawing { read_cake }
 import ./rules/party { Party }
-import ./rules/sheet { Sheet }
+import ./state/hand
+import ./views/coach { Coach }
 import ./views/party_card { PartyCard }
 
 const config = site.Config { base: "./" }
 
-var sheet = Sheet(read_cake(menu[0].drawing) else panic("a house cake should be readable"))
-
 view Page() {
-  <div class="page">
+  <div class="page" on.keydown.escape={hand.cancel()}>
     <header class="masthead">
       <h1>"More Guests for Cake"</h1>
     </header>
     <main class="plans">
-      for party in Party.all { <PartyCard sheet={@sheet} party={party}/> }
+      for party in Party.all { <PartyCard sheet={hand.draft} party={party}/> }
     </main>
+    <Coach/>
   </div>
 }

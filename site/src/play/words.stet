@@ -1,6 +1,31 @@
 // The sentences that the page says about a plan.
 import ../rules/cake { Portion }
+import ../rules/marks { Mark }
+import ../rules/party { Party }
+import ../rules/sheet { Sheet }
 
 pub fn describe_portion(portion: Portion) -> Text {
-  "{portion.squares.with_noun("square", "squares")} and {portion.cherries.with_noun("cherry", "cherries")}"
+  squares = portion.squares.with_noun("square", "squares")
+  "{squares} and {portion.cherries.with_noun("cherry", "cherries")}"
+}
+
+// As in "the party of six" or "the parties of three and four".
+pub fn name_parties(parties: [Party]) -> Text {
+  words = parties.map(party => Text(party.word)).join(" and ")
+  if parties.size == 1 { "the party of {words}" } else { "the parties of {words}" }
+}
+
+pub fn why_carried(sheet: Sheet, party: Party, edge: Int) -> Text {
+  number = sheet.cake.edges[edge].number else panic("only a number can carry a mark")
+  if number == 0 { return "A 0 means that no plan cuts here." }
+  if number == 3 { return "A 3 means that all three plans cut here." }
+
+  is_cut = sheet.shown(party, edge) == :cut
+  cause: Mark = if is_cut { :iced } else { :cut }
+  others = name_parties(Party.all.filter(other => sheet.own(other, edge) == cause))
+  if is_cut {
+    "You iced this {number} for {others}, so it has to be cut here."
+  } else {
+    "You cut this {number} for {others}, so it can’t be cut here too."
+  }
 }

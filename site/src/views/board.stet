@@ -1,21 +1,57 @@
-// The cake as one party's plan has it.
+// The cake as one party's plan has it, ready to be marked.
+import ../play/gesture { Point, spot_near }
+import ../play/spot { Spot, edge_at, square_at }
+import ../rules/cake { Cake }
 import ../rules/sheet { Sheet }
 import ../rules/survey { Survey }
-import ./paths { frame, frame_height, frame_width }
+import ../state/hand
+import ./paths { edges_path, frame, frame_height, frame_width, margin, square_size, squares_path }
 import ./plan_art { Numbers, PlanArt }
 
-pub view Board(sheet: Sheet, survey: Survey) {
-  party = survey.party
+const main_button = 0
+const other_button = 2
 
-  <div class="board" style.--aspect={F64(frame_width(sheet.cake)) / F64(frame_height(sheet.cake))}>
+pub view Board(sheet: Sheet, survey: Survey) {
+  live cake = sheet.cake
+  live party = survey.party
+
+  fn press(event: PointerEvent) {
+    point = point_of(event, @cake)
+    if event.button == main_button { hand.press(@party, event.id, point) }
+    if event.button == other_button { hand.toggle_at(@party, spot_near(@cake, point), :iced) }
+  }
+
+  <div class="board" style.--aspect={F64(frame_width(@cake)) / F64(frame_height(@cake))}>
     <svg
-      id="board-{party.name}"
-      viewBox={frame(sheet.cake)}
+      id="board-{@party.name}"
+      viewBox={frame(@cake)}
       role="img"
-      aria-label="Plan for {party.word}"
+      aria-label="Plan for {@party.word}"
+      on.pointerdown={press(event)}
+      on.pointermove={hand.move(event.id, point_of(event, @cake))}
+      on.pointerup={hand.release(event.id)}
+      on.pointercancel={hand.cancel()}
+      on.pointerleave={if not event.touch { hand.leave() }}
+      on.contextmenu={event.prevent_default()}
     >
       <PlanArt sheet={sheet} survey={survey}/>
-      <Numbers sheet={sheet} party={party}/>
+      if hand.pointed is some(spot) { <Pointed cake={@cake} spot={spot}/> }
+      <Numbers sheet={sheet} party={@party}/>
     </svg>
   </div>
+}
+
+fn point_of(event: PointerEvent, cake: Cake) -> Point {
+  scale = F64(frame_width(cake)) / max(event.width, 1.0)
+  Point {
+    x: (event.x * scale - F64(margin)) / F64(square_size),
+    y: (event.y * scale - F64(margin)) / F64(square_size),
+  }
+}
+
+view Pointed(cake: Cake, spot: Spot) {
+  if edge_at(cake, spot) is some(edge) { <path class="pointed-edge" d={edges_path(cake, [edge])}/> }
+  if square_at(cake, spot) is some(square) {
+    <path class="pointed-square" d={squares_path(cake, [square])}/>
+  }
 }

@@ -1,0 +1,107 @@
+// These play the Little Loaf.
+//
+//     o o2o o
+//     2   2 1
+//     o1o2o1o
+//       3   2
+//     o .0%1o
+import test_tabs { css, open_blank_tab, open_tab }
+import ./player {
+  advice, board, carried_cuts, drag, footer, hold, icing, own_cuts, pixels, point, tap,
+}
+
+with test_tabs
+
+const cut_of_the_3 = "M100 200h100"
+const icing_of_the_0 = "M126 226H274V274H126Z"
+
+test "a drag along a line cuts one plan, and the others get only what the numbers force" {
+  tab = open_tab("/")
+  drag(tab, "three", [(1.0, -0.1), (1.0, 2.0)])
+  expect own_cuts(tab, "three") == "M100 0v100M100 100v100"
+  expect own_cuts(tab, "four") == "" and carried_cuts(tab, "four") == cut_of_the_3
+  expect icing(tab, "three") == icing_of_the_0
+  expect icing(tab, each("four", "six")) == "M26 126H174V174H26Z{icing_of_the_0}"
+}
+
+test "icing across a 2 cuts it on both other plans, until that's undone" {
+  tab = open_tab("/")
+  drag(tab, "six", [(0.5, 0.5), (0.5, 1.5)])
+  expect icing(tab, "six") == "M26 26H74V174H26Z{icing_of_the_0}"
+  expect carried_cuts(tab, "three") == "M0 100h100{cut_of_the_3}"
+  expect carried_cuts(tab, "four") == "M0 100h100{cut_of_the_3}"
+  expect tab.count(css("#board-six .party-three.cut")) == 2
+  expect tab.count(css("#board-six .party-six.cut")) == 1
+
+  tab.click("Undo")
+  expect carried_cuts(tab, "three") == cut_of_the_3 and tab.is_disabled("Undo")
+  tab.click("Redo")
+  expect carried_cuts(tab, "three") == "M0 100h100{cut_of_the_3}" and tab.is_disabled("Redo")
+}
+
+test "taps cut an edge, ice it and clear it" {
+  tab = open_tab("/")
+  tap(tab, "four", (3.0, 0.5))
+  expect own_cuts(tab, "four") == "M300 0v100"
+  tap(tab, "four", (3.0, 0.5))
+  expect own_cuts(tab, "four") == "" and icing(tab, "four") == "M226 26H374V74H226Z{icing_of_the_0}"
+  tap(tab, "four", (3.0, 0.5))
+  expect icing(tab, "four") == icing_of_the_0 and tab.is_disabled("Clear")
+}
+
+test "a carried mark can't be tapped away, and the page says where it came from" {
+  tab = open_tab("/")
+  tap(tab, "three", (1.5, 2.0))
+  expect advice(tab) == "A 3 means that all three plans cut here." and tab.is_disabled("Undo")
+  tap(tab, "six", (1.0, 1.5))
+  tap(tab, "three", (1.0, 1.5))
+  expect advice(tab) == "You cut this 1 for the party of six, so it can’t be cut here too."
+  drag(tab, "four", [(0.5, 0.5), (0.5, 1.5)])
+  tap(tab, "three", (0.5, 1.0))
+  expect advice(tab) == "You iced this 2 for the party of four, so it has to be cut here."
+}
+
+test "a tap on a whole share finishes it, and a guest is pleased" {
+  tab = open_tab("/")
+  tap(tab, "six", (1.5, 2.5))
+  expect own_cuts(tab, "six") == "M200 200h100M100 200v100M300 200v100"
+  point(tab, "six", (-0.2, -0.2))
+  expect footer(tab, "six") == "1 of 6 pieces finished"
+  expect tab.count(css(".party-six .happy")) == 1 and tab.count(css(".party-four .happy")) == 0
+}
+
+test "Clear takes every mark away, and can be undone" {
+  tab = open_tab("/")
+  tap(tab, "three", (1.0, 0.5))
+  tap(tab, "six", (3.0, 0.5))
+  tab.click("Clear")
+  expect own_cuts(tab, "three") == "" and own_cuts(tab, "six") == ""
+  tab.click("Undo")
+  expect own_cuts(tab, "three") == "M100 0v100" and own_cuts(tab, "six") == "M300 0v100"
+}
+
+test "Escape calls off a stroke" {
+  tab = open_tab("/")
+  hold(tab, "three", [(1.0, 0.0), (1.0, 1.0)])
+  expect own_cuts(tab, "three") == "M100 0v100"
+  tab.press("escape")
+  point(tab, "three", (1.0, 2.0))
+  tab.pointer_up()
+  expect own_cuts(tab, "three") == "" and tab.is_disabled("Undo")
+}
+
+test "a finger's stroke is kept when it lifts, and dropped if it's interrupted" {
+  tab = open_blank_tab()
+  tab.add_touch_screen()
+  tab.visit("/")
+  (from, to) = (pixels(tab, "three", (1.0, 0.0)), pixels(tab, "three", (1.0, 1.0)))
+  tab.finger_down(board("three"), from.0, from.1)
+  tab.finger_move(board("three"), to.0, to.1)
+  ending = each("lift", "cancel", "second finger")
+  if ending == "second finger" {
+    tab.finger_down(board("three"), from.0 + 90.0, from.1, finger: 2)
+  }
+
+  if ending == "cancel" { tab.cancel_touch() } else { tab.finger_up() }
+  expect own_cuts(tab, "three") == if ending == "lift" { "M100 0v100" } else { "" }
+}

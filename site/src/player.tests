@@ -1,0 +1,50 @@
+// Plays the page as a person would. Positions are in squares from the cake's top left corner.
+import test_tabs { BrowserTab, css }
+
+pub fn board(party: Str) -> Text { css("#board-{party}") }
+
+// Where a position on the cake is on the screen, in pixels from its board's corner.
+pub fn pixels(tab: BrowserTab, party: Str, at: (F64, F64)) -> (F64, F64) {
+  frame = (tab.attribute(board(party), "viewBox") else "").split(' ')
+    .list()
+    .filter_map(word => word.to_float())
+  scale = tab.bounding_box(board(party)).width / frame[2]
+  ((at.0 * 100.0 - frame[0]) * scale, (at.1 * 100.0 - frame[1]) * scale)
+}
+
+pub fn point(tab: BrowserTab, party: Str, at: (F64, F64)) {
+  (x, y) = pixels(tab, party, at)
+  tab.point_at(board(party), x, y)
+}
+
+pub fn hold(tab: BrowserTab, party: Str, path: [(F64, F64)]) {
+  point(tab, party, path[0])
+  tab.pointer_down()
+  for at in path[1..] { point(tab, party, at) }
+}
+
+pub fn drag(tab: BrowserTab, party: Str, path: [(F64, F64)]) {
+  hold(tab, party, path)
+  tab.pointer_up()
+}
+
+pub fn tap(tab: BrowserTab, party: Str, at: (F64, F64)) { drag(tab, party, [at]) }
+
+// The lines that are drawn for the player's own cuts, and for those that were carried.
+pub fn own_cuts(tab: BrowserTab, party: Str) -> Text {
+  tab.attribute(css("#board-{party} .cuts:not(.carried)"), "d") else ""
+}
+
+pub fn carried_cuts(tab: BrowserTab, party: Str) -> Text {
+  tab.attribute(css("#board-{party} .cuts.carried"), "d") else ""
+}
+
+pub fn icing(tab: BrowserTab, party: Str) -> Text {
+  tab.attribute(css("#board-{party} .icing:not(.finished) .glaze"), "d") else ""
+}
+
+pub fn advice(tab: BrowserTab) -> Text { tab.texts(css(".advice")).join("") }
+
+pub fn footer(tab: BrowserTab, party: Str) -> Text {
+  tab.texts(css(".party-card.party-{party} footer")).join("")
+}

@@ -1,0 +1,77 @@
+// What the player is pointing at or dragging over. A stroke is only a draft until it's let go.
+import ../play/gesture { Point, Stroke, spot_near }
+import ../play/moves { cycle, finish_piece, mark_along, toggle }
+import ../play/spot { Spot, edge_at, square_at }
+import ../play/words { why_carried }
+import ../rules/marks { Mark }
+import ../rules/party { Party }
+import ../rules/sheet { Sheet }
+import ./game
+
+data Drag { party: Party, pointer: Int, stroke: Stroke }
+
+// The same spot is shown on all three plans.
+pub var pointed: Spot? = none
+
+var drag: Drag? = none
+
+// The sheet as it would be if the stroke were let go now.
+pub live draft = with_stroke(game.sheet, @drag)
+
+fn with_stroke(take sheet: Sheet, held: read Drag?) -> Sheet {
+  if held is some(stroking) { draw(edit sheet, stroking) }
+  sheet
+}
+
+fn draw(edit sheet: Sheet, held: Drag) {
+  mark_along(edit sheet, held.party, held.stroke.edges(sheet.cake), held.stroke.mark())
+}
+
+pub fn press(party: Party, pointer: Int, point: Point) {
+  // A second finger is a pinch or a slip, so it calls off what the first was doing.
+  if @drag is some(held) and held.pointer != pointer { return cancel() }
+  game.turn_to(party)
+  @drag = Drag { party, pointer, stroke: Stroke(point) }
+  @pointed = spot_near(game.sheet.cake, point)
+}
+
+pub fn move(pointer: Int, point: Point) {
+  @pointed = spot_near(game.sheet.cake, point)
+  if edit @drag is some(held) and held.pointer == pointer { held.stroke.follow(point) }
+}
+
+pub fn release(pointer: Int) {
+  if @drag?.pointer != pointer { return }
+  held = @drag.take() else return
+  if held.stroke.is_tap() {
+    tap(held.party, spot_near(game.sheet.cake, held.stroke.start))
+  } else {
+    game.play(it => draw(edit it, held))
+  }
+}
+
+pub fn cancel() { @drag = none }
+
+pub fn leave() { @pointed = none }
+
+pub fn tap(party: Party, spot: Spot) {
+  if square_at(game.sheet.cake, spot) is some(square) {
+    game.play(it => finish_piece(edit it, party, square))
+  } else if free_edge_at(party, spot) is some(edge) {
+    game.play(it => cycle(edit it, party, edge))
+  }
+}
+
+pub fn toggle_at(party: Party, spot: Spot, mark: Mark) {
+  edge = free_edge_at(party, spot) else return
+  game.turn_to(party)
+  game.play(it => toggle(edit it, party, edge, mark))
+}
+
+// The edge at this spot. If its mark was carried, the player is told why it can't be changed.
+fn free_edge_at(party: Party, spot: Spot) -> Int? {
+  edge = try edge_at(game.sheet.cake, spot)
+  if not game.sheet.is_carried(party, edge) { return edge }
+  game.tell(why_carried(game.sheet, party, edge))
+  none
+}

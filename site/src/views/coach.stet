@@ -1,0 +1,30 @@
+// The bar under the plans, with advice on one side and the buttons on the other.
+import icons { Icon }
+import ../state/game
+
+pub view Coach() {
+  <div class="coach">
+    <div class="advice" role="status">
+      if game.remark is some(remark) { <p>{remark}</p> } else { <Controls/> }
+    </div>
+    <div class="tools">
+      <button class="ghost" disabled={not game.can_undo} on.click={game.step_back()}>
+        <Icon name={icons.undo_2}/><span>"Undo"</span>
+      </button>
+      <button class="ghost" disabled={not game.can_redo} on.click={game.step_forward()}>
+        <Icon name={icons.redo_2}/><span>"Redo"</span>
+      </button>
+      <button class="ghost" disabled={game.sheet.is_blank()} on.click={game.start_over()}>
+        <Icon name={icons.eraser}/><span>"Clear"</span>
+      </button>
+    </div>
+  </div>
+}
+
+pub view Controls() {
+  <ul class="controls">
+    <li><strong>"Cut"</strong> " by dragging along the lines."</li>
+    <li><strong>"Ice"</strong> " squares together by dragging through them."</li>
+    <li><strong>"Tap"</strong> " an edge to cut, ice or clear it."</li>
+  </ul>
+}
