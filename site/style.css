@@ -10,6 +10,7 @@
   --gingham: light-dark(rgb(226 132 120 / 0.07), rgb(255 200 180 / 0.022));
   --paper: light-dark(#fffdf9, #342726);
   --ink: light-dark(#43261a, #f8ebdd);
+  --alarm: light-dark(#b3170f, #ff9a8f);
   --lift: 0 1px 2px rgb(74 40 24 / 0.1), 0 8px 24px -8px rgb(74 40 24 / 0.25);
 
   /* A cake is the same color by day and by night. */

@@ -65,9 +65,46 @@ test "a tap on a whole share finishes it, and a guest is pleased" {
   tab = open_tab("/")
   tap(tab, "six", (1.5, 2.5))
   expect own_cuts(tab, "six") == "M200 200h100M100 200v100M300 200v100"
-  point(tab, "six", (-0.2, -0.2))
   expect footer(tab, "six") == "1 of 6 pieces finished"
   expect tab.count(css(".party-six .happy")) == 1 and tab.count(css(".party-four .happy")) == 0
+}
+
+test "a whole share is outlined, and its button finishes it" {
+  tab = open_tab("/")
+  expect tab.attribute(css("#board-six .ready"), "d")
+    == "M100 200h100M200 200h100M100 200v100M300 200v100"
+  expect not tab.is_visible("Finish a piece for four")
+  tab.click("Finish a piece for six")
+  expect own_cuts(tab, "six") == "M200 200h100M100 200v100M300 200v100"
+  expect tab.count(css("#board-six .ready")) == 0
+}
+
+test "pointing at icing counts it, on each plan" {
+  tab = open_tab("/")
+  drag(tab, "three", [(0.5, 2.5), (1.5, 2.5)])
+  expect footer(tab, "three") == "This icing: 3 of 4 squares, 3 of 4 cherries"
+  expect footer(tab, "four") == "This icing: 2 of 3 squares, 2 of 3 cherries"
+  point(tab, "three", (3.5, 0.5))
+  expect footer(tab, "three") == "0 of 3 pieces finished"
+}
+
+test "what can't be fair is hatched and explained" {
+  (party, path, squares, complaint) = each(
+    ("six", [(1.5, 2.5), (0.5, 2.5)].list(), 3, "Too big: 3 of 2 squares, 3 of 2 cherries."),
+    (
+      "six",
+      [(3.0, 0.0), (3.0, 1.0), (4.0, 1.0)].list(),
+      1,
+      "Cut off: 1 square and 1 cherry won’t make fair pieces.",
+    ),
+    ("three", [(1.5, 1.5), (2.5, 1.5), (2.5, 2.5)].list(), 4, "A cut runs through this icing."),
+  )
+  tab = open_tab("/")
+  expect tab.count(css("#board-{party} .trouble")) == 0
+  drag(tab, party, path)
+  expect footer(tab, party) == complaint
+  hatching = tab.attribute(css("#board-{party} .trouble"), "d") else ""
+  expect hatching.bytes.count(letter => letter == 'M') == squares
 }
 
 test "Clear takes every mark away, and can be undone" {

@@ -3,10 +3,28 @@ import ../rules/cake { Portion }
 import ../rules/marks { Mark }
 import ../rules/party { Party }
 import ../rules/sheet { Sheet }
+import ../rules/survey { Trouble }
 
 pub fn describe_portion(portion: Portion) -> Text {
   squares = portion.squares.with_noun("square", "squares")
   "{squares} and {portion.cherries.with_noun("cherry", "cherries")}"
+}
+
+pub fn describe_progress(portion: Portion, share: Portion) -> Text {
+  squares = "{portion.squares} of {share.squares.with_noun("square", "squares")}"
+  "{squares}, {portion.cherries} of {share.cherries.with_noun("cherry", "cherries")}"
+}
+
+pub fn describe_trouble(trouble: Trouble, share: Portion) -> Text {
+  portion = trouble.group.portion
+  progress = describe_progress(portion, share)
+  match trouble.fault {
+    :too_big => "Too big: {progress}."
+    :too_many_cherries => "Too many cherries: {progress}."
+    :too_few_cherries => "Too few cherries: {progress}."
+    :cut_through => "A cut runs through this icing."
+    :unshareable => "Cut off: {describe_portion(portion)} won’t make fair pieces."
+  }
 }
 
 // As in "the party of six" or "the parties of three and four".

@@ -93,6 +93,10 @@ pub fn Survey.finished_pieces(self) -> List<Group> {
   @pieces().filter(piece => @finishing_marks(piece).is_empty())
 }
 
+pub fn Survey.unfinished_pieces(self) -> List<Group> {
+  @pieces().filter(piece => not @finishing_marks(piece).is_empty())
+}
+
 pub type Fault = too_big | too_many_cherries | too_few_cherries | cut_through | unshareable
 
 // A group that can't be part of a fair plan, however the open edges turn out.

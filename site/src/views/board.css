@@ -17,3 +17,14 @@ svg :global(*) { pointer-events: none }
 
 .pointed-edge { fill: none; stroke: var(--flavor-deep); stroke-width: 24; stroke-linecap: round; opacity: 0.35 }
 .pointed-square { fill: var(--flavor-deep); opacity: 0.14 }
+
+.trouble { fill: none; stroke: #e0231c; stroke-width: 9; opacity: 0.4 }
+.ready { fill: none; stroke: var(--flavor-deep); stroke-width: 5; stroke-dasharray: 10 10 }
+
+@media (prefers-reduced-motion: no-preference) {
+  .ready { animation: march 1.2s linear infinite }
+}
+
+@keyframes march {
+  to { stroke-dashoffset: -20 }
+}

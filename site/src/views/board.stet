@@ -5,7 +5,9 @@ import ../rules/cake { Cake }
 import ../rules/sheet { Sheet }
 import ../rules/survey { Survey }
 import ../state/hand
-import ./paths { edges_path, frame, frame_height, frame_width, margin, square_size, squares_path }
+import ./paths {
+  edges_path, frame, frame_height, frame_width, hatching_path, margin, square_size, squares_path,
+}
 import ./plan_art { Numbers, PlanArt }
 
 const main_button = 0
@@ -35,6 +37,7 @@ pub view Board(sheet: Sheet, survey: Survey) {
       on.contextmenu={event.prevent_default()}
     >
       <PlanArt sheet={sheet} survey={survey}/>
+      <Notices cake={@cake} survey={survey}/>
       if hand.pointed is some(spot) { <Pointed cake={@cake} spot={spot}/> }
       <Numbers sheet={sheet} party={@party}/>
     </svg>
@@ -46,6 +49,16 @@ fn point_of(event: PointerEvent, cake: Cake) -> Point {
   Point {
     x: (event.x * scale - F64(margin)) / F64(square_size),
     y: (event.y * scale - F64(margin)) / F64(square_size),
+  }
+}
+
+// A piece that's ready to be finished is outlined, and whatever can't be fair is hatched.
+view Notices(cake: Cake, survey: Survey) {
+  for piece in survey.unfinished_pieces() key piece.squares[0] {
+    <path class="ready" d={edges_path(cake, piece.border)}/>
+  }
+  for i, trouble in survey.troubles() key i {
+    <path class="trouble" d={hatching_path(cake, trouble.group.squares)}/>
   }
 }
 

@@ -38,3 +38,5 @@ footer {
 }
 
 footer p { margin: 0 }
+.complaint { color: var(--alarm); font-weight: 600 }
+.finish { border-color: var(--flavor); border-radius: 2rem; background: var(--awning); color: var(--ink) }

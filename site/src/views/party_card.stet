@@ -1,8 +1,12 @@
 // One party: who's coming, what each of them is due, and their plan.
-import ../play/words { describe_portion }
+import icons { Icon }
+import ../play/spot { square_at, square_spot }
+import ../rules/cake { Portion }
+import ../play/words { describe_portion, describe_progress, describe_trouble }
 import ../rules/party { Party }
 import ../rules/sheet { Sheet }
 import ../rules/survey { Survey }
+import ../state/hand
 import ./board { Board }
 import ./guest { Guest, Portrait }
 
@@ -26,7 +30,36 @@ pub view PartyCard(sheet: Sheet, party: Party) {
     </header>
     <Board sheet={sheet} survey={@survey}/>
     <footer>
-      <p>"{@finished} of {party.guests} pieces finished"</p>
+      <Status sheet={sheet} survey={@survey}/>
     </footer>
   </section>
+}
+
+// The one thing that's most worth saying about a plan just now.
+view Status(sheet: Sheet, survey: Survey) {
+  party = survey.party
+
+  if survey.troubles().first() is some(trouble) {
+    <p class="complaint">{describe_trouble(trouble, survey.share)}</p>
+  } else if survey.unfinished_pieces().first() is some(piece) {
+    <button
+      class="finish small"
+      aria-label="Finish a piece for {party.word}"
+      on.click={hand.tap(party, square_spot(sheet.cake, piece.squares[0]))}
+    >
+      <Icon name={icons.check}/>
+      "Finish a piece"
+    </button>
+  } else if pointed_patch(sheet, survey) is some(portion) {
+    <p>"This icing: {describe_progress(portion, survey.share)}"</p>
+  } else {
+    <p>"{survey.finished_pieces().size} of {party.guests} pieces finished"</p>
+  }
+}
+
+// The icing under the pointer, if it's still short of a share.
+fn pointed_patch(sheet: Sheet, survey: Survey) -> Portion? {
+  square = try square_at(sheet.cake, try hand.pointed)
+  portion = survey.patches[survey.patch_of[square]].portion
+  if 1 < portion.squares < survey.share.squares { portion } else { none }
 }

@@ -38,6 +38,17 @@ pub fn squares_path(cake: Cake, squares: [Int]) -> Text {
     .join("")
 }
 
+// Diagonal stripes that run on from one square into the next.
+pub fn hatching_path(cake: Cake, squares: [Int]) -> Text {
+  var path = ""
+  for square in squares {
+    corner = square_spot(cake, square).moved(-1, -1)
+    path.add("M{x_of(corner)} {y_of(corner)}m25 0l-25 25m0 50l75-75m25 25l-75 75m50 0l25-25")
+  }
+
+  path
+}
+
 // A line along each edge.
 pub fn edges_path(cake: Cake, edges: [Int]) -> Text {
   var path = ""
