@@ -1,0 +1,102 @@
+// Finds the easiest thing that the player could do next, and says why it's right.
+import ../rules/marks { Mark }
+import ../rules/party { Party }
+import ../rules/sheet { Sheet }
+import ../rules/survey { Survey }
+import ../solver/glance { glance }
+import ../solver/shapes { ponder }
+import ../solver/solve { deduce }
+import ../solver/step { Reason, Step }
+
+// No cake asks for more than the first of these. The second is slack, since the count of shapes
+// depends a little on the order that the player's marks were made in.
+const efforts = [12, 100]
+
+// A mark of `:open` means that the player's mark there is wrong.
+pub data Hint {
+  party: Party,
+  sentence: Text,
+  marks: List<(Int, Mark)>,
+  squares: List<Int> = [],
+  shapes: List<List<Int>> = [],
+}
+
+// A wrong mark comes first, since anything that's deduced from it could be wrong too.
+pub fn find_hint(sheet: Sheet, preferred: Party) -> Hint? {
+  if find_mistake(sheet) is some(mistake) { return mistake }
+  step = try easiest_step(sheet, preferred)
+  shapes = if step.reason is :few_shapes(found) { found } else { [] }
+  Hint {
+    party: step.party,
+    sentence: explain(step.reason),
+    marks: step.marks,
+    squares: step.squares,
+    shapes,
+  }
+}
+
+fn find_mistake(sheet: Sheet) -> Hint? {
+  solution = deduce(sheet.cake, efforts[0])
+  for party in Party.all {
+    for edge, right in solution.layer(party) {
+      own = sheet.own(party, edge)
+      if own == :open or right == :open or own == right { continue }
+      sentence = if own == :cut { "This cut is a mistake." } else { "This icing is a mistake." }
+      return Hint { party, sentence, marks: [(edge, :open)] }
+    }
+  }
+
+  none
+}
+
+fn easiest_step(sheet: Sheet, preferred: Party) -> Step? {
+  surveys = Party.all.map(party => Survey(sheet, party))
+  var steps = surveys.flat_map(survey => glance(sheet.cake, survey))
+  for effort in efforts {
+    if steps.is_empty() {
+      steps = surveys.flat_map(survey => ponder(sheet.cake, survey, effort))
+    }
+  }
+
+  steps.min_by(step => (step.effort, step.reason != :whole_piece, step.party != preferred))
+}
+
+fn explain(reason: Reason) -> Text {
+  match reason {
+    :whole_piece => "These squares make exactly one share. Tap them to finish the piece."
+    :same_piece => "Icing already holds these squares together, so nothing can be cut between them."
+    :cant_merge(:too_big) => "Together, these would be too big for one piece."
+    :cant_merge(:too_many_cherries) => "Together, these would have too many cherries."
+    :cant_merge(:too_few_cherries) =>
+      "Together, these would fill a piece, but with too few cherries."
+    :cant_merge(_) => "There’s already a cut between these, so they’re in different pieces."
+    :one_way_out => "This is too small for a piece, and it has only one way to grow."
+    :few_shapes([_]) => "This can grow into only one fair piece that leaves the rest fit to share."
+    :few_shapes(shapes) => "This can grow into only {shapes.size} fair pieces that leave the rest fit to share, and they all agree here."
+  }
+}
+
+pub fn follow_hint(edit sheet: Sheet, hint: Hint) {
+  for (edge, mark) in hint.marks { sheet.put(hint.party, edge, mark) }
+}
+
+// Whether following the hint would settle an edge on another plan too.
+pub fn Hint.carries_over(self, sheet: Sheet) -> Bool {
+  var followed = copy sheet
+  follow_hint(edit followed, self)
+  Party.all.any(
+    other => other != @party
+      and followed.layer(other).count(mark => mark == :open)
+        < sheet.layer(other).count(mark => mark == :open)
+  )
+}
+
+// What's left of a hint that was given for an earlier sheet. It lasts for as long as the player has
+// done nothing but make some of its marks.
+pub fn Hint.remainder(self, earlier: Sheet, now: Sheet) -> Hint? {
+  if earlier.cake != now.cake { return none }
+  left = @marks.filter(((edge, mark)) => now.own(@party, edge) != mark)
+  var expected = copy earlier
+  follow_hint(edit expected, Hint { ..self, marks: @marks.filter(mark => not left.has(mark)) })
+  if expected == now and not left.is_empty() { Hint { ..self, marks: left } } else { none }
+}

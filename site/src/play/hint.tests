@@ -1,0 +1,54 @@
+import random
+import ../bakery/menu { menu }
+import ../rules/helpers { between, cake_from }
+import ../rules/judge { judge }
+
+fn loaf() -> Sheet { Sheet(cake_from(menu[0].drawing)) }
+
+// Scatters marks that are mostly right, as a player who guesses might.
+fn half_played(solution: Sheet, seed: Int) -> Sheet {
+  var sheet = Sheet(solution.cake), rng = random.new(seed)
+  for _ in 0..seed * 8 {
+    (party, edge) = (Party.all[rng.below(3)], rng.below(sheet.marks.size))
+    sheet.put(
+      party,
+      edge,
+      if rng.chance(0.1) { Mark.all[rng.below(3)] } else { solution.shown(party, edge) },
+    )
+  }
+
+  sheet
+}
+
+test "hints lead to the end of every house cake, from wherever the player has got to" {
+  set_time_limit(2m)
+  solution = deduce(cake_from(each(menu).drawing), 12)
+  var sheet = half_played(solution, each(0, 1, 4))
+  while judge(sheet) is none {
+    hint = find_hint(sheet, :three) else panic("there should be a hint")
+    for (edge, mark) in hint.marks {
+      right = solution.shown(hint.party, edge)
+      expect if mark == :open { sheet.own(hint.party, edge) != right } else { mark == right }
+    }
+
+    before = copy sheet
+    follow_hint(edit sheet, hint)
+    expect sheet != before
+  }
+}
+
+test "a hint lasts while it's being followed, and no longer" {
+  hint = find_hint(loaf(), :three) else panic("there should be a hint")
+  expect hint.party == :six and hint.marks.size == 3
+
+  var sheet = loaf()
+  sheet.put(:six, hint.marks[0].0, :cut)
+  expect hint.remainder(loaf(), sheet)?.marks == hint.marks[1..].list()
+
+  var strayed = copy sheet
+  strayed.put(:three, between(sheet.cake, 0, 1), :cut)
+  expect hint.remainder(loaf(), strayed) is none
+
+  follow_hint(edit sheet, hint)
+  expect hint.remainder(loaf(), sheet) is none
+}
