@@ -63,6 +63,7 @@ h1, h2, h3 { color: var(--ink); letter-spacing: 0 }
   padding: 1rem 1.5rem;
 }
 
-.masthead h1 { margin: 0; font-size: 1.9rem }
+dialog { background: var(--paper); color: var(--ink) }
+:root:has(:modal) { overflow: hidden }
 
 .plans { display: grid; grid-template-columns: repeat(3, minmax(0, 1fr)); gap: 1rem }

@@ -6,9 +6,7 @@
 //       3   2
 //     o .0%1o
 import test_tabs { css, open_blank_tab, open_tab }
-import ./player {
-  advice, board, carried_cuts, drag, footer, hold, icing, own_cuts, pixels, point, tap,
-}
+import ./player { advice, board, carried_cuts, drag, footer, hold, icing, own_cuts, point, tap }
 
 with test_tabs
 
@@ -131,13 +129,10 @@ test "a finger's stroke is kept when it lifts, and dropped if it's interrupted" 
   tab = open_blank_tab()
   tab.add_touch_screen()
   tab.visit("/")
-  (from, to) = (pixels(tab, "three", (1.0, 0.0)), pixels(tab, "three", (1.0, 1.0)))
-  tab.finger_down(board("three"), from.0, from.1)
-  tab.finger_move(board("three"), to.0, to.1)
+  tab.finger_down(board("three"), 100.0, 0.0)
+  tab.finger_move(board("three"), 100.0, 100.0)
   ending = each("lift", "cancel", "second finger")
-  if ending == "second finger" {
-    tab.finger_down(board("three"), from.0 + 90.0, from.1, finger: 2)
-  }
+  if ending == "second finger" { tab.finger_down(board("three"), 200.0, 0.0, finger: 2) }
 
   if ending == "cancel" { tab.cancel_touch() } else { tab.finger_up() }
   expect own_cuts(tab, "three") == if ending == "lift" { "M100 0v100" } else { "" }

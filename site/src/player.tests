@@ -3,18 +3,8 @@ import test_tabs { BrowserTab, css }
 
 pub fn board(party: Str) -> Text { css("#board-{party}") }
 
-// Where a position on the cake is on the screen, in pixels from its board's corner.
-pub fn pixels(tab: BrowserTab, party: Str, at: (F64, F64)) -> (F64, F64) {
-  frame = (tab.attribute(board(party), "viewBox") else "").split(' ')
-    .list()
-    .filter_map(word => word.to_float())
-  scale = tab.bounding_box(board(party)).width / frame[2]
-  ((at.0 * 100.0 - frame[0]) * scale, (at.1 * 100.0 - frame[1]) * scale)
-}
-
 pub fn point(tab: BrowserTab, party: Str, at: (F64, F64)) {
-  (x, y) = pixels(tab, party, at)
-  tab.point_at(board(party), x, y)
+  tab.point_at(board(party), at.0 * 100.0, at.1 * 100.0)
 }
 
 pub fn hold(tab: BrowserTab, party: Str, path: [(F64, F64)]) {

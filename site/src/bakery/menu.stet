@@ -1,5 +1,7 @@
 // The house cakes, in the order that they're offered. Each came from `bake`, and was picked for
 // how much it leans on its 1s and 2s.
+import ../rules/cake { Cake }
+import ../rules/drawing { read_cake }
 
 // `effort` is the most shapes that a cake at this level asks the player to picture at once.
 pub table Level | label: Str | effort: Int {
@@ -10,6 +12,10 @@ pub table Level | label: Str | effort: Int {
 }
 
 pub data Dish { key id: Text, name: Text, level: Level, drawing: Text }
+
+pub fn Dish.cake(self) -> Cake { read_cake(@drawing) else panic("a dish should be a cake") }
+
+pub fn house_dish(id: Str) -> Dish? { menu.first_where(dish => dish.id == id) }
 
 pub const menu: List<Dish> = [
   Dish {

@@ -1,11 +1,14 @@
 // The cake that's being worked on. Every change to its marks goes through `play`.
+import router
+import storage
 import extra/undo
-import ../bakery/menu { menu }
-import ../rules/drawing { read_cake }
+import ../bakery/menu { Dish, house_dish, menu }
+import ../play/progress { Progress }
 import ../rules/party { Party }
 import ../rules/sheet { Sheet }
 
-pub var sheet = Sheet(read_cake(menu[0].drawing) else panic("a house cake should be readable"))
+pub var dish = menu[0]
+pub var sheet = Sheet(menu[0].cake())
 
 // The plan that was last touched.
 pub var party = Party.three
@@ -15,8 +18,44 @@ pub var remark: Text? = none
 
 var history = undo.History<Sheet>.new()
 
+live saved = storage.slot("cake-progress", Progress {}, on.outside_change: catch_up())
+
+pub live progress = @saved.value
 pub live can_undo = @history.can_undo()
 pub live can_redo = @history.can_redo()
+
+// The address says which cake is open, so that Back and bookmarks work.
+task follow_address {
+  restart on router.query("cake")
+
+  wanted = router.query("cake") else {
+    router.replace(
+      "?cake={if @progress.last_opened.is_empty() { menu[0].id } else { @progress.last_opened }}"
+    )
+    return
+  }
+
+  found = house_dish(wanted)
+  open(found else menu[0])
+  if found is none { tell("That cake isn’t on the menu, so here’s another.") }
+}
+
+fn open(chosen: Dish) {
+  @dish = chosen
+  @sheet = @progress.sheet_for(chosen.id, chosen.cake())
+  @history.clear()
+  @remark = none
+  @saved.change(it => it.last_opened = copy chosen.id)
+}
+
+// Takes in the marks that another tab has made on this cake.
+fn catch_up() {
+  latest = @progress.sheet_for(@dish.id, @sheet.cake)
+  if latest == @sheet { return }
+  @sheet = latest
+  @history.clear()
+  @remark = none
+}
 
 pub fn turn_to(chosen: Party) { @party = chosen }
 
@@ -41,4 +80,8 @@ pub fn step_forward() {
 
 pub fn start_over() { play(it => it = Sheet(it.cake)) }
 
-fn after_change() { @remark = none }
+fn after_change() {
+  @remark = none
+  (id, marked) = (copy @dish.id, copy @sheet)
+  @saved.change(it => it.keep(id, marked))
+}

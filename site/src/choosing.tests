@@ -1,0 +1,53 @@
+import test_tabs { css, open_tab, wait }
+import ./player { advice, own_cuts, tap }
+
+with test_tabs
+
+test "choosing a cake opens it, and Back returns to the one before" {
+  tab = open_tab("/")
+  tab.click("Cakes")
+  expect tab.count(css(".dishes a")) == 12 and tab.is_visible("0 of 12 served")
+  tab.click(css("a[href$=heart]"))
+  expect tab.texts(css(".dish strong")) == ["Sweetheart"] and tab.count(css("dialog")) == 0
+  expect tab.texts(css(".share")) == [
+    "12 squares and 8 cherries each",
+    "9 squares and 6 cherries each",
+    "6 squares and 4 cherries each",
+  ]
+  tab.back()
+  expect tab.texts(css(".dish strong")) == ["Little Loaf"]
+}
+
+test "each cake keeps its own marks, and Undo doesn't reach back to another cake" {
+  tab = open_tab("/?cake=tray")
+  tap(tab, "four", (2.0, 0.5))
+  tab.click("Cakes")
+  expect tab.texts(css("a[href$=tray] small")) == ["Gentle · Started"]
+  tab.click(css("a[href$=forest]"))
+  expect own_cuts(tab, "four") == "" and tab.is_disabled("Undo")
+  tab.back()
+  expect own_cuts(tab, "four") == "M200 0v100"
+}
+
+test "a later visit goes on where the last one stopped" {
+  tab = open_tab("/?cake=tray")
+  tap(tab, "four", (2.0, 0.5))
+  tab.visit("/")
+  expect tab.texts(css(".dish strong")) == ["Tea Tray"] and own_cuts(tab, "four") == "M200 0v100"
+}
+
+test "two tabs on one cake share their marks, and neither can undo the other's" {
+  (first, second) = (open_tab("/?cake=tray"), open_tab("/?cake=tray"))
+  tap(first, "four", (2.0, 0.5))
+  wait(1s)
+  tap(second, "six", (2.0, 0.5))
+  wait(1s)
+  expect own_cuts(second, "four") == "M200 0v100" and own_cuts(first, "six") == "M200 0v100"
+  expect first.is_disabled("Undo") and second.is_enabled("Undo")
+}
+
+test "an address that names no cake gets the first one, and says so" {
+  tab = open_tab("/?cake=trifle")
+  expect tab.texts(css(".dish strong")) == ["Little Loaf"]
+  expect advice(tab) == "That cake isn’t on the menu, so here’s another."
+}

@@ -1,0 +1,50 @@
+// What's kept in the browser between visits.
+import json { Json }
+import ../rules/cake { Cake }
+import ../rules/judge { judge }
+import ../rules/marks { Mark }
+import ../rules/party { Party }
+import ../rules/sheet { Sheet }
+
+// Cakes are named by their dishes' ids. One that has been served stays so, even if it's cleared.
+pub data Progress {
+  last_opened: Text = "",
+  marks: Map<Text, Text> = Map(),
+  served: List<Text> = [],
+}
+
+Progress is Json
+
+pub fn Progress.keep(edit self, id: Str, sheet: Sheet) {
+  if sheet.is_blank() { _ = @marks.swap_remove(id) } else { @marks[id] = write_marks(sheet) }
+  if judge(sheet) is not none and not @served.has(id) { @served.push(id) }
+}
+
+// Saved text may have been damaged, so each mark is made as if the player were making it.
+pub fn Progress.sheet_for(self, id: Str, take cake: Cake) -> Sheet {
+  var sheet = Sheet(cake)
+  text = @marks.get(id) else return sheet
+  if text.size != 3 * sheet.marks.size { return sheet }
+  for at, letter in text.bytes {
+    mark = Mark.all.first_where(mark => letter_for(mark) == letter) else continue
+    sheet.put(Party.all[at % 3], at / 3, mark)
+  }
+
+  sheet
+}
+
+table letter_for(mark: Mark) -> Ascii {
+  :open => '.'
+  :cut  => '|'
+  :iced => '='
+}
+
+// Three letters for each edge, one for each plan.
+fn write_marks(sheet: Sheet) -> Text {
+  var text = ""
+  for marks in sheet.marks {
+    for party in Party.all { text.push(letter_for(marks.get(party))) }
+  }
+
+  text
+}

@@ -1,0 +1,39 @@
+.menu { width: min(58rem, 100vw - 1.5rem); max-width: none }
+
+header { display: flex; align-items: center; gap: 1rem }
+header h2 { margin: 0 }
+header p { flex: 1; margin: 0; color: var(--muted-foreground) }
+
+.dishes {
+  display: grid;
+  grid-template-columns: repeat(auto-fill, minmax(7.75rem, 1fr));
+  gap: 0.6rem;
+  margin: 1rem 0 0;
+  padding: 0;
+  list-style: none;
+}
+
+.dishes li { margin: 0 }
+
+.dishes a {
+  display: grid;
+  justify-items: center;
+  height: 100%;
+  padding: 0.6rem 0.25rem;
+  border: 2px solid transparent;
+  border-radius: 14px;
+  background: color-mix(in srgb, var(--flavor) 16%, var(--paper));
+  color: var(--ink);
+  text-align: center;
+  text-decoration: none;
+}
+
+.dishes a:hover, .dishes a[aria-current] { border-color: var(--flavor) }
+.dishes svg { width: 100%; height: 6rem; margin-bottom: 0.3rem }
+.dishes strong { font-size: 0.9rem }
+.dishes small { color: var(--ink) }
+.served { font-weight: 700 }
+
+.level-lesson, .level-gentle { --flavor: #86cd8f }
+.level-tricky { --flavor: #f78fae }
+.level-devious { --flavor: #a69cf2 }

@@ -1,0 +1,53 @@
+// The cakes to choose from.
+import icons { Icon }
+import widgets/dialog
+import ../bakery/menu { Dish, menu }
+import ../state/game
+import ./art { Cherries, Sponge }
+import ./paths { all_squares, frame }
+
+pub view MenuDialog(on.close) {
+  served = menu.count(dish => game.progress.served.has(dish.id))
+
+  <dialog.Dialog class="menu" aria-label="Cakes" on.close={on.close()}>
+    <header>
+      <h2>"Choose a cake"</h2>
+      <p>"{served} of {menu.size} served"</p>
+      <button class="ghost icon" aria-label="Close" on.click={on.close()}>
+        <Icon name={icons.x}/>
+      </button>
+    </header>
+    <ul class="dishes">
+      for dish in menu { <DishLink dish={dish} on.choose={on.close()}/> }
+    </ul>
+  </dialog.Dialog>
+}
+
+view DishLink(dish: Dish, on.choose) {
+  live cake = dish.cake()
+  live is_open = dish.id == game.dish.id
+
+  <li>
+    <a
+      href="?cake={dish.id}"
+      class="level-{dish.level.name}"
+      aria-current={if @is_open { "page" }}
+      autofocus={@is_open}
+      on.click={on.choose()}
+    >
+      <svg viewBox={frame(@cake)} aria-hidden="true">
+        <Sponge cake={@cake} squares={all_squares(@cake)}/>
+        <Cherries cake={@cake} squares={all_squares(@cake)}/>
+      </svg>
+      <strong>{dish.name}</strong>
+      <small>
+        {dish.level.label}
+        if game.progress.served.has(dish.id) {
+          <span class="served">" · Served"</span>
+        } else if game.progress.marks.has(dish.id) {
+          " · Started"
+        }
+      </small>
+    </a>
+  </li>
+}
