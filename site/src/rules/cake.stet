@@ -80,6 +80,12 @@ pub fn Cake.rows(self) -> Int { @squares.map(square => square.row + 1).max() els
 
 pub fn Cake.cherries(self) -> Int { @squares.sum(square => square.cherries) }
 
+pub fn Cake.edges_within(self, squares: [Int]) -> List<Int> {
+  List
+    .filled_by(@edges.size, at => at)
+    .filter(at => squares.has(@edges[at].first) and squares.has(@edges[at].second))
+}
+
 // What each guest at this party is due.
 pub fn Cake.share(self, party: Party) -> Portion {
   claim result.squares * party.guests == @squares.size

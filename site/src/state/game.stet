@@ -61,6 +61,8 @@ pub fn turn_to(chosen: Party) { @party = chosen }
 
 pub fn tell(sentence: Str) { @remark = sentence }
 
+pub fn hush() { @remark = none }
+
 // Makes a change as one step, which Undo takes back whole.
 pub fn play(change: fn(edit Sheet)) {
   var changed = copy @sheet

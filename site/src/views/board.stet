@@ -5,6 +5,8 @@ import ../rules/cake { Cake }
 import ../rules/sheet { Sheet }
 import ../rules/survey { Survey }
 import ../state/hand
+import ../state/hints
+import ./hint_art { HintArt }
 import ./paths {
   edges_path, frame, frame_height, frame_width, hatching_path, margin, square_size, squares_path,
 }
@@ -38,6 +40,9 @@ pub view Board(sheet: Sheet, survey: Survey) {
     >
       <PlanArt sheet={sheet} survey={survey}/>
       <Notices cake={@cake} survey={survey}/>
+      if hints.current is some(hint) and hint.party == @party {
+        <HintArt cake={@cake} hint={hint}/>
+      }
       if hand.pointed is some(spot) { <Pointed cake={@cake} spot={spot}/> }
       <Numbers sheet={sheet} party={@party}/>
     </svg>

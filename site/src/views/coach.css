@@ -14,3 +14,4 @@
 .tools { display: flex; gap: 0.25rem }
 .controls { margin: 0; padding: 0; list-style: none; line-height: 1.4 }
 .controls li { margin: 0 }
+.hint-button { min-width: 5.75rem }

@@ -1,11 +1,19 @@
 // The bar under the plans, with advice on one side and the buttons on the other.
 import icons { Icon }
 import ../state/game
+import ../state/hints
+import ./hint_art { HintWords }
 
 pub view Coach() {
   <div class="coach">
     <div class="advice" role="status">
-      if game.remark is some(remark) { <p>{remark}</p> } else { <Controls/> }
+      if game.remark is some(remark) {
+        <p>{remark}</p>
+      } else if hints.current is some(hint) {
+        <HintWords sheet={game.sheet} hint={hint}/>
+      } else {
+        <Controls/>
+      }
     </div>
     <div class="tools">
       <button class="ghost" disabled={not game.can_undo} on.click={game.step_back()}>
@@ -16,6 +24,10 @@ pub view Coach() {
       </button>
       <button class="ghost" disabled={game.sheet.is_blank()} on.click={game.start_over()}>
         <Icon name={icons.eraser}/><span>"Clear"</span>
+      </button>
+      <button class="primary hint-button" on.click={hints.advance()}>
+        <Icon name={icons.lightbulb}/>
+        if hints.current is none { "Hint" } else { "Do it" }
       </button>
     </div>
   </div>

@@ -1,0 +1,54 @@
+import test_tabs { css, open_tab }
+import ./player { advice, drag, own_cuts, tap }
+
+with test_tabs
+
+test "the lesson starts with a hint, and moves on when it's followed" {
+  tab = open_tab("/")
+  expect advice(tab).starts_with("Party of six. These squares make exactly one share.")
+  expect tab.attribute(css("#board-six .to-cut"), "d") == "M200 200h100M100 200v100M300 200v100"
+  expect tab.count(css(".sketch")) == 1
+  tap(tab, "six", (1.5, 2.5))
+
+  // Cutting the 1 beside that piece ices it for the party of four, which completes a share there.
+  expect advice(tab).starts_with("Party of four. These squares make exactly one share.")
+}
+
+test "one press shows a hint without marking anything, and the next makes its marks" {
+  tab = open_tab("/?cake=tray")
+  expect tab.count(css(".sketch")) == 0
+  tab.click("Hint")
+  expect tab.count(css(".sketch")) == 1 and tab.is_disabled("Undo")
+  tab.click("Do it")
+  expect tab.count(css(".sketch")) == 0
+  tab.click("Undo")
+  expect tab.count(css(".sketch")) == 0 and tab.is_disabled("Clear")
+}
+
+test "a hint goes away when the player does something else" {
+  tab = open_tab("/?cake=tray")
+  tab.click("Hint")
+  tap(tab, "six", (2.0, 0.5))
+  expect tab.count(css(".sketch")) == 0 and tab.is_visible("Hint")
+}
+
+test "a wrong mark is pointed out before anything else" {
+  tab = open_tab("/")
+  drag(tab, "six", [(0.5, 2.5), (1.5, 2.5)])
+  expect advice(tab).starts_with("Party of six. This icing is a mistake.")
+  ring = css("#board-six .to-clear")
+  expect tab.attribute(ring, "cx") == "100" and tab.attribute(ring, "cy") == "250"
+  tab.click("Do it")
+  expect tab.is_disabled("Clear")
+}
+
+test "a hint about shapes draws as many as it speaks of" {
+  tab = open_tab("/?cake=forest")
+  tab.click("Hint")
+  while not advice(tab).contains("fair pieces") {
+    tab.click("Do it")
+    tab.click("Hint")
+  }
+
+  expect advice(tab).contains("only {tab.count(css(".shapes svg"))} fair pieces")
+}

@@ -1,0 +1,40 @@
+// The hint that's on show. In the lesson there's always one, and elsewhere it has to be asked for.
+import ../play/hint { Hint, find_hint, follow_hint }
+import ../rules/sheet { Sheet }
+import ./game
+
+data Asked { hint: Hint, sheet: Sheet }
+
+var asked: Asked? = none
+
+pub live is_lesson = game.dish.level == :lesson
+
+pub live current = if @is_lesson {
+  find_hint(game.sheet, game.party)
+} else {
+  still_useful(@asked, game.sheet)
+}
+
+fn still_useful(request: read Asked?, sheet: Sheet) -> Hint? {
+  given = try request
+  given.hint.remainder(given.sheet, sheet)
+}
+
+// A hint that has lapsed doesn't come back with Undo.
+task forget_lapsed {
+  run while @asked is not none and @current is none
+
+  @asked = none
+}
+
+// The first press shows a hint, and the second makes its marks.
+pub fn advance() {
+  if @current is some(hint) {
+    game.turn_to(hint.party)
+    game.play(it => follow_hint(edit it, hint))
+  } else if find_hint(game.sheet, game.party) is some(hint) {
+    game.turn_to(hint.party)
+    game.hush()
+    @asked = Asked { hint, sheet: game.sheet }
+  }
+}

@@ -1,0 +1,22 @@
+.shade { fill: var(--chocolate); opacity: 0.16 }
+
+.to-ice { fill: var(--flavor); stroke: var(--flavor); stroke-width: 30; stroke-linejoin: round; opacity: 0.6 }
+.to-cut { fill: none; stroke: var(--flavor-deep); stroke-width: 11; stroke-linecap: round }
+.to-clear { fill: none; stroke: #e0231c; stroke-width: 7 }
+
+@media (prefers-reduced-motion: no-preference) {
+  .sketch { animation: flash 0.8s ease-in-out infinite alternate }
+}
+
+@keyframes flash {
+  to { opacity: 0.25 }
+}
+
+.hint { display: flex; flex-wrap: wrap; align-items: center; gap: 0.25rem 1rem }
+.hint > :first-child { flex: 1 1 18rem }
+.hint p { margin: 0; font-size: 1.05rem; line-height: 1.35 }
+.hint strong { color: light-dark(color-mix(in srgb, var(--flavor-deep) 80%, black), var(--flavor)) }
+.hint .how { color: var(--muted-foreground); font-size: 0.875rem }
+
+.shapes { display: flex; max-width: 100%; overflow-x: auto }
+.shapes svg { flex: none; height: 4.25rem }
