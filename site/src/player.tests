@@ -1,5 +1,5 @@
 // Plays the page as a person would. Positions are in squares from the cake's top left corner.
-import test_tabs { BrowserTab, css }
+import test_tabs { BrowserTab, css, wait }
 
 pub fn board(party: Str) -> Text { css("#board-{party}") }
 
@@ -37,4 +37,10 @@ pub fn advice(tab: BrowserTab) -> Text { tab.texts(css(".advice")).join("") }
 
 pub fn footer(tab: BrowserTab, party: Str) -> Text {
   tab.texts(css(".party-card.party-{party} footer")).join("")
+}
+
+// Follows hints until the cake is solved, and waits for the table to be laid.
+pub fn solve_by_hints(tab: BrowserTab) {
+  while tab.is_enabled(css(".hint-button")) { tab.click(css(".hint-button")) }
+  wait(1s)
 }

@@ -33,6 +33,12 @@ pub fn toggle(edit sheet: Sheet, party: Party, edge: Int, mark: Mark) {
   }
 }
 
+// A solved sheet needs only its cuts. This ices the rest, for show.
+pub fn fully_iced(take sheet: Sheet) -> Sheet {
+  for party in Party.all { mark_along(edit sheet, party, Survey(sheet, party).edges_marked(:open), :iced) }
+  sheet
+}
+
 // Cuts round and ices over the piece that this square is in, if it's in one.
 pub fn finish_piece(edit sheet: Sheet, party: Party, square: Int) {
   survey = Survey(sheet, party)

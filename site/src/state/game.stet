@@ -4,6 +4,7 @@ import storage
 import extra/undo
 import ../bakery/menu { Dish, house_dish, menu }
 import ../play/progress { Progress }
+import ../rules/judge { judge }
 import ../rules/party { Party }
 import ../rules/sheet { Sheet }
 
@@ -21,6 +22,7 @@ var history = undo.History<Sheet>.new()
 live saved = storage.slot("cake-progress", Progress {}, on.outside_change: catch_up())
 
 pub live progress = @saved.value
+pub live feast = judge(@sheet)
 pub live can_undo = @history.can_undo()
 pub live can_redo = @history.can_redo()
 
@@ -55,6 +57,14 @@ fn catch_up() {
   @sheet = latest
   @history.clear()
   @remark = none
+}
+
+// Opens the next house cake that hasn't been served, or failing that, just the next.
+pub fn go_to_next() {
+  var later = menu
+  later.rotate_left((menu.find_where(other => other.id == @dish.id) else -1) + 1)
+  next = later.first_where(other => not @progress.served.has(other.id)) else later[0]
+  router.push("?cake={next.id}")
 }
 
 pub fn turn_to(chosen: Party) { @party = chosen }

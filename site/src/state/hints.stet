@@ -9,7 +9,9 @@ var asked: Asked? = none
 
 pub live is_lesson = game.dish.level == :lesson
 
-pub live current = if @is_lesson {
+pub live current = if game.feast is not none {
+  none
+} else if @is_lesson {
   find_hint(game.sheet, game.party)
 } else {
   still_useful(@asked, game.sheet)
@@ -29,6 +31,7 @@ task forget_lapsed {
 
 // The first press shows a hint, and the second makes its marks.
 pub fn advance() {
+  if game.feast is not none { return }
   if @current is some(hint) {
     game.turn_to(hint.party)
     game.play(it => follow_hint(edit it, hint))

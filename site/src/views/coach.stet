@@ -7,7 +7,9 @@ import ./hint_art { HintWords }
 pub view Coach() {
   <div class="coach">
     <div class="advice" role="status">
-      if game.remark is some(remark) {
+      if game.feast is not none {
+        <p>"All three plans are fair. Time for cake!"</p>
+      } else if game.remark is some(remark) {
         <p>{remark}</p>
       } else if hints.current is some(hint) {
         <HintWords sheet={game.sheet} hint={hint}/>
@@ -25,7 +27,11 @@ pub view Coach() {
       <button class="ghost" disabled={game.sheet.is_blank()} on.click={game.start_over()}>
         <Icon name={icons.eraser}/><span>"Clear"</span>
       </button>
-      <button class="primary hint-button" on.click={hints.advance()}>
+      <button
+        class="primary hint-button"
+        disabled={game.feast is not none}
+        on.click={hints.advance()}
+      >
         <Icon name={icons.lightbulb}/>
         if hints.current is none { "Hint" } else { "Do it" }
       </button>

@@ -11,7 +11,7 @@ pub table Guest | label: Str | skin: Literal | hair: Literal | shirt: Literal {
 
 pub view Portrait(guest: Guest, is_happy: Bool) {
   <g class="portrait" class.happy={is_happy}>
-    <path d="M-33 50C-33 20 33 20 33 50Z" fill={guest.shirt}/>
+    <path d="M-34 58C-38 18 38 18 34 58Z" fill={guest.shirt}/>
     <g class="head">
       <path d={hair_behind(guest)} fill={guest.hair}/>
       <circle r="27" fill={guest.skin}/>

@@ -1,0 +1,59 @@
+import test_tabs { BrowserTab, css, open_tab, wait }
+import ./player { own_cuts, solve_by_hints }
+
+with test_tabs
+
+fn guest_list(tab: BrowserTab) -> List<Text> { tab.texts(css(".guest-list li")) }
+
+test "a solved cake is served to three, then four, then six" {
+  tab = open_tab("/?cake=tray")
+  solve_by_hints(tab)
+  expect guest_list(tab) == ["Ada is waiting…", "Bo is waiting…", "Cleo is waiting…"]
+  for (guests, squares, cherries) in [(3, 8, 4), (4, 6, 3), (6, 4, 2)] {
+    wait(3s)
+    expect tab.texts(css(".guest-list span"))
+      == List.filled(guests, "{squares} squares and {cherries} cherries")
+    expect tab.count(css(".tea-table .happy")) == guests and tab.count(css(".helping")) == guests
+    for seat in 0..guests {
+      piece = ".helping:nth-last-child({seat + 1})"
+      expect tab.count(css("{piece} .cherry")) == cherries
+      expect (tab.attribute(css("{piece} .top"), "d") else "").bytes.count(letter => letter == 'M')
+        == squares
+    }
+
+    wait(2200ms)
+  }
+
+  wait(1m)
+  expect guest_list(tab).size == 6
+}
+
+test "picking a party stops the tour there" {
+  tab = open_tab("/")
+  solve_by_hints(tab)
+  tab.click("For four")
+  wait(1m)
+  expect tab.texts(css(".guest-list strong")) == ["Ada", "Bo", "Cleo", "Dev"]
+}
+
+test "Next cake goes on to one that hasn't been served" {
+  tab = open_tab("/?cake=cupcake")
+  solve_by_hints(tab)
+  tab.visit("/?cake=loaf")
+  solve_by_hints(tab)
+  tab.click("Next cake")
+  expect tab.texts(css(".dish strong")) == ["Tea Tray"] and tab.count(css(".party-card")) == 3
+  tab.click("Cakes")
+  expect tab.is_visible("2 of 12 served")
+  expect tab.texts(css("a[href$=cupcake] small")) == ["Gentle · Served"]
+}
+
+test "a served cake can be cut again, and Undo brings the party back" {
+  tab = open_tab("/")
+  solve_by_hints(tab)
+  tab.click("Cut it again")
+  expect own_cuts(tab, "six") == "" and tab.count(css(".tea-table")) == 0
+  tab.click("Undo")
+  wait(1s)
+  expect tab.is_visible("Little Loaf is served")
+}

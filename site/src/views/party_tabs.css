@@ -1,0 +1,27 @@
+.party-tabs {
+  display: grid;
+  grid-template-columns: repeat(3, minmax(0, 1fr));
+  gap: 0.4rem;
+  margin: 0;
+  padding: 0;
+  overflow: visible;
+  border: 0;
+  box-shadow: none;
+}
+
+.party-tabs :global([role="tab"]) { height: auto; padding: 0; border: 0; border-radius: 12px; box-shadow: none }
+
+.miniature {
+  display: grid;
+  width: 100%;
+  padding: 0.25rem;
+  border: 2px solid transparent;
+  border-radius: 12px;
+  background: var(--awning);
+  color: var(--ink);
+  font-weight: 600;
+  text-align: center;
+}
+
+.miniature svg { width: 100%; height: var(--miniature-height, 6rem) }
+:global([aria-selected="true"]) > .miniature { border-color: light-dark(var(--flavor-deep), var(--flavor)) }

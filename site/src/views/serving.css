@@ -1,0 +1,14 @@
+.serving { display: grid; grid-template-columns: minmax(0, 46rem) 26rem; align-items: center; justify-content: center; gap: 2rem }
+.stage { margin: 0; padding: 0 }
+
+.bill { display: grid; gap: 1rem; padding: 1.5rem; border-radius: 18px; background: var(--paper); box-shadow: var(--lift) }
+.kicker { margin: 0; color: var(--primary-text); font-weight: 600 }
+h2 { margin: 0; font: 700 1.55rem / 1.25 var(--font-heading) }
+
+/* There's room for six, so that the buttons stay still as guests arrive. */
+.guest-list { min-height: 15rem; margin: 0; padding: 0; list-style: none }
+.guest-list li { display: flex; align-items: center; gap: 0.6rem; height: 2.5rem; margin: 0; border-bottom: 1px dotted var(--flavor) }
+.guest-list svg { width: 2.1rem; height: 2.1rem; overflow: visible }
+.guest-list span { margin-left: auto }
+
+footer { display: flex; justify-content: space-between }
