@@ -19,22 +19,22 @@
   --flavor: #d9536f;
 }
 
-/* Strawberry for three, pistachio for four and blueberry for six. */
-.party-three {
+/* Strawberry for three, pistachio for four and blueberry for six. The levels borrow them. */
+.party-three, .level-tricky {
   --flavor: #f78fae;
   --flavor-pale: #ffd3df;
   --flavor-deep: #d93d6e;
   --awning: light-dark(#ffdde6, #6a3043);
 }
 
-.party-four {
+.party-four, .level-lesson, .level-gentle {
   --flavor: #86cd8f;
   --flavor-pale: #cdf0cf;
   --flavor-deep: #2f9150;
   --awning: light-dark(#d8f0d6, #2f5239);
 }
 
-.party-six {
+.party-six, .level-devious {
   --flavor: #a69cf2;
   --flavor-pale: #dcd8ff;
   --flavor-deep: #5f4fd0;
@@ -64,6 +64,7 @@ h1, h2, h3 { color: var(--ink); letter-spacing: 0 }
 }
 
 dialog { background: var(--paper); color: var(--ink) }
+dialog h2 { font: 700 1.5rem var(--font-heading) }
 :root:has(:modal) { overflow: hidden }
 
 .plans { display: grid; grid-template-columns: repeat(3, minmax(0, 1fr)); gap: 1rem }

@@ -5,7 +5,10 @@ with test_tabs
 
 test "the lesson starts with a hint, and moves on when it's followed" {
   tab = open_tab("/")
-  expect advice(tab).starts_with("Party of six. These squares make exactly one share.")
+  expect tab.texts(css(".hint p")) == [
+    "Party of six. These squares make exactly one share.",
+    "Tap the middle of one of them to finish the piece. A number will carry that to another plan.",
+  ]
   expect tab.attribute(css("#board-six .to-cut"), "d") == "M200 200h100M100 200v100M300 200v100"
   expect tab.count(css(".sketch")) == 1
   tap(tab, "six", (1.5, 2.5))

@@ -63,7 +63,7 @@ fn easiest_step(sheet: Sheet, preferred: Party) -> Step? {
 
 fn explain(reason: Reason) -> Text {
   match reason {
-    :whole_piece => "These squares make exactly one share. Tap them to finish the piece."
+    :whole_piece => "These squares make exactly one share."
     :same_piece => "Icing already holds these squares together, so nothing can be cut between them."
     :cant_merge(:too_big) => "Together, these would be too big for one piece."
     :cant_merge(:too_many_cherries) => "Together, these would have too many cherries."
@@ -80,8 +80,28 @@ pub fn follow_hint(edit sheet: Sheet, hint: Hint) {
   for (edge, mark) in hint.marks { sheet.put(hint.party, edge, mark) }
 }
 
+pub fn Hint.edges_to_get(self, wanted: Mark) -> List<Int> {
+  @marks.filter_map(((edge, mark)) => if mark == wanted { edge } else { none })
+}
+
+pub fn Hint.how_to_follow(self, sheet: Sheet) -> Text {
+  if @marks.any(((_, mark)) => mark == :open) { return "Tap the ringed edge until it’s clear." }
+  var parts = List<Text>()
+  if Survey(sheet, @party).pieces().any(piece => piece.squares == @squares) {
+    parts.push("Tap the middle of one of them to finish the piece.")
+  } else {
+    if not @edges_to_get(:cut).is_empty() { parts.push("Cut along the flashing lines.") }
+    if not @edges_to_get(:iced).is_empty() {
+      parts.push("Drag through the flashing squares to ice them together.")
+    }
+  }
+
+  if @carries_over(sheet) { parts.push("A number will carry that to another plan.") }
+  parts.join(" ")
+}
+
 // Whether following the hint would settle an edge on another plan too.
-pub fn Hint.carries_over(self, sheet: Sheet) -> Bool {
+fn Hint.carries_over(self, sheet: Sheet) -> Bool {
   var followed = copy sheet
   follow_hint(edit followed, self)
   Party.all.any(

@@ -35,7 +35,10 @@ pub fn toggle(edit sheet: Sheet, party: Party, edge: Int, mark: Mark) {
 
 // A solved sheet needs only its cuts. This ices the rest, for show.
 pub fn fully_iced(take sheet: Sheet) -> Sheet {
-  for party in Party.all { mark_along(edit sheet, party, Survey(sheet, party).edges_marked(:open), :iced) }
+  for party in Party.all {
+    mark_along(edit sheet, party, Survey(sheet, party).edges_marked(:open), :iced)
+  }
+
   sheet
 }
 

@@ -5,6 +5,9 @@
 .top { fill: var(--sponge); stroke: var(--sponge) }
 
 .icing path { stroke-width: 30; stroke-linejoin: round }
+/* The seams keep the squares countable under the icing. */
+.icing .seams { fill: none; stroke: var(--flavor); stroke-width: 2.5; stroke-dasharray: 0 18 64 18; opacity: 0.55 }
+.finished .seams { stroke: var(--flavor-pale) }
 .rim { fill: var(--flavor); stroke: var(--flavor) }
 .glaze { fill: var(--flavor-pale); stroke: var(--flavor-pale) }
 .finished .rim { fill: var(--flavor-deep); stroke: var(--flavor-deep) }

@@ -22,6 +22,7 @@ pub view Icing(cake: Cake, edges: [Int], is_finished: Bool = false) {
   <g class="icing" class.finished={is_finished}>
     <path class="rim" d={outline} transform="translate(0 4)"/>
     <path class="glaze" d={outline}/>
+    <path class="seams" d={edges_path(cake, edges)}/>
   </g>
 }
 

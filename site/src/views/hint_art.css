@@ -1,4 +1,4 @@
-.shade { fill: var(--chocolate); opacity: 0.16 }
+.shade { fill: #fffdf9; opacity: 0.45 }
 
 .to-ice { fill: var(--flavor); stroke: var(--flavor); stroke-width: 30; stroke-linejoin: round; opacity: 0.6 }
 .to-cut { fill: none; stroke: var(--flavor-deep); stroke-width: 11; stroke-linecap: round }

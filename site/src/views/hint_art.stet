@@ -2,16 +2,11 @@
 import ../play/hint { Hint }
 import ../play/spot { edge_spot }
 import ../rules/cake { Cake }
-import ../rules/marks { Mark }
 import ../rules/sheet { Sheet }
 import ./art { Cherries, Icing, Sponge }
 import ./paths { all_squares, edges_path, frame, icing_path, squares_path, x_of, y_of }
 
-fn edges_to_get(hint: Hint, wanted: Mark) -> List<Int> {
-  hint.marks.filter_map(((edge, mark)) => if mark == wanted { edge } else { none })
-}
-
-// The rest of the cake is shaded, and the marks to make are sketched in.
+// The rest of the cake is faded, and the marks to make are sketched in.
 pub view HintArt(cake: Cake, hint: Hint) {
   lit = hint.squares + hint.marks.flat_map(((edge, mark)) => if mark == :cut {
     []
@@ -24,9 +19,9 @@ pub view HintArt(cake: Cake, hint: Hint) {
     d={squares_path(cake, all_squares(cake).filter(square => not lit.has(square)))}
   />
   <g class="sketch">
-    <path class="to-ice" d={icing_path(cake, edges_to_get(hint, :iced))}/>
-    <path class="to-cut" d={edges_path(cake, edges_to_get(hint, :cut))}/>
-    for edge in edges_to_get(hint, :open) {
+    <path class="to-ice" d={icing_path(cake, hint.edges_to_get(:iced))}/>
+    <path class="to-cut" d={edges_path(cake, hint.edges_to_get(:cut))}/>
+    for edge in hint.edges_to_get(:open) {
       <circle
         class="to-clear"
         cx={x_of(edge_spot(cake, edge))}
@@ -41,27 +36,12 @@ pub view HintWords(sheet: Sheet, hint: Hint) {
   <div class="hint party-{hint.party.name}">
     <div>
       <p><strong>"Party of {hint.party.word}."</strong> " {hint.sentence}"</p>
-      <p class="how">{how_to_follow(hint, sheet)}</p>
+      <p class="how">{hint.how_to_follow(sheet)}</p>
     </div>
     <div class="shapes">
       for i, shape in hint.shapes key i { <Shape cake={sheet.cake} squares={shape}/> }
     </div>
   </div>
-}
-
-fn how_to_follow(hint: Hint, sheet: Sheet) -> Text {
-  var parts = List<Text>()
-  if not edges_to_get(hint, :open).is_empty() { parts.push("Rub out the mark in the red ring.") }
-  if not edges_to_get(hint, :cut).is_empty() {
-    parts.push("Drag along the flashing line to cut it.")
-  }
-
-  if not edges_to_get(hint, :iced).is_empty() {
-    parts.push("Drag through the flashing squares to ice them together.")
-  }
-
-  if hint.carries_over(sheet) { parts.push("A number will carry that to another plan.") }
-  parts.join(" ")
 }
 
 view Shape(cake: Cake, squares: [Int]) {

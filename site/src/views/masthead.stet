@@ -9,7 +9,9 @@ pub view Masthead() {
   <header class="masthead">
     <h1><img src="cherry.svg" alt=""/>"More Guests for Cake"</h1>
     <p class="dish">
-      <strong>{game.dish.name}</strong> <span class="badge">{game.dish.level.label}</span>
+      <strong>{game.dish.name}</strong> <span class="badge level-{game.dish.level.name}">
+        {game.dish.level.label}
+      </span>
     </p>
     <button on.click={@is_choosing = true}>
       <Icon name={icons.cake_slice}/><span>"Cakes"</span>

@@ -1,7 +1,7 @@
 .menu { width: min(58rem, 100vw - 1.5rem); max-width: none }
 
 header { display: flex; align-items: center; gap: 1rem }
-header h2 { margin: 0 }
+header h2 { flex: none; margin: 0 }
 header p { flex: 1; margin: 0; color: var(--muted-foreground) }
 
 .dishes {
@@ -22,7 +22,7 @@ header p { flex: 1; margin: 0; color: var(--muted-foreground) }
   padding: 0.6rem 0.25rem;
   border: 2px solid transparent;
   border-radius: 14px;
-  background: color-mix(in srgb, var(--flavor) 16%, var(--paper));
+  background: color-mix(in srgb, var(--flavor) 12%, var(--paper));
   color: var(--ink);
   text-align: center;
   text-decoration: none;
@@ -33,7 +33,3 @@ header p { flex: 1; margin: 0; color: var(--muted-foreground) }
 .dishes strong { font-size: 0.9rem }
 .dishes small { color: var(--ink) }
 .served { font-weight: 700 }
-
-.level-lesson, .level-gentle { --flavor: #86cd8f }
-.level-tricky { --flavor: #f78fae }
-.level-devious { --flavor: #a69cf2 }

@@ -3,7 +3,7 @@ import icons { Icon }
 import widgets/dialog
 import ../bakery/menu { Dish, menu }
 import ../state/game
-import ./art { Cherries, Sponge }
+import ./art { Cherries, Icing, Sponge }
 import ./paths { all_squares, frame }
 
 pub view MenuDialog(on.close) {
@@ -25,6 +25,7 @@ pub view MenuDialog(on.close) {
 
 view DishLink(dish: Dish, on.choose) {
   live cake = dish.cake()
+  live is_served = game.progress.served.has(dish.id)
   live is_open = dish.id == game.dish.id
 
   <li>
@@ -37,12 +38,17 @@ view DishLink(dish: Dish, on.choose) {
     >
       <svg viewBox={frame(@cake)} aria-hidden="true">
         <Sponge cake={@cake} squares={all_squares(@cake)}/>
+        <Icing
+          cake={@cake}
+          edges={@cake.edges_within(all_squares(@cake))}
+          is_finished={@is_served}
+        />
         <Cherries cake={@cake} squares={all_squares(@cake)}/>
       </svg>
       <strong>{dish.name}</strong>
       <small>
         {dish.level.label}
-        if game.progress.served.has(dish.id) {
+        if @is_served {
           <span class="served">" · Served"</span>
         } else if game.progress.marks.has(dish.id) {
           " · Started"

@@ -53,7 +53,12 @@ pub view Serving(feast: Feast) {
         <p class="kicker">"{game.dish.name} is served"</p>
         <h2 aria-live="polite">{announcement(@party)}</h2>
       </header>
-      <PartyTabs id="serving" sheet={fully_iced(game.sheet)} selected={@party} on.select={pick(value)}/>
+      <PartyTabs
+        id="serving"
+        sheet={fully_iced(game.sheet)}
+        selected={@party}
+        on.select={pick(value)}
+      />
       <ul class="guest-list">
         for seat, piece in @pieces key seat {
           <li>
