@@ -1,11 +1,11 @@
-// These play the Little Loaf.
+// Most of these play the Little Loaf.
 //
 //     o o2o o
 //     2   2 1
 //     o1o2o1o
 //       3   2
 //     o .0%1o
-import test_tabs { css, open_blank_tab, open_tab }
+import test_tabs { BrowserTab, css, open_blank_tab, open_tab }
 import ./player { advice, board, carried_cuts, drag, footer, hold, icing, own_cuts, point, tap }
 
 with test_tabs
@@ -136,4 +136,27 @@ test "a finger's stroke is kept when it lifts, and dropped if it's interrupted" 
 
   if ending == "cancel" { tab.cancel_touch() } else { tab.finger_up() }
   expect own_cuts(tab, "three") == if ending == "lift" { "M100 0v100" } else { "" }
+}
+
+// Positions are in half squares here, as the middles of edges.
+fn cut_edges(tab: BrowserTab, party: Str, edges: [(Int, Int)]) {
+  for (x, y) in edges { tap(tab, party, (F64(x) / 2.0, F64(y) / 2.0)) }
+}
+
+test "three fair plans aren't served while a number is short, and cuts alone can then solve the cake" {
+  set_time_limit(2m)
+  tab = open_tab("/?cake=cupcake")
+  cut_edges(tab, "four", [(3, 2), (4, 3), (3, 4), (6, 3), (5, 4), (2, 5), (4, 5), (5, 6)])
+  cut_edges(tab, "six", [
+    (3, 2), (5, 2), (1, 4), (4, 3), (3, 4), (6, 3), (4, 5), (3, 6), (6, 5), (5, 6),
+  ])
+  cut_edges(tab, "three", [(4, 1), (4, 3), (3, 4), (5, 4), (2, 5), (6, 5)])
+  expect advice(tab).starts_with("All three plans are fair, but")
+  expect tab.attribute(css("#board-six .short"), "cx") == "250"
+  expect tab.attribute(css("#board-six .short"), "cy") == "100"
+
+  for _ in 0..6 { tab.click("Undo") }
+  expect tab.count(css(".short")) == 0
+  cut_edges(tab, "three", [(5, 2), (1, 4), (4, 3), (3, 4), (4, 5), (5, 6)])
+  expect advice(tab) == "All three plans are fair. Time for cake!"
 }

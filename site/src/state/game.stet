@@ -4,7 +4,7 @@ import storage
 import extra/undo
 import ../bakery/menu { Dish, house_dish, menu }
 import ../play/progress { Progress }
-import ../rules/judge { judge }
+import ../rules/judge { fair_plan, judge, unmet_numbers }
 import ../rules/party { Party }
 import ../rules/sheet { Sheet }
 
@@ -23,6 +23,10 @@ live saved = storage.slot("cake-progress", Progress {}, on.outside_change: catch
 
 pub live progress = @saved.value
 pub live feast = judge(@sheet)
+
+// If the plans are all fair, these numbers are what still keeps the cake from being served.
+pub live short_numbers = if Party.all.all(each => fair_plan(@sheet, each) is not none) { unmet_numbers(@sheet) } else { [] }
+
 pub live can_undo = @history.can_undo()
 pub live can_redo = @history.can_redo()
 

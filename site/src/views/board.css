@@ -19,6 +19,7 @@ svg :global(*) { pointer-events: none }
 .pointed-square { fill: var(--flavor-deep); opacity: 0.14 }
 
 .trouble { fill: none; stroke: #e0231c; stroke-width: 9; opacity: 0.4 }
+.short { fill: none; stroke: #e0231c; stroke-width: 7 }
 .ready { fill: none; stroke: var(--flavor-deep); stroke-width: 5; stroke-dasharray: 10 10 }
 
 @media (prefers-reduced-motion: no-preference) {

@@ -1,14 +1,15 @@
 // The cake as one party's plan has it, ready to be marked.
 import ../play/gesture { Point, spot_near }
-import ../play/spot { Spot, edge_at, square_at }
+import ../play/spot { Spot, edge_at, edge_spot, square_at }
 import ../rules/cake { Cake }
 import ../rules/sheet { Sheet }
 import ../rules/survey { Survey }
+import ../state/game
 import ../state/hand
 import ../state/hints
 import ./hint_art { HintArt }
 import ./paths {
-  edges_path, frame, frame_height, frame_width, hatching_path, margin, square_size, squares_path,
+  edges_path, frame, frame_height, frame_width, hatching_path, margin, square_size, squares_path, x_of, y_of,
 }
 import ./plan_art { Numbers, PlanArt }
 
@@ -57,13 +58,16 @@ fn point_of(event: PointerEvent, cake: Cake) -> Point {
   }
 }
 
-// A piece that's ready to be finished is outlined, and whatever can't be fair is hatched.
+// A piece that's ready to be finished is outlined, and whatever can't be right is marked in red.
 view Notices(cake: Cake, survey: Survey) {
   for piece in survey.unfinished_pieces() key piece.squares[0] {
     <path class="ready" d={edges_path(cake, piece.border)}/>
   }
   for i, trouble in survey.troubles() key i {
     <path class="trouble" d={hatching_path(cake, trouble.group.squares)}/>
+  }
+  for edge in game.short_numbers {
+    <circle class="short" cx={x_of(edge_spot(cake, edge))} cy={y_of(edge_spot(cake, edge))} r="30"/>
   }
 }
 

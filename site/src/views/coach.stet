@@ -11,6 +11,8 @@ pub view Coach() {
         <p>"All three plans are fair. Time for cake!"</p>
       } else if game.remark is some(remark) {
         <p>{remark}</p>
+      } else if not game.short_numbers.is_empty() and hints.current is none {
+        <p>"All three plans are fair, but they don’t make enough cuts where a number is ringed."</p>
       } else if hints.current is some(hint) {
         <HintWords sheet={game.sheet} hint={hint}/>
       } else {
