@@ -1,5 +1,8 @@
 import site
+import widgets/shortcuts
+import ./play/words { describe_spot }
 import ./rules/party { Party }
+import ./state/commands { commands, run }
 import ./state/game
 import ./state/hand
 import ./views/coach { Coach }
@@ -22,7 +25,12 @@ task lay_table {
 }
 
 view Page() {
-  <div class="page" on.keydown.escape={hand.cancel()}>
+  var listener = shortcuts.Listener()
+
+  <div
+    class="page"
+    on.keydown={if @listener.press(event, commands) is some(action) { run(action) }}
+  >
     <Masthead/>
     if @is_table_laid and game.feast is some(feast) {
       <Serving key={game.dish.id} feast={feast}/>
@@ -31,6 +39,9 @@ view Page() {
         for party in Party.all { <PartyCard sheet={hand.draft} party={party}/> }
       </main>
       <Coach/>
+      <p id="cursor-words" class="sr-only" aria-live="polite">
+        if hand.pointed is some(spot) { {describe_spot(game.sheet, hand.pointed_party, spot)} }
+      </p>
     }
   </div>
 }

@@ -28,6 +28,20 @@ pub fn edge_at(cake: Cake, spot: Spot) -> Int? {
   none
 }
 
+// The next square or edge in a direction, past any corners and holes.
+pub fn next_spot(cake: Cake, from: Spot, x: Int, y: Int) -> Spot? {
+  for distance in 1..2 * max(cake.columns(), cake.rows()) {
+    spot = from.moved(distance * x, distance * y)
+    if is_on_cake(cake, spot) { return spot }
+  }
+
+  none
+}
+
+pub fn is_on_cake(cake: Cake, spot: Spot) -> Bool {
+  square_at(cake, spot) is not none or edge_at(cake, spot) is not none
+}
+
 pub fn Spot.moved(self, x: Int, y: Int) -> Spot { Spot { x: @x + x, y: @y + y } }
 
 pub fn Spot.halfway_to(self, other: Spot) -> Spot {

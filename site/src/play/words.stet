@@ -1,9 +1,10 @@
 // The sentences that the page says about a plan.
-import ../rules/cake { Portion }
+import ../rules/cake { Portion, Square }
 import ../rules/marks { Mark }
 import ../rules/party { Party }
 import ../rules/sheet { Sheet }
 import ../rules/survey { Trouble }
+import ./spot { Spot, edge_at, square_at }
 
 pub fn describe_portion(portion: Portion) -> Text {
   squares = portion.squares.with_noun("square", "squares")
@@ -47,3 +48,19 @@ pub fn why_carried(sheet: Sheet, party: Party, edge: Int) -> Text {
     "You cut this {number} for {others}, so it can’t be cut here too."
   }
 }
+
+// What a screen reader says of the cursor.
+pub fn describe_spot(sheet: Sheet, party: Party, spot: Spot) -> Text {
+  if square_at(sheet.cake, spot) is some(at) {
+    square = sheet.cake.squares[at]
+    return "Row {address(square)}: {square.cherries.with_noun("cherry", "cherries")}."
+  }
+
+  at = edge_at(sheet.cake, spot) else return ""
+  edge = sheet.cake.edges[at]
+  side = if spot.x % 2 == 0 { "right of" } else { "below" }
+  number = if edge.number is some(cuts) { "number {cuts}" } else { "no number" }
+  "Edge {side} row {address(sheet.cake.squares[edge.first])}: {number}, {sheet.shown(party, at).name}."
+}
+
+fn address(square: Square) -> Text { "{square.row + 1}, column {square.column + 1}" }

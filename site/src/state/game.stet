@@ -25,7 +25,11 @@ pub live progress = @saved.value
 pub live feast = judge(@sheet)
 
 // If the plans are all fair, these numbers are what still keeps the cake from being served.
-pub live short_numbers = if Party.all.all(each => fair_plan(@sheet, each) is not none) { unmet_numbers(@sheet) } else { [] }
+pub live short_numbers = if Party.all.all(each => fair_plan(@sheet, each) is not none) {
+  unmet_numbers(@sheet)
+} else {
+  []
+}
 
 pub live can_undo = @history.can_undo()
 pub live can_redo = @history.can_redo()

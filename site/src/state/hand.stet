@@ -1,7 +1,7 @@
 // What the player is pointing at or dragging over. A stroke is only a draft until it's let go.
 import ../play/gesture { Point, Stroke, spot_near }
 import ../play/moves { cycle, finish_piece, mark_along, toggle }
-import ../play/spot { Spot, edge_at, square_at }
+import ../play/spot { Spot, edge_at, is_on_cake, next_spot, square_at, square_spot }
 import ../play/words { why_carried }
 import ../rules/marks { Mark }
 import ../rules/party { Party }
@@ -12,6 +12,9 @@ data Drag { party: Party, pointer: Int, stroke: Stroke }
 
 // The same spot is shown on all three plans.
 pub var pointed: Spot? = none
+
+// The plan that the pointer or the keyboard's cursor is really on.
+pub var pointed_party = Party.three
 
 var drag: Drag? = none
 
@@ -43,7 +46,8 @@ pub fn press(party: Party, pointer: Int, point: Point) {
   @pointed = spot_near(game.sheet.cake, point)
 }
 
-pub fn move(pointer: Int, point: Point) {
+pub fn move(party: Party, pointer: Int, point: Point) {
+  @pointed_party = party
   @pointed = spot_near(game.sheet.cake, point)
   if edit @drag is some(held) and held.pointer == pointer { held.stroke.follow(point) }
 }
@@ -61,6 +65,19 @@ pub fn release(pointer: Int) {
 pub fn cancel() { @drag = none }
 
 pub fn leave() { @pointed = none }
+
+// The keyboard's cursor has come to a plan. It starts on the first square if it was nowhere.
+pub fn enter(party: Party) {
+  cake = game.sheet.cake
+  game.turn_to(party)
+  @pointed_party = party
+  if not (@pointed is some(spot) and is_on_cake(cake, spot)) { @pointed = square_spot(cake, 0) }
+}
+
+pub fn nudge(party: Party, x: Int, y: Int) {
+  enter(party)
+  if @pointed is some(spot) { @pointed = next_spot(game.sheet.cake, spot, x, y) else spot }
+}
 
 pub fn tap(party: Party, spot: Spot) {
   if square_at(game.sheet.cake, spot) is some(square) {

@@ -12,6 +12,9 @@ svg {
   -webkit-tap-highlight-color: transparent;
 }
 
+svg:focus { outline: none }
+svg:focus-visible { outline: 2px solid var(--flavor-deep); outline-offset: -2px }
+
 /* Shapes come and go under a finger, so the whole drawing takes its events. */
 svg :global(*) { pointer-events: none }
 

@@ -9,7 +9,8 @@ import ../state/hand
 import ../state/hints
 import ./hint_art { HintArt }
 import ./paths {
-  edges_path, frame, frame_height, frame_width, hatching_path, margin, square_size, squares_path, x_of, y_of,
+  edges_path, frame, frame_height, frame_width, hatching_path, margin, square_size, squares_path,
+  x_of, y_of,
 }
 import ./plan_art { Numbers, PlanArt }
 
@@ -26,18 +27,35 @@ pub view Board(sheet: Sheet, survey: Survey) {
     if event.button == other_button { hand.toggle_at(@party, spot_near(@cake, point), :iced) }
   }
 
+  fn press_key(event: KeyEvent) {
+    if event.alt or event.ctrl or event.meta { return }
+    match event.key {
+      "ArrowLeft" => hand.nudge(@party, -1, 0)
+      "ArrowRight" => hand.nudge(@party, 1, 0)
+      "ArrowUp" => hand.nudge(@party, 0, -1)
+      "ArrowDown" => hand.nudge(@party, 0, 1)
+      "Enter" | " " => if hand.pointed is some(spot) { hand.tap(@party, spot) }
+      else => return
+    }
+
+    event.prevent_default()
+  }
+
   <div class="board" style.--aspect={F64(frame_width(@cake)) / F64(frame_height(@cake))}>
     <svg
       id="board-{@party.name}"
       viewBox={frame(@cake)}
-      role="img"
+      role="application"
+      tabindex="0"
       aria-label="Plan for {@party.word}"
       on.pointerdown={press(event)}
-      on.pointermove={hand.move(event.id, point_of(event, @cake))}
+      on.pointermove={hand.move(@party, event.id, point_of(event, @cake))}
       on.pointerup={hand.release(event.id)}
       on.pointercancel={hand.cancel()}
       on.pointerleave={if not event.touch { hand.leave() }}
       on.contextmenu={event.prevent_default()}
+      on.focus={hand.enter(@party)}
+      on.keydown={press_key(event)}
     >
       <PlanArt sheet={sheet} survey={survey}/>
       <Notices cake={@cake} survey={survey}/>

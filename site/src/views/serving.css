@@ -1,4 +1,5 @@
 .serving { display: grid; grid-template-columns: minmax(0, 46rem) 26rem; align-items: center; justify-content: center; gap: 2rem }
+.serving:focus { outline: none }
 .stage { margin: 0; padding: 0 }
 
 .bill { display: grid; gap: 1rem; padding: 1.5rem; border-radius: 18px; background: var(--paper); box-shadow: var(--lift) }

@@ -38,7 +38,7 @@ pub view Serving(feast: Feast) {
     @course = :whole
   }
 
-  <main class="serving">
+  <main class="serving" tabindex="-1" autofocus>
     <tabs.Panel id="serving" class="stage">
       <TeaTable
         key={@party}
@@ -76,7 +76,7 @@ pub view Serving(feast: Feast) {
         <button class="ghost" on.click={game.start_over()}>
           <Icon name={icons.rotate_ccw}/>"Cut it again"
         </button>
-        <button class="primary" autofocus on.click={game.go_to_next()}>
+        <button class="primary" on.click={game.go_to_next()}>
           "Next cake"<Icon name={icons.arrow_right}/>
         </button>
       </footer>

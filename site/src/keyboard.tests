@@ -1,0 +1,55 @@
+import test_tabs { BrowserTab, css, open_tab, wait }
+import ./player { board, icing, own_cuts, solve_by_hints }
+
+with test_tabs
+
+fn press_all(tab: BrowserTab, keys: Str) {
+  for key in keys.split(' ') { tab.press(key) }
+}
+
+fn spoken(tab: BrowserTab) -> List<Text> { tab.texts(css("#cursor-words")) }
+
+test "the arrows go from square to edge to square, and Enter taps" {
+  tab = open_tab("/")
+  press_all(tab, "4 right")
+  expect tab.is_focused(board("four"))
+  expect spoken(tab) == ["Edge right of row 1, column 1: no number, open."]
+  press_all(tab, "enter down")
+  expect own_cuts(tab, "four") == "M100 0v100" and own_cuts(tab, "three") == ""
+  expect spoken(tab) == ["Edge right of row 2, column 1: number 1, open."]
+  press_all(tab, "right down")
+  expect spoken(tab) == ["Edge below row 2, column 2: number 3, cut."]
+  press_all(tab, "down down right right")
+  expect spoken(tab) == ["Row 3, column 3: 2 cherries."]
+}
+
+test "the cursor steps over a hole, and stays put from one plan to the next" {
+  tab = open_tab("/?cake=bundt")
+  press_all(tab, "3 down down down down right right right")
+  expect spoken(tab) == ["Row 3, column 4: 0 cherries."]
+  press_all(tab, "right 6 c")
+  expect own_cuts(tab, "six") == "M400 200v100" and own_cuts(tab, "three") == ""
+}
+
+test "letters mark an edge, and the usual keys undo and redo" {
+  tab = open_tab("/")
+  press_all(tab, "3 right i")
+  expect icing(tab, "three").starts_with("M26 26H174V74H26Z")
+  press_all(tab, "c")
+  expect own_cuts(tab, "three") == "M100 0v100"
+  press_all(tab, "c")
+  expect own_cuts(tab, "three") == ""
+  press_all(tab, "ctrl+z")
+  expect own_cuts(tab, "three") == "M100 0v100"
+  press_all(tab, "ctrl+shift+z")
+  expect own_cuts(tab, "three") == ""
+}
+
+test "keys don't mark a cake that's being served" {
+  tab = open_tab("/")
+  press_all(tab, "3 right")
+  solve_by_hints(tab)
+  press_all(tab, "c i c h")
+  wait(1s)
+  expect tab.is_visible("Little Loaf is served")
+}

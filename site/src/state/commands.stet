@@ -1,0 +1,37 @@
+// The keyboard's shortcuts. One list feeds both the keys and the help.
+import widgets/shortcuts { Command }
+import ../rules/marks { Mark }
+import ../rules/party { Party }
+import ./game
+import ./hand
+import ./hints
+
+pub type Action = mark(Mark) | turn_to(Party) | hint | undo | redo | call_off
+
+pub const commands: List<Command<Action>> = [
+  Command { id: :mark(:cut), label: "Cut the edge", keys: "c" },
+  Command { id: :mark(:iced), label: "Ice the edge", keys: "i" },
+  Command { id: :turn_to(:three), label: "Plan for three", keys: "3" },
+  Command { id: :turn_to(:four), label: "Plan for four", keys: "4" },
+  Command { id: :turn_to(:six), label: "Plan for six", keys: "6" },
+  Command { id: :hint, label: "Hint", keys: "h" },
+  Command { id: :undo, label: "Undo", keys: "mod+z" },
+  Command { id: :redo, label: "Redo", keys: "mod+shift+z" },
+  Command { id: :call_off, label: "Call off a drag", keys: "escape" },
+]
+
+pub fn run(action: Action) {
+  // A solved cake is out of sight, so only Undo may change it.
+  if game.feast is not none and action != :undo { return }
+  match action {
+    :mark(mark) => if hand.pointed is some(spot) { hand.toggle_at(hand.pointed_party, spot, mark) }
+    :turn_to(party) => {
+      game.turn_to(party)
+      Window.focus("board-{party.name}")
+    }
+    :hint => hints.advance()
+    :undo => game.step_back()
+    :redo => game.step_forward()
+    :call_off => hand.cancel()
+  }
+}
