@@ -5,7 +5,9 @@ import ./rules/party { Party }
 import ./state/commands { commands, run }
 import ./state/game
 import ./state/hand
+import ./state/hints
 import ./views/coach { Coach }
+import ./views/help { Premise }
 import ./views/masthead { Masthead }
 import ./views/party_card { PartyCard }
 import ./views/serving { Serving }
@@ -35,6 +37,7 @@ view Page() {
     if @is_table_laid and game.feast is some(feast) {
       <Serving key={game.dish.id} feast={feast}/>
     } else {
+      if hints.is_lesson { <Premise/> }
       <main class="plans">
         for party in Party.all { <PartyCard sheet={hand.draft} party={party}/> }
       </main>

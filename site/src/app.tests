@@ -13,3 +13,14 @@ test "each party is told its share of the same cake" {
   expect tab.count(css("{board} .cherry")) == 12
   expect tab.texts(css("{board} text")).join("") == "22211231201"
 }
+
+test "the lesson states the rules, and any cake can open the help" {
+  tab = open_tab("/")
+  expect tab.is_visible("A number")
+  tab.visit("/?cake=tray")
+  expect not tab.is_visible("A number")
+  tab.click("How to play")
+  expect tab.count(css(".example .number-badge.settled")) == 15
+  tab.press("escape")
+  expect tab.count(css("dialog")) == 0
+}

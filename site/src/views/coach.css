@@ -12,6 +12,13 @@
 .advice { flex: 1; min-width: 0 }
 .advice p { margin: 0; font-size: 1.05rem; line-height: 1.35 }
 .tools { display: flex; gap: 0.25rem }
-.controls { margin: 0; padding: 0; list-style: none; line-height: 1.4 }
-.controls li { margin: 0 }
 .hint-button { min-width: 5.75rem }
+
+.controls { display: flex; flex-wrap: wrap; gap: 0.4rem 1.25rem; margin: 0; padding: 0; list-style: none }
+.controls li { display: flex; flex: 1 1 11rem; align-items: center; gap: 0.6rem; max-width: 18rem; margin: 0; line-height: 1.3 }
+.controls svg { flex: none; width: 2.75rem; height: 2.75rem; fill: none; stroke-linecap: round; stroke-linejoin: round }
+.controls rect { fill: var(--sponge) }
+.lines { stroke: #c99b55; stroke-width: 1.5; stroke-dasharray: 0 4 }
+.knife { stroke: var(--chocolate); stroke-width: 3.5 }
+.icing { stroke: var(--flavor); stroke-width: 15 }
+.touch { fill: white; stroke: var(--flavor-deep); stroke-width: 3 }

@@ -43,8 +43,26 @@ pub view Coach() {
 
 pub view Controls() {
   <ul class="controls">
-    <li><strong>"Cut"</strong> " by dragging along the lines."</li>
-    <li><strong>"Ice"</strong> " squares together by dragging through them."</li>
-    <li><strong>"Tap"</strong> " an edge to cut, ice or clear it."</li>
+    <li>
+      <Swatch><path class="knife" d="M24 4V24H44"/></Swatch>
+      <span><strong>"Cut"</strong> " by dragging along the lines."</span>
+    </li>
+    <li>
+      <Swatch><path class="icing" d="M13 13H35V35"/></Swatch>
+      <span><strong>"Ice"</strong> " by dragging through squares."</span>
+    </li>
+    <li>
+      <Swatch><circle class="touch" cx="24" cy="13" r="6"/></Swatch>
+      <span><strong>"Tap"</strong> " an edge to cut, ice or clear it."</span>
+    </li>
   </ul>
+}
+
+// Four squares of cake, to show a gesture on.
+view Swatch(children: view()) {
+  <svg class="party-three" viewBox="0 0 48 48" aria-hidden="true">
+    <rect x="2" y="2" width="44" height="44" rx="6"/>
+    <path class="lines" d="M24 4V44M4 24H44"/>
+    children()
+  </svg>
 }

@@ -1,10 +1,12 @@
 // The title, the name of the cake, and the way to the others.
 import icons { Icon }
 import ../state/game
+import ./help { HelpDialog }
 import ./menu_dialog { MenuDialog }
 
 pub view Masthead() {
   var is_choosing = false
+  var is_reading = false
 
   <header class="masthead">
     <h1><img src="cherry.svg" alt=""/>"More Guests for Cake"</h1>
@@ -16,6 +18,8 @@ pub view Masthead() {
     <button on.click={@is_choosing = true}>
       <Icon name={icons.cake_slice}/><span>"Cakes"</span>
     </button>
+    <button on.click={@is_reading = true}><Icon name={icons.book_open}/><span>"How to play"</span></button>
   </header>
+  if @is_reading { <HelpDialog on.close={@is_reading = false}/> }
   if @is_choosing { <MenuDialog on.close={@is_choosing = false}/> }
 }

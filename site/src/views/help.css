@@ -1,0 +1,14 @@
+.premise { display: flex; flex-wrap: wrap; align-items: center; gap: 0.4rem 3rem; padding: 0.25rem 0.25rem 0.5rem }
+.premise p { flex: 1 1 22rem; margin: 0; font-size: 1.1rem; line-height: 1.4 }
+.premise p + p, .ring { display: flex; align-items: center; gap: 0.6rem }
+.premise svg, .ring svg { flex: none; width: 2.75rem; height: 2.75rem }
+
+.help { width: min(46rem, 100vw - 1.5rem); max-width: none; font-size: 0.95rem }
+.help header { display: flex; align-items: center; justify-content: space-between; margin: 0 }
+.help h3 { margin: 1.1rem 0 0.3rem; font-size: 1.05rem }
+.help p { max-width: none; margin: 0.5rem 0 }
+
+.example { display: grid; grid-template-columns: repeat(auto-fit, minmax(9rem, 1fr)); gap: 0.5rem }
+.example figure { margin: 0 }
+.example svg { display: block; width: 100% }
+.example figcaption { margin: 0; text-align: center }

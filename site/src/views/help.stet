@@ -1,0 +1,85 @@
+// The rules, with a small solved cake as an example.
+import icons { Icon }
+import widgets/dialog
+import widgets/shortcuts
+import ../rules/drawing { read_cake }
+import ../rules/party { Party }
+import ../rules/survey { Survey }
+import ../solver/solve { deduce }
+import ../state/commands { commands }
+import ./coach { Controls }
+import ./paths { frame }
+import ./plan_art { Badge, Numbers, PlanArt }
+
+const example = """
+  o0o . %
+  2 1
+  o o o o
+  1   3
+  o o . %
+  """
+
+// The rules in two sentences, for above the lesson.
+pub view Premise() {
+  <div class="premise">
+    <p>
+      <strong>"Three guests? Four? Six?"</strong>
+      " Plan to cut the same cake for each party, into connected pieces with equal squares and equal cherries."
+    </p>
+    <p>
+      <svg viewBox="-24 -24 48 48" aria-hidden="true"><Badge number={2} marks={[:open, :open, :open]}/></svg>
+      <span><strong>"A number"</strong> " says how many of the three plans cut along its edge, but not which ones."</span>
+    </p>
+  </div>
+}
+
+pub view HelpDialog(on.close) {
+  <dialog.Dialog class="help" aria-label="How to play" on.close={on.close()}>
+    <header>
+      <h2>"How to play"</h2>
+      <button class="ghost icon" aria-label="Close" on.click={on.close()}><Icon name={icons.x}/></button>
+    </header>
+    <p>
+      "Make three plans for one cake. In each, every guest gets one connected piece, with as many "
+      "squares and as many cherries as everyone else. A number says how many of the plans cut along "
+      "its edge. An edge without one could be anything."
+    </p>
+    <Example/>
+    <h3>"Marking a plan"</h3>
+    <Controls/>
+    <p>
+      "Icing says that two squares stay together. Once some squares make exactly one share, tap the "
+      "middle of one to finish the piece. The cake is served as soon as all the cuts are right."
+    </p>
+    <h3>"The plans are linked"</h3>
+    <p>
+      "When a number leaves no alternative, the mark is carried to the other plans for you. Cut a 1, "
+      "and it’s iced on both of the others. Ice a 2, and they both cut it, in a lighter brown."
+    </p>
+    <p class="ring">
+      <svg viewBox="-24 -24 48 48" aria-hidden="true"><Badge number={2} marks={[:cut, :open, :open]}/></svg>
+      "The ring has an arc for each plan: colored if it cuts, gray if it’s undecided, and gone if it’s iced."
+    </p>
+    <p>"Every cake has one solution, which you can reach without guessing."</p>
+    <details>
+      <summary>"With a keyboard"</summary>
+      <p>"On a plan, the arrows move between squares and edges, and Enter taps."</p>
+      <shortcuts.Sheet commands={commands}/>
+    </details>
+  </dialog.Dialog>
+}
+
+view Example() {
+  sheet = deduce(read_cake(example) else panic("the example should be a cake"), 0)
+  <div class="example">
+    for party in Party.all {
+      <figure class="party-{party.name}">
+        <svg viewBox={frame(sheet.cake)} aria-hidden="true">
+          <PlanArt sheet={sheet} survey={Survey(sheet, party)}/>
+          <Numbers sheet={sheet} party={party}/>
+        </svg>
+        <figcaption>"For {party.word}"</figcaption>
+      </figure>
+    }
+  </div>
+}
