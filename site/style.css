@@ -52,7 +52,7 @@ body {
 h1, h2, h3 { color: var(--ink); letter-spacing: 0 }
 
 .page {
-  --board-height: max(18rem, 100dvh - 25rem);
+  --board-height: max(18rem, 100dvh - 20rem);
 
   display: flex;
   flex-direction: column;
@@ -67,4 +67,10 @@ dialog { background: var(--paper); color: var(--ink) }
 dialog h2 { font: 700 1.5rem var(--font-heading) }
 :root:has(:modal) { overflow: hidden }
 
-.plans { display: grid; grid-template-columns: repeat(3, minmax(0, 1fr)); gap: 1rem }
+/* The lesson has its premise to make room for. */
+.page.lesson { --board-height: max(16rem, 100dvh - 25rem) }
+
+@media (width < 60rem) {
+  .page { --board-height: max(19rem, 100dvh - 29rem); gap: 0.5rem; max-width: 40rem; padding: 0.5rem }
+  .page.lesson { --board-height: max(13rem, 100dvh - 37rem) }
+}

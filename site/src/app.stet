@@ -1,15 +1,12 @@
 import site
 import widgets/shortcuts
-import ./play/words { describe_spot }
-import ./rules/party { Party }
 import ./state/commands { commands, run }
 import ./state/game
-import ./state/hand
 import ./state/hints
 import ./views/coach { Coach }
 import ./views/help { Premise }
 import ./views/masthead { Masthead }
-import ./views/party_card { PartyCard }
+import ./views/plans { Plans }
 import ./views/serving { Serving }
 
 const config = site.Config { base: "./" }
@@ -31,6 +28,7 @@ view Page() {
 
   <div
     class="page"
+    class.lesson={hints.is_lesson}
     on.keydown={if @listener.press(event, commands) is some(action) { run(action) }}
   >
     <Masthead/>
@@ -38,13 +36,8 @@ view Page() {
       <Serving key={game.dish.id} feast={feast}/>
     } else {
       if hints.is_lesson { <Premise/> }
-      <main class="plans">
-        for party in Party.all { <PartyCard sheet={hand.draft} party={party}/> }
-      </main>
+      <Plans/>
       <Coach/>
-      <p id="cursor-words" class="sr-only" aria-live="polite">
-        if hand.pointed is some(spot) { {describe_spot(game.sheet, hand.pointed_party, spot)} }
-      </p>
     }
   </div>
 }

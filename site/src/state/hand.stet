@@ -18,6 +18,8 @@ pub var pointed_party = Party.three
 
 var drag: Drag? = none
 
+pub live is_dragging = @drag is not none
+
 // The sheet as it would be if the stroke were let go now.
 pub live draft = with_stroke(game.sheet, @drag)
 

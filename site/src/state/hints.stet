@@ -2,6 +2,7 @@
 import ../play/hint { Hint, find_hint, follow_hint }
 import ../rules/sheet { Sheet }
 import ./game
+import ./hand
 
 data Asked { hint: Hint, sheet: Sheet }
 
@@ -27,6 +28,17 @@ task forget_lapsed {
   run while @asked is not none and @current is none
 
   @asked = none
+}
+
+// A narrow screen shows one plan at a time, so the lesson turns to the one that it's talking about.
+// It waits a moment, for the player to see what their move did.
+task lead_lesson {
+  run while @is_lesson
+  restart on game.sheet
+
+  if not game.sheet.is_blank() { await sleep(700ms) }
+  await until not hand.is_dragging
+  if @current is some(hint) { game.turn_to(hint.party) }
 }
 
 // The first press shows a hint, and the second makes its marks.

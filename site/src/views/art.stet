@@ -33,7 +33,7 @@ pub view Cuts(cake: Cake, edges: [Int], is_carried: Bool = false) {
 pub view Cherries(cake: Cake, squares: [Int]) {
   for square in squares {
     spot = square_spot(cake, square)
-    <g transform="translate({x_of(spot)} {y_of(spot)})">
+    <g transform="translate({x_of(spot)} {y_of(spot)}) scale(0.92)">
       match cake.squares[square].cherries {
         0 => {}
         1 => {

@@ -22,3 +22,12 @@
 .knife { stroke: var(--chocolate); stroke-width: 3.5 }
 .icing { stroke: var(--flavor); stroke-width: 15 }
 .touch { fill: white; stroke: var(--flavor-deep); stroke-width: 3 }
+
+@media (width < 60rem) {
+  .coach { flex-direction: column-reverse; align-items: stretch; padding: 0.5rem 0.75rem 0.75rem }
+  .tools { justify-content: space-between; gap: 0 }
+  .tools .ghost { padding-inline: 0.5rem }
+  .advice p { font-size: 0.95rem }
+  .controls { gap: 0.15rem 1rem }
+  .controls svg { width: 1.6rem; height: 1.6rem }
+}

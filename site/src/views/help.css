@@ -11,4 +11,11 @@
 .example { display: grid; grid-template-columns: repeat(auto-fit, minmax(9rem, 1fr)); gap: 0.5rem }
 .example figure { margin: 0 }
 .example svg { display: block; width: 100% }
+.example svg :global(.number-badge.settled) { scale: 1.1 }
 .example figcaption { margin: 0; text-align: center }
+
+@media (width < 60rem) {
+  .premise { gap: 0.15rem; padding: 0 0.25rem }
+  .premise p { font-size: 0.875rem; line-height: 1.3 }
+  .premise svg { display: none }
+}

@@ -27,8 +27,13 @@ pub view Premise() {
       " Plan to cut the same cake for each party, into connected pieces with equal squares and equal cherries."
     </p>
     <p>
-      <svg viewBox="-24 -24 48 48" aria-hidden="true"><Badge number={2} marks={[:open, :open, :open]}/></svg>
-      <span><strong>"A number"</strong> " says how many of the three plans cut along its edge, but not which ones."</span>
+      <svg viewBox="-24 -24 48 48" aria-hidden="true">
+        <Badge number={2} marks={[:open, :open, :open]}/>
+      </svg>
+      <span>
+        <strong>"A number"</strong>
+        " says how many of the three plans cut along its edge, but not which. Squares that are iced together stay in one piece."
+      </span>
     </p>
   </div>
 }
@@ -37,7 +42,9 @@ pub view HelpDialog(on.close) {
   <dialog.Dialog class="help" aria-label="How to play" on.close={on.close()}>
     <header>
       <h2>"How to play"</h2>
-      <button class="ghost icon" aria-label="Close" on.click={on.close()}><Icon name={icons.x}/></button>
+      <button class="ghost icon" aria-label="Close" on.click={on.close()}>
+        <Icon name={icons.x}/>
+      </button>
     </header>
     <p>
       "Make three plans for one cake. In each, every guest gets one connected piece, with as many "
@@ -57,7 +64,9 @@ pub view HelpDialog(on.close) {
       "and it’s iced on both of the others. Ice a 2, and they both cut it, in a lighter brown."
     </p>
     <p class="ring">
-      <svg viewBox="-24 -24 48 48" aria-hidden="true"><Badge number={2} marks={[:cut, :open, :open]}/></svg>
+      <svg viewBox="-24 -24 48 48" aria-hidden="true">
+        <Badge number={2} marks={[:cut, :open, :open]}/>
+      </svg>
       "The ring has an arc for each plan: colored if it cuts, gray if it’s undecided, and gone if it’s iced."
     </p>
     <p>"Every cake has one solution, which you can reach without guessing."</p>
@@ -71,6 +80,7 @@ pub view HelpDialog(on.close) {
 
 view Example() {
   sheet = deduce(read_cake(example) else panic("the example should be a cake"), 0)
+
   <div class="example">
     for party in Party.all {
       <figure class="party-{party.name}">

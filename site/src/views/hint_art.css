@@ -1,4 +1,4 @@
-.shade { fill: #fffdf9; opacity: 0.45 }
+.shade { fill: #fffdf9; stroke: #fffdf9; stroke-width: 12; stroke-linejoin: round; opacity: 0.45 }
 
 .to-ice { fill: var(--flavor); stroke: var(--flavor); stroke-width: 30; stroke-linejoin: round; opacity: 0.6 }
 .to-cut { fill: none; stroke: var(--flavor-deep); stroke-width: 11; stroke-linecap: round }
@@ -20,3 +20,7 @@
 
 .shapes { display: flex; max-width: 100%; overflow-x: auto }
 .shapes svg { flex: none; height: 4.25rem }
+
+@media (width < 60rem) {
+  .hint p { font-size: 0.95rem }
+}

@@ -8,3 +8,14 @@ h1 img { width: 1.2em; height: 1.2em }
 .badge { background: var(--awning); color: var(--ink) }
 
 button { background: var(--paper); box-shadow: var(--lift); color: var(--ink) }
+
+@media (width < 60rem) {
+  .masthead { display: grid; grid-template-columns: 1fr auto auto; gap: 0 0.4rem }
+  h1 { gap: 0.25rem; font-size: 1.25rem }
+  .dish { grid-area: 2 / 1; margin-left: 1.75rem }
+  .dish strong { font-size: 1rem }
+  button { grid-row: span 2 }
+
+  /* The label is still there for a screen reader. */
+  button span { position: absolute; width: 1px; height: 1px; overflow: hidden; clip-path: inset(50%) }
+}

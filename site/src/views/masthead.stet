@@ -18,7 +18,9 @@ pub view Masthead() {
     <button on.click={@is_choosing = true}>
       <Icon name={icons.cake_slice}/><span>"Cakes"</span>
     </button>
-    <button on.click={@is_reading = true}><Icon name={icons.book_open}/><span>"How to play"</span></button>
+    <button on.click={@is_reading = true}>
+      <Icon name={icons.book_open}/><span>"How to play"</span>
+    </button>
   </header>
   if @is_reading { <HelpDialog on.close={@is_reading = false}/> }
   if @is_choosing { <MenuDialog on.close={@is_choosing = false}/> }

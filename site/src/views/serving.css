@@ -13,3 +13,10 @@ h2 { margin: 0; font: 700 1.55rem / 1.25 var(--font-heading) }
 .guest-list span { margin-left: auto }
 
 footer { display: flex; justify-content: space-between }
+
+@media (width < 60rem) {
+  .serving { --miniature-height: 3.75rem; grid-template-columns: minmax(0, 1fr); gap: 0.25rem }
+  .bill { gap: 0.75rem; padding: 1rem }
+  h2 { font-size: 1.3rem }
+  .guest-list { order: 1; min-height: 0 }
+}

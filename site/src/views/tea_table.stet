@@ -129,5 +129,5 @@ fn on_plate(party: Party, seat: Int, helpings: [Helping], cake: Cake) -> (F64, F
   var widest = 1.0
   for helping in helpings { widest = max(widest, helping.radius) }
   (x, y) = toward_seat(party, seat, plate_distance(party))
-  (x, y, min(stand_scale(cake), 0.92 * plate_radius(party) / (widest * F64(square_size))))
+  (x, y, min(stand_scale(cake), 0.85 * plate_radius(party) / (widest * F64(square_size))))
 }

@@ -1,0 +1,48 @@
+import test_tabs { BrowserTab, css, open_tab, wait }
+import ./player { board, carried_cuts, drag, solve_by_hints, tap }
+
+with test_tabs
+
+fn open_phone(address: Str) -> BrowserTab {
+  tab = open_tab(address)
+  tab.resize(360, 740)
+  tab
+}
+
+fn plans_on_show(tab: BrowserTab) -> List<Text> {
+  ["three", "four", "six"].filter_map(party => if tab.is_visible(board(party)) {
+    Text(party)
+  } else {
+    none
+  })
+}
+
+test "a phone shows one plan at a time, and marks are carried to the hidden ones" {
+  tab = open_phone("/?cake=cupcake")
+  expect plans_on_show(tab) == ["three"]
+  drag(tab, "three", [(2.5, 0.5), (2.5, 1.5)])
+  tab.click("For six")
+  expect plans_on_show(tab) == ["six"] and carried_cuts(tab, "six") == "M200 100h100"
+}
+
+test "the lesson turns to the plan that it's talking about" {
+  tab = open_phone("/")
+  expect plans_on_show(tab) == ["six"]
+  tap(tab, "six", (1.5, 2.5))
+  wait(1s)
+  expect plans_on_show(tab) == ["four"]
+}
+
+test "every screen fits a phone" {
+  tab = open_phone("/?cake=wedding")
+  expect not tab.overflows_horizontally(css("html"))
+  for opener in ["Cakes", "How to play"] {
+    tab.click(opener)
+    expect not tab.overflows_horizontally(css("dialog"))
+    tab.click("Close")
+  }
+
+  tab.visit("/?cake=cupcake")
+  solve_by_hints(tab)
+  expect tab.is_visible("Cupcake is served") and not tab.overflows_horizontally(css("html"))
+}

@@ -1,0 +1,31 @@
+// The three plans. They're side by side if there's room, and otherwise behind tabs.
+import widgets/tabs
+import ../play/words { describe_spot }
+import ../rules/party { Party }
+import ../state/game
+import ../state/hand
+import ./party_card { PartyCard }
+import ./party_tabs { PartyTabs }
+
+pub view Plans() {
+  <main>
+    <div class="switcher">
+      <PartyTabs
+        id="plans"
+        sheet={hand.draft}
+        selected={game.party}
+        on.select={game.turn_to(value)}
+      />
+    </div>
+    <tabs.Panel id="plans" class="plans" tabindex="-1">
+      for party in Party.all {
+        <div class="plan" class.current={party == game.party}>
+          <PartyCard sheet={hand.draft} party={party}/>
+        </div>
+      }
+    </tabs.Panel>
+    <p id="cursor-words" class="sr-only" aria-live="polite">
+      if hand.pointed is some(spot) { {describe_spot(game.sheet, hand.pointed_party, spot)} }
+    </p>
+  </main>
+}
