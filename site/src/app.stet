@@ -3,9 +3,11 @@ import widgets/shortcuts
 import ./state/commands { commands, run }
 import ./state/game
 import ./state/hints
+import ./state/kitchen
 import ./views/coach { Coach }
 import ./views/help { Premise }
 import ./views/masthead { Masthead }
+import ./views/oven { Oven }
 import ./views/plans { Plans }
 import ./views/serving { Serving }
 
@@ -32,7 +34,9 @@ view Page() {
     on.keydown={if @listener.press(event, commands) is some(action) { run(action) }}
   >
     <Masthead/>
-    if @is_table_laid and game.feast is some(feast) {
+    if kitchen.is_baking {
+      <Oven/>
+    } else if @is_table_laid and game.feast is some(feast) {
       <Serving key={game.dish.id} feast={feast}/>
     } else {
       if hints.is_lesson { <Premise/> }

@@ -1,5 +1,5 @@
 import test_tabs { css, open_tab, wait }
-import ./player { advice, own_cuts, tap }
+import ./player { advice, own_cuts, solve_by_hints, tap }
 
 with test_tabs
 
@@ -50,4 +50,32 @@ test "an address that names no cake gets the first one, and says so" {
   tab = open_tab("/?cake=trifle")
   expect tab.texts(css(".dish strong")) == ["Little Loaf"]
   expect advice(tab) == "That cake isn’t on the menu, so here’s another."
+}
+
+test "a fresh cake is baked, and its address gives a friend the same one" {
+  set_time_limit(2m)
+  tab = open_tab("/")
+  tab.click("Cakes")
+  tab.click("Bake a gentle cake")
+  expect tab.is_visible("Your cake is in the oven…")
+  wait(1s)
+  expect tab.texts(css(".dish .badge")) == ["Gentle"] and tab.count(css("#board-six text")) == 24
+
+  friend = open_tab(tab.address(), browser: "phone")
+  wait(1s)
+  expect friend.screen() == tab.screen()
+
+  first_address = tab.address()
+  solve_by_hints(tab)
+  tab.click("Next cake")
+  expect tab.address().contains("gentle-") and tab.address() != first_address
+}
+
+test "going back while a cake is in the oven leaves it there" {
+  tab = open_tab("/?cake=tray")
+  tab.click("Cakes")
+  tab.click("Bake a gentle cake")
+  tab.back()
+  wait(1s)
+  expect tab.texts(css(".dish strong")) == ["Tea Tray"] and tab.count(css(".party-card")) == 3
 }

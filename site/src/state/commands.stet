@@ -5,6 +5,7 @@ import ../rules/party { Party }
 import ./game
 import ./hand
 import ./hints
+import ./kitchen
 
 pub type Action = mark(Mark) | turn_to(Party) | hint | undo | redo | call_off
 
@@ -21,6 +22,8 @@ pub const commands: List<Command<Action>> = [
 ]
 
 pub fn run(action: Action) {
+  if kitchen.is_baking { return }
+
   // A solved cake is out of sight, so only Undo may change it.
   if game.feast is not none and action != :undo { return }
   match action {

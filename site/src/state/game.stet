@@ -1,8 +1,7 @@
 // The cake that's being worked on. Every change to its marks goes through `play`.
-import router
 import storage
 import extra/undo
-import ../bakery/menu { Dish, house_dish, menu }
+import ../bakery/menu { Dish, menu }
 import ../play/progress { Progress }
 import ../rules/judge { fair_plan, judge, unmet_numbers }
 import ../rules/party { Party }
@@ -34,23 +33,8 @@ pub live short_numbers = if Party.all.all(each => fair_plan(@sheet, each) is not
 pub live can_undo = @history.can_undo()
 pub live can_redo = @history.can_redo()
 
-// The address says which cake is open, so that Back and bookmarks work.
-task follow_address {
-  restart on router.query("cake")
-
-  wanted = router.query("cake") else {
-    router.replace(
-      "?cake={if @progress.last_opened.is_empty() { menu[0].id } else { @progress.last_opened }}"
-    )
-    return
-  }
-
-  found = house_dish(wanted)
-  open(found else menu[0])
-  if found is none { tell("That cake isn’t on the menu, so here’s another.") }
-}
-
-fn open(chosen: Dish) {
+pub fn open(chosen: Dish) {
+  if chosen.id != @dish.id { @party = :three }
   @dish = chosen
   @sheet = @progress.sheet_for(chosen.id, chosen.cake())
   @history.clear()
@@ -65,14 +49,6 @@ fn catch_up() {
   @sheet = latest
   @history.clear()
   @remark = none
-}
-
-// Opens the next house cake that hasn't been served, or failing that, just the next.
-pub fn go_to_next() {
-  var later = menu
-  later.rotate_left((menu.find_where(other => other.id == @dish.id) else -1) + 1)
-  next = later.first_where(other => not @progress.served.has(other.id)) else later[0]
-  router.push("?cake={next.id}")
 }
 
 pub fn turn_to(chosen: Party) { @party = chosen }

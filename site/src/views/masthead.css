@@ -4,6 +4,7 @@ h1 { display: flex; flex: 1; align-items: center; gap: 0.5rem; margin: 0; font-s
 h1 img { width: 1.2em; height: 1.2em }
 
 .dish { display: flex; align-items: center; gap: 0.5rem; margin: 0 0.75rem 0 0 }
+.dish.away { visibility: hidden }
 .dish strong { font: italic 600 1.25rem var(--font-heading) }
 .badge { background: var(--awning); color: var(--ink) }
 

@@ -1,6 +1,7 @@
 // The title, the name of the cake, and the way to the others.
 import icons { Icon }
 import ../state/game
+import ../state/kitchen
 import ./help { HelpDialog }
 import ./menu_dialog { MenuDialog }
 
@@ -10,7 +11,7 @@ pub view Masthead() {
 
   <header class="masthead">
     <h1><img src="cherry.svg" alt=""/>"More Guests for Cake"</h1>
-    <p class="dish">
+    <p class="dish" class.away={kitchen.is_baking}>
       <strong>{game.dish.name}</strong> <span class="badge level-{game.dish.level.name}">
         {game.dish.level.label}
       </span>

@@ -33,3 +33,7 @@ header p { flex: 1; margin: 0; color: var(--muted-foreground) }
 .dishes strong { font-size: 0.9rem }
 .dishes small { color: var(--ink) }
 .served { font-weight: 700 }
+
+.fresh { display: flex; flex-wrap: wrap; align-items: center; gap: 0.5rem; margin-top: 1rem }
+.fresh p { flex: 1 1 20rem; max-width: none; margin: 0 }
+.fresh button { background: var(--awning); color: var(--ink) }

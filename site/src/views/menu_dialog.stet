@@ -2,7 +2,9 @@
 import icons { Icon }
 import widgets/dialog
 import ../bakery/menu { Dish, menu }
+import ../bakery/orders { levels }
 import ../state/game
+import ../state/kitchen
 import ./art { Cherries, Icing, Sponge }
 import ./paths { all_squares, frame }
 
@@ -20,6 +22,23 @@ pub view MenuDialog(on.close) {
     <ul class="dishes">
       for dish in menu { <DishLink dish={dish} on.choose={on.close()}/> }
     </ul>
+    <div class="fresh">
+      <p>
+        <strong>"Or bake a fresh one."</strong> " Its address will give a friend the same cake."
+      </p>
+      for level in levels {
+        <button
+          class="level-{level.name}"
+          aria-label="Bake a {level.name} cake"
+          on.click={
+            kitchen.order_fresh(level)
+            on.close()
+          }
+        >
+          <Icon name={icons.chef_hat}/>{level.label}
+        </button>
+      }
+    </div>
   </dialog.Dialog>
 }
 

@@ -7,6 +7,7 @@ import ../play/words { describe_portion }
 import ../rules/judge { Feast }
 import ../rules/party { Party }
 import ../state/game
+import ../state/kitchen
 import ./guest { Guest, Portrait }
 import ./party_tabs { PartyTabs }
 import ./tea_table { Course, TeaTable }
@@ -76,7 +77,7 @@ pub view Serving(feast: Feast) {
         <button class="ghost" on.click={game.start_over()}>
           <Icon name={icons.rotate_ccw}/>"Cut it again"
         </button>
-        <button class="primary" on.click={game.go_to_next()}>
+        <button class="primary" on.click={kitchen.go_to_next()}>
           "Next cake"<Icon name={icons.arrow_right}/>
         </button>
       </footer>
