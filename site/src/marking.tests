@@ -5,7 +5,7 @@
 //     o1o2o1o
 //       3   2
 //     o .0%1o
-import test_tabs { BrowserTab, css, open_blank_tab, open_tab }
+import test_tabs { BrowserTab, css, open_blank_tab, open_tab, wait }
 import ./player { advice, board, carried_cuts, drag, footer, hold, icing, own_cuts, point, tap }
 
 with test_tabs
@@ -57,6 +57,8 @@ test "a carried mark can't be tapped away, and the page says where it came from"
   drag(tab, "four", [(0.5, 0.5), (0.5, 1.5)])
   tap(tab, "three", (0.5, 1.0))
   expect advice(tab) == "You iced this 2 for the party of four, so it has to be cut here."
+  wait(9s)
+  expect advice(tab).starts_with("Party of")
 }
 
 test "a tap on a whole share finishes it, and a guest is pleased" {

@@ -1,5 +1,5 @@
 import test_tabs { BrowserTab, css, open_tab, wait }
-import ./player { own_cuts, solve_by_hints }
+import ./player { hold, own_cuts, point, solve_by_hints }
 
 with test_tabs
 
@@ -56,4 +56,15 @@ test "a served cake can be cut again, and Undo brings the party back" {
   tab.click("Undo")
   wait(1s)
   expect tab.is_visible("Little Loaf is served")
+}
+
+test "a stroke that's cut short by the party's arrival leaves nothing behind" {
+  tab = open_tab("/")
+  while tab.is_enabled(css(".hint-button")) { tab.click(css(".hint-button")) }
+  hold(tab, "three", [(1.0, 0.0), (1.0, 1.0)])
+  wait(1s)
+  tab.pointer_up()
+  tab.click("Cut it again")
+  point(tab, "three", (1.0, 2.0))
+  expect own_cuts(tab, "three") == ""
 }

@@ -13,7 +13,8 @@ pub var sheet = Sheet(menu[0].cake())
 // The plan that was last touched.
 pub var party = Party.three
 
-// A sentence about what the player just tried, which lasts until the marks change.
+// A sentence about what the player just tried, which lasts until the marks change, or it has been
+// read.
 pub var remark: Text? = none
 
 var history = undo.History<Sheet>.new()
@@ -32,6 +33,14 @@ pub live short_numbers = if Party.all.all(each => fair_plan(@sheet, each) is not
 
 pub live can_undo = @history.can_undo()
 pub live can_redo = @history.can_redo()
+
+task fade_remark {
+  run while @remark is not none
+  restart on @remark
+
+  await sleep(8s)
+  @remark = none
+}
 
 pub fn open(chosen: Dish) {
   if chosen.id != @dish.id { @party = :three }

@@ -23,14 +23,6 @@ pub live is_dragging = @drag is not none
 // The sheet as it would be if the stroke were let go now.
 pub live draft = with_stroke(game.sheet, @drag)
 
-// A stroke doesn't carry on from one cake to the next.
-task let_go {
-  restart on game.dish.id
-
-  @drag = none
-  @pointed = none
-}
-
 fn with_stroke(take sheet: Sheet, held: read Drag?) -> Sheet {
   if held is some(stroking) { draw(edit sheet, stroking) }
   sheet

@@ -8,6 +8,14 @@ import ./party_card { PartyCard }
 import ./party_tabs { PartyTabs }
 
 pub view Plans() {
+  // A board that goes away under the pointer never hears it lift, so each showing starts afresh.
+  task let_go {
+    restart on game.dish.id
+
+    hand.cancel()
+    hand.leave()
+  }
+
   <main>
     <div class="switcher">
       <PartyTabs
