@@ -24,3 +24,8 @@ test "the lesson states the rules, and any cake can open the help" {
   tab.press("escape")
   expect tab.count(css("dialog")) == 0
 }
+
+test "random clicks and keys don't break the page" {
+  set_time_limit(3m)
+  open_tab(each("/", "/?cake=cupcake")).run_random_steps(40)
+}

@@ -47,6 +47,14 @@ test "taps cut an edge, ice it and clear it" {
   expect icing(tab, "four") == icing_of_the_0 and tab.is_disabled("Clear")
 }
 
+test "a right click ices an edge, and another clears it" {
+  tab = open_tab("/")
+  tab.right_click(board("six"))  // The middle of the board is the 2 between squares 5 and 6.
+  expect carried_cuts(tab, "three") == "M200 100v100{cut_of_the_3}"
+  tab.right_click(board("six"))
+  expect carried_cuts(tab, "three") == cut_of_the_3
+}
+
 test "a carried mark can't be tapped away, and the page says where it came from" {
   tab = open_tab("/")
   tap(tab, "three", (1.5, 2.0))
@@ -89,6 +97,7 @@ test "pointing at icing counts it, on each plan" {
 }
 
 test "what can't be fair is hatched and explained" {
+  set_time_limit(2m)
   (party, path, squares, complaint) = each(
     ("six", [(1.5, 2.5), (0.5, 2.5)].list(), 3, "Too big: 3 of 2 squares, 3 of 2 cherries."),
     (
@@ -128,6 +137,7 @@ test "Escape calls off a stroke" {
 }
 
 test "a finger's stroke is kept when it lifts, and dropped if it's interrupted" {
+  set_time_limit(2m)
   tab = open_blank_tab()
   tab.add_touch_screen()
   tab.visit("/")

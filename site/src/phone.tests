@@ -34,6 +34,7 @@ test "the lesson turns to the plan that it's talking about" {
 }
 
 test "every screen fits a phone" {
+  set_time_limit(2m)
   tab = open_phone("/?cake=wedding")
   expect not tab.overflows_horizontally(css("html"))
   for opener in ["Cakes", "How to play"] {

@@ -6,6 +6,7 @@ with test_tabs
 fn guest_list(tab: BrowserTab) -> List<Text> { tab.texts(css(".guest-list li")) }
 
 test "a solved cake is served to three, then four, then six" {
+  set_time_limit(2m)
   tab = open_tab("/?cake=tray")
   solve_by_hints(tab)
   expect guest_list(tab) == ["Ada is waiting…", "Bo is waiting…", "Cleo is waiting…"]

@@ -55,8 +55,9 @@ pub view HelpDialog(on.close) {
     <h3>"Marking a plan"</h3>
     <Controls/>
     <p>
-      "Icing says that two squares stay together. Once some squares make exactly one share, tap the "
-      "middle of one to finish the piece. The cake is served as soon as all the cuts are right."
+      "Icing says that two squares stay together, and a right click on an edge ices it too. Once some "
+      "squares make exactly one share, tap the middle of one to finish the piece. The cake is served "
+      "as soon as all the cuts are right."
     </p>
     <h3>"The plans are linked"</h3>
     <p>
