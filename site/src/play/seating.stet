@@ -15,7 +15,7 @@ pub fn seat_angle(seat: Int, guests: Int) -> F64 { tau * (F64(seat) + 0.5) / F64
 // The plan's pieces in the same order as the seats, so that none has far to go.
 pub fn helpings(cake: Cake, plan: [Int]) -> List<Helping> {
   (pieces, _) = groups(cake, cake.edges.map(edge => not separates(plan, edge)))
-  var found = pieces.map(piece => measure(cake, piece.squares, piece.portion))
+  found = pieces.map(piece => measure(cake, piece.squares, piece.portion))
   center = Point { x: F64(cake.columns()) / 2.0, y: F64(cake.rows()) / 2.0 }
   bearing = found.map(helping => (helping.middle.y - center.y).atan2(helping.middle.x - center.x))
   bearing.sorted_indexes((a, b) => a < b).map(at => found[at])

@@ -80,10 +80,12 @@ pub fn Cake.rows(self) -> Int { @squares.map(square => square.row + 1).max() els
 
 pub fn Cake.cherries(self) -> Int { @squares.sum(square => square.cherries) }
 
+pub fn Cake.all_squares(self) -> List<Int> { List.filled_by(@squares.size, square => square) }
+
+pub fn Cake.all_edges(self) -> List<Int> { List.filled_by(@edges.size, edge => edge) }
+
 pub fn Cake.edges_within(self, squares: [Int]) -> List<Int> {
-  List
-    .filled_by(@edges.size, at => at)
-    .filter(at => squares.has(@edges[at].first) and squares.has(@edges[at].second))
+  @all_edges().filter(at => squares.has(@edges[at].first) and squares.has(@edges[at].second))
 }
 
 // What each guest at this party is due.

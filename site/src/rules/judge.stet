@@ -99,7 +99,7 @@ pub fn Feast.plan(self, party: Party) -> read Plan {
 pub fn unmet_numbers(sheet: Sheet) -> List<Int> {
   claim every at in 0..sheet.marks.size { result.has(at) == not is_met(sheet, at) }
 
-  List.filled_by(sheet.marks.size, at => at).filter(at => not is_met(sheet, at))
+  sheet.cake.all_edges().filter(at => not is_met(sheet, at))
 }
 
 fn is_met(sheet: Sheet, edge: Int) -> Bool {

@@ -25,7 +25,7 @@ pub live progress = @saved.value
 pub live feast = judge(@sheet)
 
 // If the plans are all fair, these numbers are what still keeps the cake from being served.
-pub live short_numbers = if Party.all.all(each => fair_plan(@sheet, each) is not none) {
+pub live short_numbers = if Party.all.all(plan => fair_plan(@sheet, plan) is not none) {
   unmet_numbers(@sheet)
 } else {
   []

@@ -26,9 +26,9 @@ svg :global(*) { pointer-events: none }
 .ready { fill: none; stroke: var(--flavor-deep); stroke-width: 5; stroke-dasharray: 10 10 }
 
 @media (prefers-reduced-motion: no-preference) {
-  .ready { animation: march 1.2s linear infinite }
+  .ready { animation: beckon 1s ease-in-out infinite alternate }
 }
 
-@keyframes march {
-  to { stroke-dashoffset: -20 }
+@keyframes beckon {
+  to { opacity: 0.4 }
 }

@@ -4,7 +4,7 @@ import ../play/spot { edge_spot }
 import ../rules/cake { Cake }
 import ../rules/sheet { Sheet }
 import ./art { Cherries, Icing, Sponge }
-import ./paths { all_squares, edges_path, frame, icing_path, squares_path, x_of, y_of }
+import ./paths { edges_path, frame, icing_path, squares_path, x_of, y_of }
 
 // The rest of the cake is faded, and the marks to make are sketched in.
 pub view HintArt(cake: Cake, hint: Hint) {
@@ -16,7 +16,7 @@ pub view HintArt(cake: Cake, hint: Hint) {
 
   <path
     class="shade"
-    d={squares_path(cake, all_squares(cake).filter(square => not lit.has(square)))}
+    d={squares_path(cake, cake.all_squares().filter(square => not lit.has(square)))}
   />
   <g class="sketch">
     <path class="to-ice" d={icing_path(cake, hint.edges_to_get(:iced))}/>
@@ -46,7 +46,7 @@ pub view HintWords(sheet: Sheet, hint: Hint) {
 
 view Shape(cake: Cake, squares: [Int]) {
   <svg viewBox={frame(cake)} role="img" aria-label="A piece that it could be">
-    <Sponge cake={cake} squares={all_squares(cake)}/>
+    <Sponge cake={cake} squares={cake.all_squares()}/>
     <Icing cake={cake} edges={cake.edges_within(squares)} is_finished/>
     <Cherries cake={cake} squares={squares}/>
   </svg>

@@ -6,7 +6,7 @@ import ../bakery/orders { levels }
 import ../state/game
 import ../state/kitchen
 import ./art { Cherries, Icing, Sponge }
-import ./paths { all_squares, frame }
+import ./paths { frame }
 
 pub view MenuDialog(on.close) {
   served = menu.count(dish => game.progress.served.has(dish.id))
@@ -56,13 +56,13 @@ view DishLink(dish: Dish, on.choose) {
       on.click={on.choose()}
     >
       <svg viewBox={frame(@cake)} aria-hidden="true">
-        <Sponge cake={@cake} squares={all_squares(@cake)}/>
+        <Sponge cake={@cake} squares={@cake.all_squares()}/>
         <Icing
           cake={@cake}
-          edges={@cake.edges_within(all_squares(@cake))}
+          edges={@cake.edges_within(@cake.all_squares())}
           is_finished={@is_served}
         />
-        <Cherries cake={@cake} squares={all_squares(@cake)}/>
+        <Cherries cake={@cake} squares={@cake.all_squares()}/>
       </svg>
       <strong>{dish.name}</strong>
       <small>

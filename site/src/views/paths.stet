@@ -26,8 +26,6 @@ pub fn frame(cake: Cake) -> Text {
   "{-margin} {-margin} {frame_width(cake)} {frame_height(cake)}"
 }
 
-pub fn all_squares(cake: Cake) -> List<Int> { List.filled_by(cake.squares.size, square => square) }
-
 fn box(from: Spot, to: Spot, reach: Int) -> Text {
   "M{x_of(from) - reach} {y_of(from) - reach}H{x_of(to) + reach}V{y_of(to) + reach}H{x_of(from) - reach}Z"
 }

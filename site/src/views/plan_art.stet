@@ -5,19 +5,19 @@ import ../rules/party { Party }
 import ../rules/sheet { Sheet }
 import ../rules/survey { Survey }
 import ./art { Cherries, Cuts, Icing, Sponge }
-import ./paths { all_squares, edges_path, x_of, y_of }
+import ./paths { edges_path, x_of, y_of }
 
 pub view PlanArt(sheet: Sheet, survey: Survey) {
   cake = sheet.cake
   cuts = survey.edges_marked(:cut)
 
-  <Sponge cake={cake} squares={all_squares(cake)}/>
+  <Sponge cake={cake} squares={cake.all_squares()}/>
   <path class="grid" d={edges_path(cake, survey.edges_marked(:open))}/>
   <Icing cake={cake} edges={survey.edges_marked(:iced)}/>
   <Icing cake={cake} edges={survey.finished_pieces().flat_map(piece => piece.inside)} is_finished/>
   <Cuts cake={cake} edges={cuts.filter(edge => sheet.is_carried(survey.party, edge))} is_carried/>
   <Cuts cake={cake} edges={cuts.filter(edge => not sheet.is_carried(survey.party, edge))}/>
-  <Cherries cake={cake} squares={all_squares(cake)}/>
+  <Cherries cake={cake} squares={cake.all_squares()}/>
 }
 
 pub view Numbers(sheet: Sheet, party: Party) {
@@ -27,7 +27,7 @@ pub view Numbers(sheet: Sheet, party: Party) {
     <g transform="translate({x_of(spot)} {y_of(spot)})">
       // This ring spreads out once, at the moment when a mark arrives from another plan.
       if sheet.is_carried(party, at) and 0 < number < 3 { <circle class="ripple" r="20"/> }
-      <Badge number={number} marks={Party.all.map(each => sheet.shown(each, at))}/>
+      <Badge number={number} marks={Party.all.map(plan => sheet.shown(plan, at))}/>
     </g>
   }
 }

@@ -4,7 +4,7 @@ import ../rules/cake { Cake }
 import ../rules/party { Party }
 import ./art { Cherries, Cuts, Icing, Sponge }
 import ./guest { Guest, Portrait }
-import ./paths { all_squares, square_size, thickness }
+import ./paths { square_size, thickness }
 
 pub type Course = whole | cut | served
 
@@ -85,18 +85,18 @@ view Teapot() {
 
 view WholeCake(cake: Cake, helpings: [Helping], is_cut: Bool) {
   iced = helpings.flat_map(helping => cake.edges_within(helping.squares))
-  edges = List.filled_by(cake.edges.size, edge => edge)
+  edges = cake.all_edges()
 
   <g
     class="whole-cake"
     transform="scale({stand_scale(cake)}) {centered(F64(cake.columns()) / 2.0, F64(cake.rows()) / 2.0)}"
   >
-    <Sponge cake={cake} squares={all_squares(cake)}/>
+    <Sponge cake={cake} squares={cake.all_squares()}/>
     <Icing cake={cake} edges={if is_cut { iced } else { edges }} is_finished/>
     if is_cut {
       <g class="slicing"><Cuts cake={cake} edges={edges.filter(edge => not iced.has(edge))}/></g>
     }
-    <Cherries cake={cake} squares={all_squares(cake)}/>
+    <Cherries cake={cake} squares={cake.all_squares()}/>
   </g>
 }
 
