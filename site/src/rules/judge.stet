@@ -98,6 +98,7 @@ pub fn Feast.plan(self, party: Party) -> read Plan {
 // The numbered edges that don't yet have all of their cuts.
 pub fn unmet_numbers(sheet: Sheet) -> List<Int> {
   claim every at in 0..sheet.marks.size { result.has(at) == not is_met(sheet, at) }
+  claim every at in result { 0 <= at < sheet.marks.size }
 
   sheet.cake.all_edges().filter(at => not is_met(sheet, at))
 }
@@ -121,6 +122,11 @@ pub fn judge(sheet: Sheet) -> Feast? {
         or edge.number == [feast.three, feast.four, feast.six].count(plan => separates(plan, edge))
     }
   }
+
+  // A right answer is always served.
+  spec are_all_met = every at in 0..sheet.marks.size { is_met(sheet, at) }
+  spec are_all_fair = every party: Party { fair_plan(sheet, party) is not none }
+  claim if are_all_met and are_all_fair { result is not none }
 
   if not unmet_numbers(sheet).is_empty() { return none }
   Feast {

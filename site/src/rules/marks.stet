@@ -48,7 +48,7 @@ spec fn settles(now: Mark, later: Mark) -> Bool {
 }
 
 // Whether the edge could end up with this mark on this plan.
-spec fn is_possible(marks: Marks, number: Number?, party: Party, mark: Mark) -> Bool {
+pub spec fn is_possible(marks: Marks, number: Number?, party: Party, mark: Mark) -> Bool {
   any three in [Mark.cut, Mark.iced] {
     any four in [Mark.cut, Mark.iced] {
       any six in [Mark.cut, Mark.iced] {

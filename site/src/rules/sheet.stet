@@ -1,7 +1,7 @@
 // A cake with the player's marks on it. Carried marks are never stored, so they go away by
 // themselves when the marks that forced them do.
 import ./cake { Cake }
-import ./marks { Mark, Marks }
+import ./marks { Mark, Marks, is_possible }
 import ./party { Party }
 
 pub type Sheet { pub readonly cake: Cake, pub readonly marks: List<Marks> }
@@ -18,6 +18,11 @@ pub fn Sheet.own(self, party: Party, edge: Int) -> Mark { @marks[edge].get(party
 
 // The player's mark, or else one that the number has carried from the other plans.
 pub fn Sheet.shown(self, party: Party, edge: Int) -> Mark {
+  require 0 <= edge < @marks.size
+  spec number = @cake.edges[edge].number
+  claim (result == :cut) == not is_possible(@marks[edge], number, party, :iced)
+  claim (result == :iced) == not is_possible(@marks[edge], number, party, :cut)
+
   @marks[edge].shown(@cake.edges[edge].number, party)
 }
 
