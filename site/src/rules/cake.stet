@@ -52,11 +52,6 @@ pub fn Cake.of(squares: [Square], number_between: fn(Int, Int) -> Number?) -> Ca
 
   var edges = List<Edge>()
   for first in 0..squares.size {
-    invariant every edge in edges { is_real(edge, squares) }
-    invariant every a in 0..first {
-      every b in 0..squares.size { is_listed(a, b, squares, edges) }
-    }
-
     for second in 0..squares.size {
       invariant every edge in edges { is_real(edge, squares) }
       invariant every a in 0..first {

@@ -71,15 +71,13 @@ proof fn labels_dont_matter(fair: [Int], found: [Int], sheet: Sheet, party: Part
   cake = sheet.cake
   prove links == cake.edges.map(edge => not separates(fair, edge))
   prove follows(fair, cake, links)
+
+  // Each labeling can serve as the other's paint, so they group the squares alike.
   prove every a in 0..fair.size {
     every b in 0..fair.size { (fair[a] == fair[b]) == (found[a] == found[b]) }
   }
 
   prove links == cake.edges.map(edge => not separates(found, edge))
-  prove every a in 0..fair.size {
-    fair.count(other => other == fair[a]) == found.count(other => other == found[a])
-  }
-
   prove every a in 0..fair.size {
     cherries_in(cake, fair, fair[a]) == cherries_in(cake, found, found[a])
   }

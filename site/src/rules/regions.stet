@@ -30,8 +30,7 @@ pub fn regions(cake: Cake, links: [Bool]) -> List<Int> {
 
   var labels = List.filled_by(cake.squares.size, square => square)
   for at, edge in cake.edges {
-    invariant labels.size == cake.squares.size
-    invariant follows(labels, cake, links[..at])
+    // Regions only ever merge across a link, so each stays connected.
     invariant hold_together(labels, cake, links)
 
     (a, b) = (labels[edge.first], labels[edge.second])
