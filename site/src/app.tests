@@ -14,6 +14,27 @@ test "each party is told its share of the same cake" {
   expect tab.texts(css("{board} text")).join("") == "22211231201"
 }
 
+test "each number and cherry is drawn in its place" {
+  drawing = [
+    "o1.2o . o o",
+    "           ",
+    "o1o2%1o2%0.",
+    "          1",
+    "o2%2o3.2o1%",
+    "2          ",
+    "o % o o . o",
+  ]
+  tab = open_tab("/?cake=forest")
+  for y, line in drawing {
+    for x, symbol in line.bytes {
+      place = "#board-four g[transform^='translate({50 * (x + 1)} {50 * (y + 1)})']"
+      expect tab.texts(css("{place} text")).join("")
+        == if symbol.is_digit() { "{Char(symbol)}" } else { "" }
+      expect tab.count(css("{place} .cherry")) == (".o%".find(symbol) else 0)
+    }
+  }
+}
+
 test "the lesson states the rules, and any cake can open the help" {
   tab = open_tab("/")
   expect tab.is_visible("A number")

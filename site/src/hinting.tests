@@ -1,5 +1,5 @@
 import test_tabs { css, open_tab }
-import ./player { advice, drag, own_cuts, tap }
+import ./player { advice, drag, icing, tap }
 
 with test_tabs
 
@@ -10,6 +10,7 @@ test "the lesson starts with a hint, and moves on when it's followed" {
     "Tap the middle of one of them to finish the piece. A number will carry that to another plan.",
   ]
   expect tab.attribute(css("#board-six .to-cut"), "d") == "M200 200h100M100 200v100M300 200v100"
+  expect tab.attribute(css("#board-six .to-ice"), "d") == ""
   expect tab.count(css(".sketch")) == 1
   tap(tab, "six", (1.5, 2.5))
 
@@ -26,6 +27,18 @@ test "one press shows a hint without marking anything, and the next makes its ma
   expect tab.count(css(".sketch")) == 0
   tab.click("Undo")
   expect tab.count(css(".sketch")) == 0 and tab.is_disabled("Clear")
+}
+
+test "the icing that a hint sketches is the icing that it then makes" {
+  tab = open_tab("/")
+  for _ in 0..2 { tab.click("Do it") }
+
+  // The bottom left corner has been cut from its neighbor, so it has to join the square above.
+  upward = "M26 126H74V274H26Z"
+  expect tab.attribute(css("#board-four .to-ice"), "d") == upward
+  expect not icing(tab, "four").contains(upward)
+  tab.click("Do it")
+  expect icing(tab, "four").contains(upward)
 }
 
 test "a hint goes away when the player does something else" {

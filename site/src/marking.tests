@@ -82,7 +82,10 @@ test "a whole share is outlined, and its button finishes it" {
   expect tab.attribute(css("#board-six .ready"), "d")
     == "M100 200h100M200 200h100M100 200v100M300 200v100"
   expect not tab.is_visible("Finish a piece for four")
+  finished_icing = css("#board-six .finished .glaze")
+  expect tab.attribute(finished_icing, "d") == ""
   tab.click("Finish a piece for six")
+  expect tab.attribute(finished_icing, "d") == icing_of_the_0
   expect own_cuts(tab, "six") == "M200 200h100M100 200v100M300 200v100"
   expect tab.count(css("#board-six .ready")) == 0
 }

@@ -29,6 +29,23 @@ test "a solved cake is served to three, then four, then six" {
   expect guest_list(tab).size == 6
 }
 
+test "the table's cake is cut as planned, and each piece goes to its own plate" {
+  tab = open_tab("/?cake=cupcake")
+  tab.set_reduced_motion(true)
+  solve_by_hints(tab)
+  wait(1500ms)
+  expect tab.attribute(css(".slicing .cuts"), "d")
+    == "M200 100h100M0 200h100M200 100v100M100 200h100M200 200v100M200 300h100"
+  wait(3s)
+  (pieces, plates) = (tab.bounding_boxes(css(".helping .top")), tab.bounding_boxes(css(".plate")))
+  expect pieces.size == 3
+  for seat, piece in pieces {
+    plate = plates[seat]
+    expect plate.x < piece.x and piece.x + piece.width < plate.x + plate.width
+    expect plate.y < piece.y and piece.y + piece.height < plate.y + plate.height
+  }
+}
+
 test "picking a party stops the tour there" {
   tab = open_tab("/")
   solve_by_hints(tab)
