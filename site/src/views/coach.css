@@ -11,11 +11,12 @@
 
 .advice { flex: 1; min-width: 0 }
 .advice p { margin: 0; font-size: 1.05rem; line-height: 1.35 }
-.tools { display: flex; gap: 0.25rem }
+/* The buttons stay under the pointer when a long hint makes the bar taller. */
+.tools { display: flex; align-self: start; gap: 0.25rem; margin-top: 1.15rem }
 .hint-button { min-width: 5.75rem }
 
 .controls { display: flex; flex-wrap: wrap; gap: 0.4rem 1.25rem; margin: 0; padding: 0; list-style: none }
-.controls li { display: flex; flex: 1 1 11rem; align-items: center; gap: 0.6rem; max-width: 18rem; margin: 0; line-height: 1.3 }
+.controls li { display: flex; flex: 1 1 10rem; align-items: center; gap: 0.6rem; max-width: 18rem; margin: 0; line-height: 1.3 }
 .controls svg { flex: none; width: 2.75rem; height: 2.75rem; fill: none; stroke-linecap: round; stroke-linejoin: round }
 .controls rect { fill: var(--sponge) }
 .lines { stroke: #c99b55; stroke-width: 1.5; stroke-dasharray: 0 4 }
@@ -25,9 +26,10 @@
 
 @media (width < 60rem) {
   .coach { flex-direction: column-reverse; align-items: stretch; padding: 0.5rem 0.75rem 0.75rem }
-  .tools { justify-content: space-between; gap: 0 }
+  .tools { align-self: stretch; justify-content: space-between; gap: 0; margin: 0 }
   .tools .ghost { padding-inline: 0.5rem }
   .advice p { font-size: 0.95rem }
   .controls { gap: 0.15rem 1rem }
+  .controls li { flex-basis: 15rem }
   .controls svg { width: 1.6rem; height: 1.6rem }
 }

@@ -40,3 +40,12 @@ footer {
 footer p { margin: 0 }
 .complaint { color: var(--alarm); font-weight: 600 }
 .finish { border-color: var(--flavor); border-radius: 2rem; background: var(--awning); color: var(--ink) }
+
+/* A narrow card gives the share a line to itself, to leave room for the guests. */
+@media (60rem <= width < 76rem) {
+  header { flex-wrap: wrap; gap: 0; padding-top: 0.4rem }
+  header > :first-child { display: contents }
+  .share { order: 1; width: 100% }
+  .guests { flex: 1 1 0; justify-content: end }
+  .guests svg { width: 34px; height: 34px; margin-right: -8px }
+}

@@ -9,7 +9,7 @@ h2 { margin: 0; font: 700 1.55rem / 1.25 var(--font-heading) }
 /* There's room for six, so that the buttons stay still as guests arrive. */
 .guest-list { min-height: 15rem; margin: 0; padding: 0; list-style: none }
 .guest-list li { display: flex; align-items: center; gap: 0.6rem; height: 2.5rem; margin: 0; border-bottom: 1px dotted var(--flavor) }
-.guest-list svg { width: 2.1rem; height: 2.1rem; overflow: visible }
+.guest-list svg { width: 2.1rem; height: 2.1rem; border-radius: 50%; background: var(--flavor-pale) }
 .guest-list span { margin-left: auto }
 
 footer { display: flex; justify-content: space-between }

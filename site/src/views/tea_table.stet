@@ -14,8 +14,8 @@ const guest_distance = 398.0
 
 // Fewer guests leave room for larger plates.
 table plate_radius(party: Party) -> F64 {
-  :three => 150.0
-  :four  => 134.0
+  :three => 134.0
+  :four  => 128.0
   :six   => 108.0
 }
 
