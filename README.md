@@ -39,7 +39,7 @@ These are **only tested**:
 - Only cuts decide whether a cake is solved. Icing is a note, and an edge that's left open counts as uncut.
 - A square has up to two cherries, so that they matter even on a cake of twelve squares.
 - A fresh cake's address holds its level and seed. A change to the baker or the solver can change the cake that an old address gives.
-- It uses Stet's look, dialog, tabs, shortcuts, icons and undo. It leaves out toasts, since remarks belong in the advice bar beside the hints, and tooltips, since the buttons have labels wherever there's room for a mouse.
+- It uses Stet's look, dialog, tabs, shortcuts, icons and undo. It leaves out toasts, since remarks belong in the advice bar beside the hints, and tooltips, since on a wide screen the buttons already have labels.
 
 ## The code
 
