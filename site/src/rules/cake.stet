@@ -25,6 +25,11 @@ pub type Cake { pub readonly squares: List<Square>, pub readonly edges: List<Edg
   claim every first in 0..@squares.size {
     every second in 0..@squares.size { is_listed(first, second, @squares, @edges) }
   }
+  // No square is listed twice, and nor is any edge.
+  claim every later in 0..@squares.size {
+    every earlier in 0..later { not is_same_place(@squares[earlier], @squares[later]) }
+  }
+  claim are_in_order(@edges)
   // Every party can share it with nothing left over.
   claim @squares.size % common_multiple == 0
   claim @squares.sum(square => square.cherries) % common_multiple == 0
@@ -32,6 +37,23 @@ pub type Cake { pub readonly squares: List<Square>, pub readonly edges: List<Edg
 fn is_just_before(first: Square, second: Square) -> Bool {
   (first.row == second.row and second.column - first.column == 1)
     or (first.column == second.column and second.row - first.row == 1)
+}
+
+fn is_same_place(first: Square, second: Square) -> Bool {
+  first.row == second.row and first.column == second.column
+}
+
+// Saved marks name an edge by its place in the list, so the order matters too.
+spec fn are_in_order(edges: [Edge]) -> Bool {
+  every later in 0..edges.size {
+    every earlier in 0..later {
+      comes_before(edges[earlier], edges[later].first, edges[later].second)
+    }
+  }
+}
+
+spec fn comes_before(edge: Edge, first: Int, second: Int) -> Bool {
+  edge.first < first or (edge.first == first and edge.second < second)
 }
 
 spec fn is_real(edge: Edge, squares: [Square]) -> Bool {
@@ -45,15 +67,38 @@ spec fn is_listed(first: Int, second: Int, squares: [Square], edges: [Edge]) -> 
     or edges.any(edge => edge.first == first and edge.second == second)
 }
 
-// Returns none unless every party could share these squares and their cherries equally.
+// Returns none if two squares are in one place, or if some party couldn't share the squares and
+// their cherries equally.
 pub fn Cake.of(squares: [Square], number_between: fn(Int, Int) -> Number?) -> Cake? {
+  claim if result is some(cake) { cake.squares == squares }
+  claim if result is some(cake) {
+    every edge in cake.edges { edge.number == number_between(edge.first, edge.second) }
+  }
+
+  spec are_apart = every a in 0..squares.size {
+    every b in 0..a {
+      squares[a].row != squares[b].row or squares[a].column != squares[b].column
+    }
+  }
+
+  spec can_be_shared = every party: Party {
+    squares.size % party.guests == 0 and squares.sum(square => square.cherries) % party.guests == 0
+  }
+
+  claim (result is not none) == (squares.size > 0 and are_apart and can_be_shared)
+
   if squares.is_empty() or squares.size % common_multiple != 0 { return none }
   if squares.sum(square => square.cherries) % common_multiple != 0 { return none }
+  for at, square in squares {
+    if squares[..at].any(earlier => is_same_place(earlier, square)) { return none }
+  }
 
   var edges = List<Edge>()
   for first in 0..squares.size {
     for second in 0..squares.size {
-      invariant every edge in edges { is_real(edge, squares) }
+      invariant every edge in edges { is_real(edge, squares) and comes_before(edge, first, second) }
+      invariant every edge in edges { edge.number == number_between(edge.first, edge.second) }
+      invariant are_in_order(edges)
       invariant every a in 0..first {
         every b in 0..squares.size { is_listed(a, b, squares, edges) }
       }
