@@ -1,8 +1,9 @@
 // Bakes new puzzles: scatter the cherries, draw three fair plans, count their cuts, and then rub
 // out numbers for as long as the cake can still be solved by deduction.
 import random { Rng }
+import ../rules/answer { Feast, Plan }
 import ../rules/cake { Cake, Edge, Number, Square }
-import ../rules/judge { Feast, Plan, judge, separates }
+import ../rules/judge { judge, separates }
 import ../rules/party { Party }
 import ../rules/survey { groups, is_whole_shares }
 import ../solver/solve { deduce }

@@ -35,6 +35,10 @@ pub type Cake { pub readonly squares: List<Square>, pub readonly edges: List<Edg
   claim @squares.sum(square => square.cherries) % common_multiple == 0
 
 fn is_just_before(first: Square, second: Square) -> Bool {
+  spec across = second.column - first.column
+  spec down = second.row - first.row
+  claim result == (across >= 0 and down >= 0 and across + down == 1)
+
   (first.row == second.row and second.column - first.column == 1)
     or (first.column == second.column and second.row - first.row == 1)
 }
@@ -118,7 +122,11 @@ pub fn Cake.columns(self) -> Int { @squares.map(square => square.column + 1).max
 
 pub fn Cake.rows(self) -> Int { @squares.map(square => square.row + 1).max() else 0 }
 
-pub fn Cake.cherries(self) -> Int { @squares.sum(square => square.cherries) }
+pub fn Cake.cherries(self) -> Int {
+  claim result == @squares.map(square => square.cherries).sum()
+
+  @squares.sum(square => square.cherries)
+}
 
 pub fn Cake.all_squares(self) -> List<Int> { List.filled_by(@squares.size, square => square) }
 

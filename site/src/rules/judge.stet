@@ -1,31 +1,25 @@
 // Decides whether the cake can be served. Only cuts count here, so an edge that's left open is
 // treated as if it were iced.
-import ./cake { Cake, Edge }
+import ./answer { Feast, Plan, is_answer, is_cut_by, is_fair }
+import ./cake { Edge }
 import ./marks { Mark }
 import ./party { Party }
-import ./regions { cherries_in, follows, hold_together, portion_of, regions }
+import ./regions { cherries_in, follows, hold_together, portion_of, regions, stays_together }
 import ./sheet { Sheet }
 
-// For each square, the label of the piece that it's in.
-pub type Plan = List<Int>
-
 pub fn separates(plan: [Int], edge: Edge) -> Bool { plan[edge.first] != plan[edge.second] }
-
-// Every piece is connected, and is exactly one guest's share of the squares and of the cherries.
-spec fn is_fair(plan: [Int], cake: Cake, party: Party) -> Bool {
-  plan.size == cake.squares.size
-    and hold_together(plan, cake, cake.edges.map(edge => not separates(plan, edge)))
-    and every piece in plan {
-      plan.count(other => other == piece) * party.guests == cake.squares.size
-        and cherries_in(cake, plan, piece) * party.guests == cake.cherries()
-    }
-}
 
 // The plan's cuts are the ones that the player sees, no more and no fewer.
 spec fn is_drawn(plan: [Int], sheet: Sheet, party: Party) -> Bool {
   plan.size == sheet.cake.squares.size and every at, edge in sheet.cake.edges {
-    separates(plan, edge) == (sheet.shown(party, at) == :cut)
+    is_cut_by(plan, edge) == (sheet.shown(party, at) == :cut)
   }
+}
+
+pub spec fn is_all_drawn(feast: Feast, sheet: Sheet) -> Bool {
+  is_drawn(feast.three, sheet, :three)
+    and is_drawn(feast.four, sheet, :four)
+    and is_drawn(feast.six, sheet, :six)
 }
 
 // The pieces that one plan's cuts make, if they're fair.
@@ -69,36 +63,34 @@ proof fn labels_dont_matter(fair: [Int], found: [Int], sheet: Sheet, party: Part
 
   if not (is_fair(fair, sheet.cake, party) and is_drawn(fair, sheet, party)) { return }
   cake = sheet.cake
-  prove links == cake.edges.map(edge => not separates(fair, edge))
+  prove links == cake.edges.map(edge => not is_cut_by(fair, edge))
   prove follows(fair, cake, links)
 
   // Each labeling can serve as the other's paint, so they group the squares alike.
-  prove every a in 0..fair.size {
-    every b in 0..fair.size { (fair[a] == fair[b]) == (found[a] == found[b]) }
-  }
+  proof stays_together(fair, found, cake, links)
+  proof stays_together(found, fair, cake, links)
 
-  prove links == cake.edges.map(edge => not separates(found, edge))
+  prove links == cake.edges.map(edge => not is_cut_by(found, edge))
   prove every a in 0..fair.size {
     cherries_in(cake, fair, fair[a]) == cherries_in(cake, found, found[a])
   }
 }
 
-pub data Feast { three: Plan, four: Plan, six: Plan }
-
-pub fn Feast.plan(self, party: Party) -> read Plan {
-  match party {
-    :three => @three
-    :four => @four
-    :six => @six
-  }
-}
-
 // The numbered edges that don't yet have all of their cuts.
 pub fn unmet_numbers(sheet: Sheet) -> List<Int> {
-  claim every at in 0..sheet.marks.size { result.has(at) == not is_met(sheet, at) }
+  claim every at, edge in sheet.cake.edges {
+    result.has(at) == (edge.number is some(number) and cuts_shown(sheet, at) < number)
+  }
+
   claim every at in result { 0 <= at < sheet.marks.size }
 
   sheet.cake.all_edges().filter(at => not is_met(sheet, at))
+}
+
+spec fn cuts_shown(sheet: Sheet, edge: Int) -> Int {
+  Int(sheet.shown(:three, edge) == :cut)
+    + Int(sheet.shown(:four, edge) == :cut)
+    + Int(sheet.shown(:six, edge) == :cut)
 }
 
 fn is_met(sheet: Sheet, edge: Int) -> Bool {
@@ -108,25 +100,20 @@ fn is_met(sheet: Sheet, edge: Int) -> Bool {
 
 // The three plans, once they're all fair and agree with every number.
 pub fn judge(sheet: Sheet) -> Feast? {
-  claim if result is some(feast) {
-    every party: Party {
-      is_fair(feast.plan(party), sheet.cake, party) and is_drawn(feast.plan(party), sheet, party)
-    }
-  }
-
-  claim if result is some(feast) {
-    every edge in sheet.cake.edges {
-      edge.number is none
-        or edge.number == [feast.three, feast.four, feast.six].count(plan => separates(plan, edge))
-    }
-  }
+  claim if result is some(feast) { is_answer(feast, sheet.cake) and is_all_drawn(feast, sheet) }
 
   // A right answer is always served.
-  spec are_all_met = every at in 0..sheet.marks.size { is_met(sheet, at) }
-  spec are_all_fair = every party: Party { fair_plan(sheet, party) is not none }
-  claim if are_all_met and are_all_fair { result is not none }
+  claim every feast: Feast {
+    if is_answer(feast, sheet.cake) and is_all_drawn(feast, sheet) { result is not none }
+  }
 
-  if not unmet_numbers(sheet).is_empty() { return none }
+  unmet = unmet_numbers(sheet)
+  if not unmet.is_empty() {
+    // An answer has as many cuts on this edge as its number says, so the sheet doesn't show one.
+    prove unmet.has(unmet[0])
+    return none
+  }
+
   Feast {
     three: try fair_plan(sheet, :three),
     four: try fair_plan(sheet, :four),

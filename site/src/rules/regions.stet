@@ -12,13 +12,28 @@ pub spec fn follows(labels: [Int], cake: Cake, links: [Bool]) -> Bool {
 // Whether each region is held together by its links. If one were in two parts, they could be
 // painted in two colors without any link running from one color to the other.
 pub spec fn hold_together(labels: [Int], cake: Cake, links: [Bool]) -> Bool {
-  every paint: List<Int> {
-    if follows(paint, cake, links) {
-      every a in 0..labels.size {
-        every b in 0..labels.size { labels[a] != labels[b] or paint[a] == paint[b] }
-      }
-    }
+  opaque
+  every paint: Paint {
+    if follows(paint.colors, cake, links) { lie_within(labels, paint.colors) }
   }
+}
+
+spec data Paint { colors: List<Int> }
+
+// Whether squares that are in one region are always in one region of `wider` too.
+pub spec fn lie_within(labels: [Int], wider: [Int]) -> Bool {
+  labels.size == wider.size and every a in 0..labels.size {
+    every b in 0..labels.size { labels[a] != labels[b] or wider[a] == wider[b] }
+  }
+}
+
+pub proof fn stays_together(labels: [Int], paint: [Int], cake: Cake, links: [Bool]) {
+  require labels.size == cake.squares.size, links.size == cake.edges.size
+  require hold_together(labels, cake, links), follows(paint, cake, links)
+  claim lie_within(labels, paint)
+
+  unfold hold_together(labels, cake, links)
+  prove follows(Paint { colors: paint }.colors, cake, links)
 }
 
 // `links` says for each edge whether it ties its squares together. A region's label is its first

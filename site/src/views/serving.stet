@@ -4,7 +4,7 @@ import widgets/tabs
 import ../play/moves { fully_iced }
 import ../play/seating { helpings }
 import ../play/words { describe_portion }
-import ../rules/judge { Feast }
+import ../rules/answer { Feast }
 import ../rules/party { Party }
 import ../state/game
 import ../state/kitchen
