@@ -1,5 +1,5 @@
 import test_tabs { css, open_tab, wait }
-import ./player { advice, own_cuts, solve_by_hints, tap }
+import ./player { advice, icing, own_cuts, solve_by_hints, tap }
 
 with test_tabs
 
@@ -69,6 +69,29 @@ test "a fresh cake is baked, and its address gives a friend the same one" {
   solve_by_hints(tab)
   tab.click("Next cake")
   expect tab.address().contains("gentle-") and tab.address() != first_address
+}
+
+// The page bakes in JavaScript, so this also checks that it gets the cake that addresses.tests
+// does.
+test "marks that the first version saved come back on the same edges of the same fresh cake" {
+  set_time_limit(2m)
+  marks = "...======.||.=......|.||..|..........|.....=..|..|..|".pad_end(108, fill: '.')
+  tab = open_tab("/")
+  tab.store(
+    :local,
+    "cake-progress",
+    `{"last_opened":"tricky-4821","marks":{"tricky-4821":"` + marks + `"},"served":["tray"]}`,
+  )
+  tab.visit("/")
+  wait(1s)
+  expect tab.texts(css(".dish strong")) == ["Fresh Bake 4821"]
+  expect tab.texts(css("#board-six text")).join("") == "001112122"
+  expect own_cuts(tab, "three") == "" and icing(tab, "three").contains("M326 26H374V174H326Z")
+  expect own_cuts(tab, "four")
+    == "M200 100v100M400 100v100M200 200v100M200 300h100M400 200v100M300 300h100"
+  expect own_cuts(tab, "six") == "M200 100v100M200 200h100M400 100v100M300 200h100"
+  tab.click("Cakes")
+  expect tab.is_visible("1 of 12 served")
 }
 
 test "going back while a cake is in the oven leaves it there" {
