@@ -68,3 +68,10 @@ test "a hint about shapes draws as many as it speaks of" {
 
   expect advice(tab).contains("only {tab.count(css(".shapes svg"))} fair pieces")
 }
+
+test "a wrong mark is found on a cake of the hardest level too" {
+  tab = open_tab("/?cake=wedding")
+  tap(tab, "three", (4.0, 1.5))
+  tab.click("Hint")
+  expect advice(tab).starts_with("Party of three. This cut is a mistake.")
+}

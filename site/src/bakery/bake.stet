@@ -3,10 +3,10 @@
 import random { Rng }
 import ../rules/answer { Feast, Plan }
 import ../rules/cake { Cake, Edge, Number, Square }
-import ../rules/judge { judge, separates }
+import ../rules/judge { separates }
 import ../rules/party { Party }
 import ../rules/survey { groups, is_whole_shares }
-import ../solver/solve { deduce }
+import ../solver/solve { solve }
 
 pub data Recipe {
   // The cake's outline, as rows with a "/" between them, in which each "#" is a square.
@@ -104,7 +104,7 @@ fn with_numbers(cake: Cake, number_on: fn(Edge) -> Number?) -> Cake {
 }
 
 fn is_solvable(cake: Cake, recipe: Recipe) -> Bool {
-  judge(deduce(cake, recipe.effort)) is not none
+  solve(cake, recipe.effort) is not none
 }
 
 fn rub_out_numbers(numbered: Cake, recipe: Recipe, edit rng: Rng) -> Cake {

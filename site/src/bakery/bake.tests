@@ -1,4 +1,5 @@
 import ../solver/brute_force { all_solutions, has }
+import ../solver/solve { deduce }
 
 const tray = Recipe { tin: "######/######/######/######", cherries: 12, effort: 6 }
 const ring = Recipe { tin: "#####/#####/## ##/#####/#####", cherries: 24, effort: 0 }

@@ -1,16 +1,15 @@
 // Finds the easiest thing that the player could do next, and says why it's right.
+import ../bakery/menu { Level }
+import ../rules/answer { Feast }
+import ../rules/judge { separates }
 import ../rules/marks { Mark }
 import ../rules/party { Party }
 import ../rules/sheet { Sheet }
 import ../rules/survey { Survey }
 import ../solver/glance { glance }
 import ../solver/shapes { ponder }
-import ../solver/solve { deduce }
+import ../solver/solve { solve }
 import ../solver/step { Reason, Step }
-
-// No cake asks for more than the first of these. The second is slack, since the count of shapes
-// depends a little on the order that the player's marks were made in.
-const efforts = [12, 100]
 
 // A mark of `:open` means that the player's mark there is wrong.
 pub data Hint {
@@ -22,9 +21,11 @@ pub data Hint {
 }
 
 // A wrong mark comes first, since anything that's deduced from it could be wrong too.
-pub fn find_hint(sheet: Sheet, preferred: Party) -> Hint? {
-  if find_mistake(sheet) is some(mistake) { return mistake }
-  step = try easiest_step(sheet, preferred)
+pub fn find_hint(sheet: Sheet, level: Level, preferred: Party) -> Hint? {
+  // This is just how the baker solved it, so it works for every cake at this level.
+  answer = try solve(sheet.cake, level.effort)
+  if find_mistake(sheet, answer) is some(mistake) { return mistake }
+  step = try easiest_step(sheet, level, preferred)
   shapes = if step.reason is :few_shapes(found) { found } else { [] }
   Hint {
     party: step.party,
@@ -35,24 +36,25 @@ pub fn find_hint(sheet: Sheet, preferred: Party) -> Hint? {
   }
 }
 
-fn find_mistake(sheet: Sheet) -> Hint? {
-  solution = deduce(sheet.cake, efforts[0])
+fn find_mistake(sheet: Sheet, answer: Feast) -> Hint? {
   for party in Party.all {
-    for edge, right in solution.layer(party) {
-      own = sheet.own(party, edge)
-      if own == :open or right == :open or own == right { continue }
+    for at, edge in sheet.cake.edges {
+      own = sheet.own(party, at)
+      if own == :open or (own == :cut) == separates(answer.plan(party), edge) { continue }
       sentence = if own == :cut { "This cut is a mistake." } else { "This icing is a mistake." }
-      return Hint { party, sentence, marks: [(edge, :open)] }
+      return Hint { party, sentence, marks: [(at, :open)] }
     }
   }
 
   none
 }
 
-fn easiest_step(sheet: Sheet, preferred: Party) -> Step? {
+fn easiest_step(sheet: Sheet, level: Level, preferred: Party) -> Step? {
   surveys = Party.all.map(party => Survey(sheet, party))
   var steps = surveys.flat_map(survey => glance(sheet.cake, survey))
-  for effort in efforts {
+
+  // The second is slack, since the count of shapes depends on the order that marks were made in.
+  for effort in [level.effort, max(100, 10 * level.effort)] {
     if steps.is_empty() {
       steps = surveys.flat_map(survey => ponder(sheet.cake, survey, effort))
     }

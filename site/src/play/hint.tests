@@ -1,14 +1,16 @@
 import random
-import ../bakery/menu { menu }
+import ../bakery/menu { Dish, menu }
+import ../bakery/orders { Order, fill, levels }
 import ../rules/helpers { between, cake_from }
 import ../rules/judge { judge }
+import ../solver/solve { deduce }
 
 fn loaf() -> Sheet { Sheet(cake_from(menu[0].drawing)) }
 
 // Scatters marks that are mostly right, as a player who guesses might.
-fn half_played(solution: Sheet, seed: Int) -> Sheet {
+fn half_played(solution: Sheet, moves: Int, seed: Int) -> Sheet {
   var sheet = Sheet(solution.cake), rng = random.new(seed)
-  for _ in 0..seed * 8 {
+  for _ in 0..moves {
     (party, edge) = (Party.all[rng.below(3)], rng.below(sheet.marks.size))
     sheet.put(
       party,
@@ -20,12 +22,11 @@ fn half_played(solution: Sheet, seed: Int) -> Sheet {
   sheet
 }
 
-test "hints lead to the end of every house cake, from wherever the player has got to" {
-  set_time_limit(2m)
-  solution = deduce(cake_from(each(menu).drawing), 12)
-  var sheet = half_played(solution, each(0, 1, 4))
+fn follow_to_the_end(dish: Dish, moves: Int, seed: Int) {
+  solution = deduce(dish.cake(), dish.level.effort)
+  var sheet = half_played(solution, moves, seed)
   while judge(sheet) is none {
-    hint = find_hint(sheet, :three) else panic("there should be a hint")
+    hint = find_hint(sheet, dish.level, :three) else panic("there should be a hint")
     for (edge, mark) in hint.marks {
       right = solution.shown(hint.party, edge)
       expect if mark == :open { sheet.own(hint.party, edge) != right } else { mark == right }
@@ -37,8 +38,21 @@ test "hints lead to the end of every house cake, from wherever the player has go
   }
 }
 
+test "hints lead to the end of every house cake, from wherever the player has got to" {
+  set_time_limit(2m)
+  seed = each(0, 1, 4)
+  follow_to_the_end(each(menu), 8 * seed, seed)
+}
+
+test "hints lead to the end of a fresh cake from each tin, at each level" {
+  set_time_limit(3m)
+  seed = each(0..4)
+  dish = fill(Order { level: each(levels), seed })
+  for moves in [0, 12, 60] { follow_to_the_end(dish, moves, seed) }
+}
+
 test "a hint lasts while it's being followed, and no longer" {
-  hint = find_hint(loaf(), :three) else panic("there should be a hint")
+  hint = find_hint(loaf(), :lesson, :three) else panic("there should be a hint")
   expect hint.party == :six and hint.marks.size == 3
 
   var sheet = loaf()

@@ -13,7 +13,7 @@ pub live is_lesson = game.dish.level == :lesson
 pub live current = if game.feast is not none {
   none
 } else if @is_lesson {
-  find_hint(game.sheet, game.party)
+  find_hint(game.sheet, game.dish.level, game.party)
 } else {
   still_useful(@asked, game.sheet)
 }
@@ -47,7 +47,7 @@ pub fn advance() {
   if @current is some(hint) {
     game.turn_to(hint.party)
     game.play(it => follow_hint(edit it, hint))
-  } else if find_hint(game.sheet, game.party) is some(hint) {
+  } else if find_hint(game.sheet, game.dish.level, game.party) is some(hint) {
     game.turn_to(hint.party)
     game.hush()
     @asked = Asked { hint, sheet: game.sheet }
