@@ -3,9 +3,10 @@
 import random { Rng }
 import ../rules/answer { Feast, Plan }
 import ../rules/cake { Cake, Edge, Number, Square }
+import ../rules/groups { groups }
 import ../rules/judge { separates }
 import ../rules/party { Party }
-import ../rules/survey { groups, is_whole_shares }
+import ../rules/survey { is_whole_shares }
 import ../solver/solve { solve }
 
 pub data Recipe {
@@ -103,9 +104,7 @@ fn with_numbers(cake: Cake, number_on: fn(Edge) -> Number?) -> Cake {
   ) else panic("the squares are those of a cake")
 }
 
-fn is_solvable(cake: Cake, recipe: Recipe) -> Bool {
-  solve(cake, recipe.effort) is not none
-}
+fn is_solvable(cake: Cake, recipe: Recipe) -> Bool { solve(cake, recipe.effort) is not none }
 
 fn rub_out_numbers(numbered: Cake, recipe: Recipe, edit rng: Rng) -> Cake {
   var cake = numbered, order = numbered.edges

@@ -2,8 +2,8 @@
 // in radians, clockwise from the right.
 import math { pi, tau }
 import ../rules/cake { Cake, Portion }
+import ../rules/groups { groups }
 import ../rules/judge { separates }
-import ../rules/survey { groups }
 import ./gesture { Point }
 
 // One guest's piece. `radius` is that of a circle round `middle` that holds it all.

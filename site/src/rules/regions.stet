@@ -36,12 +36,22 @@ pub proof fn stays_together(labels: [Int], paint: [Int], cake: Cake, links: [Boo
   prove follows(Paint { colors: paint }.colors, cake, links)
 }
 
+pub proof fn relabeling_holds(labels: [Int], renamed: [Int], cake: Cake, links: [Bool]) {
+  require labels.size == cake.squares.size, links.size == cake.edges.size
+  require lie_within(renamed, labels), hold_together(labels, cake, links)
+  claim hold_together(renamed, cake, links)
+
+  unfold hold_together(labels, cake, links)
+  unfold hold_together(renamed, cake, links)
+}
+
 // `links` says for each edge whether it ties its squares together. A region's label is its first
 // square.
 pub fn regions(cake: Cake, links: [Bool]) -> List<Int> {
   require links.size == cake.edges.size
   claim follows(result, cake, links)
   claim hold_together(result, cake, links)
+  claim every square, label in result { 0 <= label <= square and result[label] == label }
 
   var labels = List.filled_by(cake.squares.size, square => square)
   for at, edge in cake.edges {

@@ -1,18 +1,10 @@
 // What one plan's marks add up to. A patch is a group of squares that icing holds together, and an
 // area is a group that no cut has parted yet. So each piece lies between a patch and an area.
 import ./cake { Cake, Portion }
+import ./groups { Group, groups }
 import ./marks { Mark }
 import ./party { Party }
-import ./regions { portion_of, regions }
 import ./sheet { Sheet }
-
-// A patch or an area, with the edges that lie within it and along its border.
-pub data Group {
-  squares: List<Int> = [],
-  portion: Portion = Portion { squares: 0, cherries: 0 },
-  inside: List<Int> = [],
-  border: List<Int> = [],
-}
 
 pub type Survey {
   pub readonly party: Party,
@@ -29,34 +21,6 @@ pub fn Survey.new(sheet: Sheet, party: Party) -> Survey {
   (patches, patch_of) = groups(sheet.cake, marks.map(mark => mark == :iced))
   (areas, _) = groups(sheet.cake, marks.map(mark => mark != :cut))
   Survey { party, share: sheet.cake.share(party), marks, patches, areas, patch_of }
-}
-
-// Gives the groups in reading order, and for each square the position of its group.
-pub fn groups(cake: Cake, links: [Bool]) -> (List<Group>, List<Int>) {
-  labels = regions(cake, links)
-  var found = List<Group>(), group_of = List<Int>()
-  for square, label in labels {
-    if label == square {
-      group_of.push(found.size)
-      found.push(Group { portion: portion_of(cake, labels, label) })
-    } else {
-      group_of.push(group_of[label])
-    }
-
-    found[group_of[square]].squares.push(square)
-  }
-
-  for at, edge in cake.edges {
-    (first, second) = (group_of[edge.first], group_of[edge.second])
-    if first == second {
-      found[first].inside.push(at)
-    } else {
-      found[first].border.push(at)
-      found[second].border.push(at)
-    }
-  }
-
-  (found, group_of)
 }
 
 pub fn Survey.edges_marked(self, mark: Mark) -> List<Int> {

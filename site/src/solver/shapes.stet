@@ -1,8 +1,9 @@
 // The steps that take some thought: picture each way for a patch to grow into a piece, and keep
 // whatever those ways have in common.
 import ../rules/cake { Cake, Edge, Portion }
+import ../rules/groups { groups }
 import ../rules/marks { Mark }
-import ../rules/survey { Survey, fault_in, groups, is_whole_shares }
+import ../rules/survey { Survey, fault_in, is_whole_shares }
 import ./glance { neighbors }
 import ./step { Step }
 
