@@ -1,8 +1,10 @@
 // What counts as an answer to a cake. Claims about the judge, the warnings and the solver are all
 // stated in these words, which don't depend on any of their code.
 import ./cake { Cake, Edge }
+import ./marks { Mark }
 import ./party { Party }
 import ./regions { cherries_in, hold_together }
+import ./sheet { Sheet }
 
 // For each square, the label of the piece that it's in.
 pub type Plan = List<Int>
@@ -42,4 +44,31 @@ pub spec fn is_answer(feast: Feast, cake: Cake) -> Bool {
       edge.number is none
         or edge.number == [feast.three, feast.four, feast.six].count(plan => is_cut_by(plan, edge))
     }
+}
+
+// An edge that's left open is never wrong.
+pub spec fn is_right(mark: Mark, plan: [Int], edge: Edge) -> Bool {
+  mark == :open or (mark == :cut) == is_cut_by(plan, edge)
+}
+
+// Whether this is an answer, and every mark that the player has made agrees with it.
+pub spec fn leads_to(sheet: Sheet, feast: Feast) -> Bool {
+  is_answer(feast, sheet.cake) and every at, edge in sheet.cake.edges {
+    is_right(sheet.marks[at].three, feast.three, edge)
+      and is_right(sheet.marks[at].four, feast.four, edge)
+      and is_right(sheet.marks[at].six, feast.six, edge)
+  }
+}
+
+// Whether a plan is fair, and agrees with a mark for each edge.
+pub spec fn fits_marks(plan: [Int], marks: [Mark], cake: Cake, party: Party) -> Bool {
+  is_fair(plan, cake, party)
+    and marks.size == cake.edges.size
+    and every at, edge in cake.edges { is_right(marks[at], plan, edge) }
+}
+
+// If the player's own marks are right, then so are those that the numbers carry.
+pub proof fn carried_marks_are_right(sheet: Sheet, feast: Feast, party: Party) {
+  require leads_to(sheet, feast)
+  claim fits_marks(feast.plan(party), sheet.layer(party), sheet.cake, party)
 }

@@ -1,26 +1,49 @@
 // What one plan's marks add up to. A patch is a group of squares that icing holds together, and an
 // area is a group that no cut has parted yet. So each piece lies between a patch and an area.
+import ./amounts { amounts_to, is_made_of_shares, labeled, part_is_no_more, piece_is_a_share }
+import ./answer { Feast, carried_marks_are_right, fits_marks, is_cut_by, leads_to }
 import ./cake { Cake, Portion }
-import ./groups { Group, groups }
+import ./groups { Group, are_groups, groups }
 import ./marks { Mark }
 import ./party { Party }
+import ./regions { follows, hold_together, lie_within, stays_together }
 import ./sheet { Sheet }
 
 pub type Survey {
+  pub readonly cake: Cake,
   pub readonly party: Party,
   pub readonly share: Portion,
   pub readonly marks: List<Mark>,
   pub readonly patches: List<Group>,
   pub readonly areas: List<Group>,
-  // For each square, the position of its patch in `patches`.
+  // For each square, the position of its patch in `patches`, and of its area in `areas`.
   pub readonly patch_of: List<Int>,
+  pub readonly area_of: List<Int>,
 }
+  claim @share == @cake.share(@party) and @marks.size == @cake.edges.size
+  claim are_groups(@patches, @patch_of, @cake) and are_groups(@areas, @area_of, @cake)
+  claim hold_together(@patch_of, @cake, @marks.map(mark => mark == :iced))
+  claim follows(@area_of, @cake, @marks.map(mark => mark != :cut))
 
 pub fn Survey.new(sheet: Sheet, party: Party) -> Survey {
-  marks = sheet.layer(party)
-  (patches, patch_of) = groups(sheet.cake, marks.map(mark => mark == :iced))
-  (areas, _) = groups(sheet.cake, marks.map(mark => mark != :cut))
-  Survey { party, share: sheet.cake.share(party), marks, patches, areas, patch_of }
+  claim result.cake == sheet.cake and result.party == party and result.marks == sheet.layer(party)
+
+  (cake, marks) = (sheet.cake, sheet.layer(party))
+  (patches, patch_of) = groups(cake, marks.map(mark => mark == :iced))
+  (areas, area_of) = groups(cake, marks.map(mark => mark != :cut))
+  Survey { cake, party, share: cake.share(party), marks, patches, areas, patch_of, area_of }
+}
+
+// Whether the marks could be finished into this plan, and it's fair.
+pub spec fn Survey.allows(self, plan: [Int]) -> Bool { fits_marks(plan, @marks, @cake, @party) }
+
+pub proof fn pieces_lie_between(survey: Survey, plan: [Int]) {
+  require survey.allows(plan)
+  claim lie_within(survey.patch_of, plan) and lie_within(plan, survey.area_of)
+
+  cake = survey.cake
+  stays_together(survey.patch_of, plan, cake, survey.marks.map(mark => mark == :iced))
+  stays_together(plan, survey.area_of, cake, cake.edges.map(edge => not is_cut_by(plan, edge)))
 }
 
 pub fn Survey.edges_marked(self, mark: Mark) -> List<Int> {
@@ -63,10 +86,18 @@ pub fn Survey.unfinished_pieces(self) -> List<Group> {
 
 pub type Fault = too_big | too_many_cherries | too_few_cherries | cut_through | unshareable
 
+spec fn Survey.looks_fine(self) -> Bool {
+  (every patch in @patches {
+    not @has_cut_inside(patch) and fault_in(patch.portion, @share) is none
+  }) and every area in @areas { is_whole_shares(area.portion, @share) }
+}
+
 // A group that can't be part of a fair plan, however the open edges turn out.
 pub data Trouble { fault: Fault, group: Group }
 
 pub fn Survey.troubles(self) -> List<Trouble> {
+  claim result.is_empty() == @looks_fine()
+
   var found = List<Trouble>()
   for patch in @patches {
     if @has_cut_inside(patch) {
@@ -83,6 +114,46 @@ pub fn Survey.troubles(self) -> List<Trouble> {
   }
 
   found
+}
+
+proof fn nothing_is_amiss(survey: Survey, plan: [Int]) {
+  require survey.allows(plan)
+  claim survey.looks_fine()
+
+  pieces_lie_between(survey, plan)
+  prove every at, patch in survey.patches { fault_in(patch.portion, survey.share) is none } by {
+    has_no_fault(labeled(survey.patch_of, at), patch.portion, patch.squares[0], survey, plan)
+  }
+
+  prove every at, area in survey.areas { is_whole_shares(area.portion, survey.share) } by {
+    is_made_of_shares(survey.area_of, at, area.portion, plan, survey.cake, survey.party)
+  }
+}
+
+// A part of the piece that `square` is in has no fault. If it's a share, it's all of that piece.
+pub proof fn has_no_fault(
+  part: [Bool],
+  portion: Portion,
+  square: Int,
+  survey: Survey,
+  plan: [Int],
+) {
+  require survey.allows(plan), amounts_to(part, portion, survey.cake), 0 <= square < plan.size
+  require every other in 0..plan.size { not part[other] or plan[other] == plan[square] }
+  claim fault_in(portion, survey.share) is none
+  claim (portion == survey.share) == (part == labeled(plan, plan[square]))
+
+  piece_is_a_share(plan, square, survey.cake, survey.party)
+  part_is_no_more(part, labeled(plan, plan[square]), survey.cake)
+}
+
+// A player whose marks all agree with an answer never sees a warning, on any plan.
+pub proof fn right_marks_are_never_flagged(sheet: Sheet, answer: Feast, party: Party) {
+  require leads_to(sheet, answer)
+  claim Survey(sheet, party).troubles().is_empty()
+
+  carried_marks_are_right(sheet, answer, party)
+  nothing_is_amiss(Survey(sheet, party), answer.plan(party))
 }
 
 // Why this much cake can't all be in one piece, if it can't.
