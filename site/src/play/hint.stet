@@ -51,13 +51,11 @@ fn find_mistake(sheet: Sheet, answer: Feast) -> Hint? {
 
 fn easiest_step(sheet: Sheet, level: Level, preferred: Party) -> Step? {
   surveys = Party.all.map(party => Survey(sheet, party))
-  var steps = surveys.flat_map(survey => glance(sheet.cake, survey))
+  var steps = surveys.flat_map(survey => glance(survey))
 
   // The second is slack, since the count of shapes depends on the order that marks were made in.
   for effort in [level.effort, max(100, 10 * level.effort)] {
-    if steps.is_empty() {
-      steps = surveys.flat_map(survey => ponder(sheet.cake, survey, effort))
-    }
+    if steps.is_empty() { steps = surveys.flat_map(survey => ponder(survey, effort)) }
   }
 
   steps.min_by(step => (step.effort, step.reason != :whole_piece, step.party != preferred))

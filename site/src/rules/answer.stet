@@ -3,7 +3,7 @@
 import ./cake { Cake, Edge }
 import ./marks { Mark }
 import ./party { Party }
-import ./regions { cherries_in, hold_together }
+import ./regions { cherries_in, hold_together, stays_together }
 import ./sheet { Sheet }
 
 // For each square, the label of the piece that it's in.
@@ -51,6 +51,12 @@ pub spec fn is_right(mark: Mark, plan: [Int], edge: Edge) -> Bool {
   mark == :open or (mark == :cut) == is_cut_by(plan, edge)
 }
 
+pub spec fn are_right(marks: [(Int, Mark)], plan: [Int], cake: Cake) -> Bool {
+  plan.size == cake.squares.size and every (at, mark) in marks {
+    0 <= at < cake.edges.size and is_right(mark, plan, cake.edges[at])
+  }
+}
+
 // Whether this is an answer, and every mark that the player has made agrees with it.
 pub spec fn leads_to(sheet: Sheet, feast: Feast) -> Bool {
   is_answer(feast, sheet.cake) and every at, edge in sheet.cake.edges {
@@ -65,6 +71,23 @@ pub spec fn fits_marks(plan: [Int], marks: [Mark], cake: Cake, party: Party) -> 
   is_fair(plan, cake, party)
     and marks.size == cake.edges.size
     and every at, edge in cake.edges { is_right(marks[at], plan, edge) }
+}
+
+// A piece is connected, so a part of it that no uncut edge leads out of is the whole piece.
+pub proof fn fills_its_piece(part: [Bool], square: Int, plan: [Int], cake: Cake, party: Party) {
+  require is_fair(plan, cake, party), part.size == plan.size, 0 <= square < plan.size, part[square]
+  require every edge in cake.edges {
+    is_cut_by(plan, edge) or part[edge.first] == part[edge.second]
+  }
+
+  claim every other in 0..plan.size { plan[other] != plan[square] or part[other] }
+
+  stays_together(
+    plan,
+    part.map(is_in => Int(is_in)),
+    cake,
+    cake.edges.map(edge => not is_cut_by(plan, edge)),
+  )
 }
 
 // If the player's own marks are right, then so are those that the numbers carry.

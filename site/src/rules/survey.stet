@@ -1,7 +1,7 @@
 // What one plan's marks add up to. A patch is a group of squares that icing holds together, and an
 // area is a group that no cut has parted yet. So each piece lies between a patch and an area.
 import ./amounts { amounts_to, is_made_of_shares, labeled, part_is_no_more, piece_is_a_share }
-import ./answer { Feast, carried_marks_are_right, fits_marks, is_cut_by, leads_to }
+import ./answer { Feast, Plan, are_right, carried_marks_are_right, fits_marks, is_cut_by, leads_to }
 import ./cake { Cake, Portion }
 import ./groups { Group, are_groups, groups }
 import ./marks { Mark }
@@ -37,9 +37,25 @@ pub fn Survey.new(sheet: Sheet, party: Party) -> Survey {
 // Whether the marks could be finished into this plan, and it's fair.
 pub spec fn Survey.allows(self, plan: [Int]) -> Bool { fits_marks(plan, @marks, @cake, @party) }
 
+// Whether every fair plan that the marks could be finished into has these marks too.
+pub spec fn Survey.forces(self, marks: [(Int, Mark)]) -> Bool {
+  opaque
+  every plan: Plan {
+    if @allows(plan) { are_right(marks, plan, @cake) }
+  }
+}
+
+// The label of the piece that a plan puts this patch in.
+pub spec fn Survey.piece_of(self, patch: Int, plan: [Int]) -> Int {
+  require 0 <= patch < @patches.size, plan.size == @cake.squares.size
+
+  plan[@patches[patch].squares[0]]
+}
+
 pub proof fn pieces_lie_between(survey: Survey, plan: [Int]) {
   require survey.allows(plan)
   claim lie_within(survey.patch_of, plan) and lie_within(plan, survey.area_of)
+  claim every square, patch in survey.patch_of { plan[square] == survey.piece_of(patch, plan) }
 
   cake = survey.cake
   stays_together(survey.patch_of, plan, cake, survey.marks.map(mark => mark == :iced))
@@ -51,6 +67,8 @@ pub fn Survey.edges_marked(self, mark: Mark) -> List<Int> {
 }
 
 pub fn Survey.open_among(self, edges: [Int]) -> List<Int> {
+  claim every edge in result { edges.has(edge) }
+
   edges.filter(edge => @marks[edge] == :open)
 }
 
@@ -60,6 +78,10 @@ fn Survey.has_cut_inside(self, group: Group) -> Bool {
 
 // The groups that are exactly one guest's share, whether they were iced together or cut out.
 pub fn Survey.pieces(self) -> List<Group> {
+  claim every piece in result {
+    piece.portion == @share and (@patches.has(piece) or @areas.has(piece))
+  }
+
   var found = List<Group>()
   for group in @patches + @areas {
     if group.portion == @share and not @has_cut_inside(group) and not found.has(group) {
@@ -72,8 +94,45 @@ pub fn Survey.pieces(self) -> List<Group> {
 
 // The marks that would finish a piece: cuts all round it, and icing all over it.
 pub fn Survey.finishing_marks(self, piece: Group) -> List<(Int, Mark)> {
+  claim if piece.portion == @share and (@patches.has(piece) or @areas.has(piece)) {
+    @forces(result)
+  }
+
+  prove every plan: Plan {
+    if @allows(plan) and piece.portion == @share and (@patches.has(piece) or @areas.has(piece)) {
+      is_outlined(piece, plan, @cake)
+    }
+  } by {
+    a_share_is_a_piece(piece, self, plan)
+  }
+
   @open_among(piece.border).map(edge => (edge, Mark.cut))
     + @open_among(piece.inside).map(edge => (edge, Mark.iced))
+}
+
+spec fn is_outlined(piece: Group, plan: [Int], cake: Cake) -> Bool {
+  plan.size == cake.squares.size
+    and (every at in piece.border {
+      0 <= at < cake.edges.size and is_cut_by(plan, cake.edges[at])
+    })
+    and every at in piece.inside {
+      0 <= at < cake.edges.size and not is_cut_by(plan, cake.edges[at])
+    }
+}
+
+proof fn a_share_is_a_piece(group: Group, survey: Survey, plan: [Int]) {
+  require survey.allows(plan), group.portion == survey.share
+  require survey.patches.has(group) or survey.areas.has(group)
+  claim is_outlined(group, plan, survey.cake)
+
+  pieces_lie_between(survey, plan)
+  square = group.squares[0]
+  if survey.patches.find(group) is some(patch) {
+    has_no_fault(labeled(survey.patch_of, patch), group.portion, square, survey, plan)
+  } else if survey.areas.find(group) is some(area) {
+    piece_is_a_share(plan, square, survey.cake, survey.party)
+    part_is_no_more(labeled(plan, plan[square]), labeled(survey.area_of, area), survey.cake)
+  }
 }
 
 pub fn Survey.finished_pieces(self) -> List<Group> {

@@ -5,7 +5,7 @@ import ../rules/sheet { Sheet }
 fn loaf() -> Sheet { Sheet(cake_from("% o o .\n\no % . .\n\no o o %")) }
 
 fn steps_for(sheet: Sheet) -> List<(Reason, List<(Int, Mark)>)> {
-  glance(sheet.cake, Survey(sheet, :three)).map(step => (step.reason, step.marks))
+  glance(Survey(sheet, :three)).map(step => (step.reason, step.marks))
 }
 
 test "a blank plan gives nothing away" { expect steps_for(loaf()).is_empty() }

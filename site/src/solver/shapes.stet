@@ -1,6 +1,6 @@
 // The steps that take some thought: picture each way for a patch to grow into a piece, and keep
 // whatever those ways have in common.
-import ../rules/cake { Cake, Edge, Portion }
+import ../rules/cake { Edge, Portion }
 import ../rules/groups { groups }
 import ../rules/marks { Mark }
 import ../rules/survey { Survey, fault_in, is_whole_shares }
@@ -11,8 +11,8 @@ import ./step { Step }
 data Node { portion: Portion, doors: List<Int>, walls: List<Int> }
 
 // `max_effort` is the most shapes to picture for any one patch.
-pub fn ponder(cake: Cake, survey: Survey, max_effort: Int) -> List<Step> {
-  nodes = List.filled_by(survey.patches.size, patch => node_for(cake, survey, patch))
+pub fn ponder(survey: Survey, max_effort: Int) -> List<Step> {
+  nodes = List.filled_by(survey.patches.size, patch => node_for(survey, patch))
   var steps = List<Step>()
   for at, patch in survey.patches {
     if survey.open_among(patch.border).is_empty() { continue }
@@ -28,8 +28,8 @@ pub fn ponder(cake: Cake, survey: Survey, max_effort: Int) -> List<Step> {
 
     shapes = search.found
       .map(patches => patches.flat_map(other => survey.patches[other].squares).sorted())
-      .filter(shape => leaves_whole_shares(cake, survey, shape))
-    marks = common_marks(cake, survey, shapes)
+      .filter(shape => leaves_whole_shares(survey, shape))
+    marks = common_marks(survey, shapes)
     if marks.is_empty() { continue }
     steps.push(Step {
       party: survey.party,
@@ -43,9 +43,9 @@ pub fn ponder(cake: Cake, survey: Survey, max_effort: Int) -> List<Step> {
   steps
 }
 
-fn node_for(cake: Cake, survey: Survey, patch: Int) -> Node {
+fn node_for(survey: Survey, patch: Int) -> Node {
   var node = Node { portion: survey.patches[patch].portion, doors: [], walls: [] }
-  for neighbor in neighbors(cake, survey, patch) {
+  for neighbor in neighbors(survey, patch) {
     edit side = if neighbor.is_cut_off(survey) { node.walls } else { node.doors }
     side.push(neighbor.patch)
   }
@@ -83,12 +83,12 @@ fn Search.grow(edit self, nodes: [Node], portion: Portion, waiting: [Int]) {
 }
 
 // Whether the rest of the cake could still be shared out, as far as its amounts go.
-fn leaves_whole_shares(cake: Cake, survey: Survey, shape: [Int]) -> Bool {
+fn leaves_whole_shares(survey: Survey, shape: [Int]) -> Bool {
   links = List.filled_by(
-    cake.edges.size,
-    at => survey.marks[at] != :cut and mark_for(shape, cake.edges[at]) != :cut,
+    survey.cake.edges.size,
+    at => survey.marks[at] != :cut and mark_for(shape, survey.cake.edges[at]) != :cut,
   )
-  (areas, _) = groups(cake, links)
+  (areas, _) = groups(survey.cake, links)
   areas.all(area => is_whole_shares(area.portion, survey.share))
 }
 
@@ -101,10 +101,10 @@ fn mark_for(shape: [Int], edge: Edge) -> Mark {
   }
 }
 
-fn common_marks(cake: Cake, survey: Survey, shapes: [List<Int>]) -> List<(Int, Mark)> {
+fn common_marks(survey: Survey, shapes: [List<Int>]) -> List<(Int, Mark)> {
   first = shapes.first() else return []
   var marks = List<(Int, Mark)>()
-  for at, edge in cake.edges {
+  for at, edge in survey.cake.edges {
     if survey.marks[at] != :open { continue }
     mark = mark_for(first, edge)
     if mark != :open and shapes.all(shape => mark_for(shape, edge) == mark) {

@@ -31,6 +31,6 @@ pub fn deduce(take cake: Cake, max_effort: Int) -> Sheet {
 
 fn steps_for(sheet: Sheet, party: Party, max_effort: Int) -> List<Step> {
   survey = Survey(sheet, party)
-  steps = glance(sheet.cake, survey)
-  if steps.is_empty() { ponder(sheet.cake, survey, max_effort) } else { steps }
+  steps = glance(survey)
+  if steps.is_empty() { ponder(survey, max_effort) } else { steps }
 }

@@ -38,7 +38,7 @@ test "the shapes of a piece leave out those that would strand a square" {
   var sheet = Sheet(cake_from("o o o o\n\no o o o\n\no o o o"))
   sheet.put(:four, between(sheet.cake, 4, 8), :cut)
   sheet.put(:four, between(sheet.cake, 1, 2), :cut)
-  step = ponder(sheet.cake, Survey(sheet, :four), 3)[0]
+  step = ponder(Survey(sheet, :four), 3)[0]
   expect step.reason == :few_shapes([[0, 1, 4]])
   expect step.marks == [
     (between(sheet.cake, 0, 1), :iced),

@@ -1,7 +1,7 @@
 // A deduction of the kind that a person would make, with the reason for it.
 import ../rules/marks { Mark }
 import ../rules/party { Party }
-import ../rules/survey { Fault }
+import ../rules/survey { Fault, Survey }
 
 pub type Reason =
   // The squares are already a whole share.
@@ -23,4 +23,9 @@ pub data Step {
   squares: List<Int>,
   marks: List<(Int, Mark)>,
   effort: Int = 0,
+}
+
+// Whether these steps are about the survey's plan, and never guess.
+pub spec fn are_sound(steps: [Step], survey: Survey) -> Bool {
+  every step in steps { step.party == survey.party and survey.forces(step.marks) }
 }
