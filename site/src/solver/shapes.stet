@@ -1,34 +1,27 @@
 // The steps that take some thought: picture each way for a patch to grow into a piece, and keep
 // whatever those ways have in common.
-import ../rules/cake { Edge, Portion }
+import ../rules/amounts { amounts_to, is_made_of_shares, labeled }
+import ../rules/answer { Plan, are_right, is_cut_by }
+import ../rules/cake { Edge }
 import ../rules/groups { groups }
 import ../rules/marks { Mark }
-import ../rules/survey { Survey, fault_in, is_whole_shares }
-import ./glance { neighbors }
-import ./step { Step }
-
-// A patch, with the neighbors that it might be iced to, and those that it's cut off from.
-data Node { portion: Portion, doors: List<Int>, walls: List<Int> }
+import ../rules/regions { stays_together }
+import ../rules/survey { Survey, is_whole_shares, pieces_lie_between }
+import ./search { is_piece_of, map_patches, search_from }
+import ./step { Step, are_sound }
 
 // `max_effort` is the most shapes to picture for any one patch.
 pub fn ponder(survey: Survey, max_effort: Int) -> List<Step> {
-  nodes = List.filled_by(survey.patches.size, patch => node_for(survey, patch))
+  claim are_sound(result, survey)
+
+  nodes = map_patches(survey)
   var steps = List<Step>()
   for at, patch in survey.patches {
+    invariant are_sound(steps, survey)
+
     if survey.open_among(patch.border).is_empty() { continue }
-    var search = Search {
-      share: survey.share,
-      max_effort,
-      chosen: [at],
-      reached: [at] + nodes[at].doors,
-    }
-
-    search.grow(nodes, patch.portion, nodes[at].doors)
-    if search.effort > max_effort { continue }
-
-    shapes = search.found
-      .map(patches => patches.flat_map(other => survey.patches[other].squares).sorted())
-      .filter(shape => leaves_whole_shares(survey, shape))
+    (found, effort) = search_from(at, survey, nodes, max_effort) else continue
+    shapes = shapes_of(found, survey, at)
     marks = common_marks(survey, shapes)
     if marks.is_empty() { continue }
     steps.push(Step {
@@ -36,59 +29,96 @@ pub fn ponder(survey: Survey, max_effort: Int) -> List<Step> {
       reason: :few_shapes(shapes),
       squares: patch.squares,
       marks,
-      effort: search.effort,
+      effort,
     })
   }
 
   steps
 }
 
-fn node_for(survey: Survey, patch: Int) -> Node {
-  var node = Node { portion: survey.patches[patch].portion, doors: [], walls: [] }
-  for neighbor in neighbors(survey, patch) {
-    edit side = if neighbor.is_cut_off(survey) { node.walls } else { node.doors }
-    side.push(neighbor.patch)
+// Whether this is the set of squares of one of the plan's pieces.
+spec fn is_piece(shape: [Int], plan: [Int]) -> Bool {
+  any piece in plan {
+    every square, label in plan { shape.has(square) == (label == piece) }
   }
-
-  node
 }
 
-// Lists each connected set of patches once, as Redelmeier's method does for polyominoes.
-type Search {
-  share: Portion,
-  max_effort: Int,
-  chosen: List<Int>,
-  // The patches that are chosen, waiting for their turn, or passed over.
-  reached: List<Int>,
-  // The shapes of the right size count as effort, even if their cherries then rule them out.
-  effort: Int = 0,
-  found: List<List<Int>> = [],
+// Whether a plan's piece is among these shapes, whichever fair plan the marks end as.
+spec fn covers_every_case(shapes: [List<Int>], survey: Survey) -> Bool {
+  opaque
+  every plan: Plan {
+    if survey.allows(plan) {
+      any shape in shapes { is_piece(shape, plan) }
+    }
+  }
 }
 
-fn Search.grow(edit self, nodes: [Node], portion: Portion, waiting: [Int]) {
-  if portion.squares == @share.squares { @effort += 1 }
-  if portion == @share { @found.push(@chosen) }
-  if portion == @share or fault_in(portion, @share) is not none { return }
-
-  for turn, next in waiting {
-    if @effort > @max_effort { return }
-    if nodes[next].walls.any(wall => @chosen.has(wall)) { continue }
-    fresh = nodes[next].doors.filter(door => not @reached.has(door))
-    @chosen.push(next)
-    @reached.extend(fresh)
-    @grow(nodes, portion.plus(nodes[next].portion), waiting[turn + 1..].list() + fresh)
-    @reached.truncate(@reached.size - fresh.size)
-    @chosen.truncate(@chosen.size - 1)
+// Turns sets of patches into sets of squares, and leaves out those that would spoil the rest.
+fn shapes_of(found: [List<Int>], survey: Survey, patch: Int) -> List<List<Int>> {
+  proved require 0 <= patch < survey.patches.size
+  proved require every plan: Plan {
+    if survey.allows(plan) {
+      any patches in found { is_piece_of(patches, patch, survey, plan) }
+    }
   }
+
+  claim covers_every_case(result, survey)
+
+  var shapes = List<List<Int>>()
+  for done, patches in found {
+    invariant every plan: Plan {
+      if survey.allows(plan)
+          and any earlier in found[..done] { is_piece_of(earlier, patch, survey, plan) } {
+        any shape in shapes { is_piece(shape, plan) }
+      }
+    }
+
+    shape = squares_in(patches, survey)
+    prove every plan: Plan {
+      if survey.allows(plan) and is_piece_of(patches, patch, survey, plan) { is_piece(shape, plan) }
+    } by {
+      pieces_lie_between(survey, plan)
+    }
+
+    if leaves_whole_shares(survey, shape) { shapes.push(shape) }
+  }
+
+  shapes
+}
+
+fn squares_in(patches: [Int], survey: Survey) -> List<Int> {
+  claim every square, patch in survey.patch_of { result.has(square) == patches.has(patch) }
+
+  patches.flat_map(patch => survey.patches[patch].squares).sorted()
 }
 
 // Whether the rest of the cake could still be shared out, as far as its amounts go.
 fn leaves_whole_shares(survey: Survey, shape: [Int]) -> Bool {
+  claim every plan: Plan {
+    if survey.allows(plan) and is_piece(shape, plan) { result }
+  }
+
   links = List.filled_by(
     survey.cake.edges.size,
     at => survey.marks[at] != :cut and mark_for(shape, survey.cake.edges[at]) != :cut,
   )
-  (areas, _) = groups(survey.cake, links)
+  (areas, area_of) = groups(survey.cake, links)
+  prove every plan: Plan {
+    if survey.allows(plan) and is_piece(shape, plan) {
+      every area in areas { is_whole_shares(area.portion, survey.share) }
+    }
+  } by {
+    stays_together(
+      plan,
+      area_of,
+      survey.cake,
+      survey.cake.edges.map(edge => not is_cut_by(plan, edge)),
+    )
+    prove every at, area in areas { is_whole_shares(area.portion, survey.share) } by {
+      is_made_of_shares(area_of, at, area.portion, plan, survey.cake, survey.party)
+    }
+  }
+
   areas.all(area => is_whole_shares(area.portion, survey.share))
 }
 
@@ -102,9 +132,17 @@ fn mark_for(shape: [Int], edge: Edge) -> Mark {
 }
 
 fn common_marks(survey: Survey, shapes: [List<Int>]) -> List<(Int, Mark)> {
+  proved require covers_every_case(shapes, survey)
+  claim survey.forces(result)
+
   first = shapes.first() else return []
   var marks = List<(Int, Mark)>()
   for at, edge in survey.cake.edges {
+    invariant every (earlier, mark) in marks {
+      0 <= earlier < at
+        and every shape in shapes { mark_for(shape, survey.cake.edges[earlier]) == mark }
+    }
+
     if survey.marks[at] != :open { continue }
     mark = mark_for(first, edge)
     if mark != :open and shapes.all(shape => mark_for(shape, edge) == mark) {
