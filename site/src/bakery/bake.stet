@@ -21,6 +21,8 @@ pub data Recipe {
 
 // The same recipe and seed always give the same cake.
 pub fn bake(recipe: Recipe, seed: Int) -> Cake {
+  claim is_solvable(result, recipe)
+
   var rng = random.new(seed)
   loop {
     plain = scatter_cherries(recipe, edit rng)
@@ -107,6 +109,9 @@ fn with_numbers(cake: Cake, number_on: fn(Edge) -> Number?) -> Cake {
 fn is_solvable(cake: Cake, recipe: Recipe) -> Bool { solve(cake, recipe.effort) is not none }
 
 fn rub_out_numbers(numbered: Cake, recipe: Recipe, edit rng: Rng) -> Cake {
+  proved require is_solvable(numbered, recipe)
+  claim is_solvable(result, recipe)
+
   var cake = numbered, order = numbered.edges
   rng.shuffle(edit order)
 

@@ -1,9 +1,9 @@
 // Facts about how much cake is in a part of it, for proofs. A part says for each square whether
 // it's in.
-import ./answer { is_cut_by, is_fair }
+import ./answer { have_same_cuts, is_cut_by, is_fair }
 import ./cake { Cake, Portion }
 import ./party { Party }
-import ./regions { cherries_in, lie_within }
+import ./regions { cherries_in, lie_within, stays_together }
 
 pub spec fn labeled(labels: [Int], label: Int) -> [Bool] { labels.map(other => other == label) }
 
@@ -92,4 +92,18 @@ pub proof fn is_made_of_shares(
   claim portion.cherries == portion.squares / share.squares * share.cherries
 
   prove portion.squares / share.squares == pieces_in(labeled(labels, label), plan, cake, party)
+}
+
+// Pieces are all of one size, so a fair plan can't have all of another's cuts and more besides.
+pub proof fn no_room_for_more_cuts(plan: [Int], other: [Int], cake: Cake, party: Party) {
+  require is_fair(plan, cake, party), is_fair(other, cake, party)
+  require every edge in cake.edges { not is_cut_by(plan, edge) or is_cut_by(other, edge) }
+  claim have_same_cuts(plan, other, cake)
+
+  stays_together(other, plan, cake, cake.edges.map(edge => not is_cut_by(other, edge)))
+  prove every edge in cake.edges { is_cut_by(plan, edge) == is_cut_by(other, edge) } by {
+    piece_is_a_share(plan, edge.first, cake, party)
+    piece_is_a_share(other, edge.first, cake, party)
+    part_is_no_more(labeled(other, other[edge.first]), labeled(plan, plan[edge.first]), cake)
+  }
 }

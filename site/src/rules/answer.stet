@@ -46,6 +46,23 @@ pub spec fn is_answer(feast: Feast, cake: Cake) -> Bool {
     }
 }
 
+pub spec fn have_same_cuts(plan: [Int], other: [Int], cake: Cake) -> Bool {
+  plan.size == cake.squares.size
+    and other.size == plan.size
+    and every edge in cake.edges { is_cut_by(plan, edge) == is_cut_by(other, edge) }
+}
+
+// Any other answer is this one, with its pieces under other labels.
+pub spec fn is_only_answer(feast: Feast, cake: Cake) -> Bool {
+  is_answer(feast, cake) and every other: Feast {
+    if is_answer(other, cake) {
+      have_same_cuts(feast.three, other.three, cake)
+        and have_same_cuts(feast.four, other.four, cake)
+        and have_same_cuts(feast.six, other.six, cake)
+    }
+  }
+}
+
 // An edge that's left open is never wrong.
 pub spec fn is_right(mark: Mark, plan: [Int], edge: Edge) -> Bool {
   mark == :open or (mark == :cut) == is_cut_by(plan, edge)

@@ -1,6 +1,8 @@
 // A deduction of the kind that a person would make, with the reason for it.
+import ../rules/answer { Feast, are_right, carried_marks_are_right, leads_to }
 import ../rules/marks { Mark }
 import ../rules/party { Party }
+import ../rules/sheet { Sheet }
 import ../rules/survey { Fault, Survey }
 
 pub type Reason =
@@ -28,4 +30,24 @@ pub data Step {
 // Whether these steps are about the survey's plan, and never guess.
 pub spec fn are_sound(steps: [Step], survey: Survey) -> Bool {
   every step in steps { step.party == survey.party and survey.forces(step.marks) }
+}
+
+// Whether these marks are in every answer that the sheet could still end as.
+pub spec fn follow_from(marks: [(Int, Mark)], party: Party, sheet: Sheet) -> Bool {
+  every answer: Feast {
+    if leads_to(sheet, answer) { are_right(marks, answer.plan(party), sheet.cake) }
+  }
+}
+
+pub proof fn forced_marks_follow(marks: [(Int, Mark)], survey: Survey, sheet: Sheet) {
+  require survey.cake == sheet.cake, survey.marks == sheet.layer(survey.party), survey.forces(marks)
+  claim follow_from(marks, survey.party, sheet)
+
+  unfold survey.forces(marks)
+  prove every answer: Feast {
+    if leads_to(sheet, answer) { are_right(marks, answer.plan(survey.party), sheet.cake) }
+  } by {
+    carried_marks_are_right(sheet, answer, survey.party)
+    prove survey.allows(answer.plan(survey.party))
+  }
 }
