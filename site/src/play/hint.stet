@@ -1,6 +1,6 @@
 // Finds the easiest thing that the player could do next, and says why it's right.
 import ../bakery/menu { Level }
-import ../rules/answer { Feast }
+import ../rules/answer { Feast, are_right, is_answer, is_right, leads_to }
 import ../rules/judge { separates }
 import ../rules/marks { Mark }
 import ../rules/party { Party }
@@ -9,7 +9,7 @@ import ../rules/survey { Survey }
 import ../solver/glance { glance }
 import ../solver/shapes { ponder }
 import ../solver/solve { solve }
-import ../solver/step { Reason, Step }
+import ../solver/step { Reason, Step, follow_from, forced_marks_follow }
 
 // A mark of `:open` means that the player's mark there is wrong.
 pub data Hint {
@@ -22,6 +22,16 @@ pub data Hint {
 
 // A wrong mark comes first, since anything that's deduced from it could be wrong too.
 pub fn find_hint(sheet: Sheet, level: Level, preferred: Party) -> Hint? {
+  claim every answer: Feast {
+    if result is some(hint) and is_answer(answer, sheet.cake) {
+      if leads_to(sheet, answer) {
+        are_right(hint.marks, answer.plan(hint.party), sheet.cake)
+      } else {
+        shows_a_mistake(hint, sheet, answer)
+      }
+    }
+  }
+
   // This is just how the baker solved it, so it works for every cake at this level.
   answer = try solve(sheet.cake, level.effort)
   if find_mistake(sheet, answer) is some(mistake) { return mistake }
@@ -36,9 +46,35 @@ pub fn find_hint(sheet: Sheet, level: Level, preferred: Party) -> Hint? {
   }
 }
 
+spec fn shows_a_mistake(hint: Hint, sheet: Sheet, answer: Feast) -> Bool {
+  require is_answer(answer, sheet.cake)
+
+  hint.marks is [(at, :open)]
+    and 0 <= at < sheet.marks.size
+    and not is_right(sheet.own(hint.party, at), answer.plan(hint.party), sheet.cake.edges[at])
+}
+
+spec fn is_right_up_to(count: Int, sheet: Sheet, party: Party, answer: Feast) -> Bool {
+  require is_answer(answer, sheet.cake), count <= sheet.marks.size
+
+  every at in 0..count {
+    is_right(sheet.own(party, at), answer.plan(party), sheet.cake.edges[at])
+  }
+}
+
 fn find_mistake(sheet: Sheet, answer: Feast) -> Hint? {
-  for party in Party.all {
+  proved require is_answer(answer, sheet.cake)
+  claim (result is none) == leads_to(sheet, answer)
+  claim if result is some(hint) { shows_a_mistake(hint, sheet, answer) }
+
+  for done, party in Party.all {
     for at, edge in sheet.cake.edges {
+      invariant every earlier in Party.all[..done] {
+        is_right_up_to(sheet.marks.size, sheet, earlier, answer)
+      }
+
+      invariant is_right_up_to(at, sheet, party, answer)
+
       own = sheet.own(party, at)
       if own == :open or (own == :cut) == separates(answer.plan(party), edge) { continue }
       sentence = if own == :cut { "This cut is a mistake." } else { "This icing is a mistake." }
@@ -46,16 +82,32 @@ fn find_mistake(sheet: Sheet, answer: Feast) -> Hint? {
     }
   }
 
+  prove is_right_up_to(sheet.marks.size, sheet, :three, answer)
+  prove is_right_up_to(sheet.marks.size, sheet, :four, answer)
+  prove is_right_up_to(sheet.marks.size, sheet, :six, answer)
   none
 }
 
 fn easiest_step(sheet: Sheet, level: Level, preferred: Party) -> Step? {
+  claim if result is some(step) { follow_from(step.marks, step.party, sheet) }
+
   surveys = Party.all.map(party => Survey(sheet, party))
   var steps = surveys.flat_map(survey => glance(survey))
 
   // The second is slack, since the count of shapes depends on the order that marks were made in.
   for effort in [level.effort, max(100, 10 * level.effort)] {
+    invariant every step in steps {
+      any survey in surveys { step.party == survey.party and survey.forces(step.marks) }
+    }
+
     if steps.is_empty() { steps = surveys.flat_map(survey => ponder(survey, effort)) }
+  }
+
+  prove every step in steps { follow_from(step.marks, step.party, sheet) } by {
+    if surveys.first_where(survey => step.party == survey.party and survey.forces(step.marks))
+        is some(survey) {
+      forced_marks_follow(step.marks, survey, sheet)
+    }
   }
 
   steps.min_by(step => (step.effort, step.reason != :whole_piece, step.party != preferred))

@@ -70,7 +70,7 @@ pub spec fn is_right(mark: Mark, plan: [Int], edge: Edge) -> Bool {
 
 pub spec fn are_right(marks: [(Int, Mark)], plan: [Int], cake: Cake) -> Bool {
   plan.size == cake.squares.size and every (at, mark) in marks {
-    0 <= at < cake.edges.size and is_right(mark, plan, cake.edges[at])
+    0 <= at < cake.edges.size and mark != :open and is_right(mark, plan, cake.edges[at])
   }
 }
 

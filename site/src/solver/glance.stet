@@ -108,7 +108,7 @@ fn fault_in_merging(survey: Survey, patch: Int, neighbor: Neighbor) -> Fault? {
 }
 
 fn step(survey: Survey, reason: Reason, squares: [Int], edges: [Int], mark: Mark) -> Step {
-  proved require forces_all(survey, edges, mark)
+  proved require mark != :open, forces_all(survey, edges, mark)
   claim result.party == survey.party and survey.forces(result.marks)
 
   Step {

@@ -140,6 +140,7 @@ fn common_marks(survey: Survey, shapes: [List<Int>]) -> List<(Int, Mark)> {
   for at, edge in survey.cake.edges {
     invariant every (earlier, mark) in marks {
       0 <= earlier < at
+        and mark != :open
         and every shape in shapes { mark_for(shape, survey.cake.edges[earlier]) == mark }
     }
 
