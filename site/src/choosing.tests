@@ -71,6 +71,16 @@ test "a fresh cake is baked, and its address gives a friend the same one" {
   expect tab.address().contains("gentle-") and tab.address() != first_address
 }
 
+test "after a cake that came out easy, the next is ordered at the level that was asked for" {
+  set_time_limit(3m)
+  tab = open_tab("/?cake=devious-9013")
+  wait(1s)
+  expect tab.texts(css(".dish .badge")) == ["Tricky"]
+  solve_by_hints(tab)
+  tab.click("Next cake")
+  expect tab.address().contains("devious-")
+}
+
 // The page bakes in JavaScript, so this also checks that it gets the cake that addresses.tests
 // does.
 test "marks that the first version saved come back on the same edges of the same fresh cake" {

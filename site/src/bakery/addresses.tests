@@ -54,5 +54,6 @@ test fingerprint {
   "devious-0"      => "be98f492"
   "devious-1"      => "c263059d"
   "devious-2"      => "b581fb62"
+  "devious-9013"   => "9940d728"
   "devious-999999" => "b8c58cb7"
 }

@@ -97,7 +97,7 @@ pub const menu: List<Dish> = [
   Dish {
     id: "bundt",
     name: "Bundt",
-    level: :tricky,
+    level: :gentle,
     drawing: """
       .1.1o . .
       1

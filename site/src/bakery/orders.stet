@@ -1,6 +1,9 @@
 // Cakes that are baked to order. An id such as "tricky-4821" always gives the same cake, so its
 // address can be sent to a friend.
-import ../rules/drawing { draw_cake }
+import ../rules/answer { is_only_answer }
+import ../rules/cake { Cake }
+import ../rules/drawing { draw_cake, read_cake }
+import ../solver/solve { solve }
 import ./bake { Recipe, bake }
 import ./menu { Dish, Level }
 
@@ -36,7 +39,26 @@ pub fn read_order(id: Str) -> Order? {
   if levels.has(level) and seed < seed_count { Order { level, seed } } else { none }
 }
 
+// The easiest level at which the cake can be deduced.
+pub fn level_of(cake: Cake) -> Level? {
+  claim if result is some(level) { is_as_hard_as(level, cake) }
+
+  levels.first_where(level => solve(cake, level.effort) is not none)
+}
+
+spec fn is_as_hard_as(level: Level, cake: Cake) -> Bool {
+  solve(cake, level.effort) is some(answer)
+    and is_only_answer(answer, cake)
+    and every easier: Level {
+      easier.effort >= level.effort or solve(cake, easier.effort) is none
+    }
+}
+
+// Now and then a cake comes out easier than was ordered. Baking another would change what its
+// address gives, so it's labeled as what it is.
 pub fn fill(order: Order) -> Dish {
+  claim result.id == order.id() and is_as_hard_as(result.level, result.cake())
+
   tins = if order.level == :devious { large_tins } else { small_tins }
   recipe = Recipe {
     tin: tins[order.seed % tins.size],
@@ -45,10 +67,8 @@ pub fn fill(order: Order) -> Dish {
     fewest_numbers: if order.level == :gentle { numbers_on_a_gentle_cake } else { 0 },
   }
 
-  Dish {
-    id: order.id(),
-    name: "Fresh Bake {order.seed}",
-    level: order.level,
-    drawing: draw_cake(bake(recipe, order.seed)),
-  }
+  drawing = draw_cake(bake(recipe, order.seed))
+  cake = read_cake(drawing) else panic("a cake's drawing should be readable")
+  level = level_of(cake) else panic("a baked cake should be solvable")
+  Dish { id: order.id(), name: "Fresh Bake {order.seed}", level, drawing }
 }

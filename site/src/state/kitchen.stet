@@ -38,7 +38,8 @@ pub fn order_fresh(level: Level) {
 // After a house cake comes the next that hasn't been served. Once they all have, or after a fresh
 // cake, comes a fresh one.
 pub fn go_to_next() {
-  at = menu.find_where(dish => dish.id == game.dish.id) else return order_fresh(game.dish.level)
+  if read_order(game.dish.id) is some(order) { return order_fresh(order.level) }
+  at = menu.find_where(dish => dish.id == game.dish.id) else panic("it should be a house cake")
   var later = copy menu
   later.rotate_left(at)
   next = later.first_where(dish => not game.progress.served.has(dish.id))
