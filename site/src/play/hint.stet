@@ -6,10 +6,8 @@ import ../rules/marks { Mark }
 import ../rules/party { Party }
 import ../rules/sheet { Sheet }
 import ../rules/survey { Survey }
-import ../solver/glance { glance }
-import ../solver/shapes { ponder }
-import ../solver/solve { solve }
-import ../solver/step { Reason, Step, follow_from, forced_marks_follow }
+import ../solver/solve { solve, steps_for }
+import ../solver/step { Reason, Step, follow_from }
 
 // A mark of `:open` means that the player's mark there is wrong.
 pub data Hint {
@@ -30,6 +28,10 @@ pub fn find_hint(sheet: Sheet, level: Level, preferred: Party) -> Hint? {
         shows_a_mistake(hint, sheet, answer)
       }
     }
+  }
+
+  claim if solve(sheet.cake, level.effort) is some(answer) and not leads_to(sheet, answer) {
+    result is not none
   }
 
   // This is just how the baker solved it, so it works for every cake at this level.
@@ -82,35 +84,20 @@ fn find_mistake(sheet: Sheet, answer: Feast) -> Hint? {
     }
   }
 
-  prove is_right_up_to(sheet.marks.size, sheet, :three, answer)
-  prove is_right_up_to(sheet.marks.size, sheet, :four, answer)
-  prove is_right_up_to(sheet.marks.size, sheet, :six, answer)
   none
 }
 
 fn easiest_step(sheet: Sheet, level: Level, preferred: Party) -> Step? {
   claim if result is some(step) { follow_from(step.marks, step.party, sheet) }
 
-  surveys = Party.all.map(party => Survey(sheet, party))
-  var steps = surveys.flat_map(survey => glance(survey))
-
   // The second is slack, since the count of shapes depends on the order that marks were made in.
   for effort in [level.effort, max(100, 10 * level.effort)] {
-    invariant every step in steps {
-      any survey in surveys { step.party == survey.party and survey.forces(step.marks) }
-    }
-
-    if steps.is_empty() { steps = surveys.flat_map(survey => ponder(survey, effort)) }
+    steps = Party.all.flat_map(party => steps_for(sheet, party, effort))
+    if steps.is_empty() { continue }
+    return steps.min_by(step => (step.effort, step.reason != :whole_piece, step.party != preferred))
   }
 
-  prove every step in steps { follow_from(step.marks, step.party, sheet) } by {
-    if surveys.first_where(survey => step.party == survey.party and survey.forces(step.marks))
-        is some(survey) {
-      forced_marks_follow(step.marks, survey, sheet)
-    }
-  }
-
-  steps.min_by(step => (step.effort, step.reason != :whole_piece, step.party != preferred))
+  none
 }
 
 fn explain(reason: Reason) -> Text {

@@ -24,7 +24,7 @@ pub spec fn amounts_to(part: [Bool], portion: Portion, cake: Cake) -> Bool {
     and portion.cherries == cherries_of(part, cake)
 }
 
-pub proof fn region_amounts_to(labels: [Int], label: Int, portion: Portion, cake: Cake) {
+proof fn region_amounts_to(labels: [Int], label: Int, portion: Portion, cake: Cake) {
   require labels.size == cake.squares.size
   require portion.squares == labels.count(other => other == label)
   require portion.cherries == cherries_in(cake, labels, label)
@@ -101,6 +101,8 @@ pub proof fn no_room_for_more_cuts(plan: [Int], other: [Int], cake: Cake, party:
   claim have_same_cuts(plan, other, cake)
 
   stays_together(other, plan, cake, cake.edges.map(edge => not is_cut_by(other, edge)))
+
+  // Each of the other's pieces lies within one of the plan's, and is as large, so it's all of it.
   prove every edge in cake.edges { is_cut_by(plan, edge) == is_cut_by(other, edge) } by {
     piece_is_a_share(plan, edge.first, cake, party)
     piece_is_a_share(other, edge.first, cake, party)

@@ -107,8 +107,6 @@ pub fn Cake.of(squares: [Square], number_between: fn(Int, Int) -> Number?) -> Ca
         every b in 0..squares.size { is_listed(a, b, squares, edges) }
       }
 
-      invariant every b in 0..second { is_listed(first, b, squares, edges) }
-
       if is_just_before(squares[first], squares[second]) {
         edges.push(Edge { first, second, number: number_between(first, second) })
       }

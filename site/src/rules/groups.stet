@@ -1,7 +1,7 @@
 // Lists a cake's connected regions, each with its squares, its amount and its edges.
-import ./amounts { amounts_to, labeled, region_amounts_to }
+import ./amounts { amounts_to, labeled }
 import ./cake { Cake, Edge, Portion }
-import ./regions { follows, hold_together, lie_within, portion_of, regions, relabeling_holds }
+import ./regions { follows, hold_together, portion_of, regions }
 
 // A region, with the edges that lie within it and along its border.
 pub data Group {
@@ -73,9 +73,7 @@ pub fn groups(cake: Cake, links: [Bool]) -> (List<Group>, List<Int>) {
 
     if label == square {
       group_of.push(found.size)
-      portion = portion_of(cake, labels, label)
-      proof region_amounts_to(labels, label, portion, cake)
-      found.push(Group { portion })
+      found.push(Group { portion: portion_of(cake, labels, label) })
     } else {
       group_of.push(group_of[label])
     }
@@ -83,7 +81,6 @@ pub fn groups(cake: Cake, links: [Bool]) -> (List<Group>, List<Int>) {
     found[group_of[square]].squares.push(square)
   }
 
-  proof relabeling_holds(labels, group_of, cake, links)
   prove every at, group in found { amounts_to(labeled(group_of, at), group.portion, cake) } by {
     prove labeled(group_of, at) == labeled(labels, labels[group.squares[0]])
   }
@@ -103,11 +100,6 @@ fn with_edges(take found: List<Group>, group_of: [Int], cake: Cake) -> List<Grou
   }
 
   for at, edge in cake.edges {
-    invariant found.size == (old found).size
-    invariant every label, group in found {
-      group.squares == (old found)[label].squares and group.portion == (old found)[label].portion
-    }
-
     invariant every label, group in found { has_edges(group, group_of, label, cake, at) }
 
     (first, second) = (group_of[edge.first], group_of[edge.second])

@@ -64,7 +64,6 @@ proof fn labels_dont_matter(fair: [Int], found: [Int], sheet: Sheet, party: Part
   if not (is_fair(fair, sheet.cake, party) and is_drawn(fair, sheet, party)) { return }
   cake = sheet.cake
   prove links == cake.edges.map(edge => not is_cut_by(fair, edge))
-  prove follows(fair, cake, links)
 
   // Each labeling can serve as the other's paint, so they group the squares alike.
   proof stays_together(fair, found, cake, links)

@@ -31,18 +31,6 @@ pub proof fn stays_together(labels: [Int], paint: [Int], cake: Cake, links: [Boo
   require labels.size == cake.squares.size, links.size == cake.edges.size
   require hold_together(labels, cake, links), follows(paint, cake, links)
   claim lie_within(labels, paint)
-
-  unfold hold_together(labels, cake, links)
-  prove follows(Paint { colors: paint }.colors, cake, links)
-}
-
-pub proof fn relabeling_holds(labels: [Int], renamed: [Int], cake: Cake, links: [Bool]) {
-  require labels.size == cake.squares.size, links.size == cake.edges.size
-  require lie_within(renamed, labels), hold_together(labels, cake, links)
-  claim hold_together(renamed, cake, links)
-
-  unfold hold_together(labels, cake, links)
-  unfold hold_together(renamed, cake, links)
 }
 
 // `links` says for each edge whether it ties its squares together. A region's label is its first

@@ -1,7 +1,6 @@
 // The steps that can be seen at a glance, by looking at one patch and its neighbors.
 import ../rules/amounts { labeled, parts_add_up }
 import ../rules/answer { Plan, fills_its_piece, is_cut_by, is_right }
-import ../rules/cake { Portion }
 import ../rules/groups { ends_in }
 import ../rules/marks { Mark }
 import ../rules/survey { Fault, Survey, fault_in, has_no_fault, pieces_lie_between }
@@ -61,8 +60,6 @@ pub fn glance(survey: Survey) -> List<Step> {
 
   var steps = List<Step>()
   for piece in survey.pieces() {
-    invariant are_sound(steps, survey)
-
     marks = survey.finishing_marks(piece)
     steps.push(Step { party: survey.party, reason: :whole_piece, squares: piece.squares, marks })
   }
@@ -174,7 +171,6 @@ proof fn has_to_take_the_exit(survey: Survey, patch: Int, around: [Neighbor], ex
         edges_go_together(survey, patch, neighbor, plan)
       }
 
-      prove all_get(:cut, survey.patches[patch].border, survey, plan)
       is_a_share_if_cut_out(survey, patch, plan)
     }
   }

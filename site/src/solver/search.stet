@@ -23,12 +23,9 @@ fn node_for(survey: Survey, patch: Int) -> Node {
   around = neighbors(survey, patch)
   var node = Node {}
   for done, neighbor in around {
-    invariant are_distinct(node.doors)
     invariant every door in node.doors {
       any earlier in around[..done] { earlier.patch == door }
     }
-
-    invariant is_sorted_from(node, around[..done], survey)
 
     edit side = if neighbor.is_cut_off(survey) { node.walls } else { node.doors }
     side.push(neighbor.patch)
@@ -64,11 +61,6 @@ pub fn search_from(
 
   var search = Search { max_effort, chosen: [patch], reached: [patch] + nodes[patch].doors }
   prove part_in(search.chosen, survey) == labeled(survey.patch_of, patch)
-  prove every plan: Plan {
-    if survey.allows(plan) {
-      is_on_course(search.chosen, search.reached, nodes[patch].doors, survey, plan)
-    }
-  }
 
   search.grow(survey, nodes, survey.patches[patch].portion, nodes[patch].doors)
   if search.effort > max_effort { none } else { (search.found, search.effort) }
@@ -288,7 +280,6 @@ proof fn is_done_or_can_grow(
       inner = survey.patch_of[if part[edge.first] { edge.first } else { edge.second }]
       outer = survey.patch_of[if part[edge.first] { edge.second } else { edge.first }]
       prove chosen.has(inner) and is_with(outer, chosen[0], survey, plan)
-      unfold suits(nodes[inner], survey, inner, plan)
       prove is_passable(nodes[inner], edge, survey, inner, plan)
     }
 

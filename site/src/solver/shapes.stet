@@ -1,7 +1,7 @@
 // The steps that take some thought: picture each way for a patch to grow into a piece, and keep
 // whatever those ways have in common.
-import ../rules/amounts { amounts_to, is_made_of_shares, labeled }
-import ../rules/answer { Plan, are_right, is_cut_by }
+import ../rules/amounts { is_made_of_shares }
+import ../rules/answer { Plan, is_cut_by }
 import ../rules/cake { Edge }
 import ../rules/groups { groups }
 import ../rules/marks { Mark }
@@ -17,8 +17,6 @@ pub fn ponder(survey: Survey, max_effort: Int) -> List<Step> {
   nodes = map_patches(survey)
   var steps = List<Step>()
   for at, patch in survey.patches {
-    invariant are_sound(steps, survey)
-
     if survey.open_among(patch.border).is_empty() { continue }
     (found, effort) = search_from(at, survey, nodes, max_effort) else continue
     shapes = shapes_of(found, survey, at)

@@ -50,15 +50,7 @@ pub fn deduce(cake: Cake, max_effort: Int) -> Sheet {
 
     before = copy sheet.marks
     for party in Party.all {
-      invariant rules_nothing_out(sheet, cake)
-
-      spec surveyed = sheet
-      for step in steps_for(sheet, party, max_effort) {
-        invariant rules_nothing_out(sheet, cake)
-
-        prove follow_from(step.marks, party, surveyed)
-        make_marks(edit sheet, party, step.marks)
-      }
+      for step in steps_for(sheet, party, max_effort) { make_marks(edit sheet, party, step.marks) }
     }
 
     if sheet.marks == before { return sheet }
@@ -73,20 +65,14 @@ fn make_marks(edit sheet: Sheet, party: Party, marks: [(Int, Mark)]) {
     }
   }
 
-  for (edge, mark) in marks {
-    invariant sheet.cake == old sheet.cake
-    invariant every answer: Feast {
-      if leads_to(old sheet, answer) and are_right(marks, answer.plan(party), sheet.cake) {
-        leads_to(sheet, answer)
-      }
-    }
-
-    sheet.put(party, edge, mark)
-  }
+  for (edge, mark) in marks { sheet.put(party, edge, mark) }
 }
 
-fn steps_for(sheet: Sheet, party: Party, max_effort: Int) -> List<Step> {
-  claim every step in result { follow_from(step.marks, party, sheet) }
+// The steps that can be seen at a glance, or if there are none, those that take some thought.
+pub fn steps_for(sheet: Sheet, party: Party, max_effort: Int) -> List<Step> {
+  claim every step in result {
+    step.party == party and follow_from(step.marks, party, sheet)
+  }
 
   survey = Survey(sheet, party)
   var steps = glance(survey)

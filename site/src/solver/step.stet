@@ -34,6 +34,7 @@ pub spec fn are_sound(steps: [Step], survey: Survey) -> Bool {
 
 // Whether these marks are in every answer that the sheet could still end as.
 pub spec fn follow_from(marks: [(Int, Mark)], party: Party, sheet: Sheet) -> Bool {
+  opaque
   every answer: Feast {
     if leads_to(sheet, answer) { are_right(marks, answer.plan(party), sheet.cake) }
   }
@@ -43,11 +44,9 @@ pub proof fn forced_marks_follow(marks: [(Int, Mark)], survey: Survey, sheet: Sh
   require survey.cake == sheet.cake, survey.marks == sheet.layer(survey.party), survey.forces(marks)
   claim follow_from(marks, survey.party, sheet)
 
-  unfold survey.forces(marks)
   prove every answer: Feast {
     if leads_to(sheet, answer) { are_right(marks, answer.plan(survey.party), sheet.cake) }
   } by {
     carried_marks_are_right(sheet, answer, survey.party)
-    prove survey.allows(answer.plan(survey.party))
   }
 }
