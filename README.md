@@ -19,34 +19,45 @@ It's written in Stet, whose pages are experimental. It has been tried only in Ch
 
 ## The rules that it keeps
 
-These are **proved**, for every cake and all marks, of the functions in site/src/rules:
+These are **proved**, for every cake and all marks. An *answer* is three plans in which every piece is connected and has exactly one guest's share of the squares and of the cherries, and each number is the count of plans that cut its edge. rules/answer.stet says that without using the code of the judge or the solver.
 
-- The judge passes a cake only if, in each plan, every piece is connected and has exactly one guest's share of the squares and of the cherries, and the plan's cuts are just the borders between its pieces.
-- It passes a cake only if each number equals the count of plans that cut its edge.
-- It passes every answer that meets those two rules.
+- A cake has just the squares and numbers that it was made from, with an edge wherever two squares share a side. No square or edge is listed twice.
+- The judge passes a cake exactly when the cuts on show are those of an answer.
 - A plan shows a cut that the player didn't make exactly when the edge's number and the other plans leave no alternative. The same goes for icing.
 - No marks can contradict a number. A mark is refused only if it would, so one can always be rubbed out, and an edge that looks open takes either mark.
+- Marks that all agree with an answer never get a red warning.
+- The solver never guesses: each mark that it makes is in every answer. So a cake that it finishes has only one answer.
+- A hint is never wrong. If any of the player's marks is wrong, it points at one that is. Otherwise, every mark that it gives is in the answer. On a cake that the solver finishes at its level, a wrong mark always gets a hint.
+
+The proofs are about plain functions, and about calls that return. None says that a call ends or never panics, that the page passes it the right values, or what the page then draws.
+
+This is **checked on every bake**: the solver finishes a fresh cake at the level on its label, and at no easier one. With the proof above, that gives each fresh cake exactly one answer. A level is the solver's count of the shapes that a step needs, and that count is only tested.
 
 These are **only tested**:
 
-- Each cake has one solution, which can be reached without guessing. A separate brute-force solver confirms that for all the house cakes and a sample of fresh ones. The baker has the deducing solver finish every cake that it hands out, but that solver's reasoning isn't proved.
-- Hints are right, and lead to the end from a half-played cake.
-- The warnings about unfair pieces, the gestures, Undo, saving, and all that's drawn, including that the page serves a cake when the judge passes it.
+- The solver finishes each house cake at its level, and at no easier one. A separate brute-force solver also finds just one answer to each of them, and to a sample of fresh ones.
+- The baker finishes, and a sample of fresh cakes are as hard as was ordered.
+- There's always a next hint, so hints lead to the end from a half-played cake. That's tried on every house cake, and on a fresh one from each tin at each level.
+- A hint's words are true of the plan. A separate checker reads them through a game of each house cake.
+- Each house cake's address, and a sample of fresh ones, give the cake that they always have, and old saved marks come back on the same edges.
+- Unfair pieces do get a warning, in the right words and the right place.
+- Reading and writing a cake's drawing, the gestures, Undo, saving, and all that's drawn, including that the page serves a cake when the judge passes it.
 
 ## Choices
 
 - The page infers nothing but what the numbers carry. Even a piece that's plainly complete isn't cut out until the player asks.
 - Only cuts decide whether a cake is solved. Icing is a note, and an edge that's left open counts as uncut.
 - A square has up to two cherries, so that they matter even on a cake of twelve squares.
-- A fresh cake's address holds its level and seed. A change to the baker or the solver can change the cake that an old address gives.
+- A fresh cake's address holds the level that was ordered, and a seed. Links and saved marks rely on it, so a change to the baker or the solver mustn't change the cake that it gives. bakery/addresses.tests watches for that.
+- A fresh cake very seldom comes out easier than was ordered, as `devious-9013` does. It's then labeled with the easier level, since baking another would change an old address.
 - It uses Stet's look, dialog, tabs, shortcuts, icons and undo. It leaves out toasts, since remarks belong in the advice bar beside the hints, and tooltips, since on a wide screen the buttons already have labels.
 
 ## The code
 
 | In site/src | What it has |
 |-|-|
-| rules/ | Cakes, marks, carrying and the judge, with all of the claims |
-| solver/ | Deductions of the kind that a person makes, and the brute force that checks them |
+| rules/ | Cakes, marks, carrying, the judge and the warnings, and what an answer is |
+| solver/ | Deductions of the kind that a person makes, their proofs, and a brute force to check them |
 | bakery/ | The house cakes, and the baker of fresh ones |
 | play/ | Gestures, moves, hints, saved progress and wording, as plain functions |
 | state/ | The page's vars |
