@@ -1,5 +1,5 @@
 import test_tabs { BrowserTab, css, open_tab, wait }
-import ./player { board, icing, own_cuts, solve_by_hints }
+import ./player { board, icing, own_cuts, point, solve_by_hints }
 
 with test_tabs
 
@@ -52,4 +52,31 @@ test "keys don't mark a cake that's being served" {
   press_all(tab, "c i c h")
   wait(1s)
   expect tab.is_visible("Little Loaf is served")
+}
+
+test "in a narrow window, the arrows still work when the lesson turns to another plan" {
+  tab = open_tab("/")
+  tab.resize(700, 900)
+  press_all(tab, "6 down down down down right right enter")
+  wait(1s)
+  expect tab.is_visible(board("four"))
+  press_all(tab, "left")
+  expect spoken(tab) == ["Edge right of row 3, column 1: no number, open."]
+}
+
+test "in a narrow window, a letter marks the plan that a hint has turned to" {
+  tab = open_tab("/?cake=tray")
+  tab.resize(700, 900)
+  press_all(tab, "3 right right right h")
+  expect tab.is_visible(board("six"))
+  press_all(tab, "c")
+  expect tab.is_visible(board("six")) and own_cuts(tab, "six") == "M200 0v100"
+}
+
+test "a number key takes the cursor back from the plan under the mouse" {
+  tab = open_tab("/?cake=tray")
+  press_all(tab, "3")
+  point(tab, "six", (2.0, 0.5))
+  press_all(tab, "3 c")
+  expect own_cuts(tab, "three") == "M200 0v100" and own_cuts(tab, "six") == ""
 }
