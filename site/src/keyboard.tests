@@ -1,5 +1,5 @@
 import test_tabs { BrowserTab, css, open_tab, wait }
-import ./player { board, icing, own_cuts, point, solve_by_hints }
+import ./player { board, icing, own_cuts, plans_on_show, point, solve_by_hints }
 
 with test_tabs
 
@@ -79,4 +79,56 @@ test "a number key takes the cursor back from the plan under the mouse" {
   point(tab, "six", (2.0, 0.5))
   press_all(tab, "3 c")
   expect own_cuts(tab, "three") == "M200 0v100" and own_cuts(tab, "six") == ""
+}
+
+table Plan | key: Str {
+  three    | "3"
+  four     | "4"
+  six      | "6"
+}
+
+// Each key that cuts should cut this plan and no other. It leaves the edge open again.
+fn expect_keys_to_cut(tab: BrowserTab, plan: Str, keys: [Str]) {
+  for key in keys {
+    tab.press(key)
+    expect own_cuts(tab, plan) == "M200 0v100"
+    tab.press("ctrl+z")
+    expect tab.is_disabled("Clear")
+  }
+}
+
+type Turn = by_number(Plan) | by_tab(Plan) | by_hint
+
+test "in a narrow window, keys work on the plan on show, however it was turned to" (
+  turns: [Turn; 3],
+) {
+  set_time_limit(3m)
+  tab = open_tab("/?cake=tray")
+  tab.resize(700, 900)
+  press_all(tab, "3 right right right")
+  for turn in turns {
+    match turn {
+      :by_number(plan) => tab.press(plan.key)
+      :by_tab(plan) => {
+        tab.click("For {plan.name}")
+        expect_keys_to_cut(tab, plan.name, ["c"])
+        tab.focus(board(plan.name))
+      }
+      :by_hint => tab.press("h")
+    }
+
+    [shown] = plans_on_show(tab) else panic("it should show one plan")
+    expect tab.is_focused(board(shown))
+    expect_keys_to_cut(tab, shown, ["c", "enter"])
+  }
+}
+
+test "in a wide window, keys work on the plan that the keyboard or the mouse last went to" {
+  set_time_limit(3m)
+  tab = open_tab("/?cake=tray")
+  press_all(tab, "3 right right right")
+  for plan in [Plan.six, each(Plan.three, Plan.six)] {
+    if each(true, false) { tab.press(plan.key) } else { point(tab, plan.name, (2.0, 0.5)) }
+    expect_keys_to_cut(tab, plan.name, ["c", "enter"])
+  }
 }

@@ -1,5 +1,5 @@
 import test_tabs { BrowserTab, css, open_tab, wait }
-import ./player { board, carried_cuts, drag, solve_by_hints, tap }
+import ./player { board, carried_cuts, drag, plans_on_show, solve_by_hints, tap }
 
 with test_tabs
 
@@ -7,14 +7,6 @@ fn open_phone(address: Str) -> BrowserTab {
   tab = open_tab(address)
   tab.resize(360, 740)
   tab
-}
-
-fn plans_on_show(tab: BrowserTab) -> List<Text> {
-  ["three", "four", "six"].filter_map(party => if tab.is_visible(board(party)) {
-    Text(party)
-  } else {
-    none
-  })
 }
 
 test "a phone shows one plan at a time, and marks are carried to the hidden ones" {

@@ -33,6 +33,14 @@ pub fn icing(tab: BrowserTab, party: Str) -> Text {
   tab.attribute(css("#board-{party} .icing:not(.finished) .glaze"), "d") else ""
 }
 
+pub fn plans_on_show(tab: BrowserTab) -> List<Text> {
+  ["three", "four", "six"].filter_map(party => if tab.is_visible(board(party)) {
+    Text(party)
+  } else {
+    none
+  })
+}
+
 pub fn advice(tab: BrowserTab) -> Text { tab.texts(css(".advice")).join("") }
 
 pub fn footer(tab: BrowserTab, party: Str) -> Text {
