@@ -97,22 +97,20 @@ fn expect_keys_to_cut(tab: BrowserTab, plan: Str, keys: [Str]) {
   }
 }
 
-type Turn = by_number(Plan) | by_tab(Plan) | by_hint
+type Turn = by_number | by_tab | by_hint
 
-test "in a narrow window, keys work on the plan on show, however it was turned to" (
-  turns: [Turn; 3],
-) {
+test "in a narrow window, keys work on the plan on show, however it was turned to" {
   set_time_limit(3m)
   tab = open_tab("/?cake=tray")
   tab.resize(700, 900)
   press_all(tab, "3 right right right")
-  for turn in turns {
-    match turn {
-      :by_number(plan) => tab.press(plan.key)
-      :by_tab(plan) => {
-        tab.click("For {plan.name}")
-        expect_keys_to_cut(tab, plan.name, ["c"])
-        tab.focus(board(plan.name))
+  for next in [Plan.four, Plan.three] {
+    match each(Turn.by_number, Turn.by_tab, Turn.by_hint) {
+      :by_number => tab.press(next.key)
+      :by_tab => {
+        tab.click("For {next.name}")
+        expect_keys_to_cut(tab, next.name, ["c"])
+        tab.focus(board(next.name))
       }
       :by_hint => tab.press("h")
     }

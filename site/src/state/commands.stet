@@ -29,7 +29,7 @@ pub fn run(action: Action) {
   match action {
     :mark(mark) => if hand.pointed is some(spot) { hand.toggle_at(hand.pointed_party, spot, mark) }
     :turn_to(party) => {
-      game.turn_to(party)
+      hand.enter(party)
       Window.focus("board-{party.name}")
     }
     :hint => hints.advance()

@@ -7,14 +7,18 @@ import ../rules/marks { Mark }
 import ../rules/party { Party }
 import ../rules/sheet { Sheet }
 import ./game
+import ./screen
 
 data Drag { party: Party, pointer: Int, stroke: Stroke }
 
 // The same spot is shown on all three plans.
 pub var pointed: Spot? = none
 
-// The plan that the pointer or the keyboard's cursor is really on.
-pub var pointed_party = Party.three
+// The plan that the pointer or the keyboard's cursor last went to.
+var last_visited = Party.three
+
+// The plan that the keys mark, which is never one that's out of sight.
+pub live pointed_party = if screen.is_narrow { game.party } else { @last_visited }
 
 var drag: Drag? = none
 
@@ -41,7 +45,7 @@ pub fn press(party: Party, pointer: Int, point: Point) {
 }
 
 pub fn move(party: Party, pointer: Int, point: Point) {
-  @pointed_party = party
+  @last_visited = party
   @pointed = spot_near(game.sheet.cake, point)
   if edit @drag is some(held) and held.pointer == pointer { held.stroke.follow(point) }
 }
@@ -64,7 +68,7 @@ pub fn leave() { @pointed = none }
 pub fn enter(party: Party) {
   cake = game.sheet.cake
   game.turn_to(party)
-  @pointed_party = party
+  @last_visited = party
   if not (@pointed is some(spot) and is_on_cake(cake, spot)) { @pointed = square_spot(cake, 0) }
 }
 

@@ -34,7 +34,7 @@ pub view Board(sheet: Sheet, survey: Survey) {
       "ArrowRight" => hand.nudge(@party, 1, 0)
       "ArrowUp" => hand.nudge(@party, 0, -1)
       "ArrowDown" => hand.nudge(@party, 0, 1)
-      "Enter" | " " => if hand.pointed is some(spot) { hand.tap(@party, spot) }
+      "Enter" | " " => if hand.pointed is some(spot) { hand.tap(hand.pointed_party, spot) }
       else => return
     }
 

@@ -4,6 +4,7 @@ import ../play/words { describe_spot }
 import ../rules/party { Party }
 import ../state/game
 import ../state/hand
+import ../state/screen
 import ./party_card { PartyCard }
 import ./party_tabs { PartyTabs }
 
@@ -16,7 +17,7 @@ pub view Plans() {
     hand.leave()
   }
 
-  <main>
+  <main class.narrow={screen.is_narrow}>
     <div class="switcher">
       <PartyTabs
         id="plans"
@@ -26,10 +27,11 @@ pub view Plans() {
       />
     </div>
     <tabs.Panel id="plans" class="plans" tabindex="-1">
-      for party in Party.all {
-        <div class="plan" class.current={party == game.party}>
-          <PartyCard sheet={hand.draft} party={party}/>
-        </div>
+      // One card shows each plan in turn, so that its board keeps the focus.
+      if screen.is_narrow {
+        <PartyCard sheet={hand.draft} party={game.party}/>
+      } else {
+        for party in Party.all { <PartyCard sheet={hand.draft} party={party}/> }
       }
     </tabs.Panel>
     <p id="cursor-words" class="sr-only" aria-live="polite">
