@@ -112,3 +112,14 @@ test "going back while a cake is in the oven leaves it there" {
   wait(1s)
   expect tab.texts(css(".dish strong")) == ["Tea Tray"] and tab.count(css(".party-card")) == 3
 }
+
+// A tab that's frozen, or that's come back by Back, hasn't heard what the others saved meanwhile.
+test "a tab that missed another's mark keeps both that and its own next one" {
+  tab = open_tab("/?cake=tray")
+  marks = "|".pad_end(114, fill: '.')
+  tab.store(:local, "cake-progress", `{"marks":{"tray":"` + marks + `"}}`, is_heard: false)
+  for key in ["4", "right", "right", "right", "c"] { tab.press(key) }
+  expect own_cuts(tab, "three") == "M100 0v100" and own_cuts(tab, "four") == "M200 0v100"
+  tab.reload()
+  expect own_cuts(tab, "three") == "M100 0v100" and own_cuts(tab, "four") == "M200 0v100"
+}
