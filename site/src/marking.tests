@@ -47,6 +47,14 @@ test "taps cut an edge, ice it and clear it" {
   expect icing(tab, "four") == icing_of_the_0 and tab.is_disabled("Clear")
 }
 
+test "a tap that changes nothing isn't a step to undo" {
+  tab = open_tab("/")
+  tap(tab, "four", (3.0, 0.5))
+  tab.click("Undo")
+  tap(tab, "four", (0.5, 0.5))
+  expect tab.is_disabled("Undo") and tab.is_enabled("Redo")
+}
+
 test "a right click ices an edge, and another clears it" {
   tab = open_tab("/")
   tab.right_click(board("six"))  // The middle of the board is the 2 between squares 5 and 6.

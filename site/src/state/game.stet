@@ -1,4 +1,4 @@
-// The cake that's being worked on. Every change to its marks goes through `play`.
+// The cake that's being worked on. Every change that the player makes to it goes through `revise`.
 import storage
 import extra/undo
 import ../bakery/menu { Dish, menu }
@@ -67,26 +67,23 @@ pub fn tell(sentence: Str) { @remark = sentence }
 pub fn hush() { @remark = none }
 
 // Makes a change as one step, which Undo takes back whole.
-pub fn play(change: fn(edit Sheet)) {
-  var changed = copy @sheet
-  change(edit changed)
-  if changed == @sheet { return }
-  @history.record(replace(edit @sheet, changed))
-  after_change()
-}
+pub fn play(change: fn(edit Sheet)) { revise((marked, steps) => steps.change(edit marked, change)) }
 
-pub fn step_back() {
-  if @history.undo(edit @sheet) { after_change() }
-}
+pub fn step_back() { revise((marked, steps) => steps.undo(edit marked)) }
 
-pub fn step_forward() {
-  if @history.redo(edit @sheet) { after_change() }
-}
+pub fn step_forward() { revise((marked, steps) => steps.redo(edit marked)) }
 
 pub fn start_over() { play(it => it = Sheet(it.cake)) }
 
-fn after_change() {
+fn revise(change: fn(edit Sheet, edit undo.History<Sheet>)) {
+  // A tab that was frozen hasn't heard what the others saved, and would write over it.
+  @saved.read_again()
+
+  var marked = copy @sheet
+  change(edit marked, edit @history)
+  if marked == @sheet { return }
+  @sheet = copy marked
   @remark = none
-  (id, marked) = (copy @dish.id, copy @sheet)
+  id = copy @dish.id
   @saved.change(it => it.keep(id, marked))
 }
