@@ -75,3 +75,19 @@ test "a wrong mark is found on a cake of the hardest level too" {
   tab.click("Hint")
   expect advice(tab).starts_with("Party of three. This cut is a mistake.")
 }
+
+test "a mistake that's pointed out can be tapped away, even where two wrong marks share a number" {
+  tab = open_tab("/")
+
+  // The answer cuts this 2 for three and six, so a cut for four and icing for six are both wrong.
+  for party in ["four", "six", "six"] { tap(tab, party, (2.0, 0.5)) }
+  expect advice(tab).contains("is a mistake. Tap the ringed edge until it’s clear.")
+  party = if advice(tab).starts_with("Party of four") { "four" } else { "six" }
+  var seen = List<Text>()
+  for _ in 0..2 {
+    tap(tab, party, (2.0, 0.5))
+    seen.extend(tab.texts(css("#cursor-words")))
+  }
+
+  expect seen.has("Edge right of row 1, column 2: number 2, open.")
+}
