@@ -2,7 +2,7 @@
 import ../bakery/menu { Level }
 import ../rules/answer { Feast, are_right, is_answer, is_right, leads_to }
 import ../rules/judge { separates }
-import ../rules/marks { Mark }
+import ../rules/marks { Mark, is_possible }
 import ../rules/party { Party }
 import ../rules/sheet { Sheet }
 import ../rules/survey { Survey }
@@ -54,6 +54,17 @@ spec fn shows_a_mistake(hint: Hint, sheet: Sheet, answer: Feast) -> Bool {
   hint.marks is [(at, :open)]
     and 0 <= at < sheet.marks.size
     and not is_right(sheet.own(hint.party, at), answer.plan(hint.party), sheet.cake.edges[at])
+    and can_be_cleared(sheet, hint.party, at)
+}
+
+// Rubbing the mark out leaves the edge free to take either. If the player has marked a number on
+// all three plans, any two carry the third, so nothing could.
+spec fn can_be_cleared(sheet: Sheet, party: Party, at: Int) -> Bool {
+  require 0 <= at < sheet.marks.size
+
+  (rubbed, number) = (sheet.marks[at].replacing(party, :open), sheet.cake.edges[at].number)
+  (is_possible(rubbed, number, party, :cut) and is_possible(rubbed, number, party, :iced))
+    or (number is not none and every plan: Party { sheet.own(plan, at) != :open })
 }
 
 spec fn is_right_up_to(count: Int, sheet: Sheet, party: Party, answer: Feast) -> Bool {
