@@ -80,19 +80,28 @@ fn find_mistake(sheet: Sheet, answer: Feast) -> Hint? {
   claim (result is none) == leads_to(sheet, answer)
   claim if result is some(hint) { shows_a_mistake(hint, sheet, answer) }
 
-  for done, party in Party.all {
-    for at, edge in sheet.cake.edges {
-      invariant every earlier in Party.all[..done] {
-        is_right_up_to(sheet.marks.size, sheet, earlier, answer)
-      }
+  for at, edge in sheet.cake.edges {
+    invariant every party: Party { is_right_up_to(at, sheet, party, answer) }
 
-      invariant is_right_up_to(at, sheet, party, answer)
+    marks = sheet.marks[at]
+    wrong = [Party.three, Party.four, Party.six].filter(
+      party => marks.get(party) != :open
+        and (marks.get(party) == :cut) != separates(answer.plan(party), edge)
+    )
 
-      own = sheet.own(party, at)
-      if own == :open or (own == :cut) == separates(answer.plan(party), edge) { continue }
-      sentence = if own == :cut { "This cut is a mistake." } else { "This icing is a mistake." }
-      return Hint { party, sentence, marks: [(at, :open)] }
+    // One wrong mark may carry another straight back, so it has to go first.
+    party = wrong.first_where(
+      party => marks.replacing(party, :open).shown(edge.number, party) == :open
+    )
+      else wrong.first()
+      else continue
+    sentence = if marks.get(party) == :cut {
+      "This cut is a mistake."
+    } else {
+      "This icing is a mistake."
     }
+
+    return Hint { party, sentence, marks: [(at, :open)] }
   }
 
   none
