@@ -1,4 +1,4 @@
-import ../rules/helpers { between, cake_from, ice }
+import ../rules/helpers { between, cake_from, cut_into, ice }
 import ../rules/survey { Survey }
 
 // The party of three's share is four squares and four cherries.
@@ -30,4 +30,14 @@ test "a mark that it took two plans to carry names them both" {
     == "You iced this 1 for the parties of three and six, so it has to be cut here."
   expect why_carried(sheet, :four, two)
     == "You cut this 2 for the parties of three and six, so it can’t be cut here too."
+}
+
+test "a share that's been cut out is complained of if a cut runs into it" {
+  var sheet = Sheet(cake_from("% % o .\n\no o . .\n\no o o %"))
+  cut_into(edit sheet, :three, "aaaa bbaa bbaa")
+  sheet.put(:three, between(sheet.cake, 4, 5), :cut)
+  survey = Survey(sheet, :three)
+  expect survey.troubles().map(trouble => describe_trouble(trouble, survey.share))
+    == ["A stray cut runs into this piece."]
+  expect survey.troubles().map(trouble => trouble.group.squares) == [[4, 5, 8, 9]]
 }
