@@ -24,6 +24,7 @@ pub fn describe_trouble(trouble: Trouble, share: Portion) -> Text {
     :too_many_cherries => "Too many cherries: {progress}."
     :too_few_cherries => "Too few cherries: {progress}."
     :cut_through => "A cut runs through this icing."
+    :stray_cut => "A stray cut runs into this piece."
     :unshareable => "Cut off: {describe_portion(portion)} won’t make fair pieces."
   }
 }

@@ -3,7 +3,7 @@
 import ./answer { have_same_cuts, is_cut_by, is_fair }
 import ./cake { Cake, Portion }
 import ./party { Party }
-import ./regions { cherries_in, lie_within, stays_together }
+import ./regions { cherries_in, lie_within, portion_of, stays_together }
 
 pub spec fn labeled(labels: [Int], label: Int) -> [Bool] { labels.map(other => other == label) }
 
@@ -29,6 +29,16 @@ proof fn region_amounts_to(labels: [Int], label: Int, portion: Portion, cake: Ca
   require portion.squares == labels.count(other => other == label)
   require portion.cherries == cherries_in(cake, labels, label)
   claim amounts_to(labeled(labels, label), portion, cake)
+}
+
+pub proof fn region_is_counted(labels: [Int], square: Int, portion: Portion, cake: Cake) {
+  require 0 <= square < labels.size, amounts_to(labeled(labels, labels[square]), portion, cake)
+  claim portion.squares == labels.count(other => other == labels[square])
+  claim portion.cherries == cherries_in(cake, labels, labels[square])
+  claim portion.squares > 0
+
+  label = labels[square]
+  region_amounts_to(labels, label, portion_of(cake, labels, label), cake)
 }
 
 pub proof fn piece_is_a_share(plan: [Int], square: Int, cake: Cake, party: Party) {

@@ -34,7 +34,8 @@ spec fn has_edges(group: Group, labels: [Int], label: Int, cake: Cake, count: In
       0 <= at < count and ends_in(labels, label, cake.edges[at]) == 1
     })
     and every at in 0..count {
-      ends_in(labels, label, cake.edges[at]) != 1 or group.border.has(at)
+      (ends_in(labels, label, cake.edges[at]) != 1 or group.border.has(at))
+        and (ends_in(labels, label, cake.edges[at]) != 2 or group.inside.has(at))
     }
 }
 

@@ -10,7 +10,7 @@ import ./sheet { Sheet }
 pub fn separates(plan: [Int], edge: Edge) -> Bool { plan[edge.first] != plan[edge.second] }
 
 // The plan's cuts are the ones that the player sees, no more and no fewer.
-spec fn is_drawn(plan: [Int], sheet: Sheet, party: Party) -> Bool {
+pub spec fn is_drawn(plan: [Int], sheet: Sheet, party: Party) -> Bool {
   plan.size == sheet.cake.squares.size and every at, edge in sheet.cake.edges {
     is_cut_by(plan, edge) == (sheet.shown(party, at) == :cut)
   }

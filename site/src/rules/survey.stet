@@ -23,6 +23,7 @@ pub type Survey {
   claim @share == @cake.share(@party) and @marks.size == @cake.edges.size
   claim are_groups(@patches, @patch_of, @cake) and are_groups(@areas, @area_of, @cake)
   claim hold_together(@patch_of, @cake, @marks.map(mark => mark == :iced))
+  claim hold_together(@area_of, @cake, @marks.map(mark => mark != :cut))
   claim follows(@area_of, @cake, @marks.map(mark => mark != :cut))
 
 pub fn Survey.new(sheet: Sheet, party: Party) -> Survey {
@@ -143,12 +144,25 @@ pub fn Survey.unfinished_pieces(self) -> List<Group> {
   @pieces().filter(piece => not @finishing_marks(piece).is_empty())
 }
 
-pub type Fault = too_big | too_many_cherries | too_few_cherries | cut_through | unshareable
+pub type Fault =
+  | too_big
+  | too_many_cherries
+  | too_few_cherries
+  | cut_through
+  | stray_cut
+  | unshareable
 
-spec fn Survey.looks_fine(self) -> Bool {
+pub spec fn Survey.looks_fine(self) -> Bool {
   (every patch in @patches {
     not @has_cut_inside(patch) and fault_in(patch.portion, @share) is none
-  }) and every area in @areas { is_whole_shares(area.portion, @share) }
+  })
+    and every area in @areas {
+      is_whole_shares(area.portion, @share) and not @has_stray_cut(area)
+    }
+}
+
+spec fn Survey.has_stray_cut(self, area: Group) -> Bool {
+  area.portion == @share and any at in area.inside { @marks[at] == :cut }
 }
 
 // A group that can't be part of a fair plan, however the open edges turn out.
@@ -172,6 +186,12 @@ pub fn Survey.troubles(self) -> List<Trouble> {
     found.push(Trouble { fault: :unshareable, group: area })
   }
 
+  for area in @areas {
+    if area.portion == @share and @has_cut_inside(area) {
+      found.push(Trouble { fault: :stray_cut, group: area })
+    }
+  }
+
   found
 }
 
@@ -186,6 +206,10 @@ proof fn nothing_is_amiss(survey: Survey, plan: [Int]) {
 
   prove every at, area in survey.areas { is_whole_shares(area.portion, survey.share) } by {
     is_made_of_shares(survey.area_of, at, area.portion, plan, survey.cake, survey.party)
+  }
+
+  prove every area in survey.areas { not survey.has_stray_cut(area) } by {
+    if area.portion == survey.share { a_share_is_a_piece(area, survey, plan) }
   }
 }
 
