@@ -3,9 +3,10 @@ import storage
 import extra/undo
 import ../bakery/menu { Dish, menu }
 import ../play/progress { Progress }
-import ../rules/judge { fair_plan, judge, unmet_numbers }
+import ../rules/judge { judge }
 import ../rules/party { Party }
 import ../rules/sheet { Sheet }
+import ../rules/warnings { numbers_to_ring }
 
 pub var dish = menu[0]
 pub var sheet = Sheet(menu[0].cake())
@@ -23,13 +24,7 @@ live saved = storage.slot("cake-progress", Progress {}, on.outside_change: catch
 
 pub live progress = @saved.value
 pub live feast = judge(@sheet)
-
-// If the plans are all fair, these numbers are what still keeps the cake from being served.
-pub live short_numbers = if Party.all.all(plan => fair_plan(@sheet, plan) is not none) {
-  unmet_numbers(@sheet)
-} else {
-  []
-}
+pub live short_numbers = numbers_to_ring(@sheet)
 
 pub live can_undo = @history.can_undo()
 pub live can_redo = @history.can_redo()
