@@ -173,6 +173,16 @@ fn Hint.carries_over(self, sheet: Sheet) -> Bool {
 // What's left of a hint that was given for an earlier sheet. It lasts for as long as the player has
 // done nothing but make some of its marks.
 pub fn Hint.remainder(self, earlier: Sheet, now: Sheet) -> Hint? {
+  // It asks for nothing new, and for nothing that's been done.
+  claim if result is some(rest) {
+    rest.party == @party
+      and now.cake == earlier.cake
+      and not rest.marks.is_empty()
+      and every (edge, mark) in rest.marks {
+        @marks.has((edge, mark)) and now.own(@party, edge) != mark
+      }
+  }
+
   if earlier.cake != now.cake { return none }
   left = @marks.filter(((edge, mark)) => now.own(@party, edge) != mark)
   var expected = copy earlier
