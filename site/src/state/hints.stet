@@ -47,7 +47,9 @@ pub fn advance() {
   if @current is some(hint) {
     game.turn_to(hint.party)
     game.play(it => follow_hint(edit it, hint))
-  } else if find_hint(game.sheet, game.dish.level, game.party) is some(hint) {
+  } else {
+    hint = find_hint(game.sheet, game.dish.level, game.party)
+      else panic("a cake that isn't solved should have a next step")
     game.turn_to(hint.party)
     game.hush()
     @asked = Asked { hint, sheet: game.sheet }
