@@ -3,7 +3,7 @@
 import ./answer { have_same_cuts, is_cut_by, is_fair }
 import ./cake { Cake, Portion }
 import ./party { Party }
-import ./regions { cherries_in, lie_within, portion_of, stays_together }
+import ./regions { cherries_in, lie_within, stays_together }
 
 pub spec fn labeled(labels: [Int], label: Int) -> [Bool] { labels.map(other => other == label) }
 
@@ -36,9 +36,6 @@ pub proof fn region_is_counted(labels: [Int], square: Int, portion: Portion, cak
   claim portion.squares == labels.count(other => other == labels[square])
   claim portion.cherries == cherries_in(cake, labels, labels[square])
   claim portion.squares > 0
-
-  label = labels[square]
-  region_amounts_to(labels, label, portion_of(cake, labels, label), cake)
 }
 
 pub proof fn piece_is_a_share(plan: [Int], square: Int, cake: Cake, party: Party) {

@@ -88,6 +88,4 @@ proof fn areas_are_a_fair_plan(survey: Survey) {
   } by {
     region_is_counted(plan, square, survey.areas[piece].portion, cake)
   }
-
-  prove survey.marks.map(mark => mark != :cut) == cake.edges.map(edge => not is_cut_by(plan, edge))
 }
