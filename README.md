@@ -17,6 +17,14 @@ It's written in Stet, whose pages are experimental. It has been tried only in Ch
     stet prove          # proves the claims
     stet release        # writes the site to site/dist, which works from any folder
 
+## Open questions
+
+The spec doesn't settle these.
+
+- **Should Cakes list the fresh cakes that have been started?** Their marks are kept, but once another cake is opened, only the address or the browser's history leads back to them.
+- **Is the saving safe enough?** All progress is one value in the browser's local storage. If two tabs save within a few milliseconds, one move may be lost, and a browser that's killed can lose its last minute. A record for each cake would narrow the first and close the second, but old saves would have to be moved over.
+- **Should a Devious order always be Devious?** Very seldom it isn't, as Choices explains. Baking again would fix that, and change the cake at those few addresses.
+
 ## The rules that it keeps
 
 These are **proved**, for every cake and all marks. An *answer* is three plans in which every piece is connected and has exactly one guest's share of the squares and of the cherries, and each number is the count of plans that cut its edge. rules/answer.stet says that without using the code of the judge or the solver.
@@ -25,9 +33,10 @@ These are **proved**, for every cake and all marks. An *answer* is three plans i
 - The judge passes a cake exactly when the cuts on show are those of an answer.
 - A plan shows a cut that the player didn't make exactly when the edge's number and the other plans leave no alternative. The same goes for icing.
 - No marks can contradict a number. A mark is refused only if it would, so one can always be rubbed out, and an edge that looks open takes either mark.
-- Marks that all agree with an answer never get a red warning.
+- Marks that all agree with an answer never get a red warning, whether hatching or a ring round a number.
+- A cake that looks finished is never refused in silence. A plan that's cut into pieces no bigger than a share either passes or has a warning, and three fair plans either are an answer or have a number ringed.
 - The solver never guesses: each mark that it makes is in every answer. So a cake that it finishes has only one answer.
-- A hint is never wrong. If any of the player's marks is wrong, it points at one that is. Otherwise, every mark that it gives is in the answer. On a cake that the solver finishes at its level, a wrong mark always gets a hint.
+- A hint is never wrong. If any of the player's marks is wrong, it points at one that is. Rubbing that out leaves the edge open, unless the player has marked its number on all three plans. Otherwise, every mark that it gives is in the answer. A hint that's partly followed asks for nothing new. On a cake that the solver finishes at its level, a wrong mark always gets a hint.
 
 The proofs are about plain functions, and about calls that return. None says that a call ends or never panics, that the page passes it the right values, or what the page then draws.
 
@@ -40,13 +49,17 @@ These are **only tested**:
 - There's always a next hint, so hints lead to the end from a half-played cake. That's tried on every house cake, and on a fresh one from each tin at each level.
 - A hint's words are true of the plan. A separate checker reads them through a game of each house cake.
 - Each house cake's address, and a sample of fresh ones, give the cake that they always have, and old saved marks come back on the same edges.
-- Unfair pieces do get a warning, in the right words and the right place.
+- Warnings have the right words and the right place, and icing or cuts that can't make a share get one before the plan is finished.
+- A hint goes away when the player does something else.
+- Keys mark the plan that the player is on, in a wide window or a narrow one.
+- A tab that has missed another's save takes it in before making a change.
 - Reading and writing a cake's drawing, the gestures, Undo, saving, and all that's drawn, including that the page serves a cake when the judge passes it.
 
 ## Choices
 
 - The page infers nothing but what the numbers carry. Even a piece that's plainly complete isn't cut out until the player asks.
 - Only cuts decide whether a cake is solved. Icing is a note, and an edge that's left open counts as uncut.
+- In a wide window, keys go to the plan that the keyboard or the mouse last went to. In a narrow one, they go to the plan on show.
 - A square has up to two cherries, so that they matter even on a cake of twelve squares.
 - A fresh cake's address holds the level that was ordered, and a seed. Links and saved marks rely on it, so a change to the baker or the solver mustn't change the cake that it gives. bakery/addresses.tests watches for that.
 - A fresh cake very seldom comes out easier than was ordered, as `devious-9013` does. It's then labeled with the easier level, since baking another would change an old address.
