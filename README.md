@@ -36,7 +36,8 @@ These are **proved**, for every cake and all marks. An *answer* is three plans i
 - Marks that all agree with an answer never get a red warning, whether hatching or a ring round a number.
 - A cake that looks finished is never refused in silence. A plan that's cut into pieces no bigger than a share either passes or has a warning, and three fair plans either are an answer or have a number ringed.
 - The solver never guesses: each mark that it makes is in every answer. So a cake that it finishes has only one answer.
-- A hint is never wrong. If any of the player's marks is wrong, it points at one that is. Rubbing that out leaves the edge open, unless the player has marked its number on all three plans. Otherwise, every mark that it gives is in the answer. A hint that's partly followed asks for nothing new. On a cake that the solver finishes at its level, a wrong mark always gets a hint.
+- A hint is never wrong. If any of the player's marks is wrong, it points at one that is. Otherwise, every mark that it gives is in the answer. On a cake that the solver finishes at its level, a wrong mark always gets a hint.
+- Rubbing out the mistake that a hint points at leaves its edge open, unless that's a number which the player has marked on all three plans. A hint that's partly followed asks for nothing new.
 
 The proofs are about plain functions, and about calls that return. None says that a call ends or never panics, that the page passes it the right values, or what the page then draws.
 
