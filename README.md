@@ -8,6 +8,7 @@ There are twelve house cakes, of which the first is a lesson, and the page will 
 - **Tap** an edge to cut it, ice it or clear it. Tap the middle of a whole share to cut round it and ice it.
 - When a number leaves no alternative, the mark is **carried** to the other plans.
 - **Hint** shows the easiest next step and the reason for it, or points out a wrong mark.
+- **Cakes** has the house cakes, and under them each fresh cake that has your marks or has been served.
 - It also works on a phone, and from the keyboard. "How to play" lists the keys.
 
 It's written in Stet, whose pages are experimental. It has been tried only in Chromium. To run it, you need Node 22.15 or later.
@@ -16,14 +17,6 @@ It's written in Stet, whose pages are experimental. It has been tried only in Ch
     stet test           # runs the tests, some of them in Chromium
     stet prove          # proves the claims
     stet release        # writes the site to site/dist, which works from any folder
-
-## Open questions
-
-The spec doesn't settle these.
-
-- **Should Cakes list the fresh cakes that have been started?** Their marks are kept, but once another cake is opened, only the address or the browser's history leads back to them.
-- **Is the saving safe enough?** All progress is one value in the browser's local storage. If two tabs save within a few milliseconds, one move may be lost, and a browser that's killed can lose its last minute. A record for each cake would narrow the first and close the second, but old saves would have to be moved over.
-- **Should a Devious order always be Devious?** Very seldom it isn't, as Choices explains. Baking again would fix that, and change the cake at those few addresses.
 
 ## The rules that it keeps
 
@@ -63,8 +56,14 @@ These are **only tested**:
 - In a wide window, keys go to the plan that the keyboard or the mouse last went to. In a narrow one, they go to the plan on show.
 - A square has up to two cherries, so that they matter even on a cake of twelve squares.
 - A fresh cake's address holds the level that was ordered, and a seed. Links and saved marks rely on it, so a change to the baker or the solver mustn't change the cake that it gives. bakery/addresses.tests watches for that.
-- A fresh cake very seldom comes out easier than was ordered, as `devious-9013` does. It's then labeled with the easier level, since baking another would change an old address.
+- A fresh cake very seldom comes out easier than was ordered, as `devious-9013` does. It's then labeled with the easier level. Baking another would change an old address, and an address keeping its cake matters more.
+- "Your fresh cakes" lists each cake once, with the level that was ordered. Started ones come before Served ones, and within each, the one whose marks changed last comes first. Opening a cake doesn't move it. Cakes from a save that's older than the list follow the rest, by level and number. "0 of 12 served" counts house cakes alone.
 - It uses Stet's look, dialog, tabs, shortcuts, icons and undo. It leaves out toasts, since remarks belong in the advice bar beside the hints, and tooltips, since on a wide screen the buttons already have labels.
+
+## Limits
+
+- All progress is one value in the browser's local storage. If two tabs save within a few milliseconds, one move may be lost.
+- A browser that's killed may lose its last minute.
 
 ## The code
 
