@@ -1,13 +1,7 @@
 import test_tabs { BrowserTab, css, open_tab, wait }
-import ./player { board, icing, own_cuts, plans_on_show, point, solve_by_hints }
+import ./player { board, icing, own_cuts, plans_on_show, point, press_all, solve_by_hints, spoken }
 
 with test_tabs
-
-fn press_all(tab: BrowserTab, keys: Str) {
-  for key in keys.split(' ') { tab.press(key) }
-}
-
-fn spoken(tab: BrowserTab) -> List<Text> { tab.texts(css("#cursor-words")) }
 
 test "the arrows go from square to edge to square, and Enter taps" {
   tab = open_tab("/")

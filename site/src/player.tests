@@ -20,6 +20,12 @@ pub fn drag(tab: BrowserTab, party: Str, path: [(F64, F64)]) {
 
 pub fn tap(tab: BrowserTab, party: Str, at: (F64, F64)) { drag(tab, party, [at]) }
 
+pub fn press_all(tab: BrowserTab, keys: Str) {
+  for key in keys.split(' ') { tab.press(key) }
+}
+
+pub fn spoken(tab: BrowserTab) -> List<Text> { tab.texts(css("#cursor-words")) }
+
 // The lines that are drawn for the player's own cuts, and for those that were carried.
 pub fn own_cuts(tab: BrowserTab, party: Str) -> Text {
   tab.attribute(css("#board-{party} .cuts:not(.carried)"), "d") else ""
