@@ -1,12 +1,13 @@
 // Someone who zooms, or turns a tablet, carries on where they were.
-import test_tabs { BrowserTab, css, open_tab }
-import ./player { own_cuts, press_all }
+import test_tabs { BrowserTab, css, open_tab, wait }
+import ./player { board, hold, own_cuts, point, press_all, spoken }
 
 with test_tabs
 
-table Screen | width: Int | height: Int {
-  laptop     | 1366       | 768
-  tablet     | 700        | 900
+table Screen  | width: Int | height: Int {
+  laptop      | 1366       | 768
+  tablet      | 700        | 900
+  on_its_side | 800        | 380
 }
 
 fn resize(tab: BrowserTab, screen: Screen) { tab.resize(screen.width, screen.height) }
@@ -38,4 +39,91 @@ test "the Hint button keeps the focus through a resize" {
   tab.focus("Hint")
   resize(tab, :tablet)
   expect tab.is_focused("Hint")
+}
+
+fn focused_plan(tab: BrowserTab) -> Text {
+  ["three", "four", "six"].first_where(
+    party => tab.is_visible(board(party)) and tab.is_focused(board(party))
+  ) else panic("a board should have the focus")
+}
+
+type Approach = by_keys | after_a_hint | by_mouse
+
+test "a board keeps the focus and its cursor through any resizes, however the player came to it" {
+  set_time_limit(3m)
+  (first, others) = each(
+    (Screen.laptop, [Screen.tablet, Screen.on_its_side]),
+    (Screen.tablet, [Screen.on_its_side, Screen.laptop]),
+    (Screen.on_its_side, [Screen.laptop, Screen.tablet]),
+  )
+  tab = open_tray(first)
+  press_all(tab, "4 right right right")
+  match each(Approach.all) {
+    :by_keys => {}
+
+    // This hint is about the plan for six, which only a narrow window turns the keys to.
+    :after_a_hint => press_all(tab, "3 h")
+
+    // The mouse stays where it is, and the board moves out from under it.
+    :by_mouse => point(tab, "four", (2.0, 0.5))
+  }
+
+  plan = focused_plan(tab)
+  for screen in others[..] + [first] {
+    resize(tab, screen)
+    wait(1s)
+    expect focused_plan(tab) == plan
+    expect spoken(tab) == ["Edge right of row 1, column 2: no number, open."]
+  }
+
+  tab.press("enter")
+  expect all_cuts(tab)
+    == ["three", "four", "six"].map(party => Text(if party == plan { "M200 0v100" } else { "" }))
+}
+
+test "no other control loses the focus to a resize" {
+  set_time_limit(3m)
+  (from, to) = each((Screen.laptop, Screen.tablet), (Screen.tablet, Screen.laptop))
+  tab = open_tab("/")
+  resize(tab, from)
+  press_all(tab, "6 right c")
+  var controls: List<Text> = [
+    "Cakes",
+    "How to play",
+    "Finish a piece for six",
+    "Undo",
+    "Clear",
+    "Do it",
+  ]
+  if from == :tablet { controls.push("For six") }
+  for control in controls {
+    tab.focus(control)
+    for screen in [to, from] {
+      resize(tab, screen)
+      expect tab.is_focused(control)
+    }
+  }
+
+  tab.click("Cakes")
+  resize(tab, to)
+  expect tab.is_focused(css("a[href$=loaf]"))
+}
+
+test "when the window widens, letters still mark the plan that was on show" {
+  tab = open_tray(:tablet)
+  press_all(tab, "3 right right right")
+  tab.click("Hint")
+  expect tab.is_visible(board("six"))
+  resize(tab, :laptop)
+  tab.press("c")
+  expect all_cuts(tab) == ["", "", "M200 0v100"]
+}
+
+test "a stroke whose board is replaced by a resize leaves nothing behind" {
+  tab = open_tray(:laptop)
+  hold(tab, "three", [(2.0, 0.0), (2.0, 1.0)])
+  expect own_cuts(tab, "three") == "M200 0v100"
+  resize(tab, :tablet)
+  tab.pointer_up()
+  expect all_cuts(tab) == ["", "", ""] and tab.is_disabled("Undo")
 }
