@@ -45,7 +45,7 @@ These are **only tested**:
 - Each house cake's address, and a sample of fresh ones, give the cake that they always have, and old saved marks come back on the same edges.
 - Warnings have the right words and the right place, and icing or cuts that can't make a share get one before the plan is finished.
 - A hint goes away when the player does something else.
-- Keys mark the plan that the player is on, in a wide window or a narrow one.
+- Keys mark the plan that the player is on, in a wide window or a narrow one. A resize leaves the focus and the cursor where they were.
 - A tab that has missed another's save takes it in before making a change.
 - Reading and writing a cake's drawing, the gestures, Undo, saving, and all that's drawn, including that the page serves a cake when the judge passes it.
 
@@ -54,6 +54,7 @@ These are **only tested**:
 - The page infers nothing but what the numbers carry. Even a piece that's plainly complete isn't cut out until the player asks.
 - Only cuts decide whether a cake is solved. Icing is a note, and an edge that's left open counts as uncut.
 - In a wide window, keys go to the plan that the keyboard or the mouse last went to. In a narrow one, they go to the plan on show.
+- When a window narrows, it shows the plan that has the focus, even if a hint or the mouse is on another. A stroke that's under way when the layout changes is called off.
 - A square has up to two cherries, so that they matter even on a cake of twelve squares.
 - A fresh cake's address holds the level that was ordered, and a seed. Links and saved marks rely on it, so a change to the baker or the solver mustn't change the cake that it gives. bakery/addresses.tests watches for that.
 - A fresh cake very seldom comes out easier than was ordered, as `devious-9013` does. It's then labeled with the easier level. Baking another would change an old address, and an address keeping its cake matters more.

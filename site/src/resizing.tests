@@ -127,3 +127,12 @@ test "a stroke whose board is replaced by a resize leaves nothing behind" {
   tab.pointer_up()
   expect all_cuts(tab) == ["", "", ""] and tab.is_disabled("Undo")
 }
+
+test "after a resize, the cursor still goes when the mouse leaves a board" {
+  tab = open_tray(:laptop)
+  resize(tab, :tablet)
+  point(tab, "three", (2.0, 0.5))
+  expect tab.count(css(".pointed-edge")) == 1
+  tab.hover("Hint")
+  expect tab.count(css(".pointed-edge")) == 0
+}

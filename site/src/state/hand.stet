@@ -20,6 +20,9 @@ var last_visited = Party.three
 // The plan that the keys mark, which is never one that's out of sight.
 pub live pointed_party = if screen.is_narrow { game.party } else { @last_visited }
 
+// The window's size when the pointer last moved on one of the boards that are there now.
+var size_at_last_move: (Int, Int)? = none
+
 var drag: Drag? = none
 
 pub live is_dragging = @drag is not none
@@ -46,6 +49,7 @@ pub fn press(party: Party, pointer: Int, point: Point) {
 
 pub fn move(party: Party, pointer: Int, point: Point) {
   @last_visited = party
+  @size_at_last_move = Window.size()
   @pointed = spot_near(game.sheet.cake, point)
   if edit @drag is some(held) and held.pointer == pointer { held.stroke.follow(point) }
 }
@@ -62,7 +66,23 @@ pub fn release(pointer: Int) {
 
 pub fn cancel() { @drag = none }
 
-pub fn leave() { @pointed = none }
+// A resize can slide a board out from under a resting pointer, which isn't the player leaving it.
+pub fn leave() {
+  if @size_at_last_move == Window.size() { @pointed = none }
+}
+
+// A board that goes away under the pointer never hears it lift, so each showing starts afresh.
+pub fn let_go() {
+  cancel()
+  @pointed = none
+}
+
+// The boards are being replaced, but the cake isn't, so the cursor stays on the player's plan.
+pub fn move_to_new_boards() {
+  cancel()
+  @last_visited = game.party
+  @size_at_last_move = none
+}
 
 // The keyboard's cursor has come to a plan. It starts on the first square if it was nowhere.
 pub fn enter(party: Party) {

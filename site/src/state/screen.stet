@@ -1,4 +1,7 @@
 // Whether there's room for the three plans side by side.
+import ../rules/party { Party }
+import ./game
+import ./hand
 
 // The style sheets change to their narrow layout at this width too.
 const narrow = "(width < 60rem)"
@@ -8,6 +11,20 @@ pub var is_narrow = Window.matches_media(narrow)
 task follow_window {
   loop {
     await Window.wait_for(["resize"])
-    @is_narrow = Window.matches_media(narrow)
+    if Window.matches_media(narrow) != @is_narrow { switch_layout() }
   }
+}
+
+// Each layout draws its own cards, so a control in one hands the focus to its twin in the other.
+fn switch_layout() {
+  for party in Party.all {
+    for (id, has_focus) in Window.find(".party-card.party-{party.name} [id]", "id") {
+      if not has_focus { continue }
+      game.turn_to(party)
+      Window.focus(id)
+    }
+  }
+
+  hand.move_to_new_boards()
+  @is_narrow = not @is_narrow
 }

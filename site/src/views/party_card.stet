@@ -43,6 +43,7 @@ view Status(sheet: Sheet, survey: Survey) {
     <p class="complaint">{describe_trouble(trouble, survey.share)}</p>
   } else if survey.unfinished_pieces().first() is some(piece) {
     <button
+      id="finish-{party.name}"
       class="finish small"
       aria-label="Finish a piece for {party.word}"
       on.click={hand.tap(party, square_spot(sheet.cake, piece.squares[0]))}

@@ -9,16 +9,14 @@ import ./party_card { PartyCard }
 import ./party_tabs { PartyTabs }
 
 pub view Plans() {
-  // A board that goes away under the pointer never hears it lift, so each showing starts afresh.
-  task let_go {
+  task start_afresh {
     restart on game.dish.id
 
-    hand.cancel()
-    hand.leave()
+    hand.let_go()
   }
 
   <main class.narrow={screen.is_narrow}>
-    <div class="switcher">
+    <div class="switcher" class.sr-only={not screen.is_narrow}>
       <PartyTabs
         id="plans"
         sheet={hand.draft}
@@ -26,7 +24,7 @@ pub view Plans() {
         on.select={game.turn_to(value)}
       />
     </div>
-    <tabs.Panel id="plans" class="plans" tabindex="-1">
+    <tabs.Panel id="plans" class="plans on-{game.party.name}" tabindex="-1">
       // One card shows each plan in turn, so that its board keeps the focus.
       if screen.is_narrow {
         <PartyCard sheet={hand.draft} party={game.party}/>
