@@ -1,5 +1,6 @@
 // A hint can be read while looking at the squares that it speaks of, even in a small window.
-import test_tabs { BoundingBox, BrowserTab, css, open_tab, role }
+import test_tabs { BoundingBox, BrowserTab, css, open_tab, role, wait }
+import ./player { advice, drag, footer, tap }
 
 with test_tabs
 
@@ -8,14 +9,31 @@ data Screen { width: Int, height: Int }
 const small_phone = Screen { width: 360, height: 640 }
 const phone_on_its_side = Screen { width: 800, height: 380 }
 
+// Phones, tablets, and laptops that are zoomed in. Several are the smallest of their layout.
+const screens = [
+  small_phone,
+  phone_on_its_side,
+  Screen { width: 640, height: 360 },
+  Screen { width: 360, height: 799 },
+  Screen { width: 360, height: 800 },
+  Screen { width: 700, height: 900 },
+  Screen { width: 900, height: 639 },
+  Screen { width: 1024, height: 520 },
+  Screen { width: 1024, height: 640 },
+  Screen { width: 1366, height: 640 },
+  Screen { width: 1366, height: 768 },
+]
+
 const smallest_square = 36.0
 
 const boards = ".board svg"
+const first_board = ".party-card:first-child {boards}"
 const essentials = "{boards}, .share, .party-card footer, .advice, .advice p, .shapes svg, button"
 
 fn open_in(screen: Screen, cake: Str) -> BrowserTab {
   tab = open_tab("/?cake={cake}")
   tab.resize(screen.width, screen.height)
+  wait(1s)
   tab
 }
 
@@ -28,9 +46,9 @@ fn is_inside(box: BoundingBox, screen: Screen) -> Bool {
 
 // A square is 100 units of the board's drawing.
 fn square_width(tab: BrowserTab) -> F64 {
-  frame = tab.attribute(css(boards), "viewBox") else panic("a board should have a frame")
+  frame = tab.attribute(css(first_board), "viewBox") else panic("a board should have a frame")
   units = frame.split(' ').list()[2].to_float() else panic("its width should be a number")
-  100.0 * tab.bounding_box(css(boards)).width / units
+  100.0 * tab.bounding_box(css(first_board)).width / units
 }
 
 fn expect_in_view(tab: BrowserTab, screen: Screen, boards_at_first: [BoundingBox]) {
@@ -49,5 +67,58 @@ test "on a small phone, every hint is in view with the board, which stays still"
   while tab.is_enabled(css(".hint-button")) {
     tab.press("h")
     expect_in_view(tab, screen, boards_at_first)
+  }
+}
+
+// Nothing covers the words, and they stay on their paper.
+fn expect_words_to_be_clear(tab: BrowserTab) {
+  paper = tab.bounding_box(css(".coach"))
+  others = tab.bounding_boxes(css(".party-card, .masthead, button"))
+  for words in tab.bounding_boxes(css(".advice p, .advice li, .shapes svg")) {
+    expect not others.any(other => other.overlaps(words))
+    expect words.y + words.height <= paper.y + paper.height
+    expect words.x + words.width <= paper.x + paper.width
+  }
+}
+
+// These are the tallest and the widest cakes, and their first hints are as long as a hint can be.
+test "in any window, the longest hint is in view with the board, which stays still" {
+  set_time_limit(5m)
+  tab = open_in(small_phone, each("devious-38", "devious-23"))
+  for screen in screens {
+    tab.resize(screen.width, screen.height)
+    expect square_width(tab) >= smallest_square
+    boards_at_first = tab.bounding_boxes(css(boards))
+    tab.press("h")
+    for words in ["they all agree here", "Cut along", "Drag through", "will carry"] {
+      expect advice(tab).contains(words)
+    }
+
+    expect_in_view(tab, screen, boards_at_first)
+    expect_words_to_be_clear(tab)
+    for key in ["h", "ctrl+z"] { tab.press(key) }
+    expect_in_view(tab, screen, boards_at_first)
+    expect_words_to_be_clear(tab)
+  }
+}
+
+test "in any window, the lesson's opening, a remark and a warning are in view with the board" {
+  set_time_limit(5m)
+  tab = open_in(small_phone, "loaf")
+  for screen in screens {
+    tab.resize(screen.width, screen.height)
+    wait(9s)
+    expect square_width(tab) >= smallest_square
+    boards_at_first = tab.bounding_boxes(css(boards))
+    expect_in_view(tab, screen, boards_at_first)
+    opening = tab.bounding_box(css(".premise"))
+    expect is_inside(opening, screen) and opening.y + opening.height <= boards_at_first[0].y
+
+    drag(tab, "six", [(3.0, 0.0), (3.0, 1.0), (4.0, 1.0)])
+    tap(tab, "six", (1.5, 2.0))
+    expect footer(tab, "six").starts_with("Cut off:") and advice(tab).starts_with("A 3 means")
+    expect_in_view(tab, screen, boards_at_first)
+    expect_words_to_be_clear(tab)
+    tab.press("ctrl+z")
   }
 }
