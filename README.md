@@ -44,6 +44,7 @@ These are **only tested**:
 - A hint's words are true of the plan. A separate checker reads them through a game of each house cake.
 - Each house cake's address, and a sample of fresh ones, give the cake that they always have, and old saved marks come back on the same edges.
 - Warnings have the right words and the right place, and icing or cuts that can't make a share get one before the plan is finished.
+- The plan, its share, the tabs, the buttons and all of a hint or remark are in view together, and the board stays still. That's tried through whole games at 360x640 and 800x380, where a square is at least 36 pixels wide, and with the longest hint in ten other windows.
 - A hint goes away when the player does something else.
 - Keys mark the plan that the player is on, in a wide window or a narrow one. A resize leaves the focus and the cursor where they were.
 - A tab that has missed another's save takes it in before making a change.
@@ -55,6 +56,7 @@ These are **only tested**:
 - Only cuts decide whether a cake is solved. Icing is a note, and an edge that's left open counts as uncut.
 - In a wide window, keys go to the plan that the keyboard or the mouse last went to. In a narrow one, they go to the plan on show.
 - When a window narrows, it shows the plan that has the focus, even if a hint or the mouse is on another. A stroke that's under way when the layout changes is called off.
+- In a short window, the guests go and the tabs shrink, and on a phone that's on its side, the words move beside the plan. A hint's pictures shrink to fit. The lesson's opening sentences always stay above its board.
 - A square has up to two cherries, so that they matter even on a cake of twelve squares.
 - A fresh cake's address holds the level that was ordered, and a seed. Links and saved marks rely on it, so a change to the baker or the solver mustn't change the cake that it gives. bakery/addresses.tests watches for that.
 - A fresh cake very seldom comes out easier than was ordered, as `devious-9013` does. It's then labeled with the easier level. Baking another would change an old address, and an address keeping its cake matters more.
@@ -65,6 +67,7 @@ These are **only tested**:
 
 - All progress is one value in the browser's local storage. If two tabs save within a few milliseconds, one move may be lost.
 - A browser that's killed may lose its last minute.
+- A window that's smaller than 360x640 upright, 640x360 on its side or 960x520 with three plans may have to be scrolled, since the board stops shrinking.
 
 ## The code
 

@@ -51,6 +51,10 @@ body {
 
 h1, h2, h3 { color: var(--ink); letter-spacing: 0 }
 
+/*
+ * A board gets the height that's left after everything else, with room kept for the longest hint,
+ * so it never moves when words come and go. At 17.75rem, seven rows have squares of 36 pixels.
+ */
 .page {
   --board-height: max(18rem, 100dvh - 20rem);
 
@@ -70,7 +74,43 @@ dialog h2 { font: 700 1.5rem var(--font-heading) }
 /* The lesson has its premise to make room for. */
 .page.lesson { --board-height: max(16rem, 100dvh - 25rem) }
 
+/* A hint takes more lines in a window that's only just wide enough for three plans. */
+@media (width < 76rem) {
+  .page { --board-height: max(17.75rem, 100dvh - 23rem) }
+  .page.lesson { --board-height: max(13rem, 100dvh - 27rem) }
+}
+
 @media (width < 60rem) {
-  .page { --board-height: max(19rem, 100dvh - 29rem); gap: 0.5rem; max-width: 40rem; padding: 0.5rem }
+  .page { --board-height: max(19rem, 100dvh - 30rem); gap: 0.5rem; max-width: 40rem; padding: 0.5rem }
   .page.lesson { --board-height: max(13rem, 100dvh - 37rem) }
+}
+
+/* In a short window, decoration gives way. The views' sheets repeat this query. */
+@media (width < 60rem) and (height < 50rem), (height < 40rem) {
+  .page { --board-height: max(17.75rem, 100dvh - 22.25rem); gap: 0.25rem; padding: 0.25rem 0.5rem }
+  .page.lesson { --board-height: max(9rem, 100dvh - 28rem) }
+}
+
+@media (width >= 60rem) and (height < 40rem) {
+  .page { --board-height: max(17.75rem, 100dvh - 14.75rem) }
+  .page.lesson { --board-height: max(9rem, 100dvh - 19rem) }
+}
+
+/* On a phone that's on its side, the plan has the left half, and the words have the right. */
+@media (37rem <= width < 60rem) and (height < 40rem) {
+  .page:has(.coach) {
+    --board-height: max(17.75rem, 100dvh - 4.5rem);
+
+    display: grid;
+    grid-template:
+      "premise masthead" auto
+      "premise tabs" auto
+      "premise coach" auto
+      "plan coach" 1fr
+      / minmax(19.5rem, 1fr) minmax(0, 1fr);
+    gap: 0 0.5rem;
+    max-width: none;
+  }
+
+  .page.lesson:has(.coach) { --board-height: max(9rem, 100dvh - 11.5rem) }
 }

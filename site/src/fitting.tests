@@ -1,5 +1,5 @@
 // A hint can be read while looking at the squares that it speaks of, even in a small window.
-import test_tabs { BoundingBox, BrowserTab, css, open_tab, role, wait }
+import test_tabs { BoundingBox, BrowserTab, css, open_blank_tab, role, wait }
 import ./player { advice, drag, footer, tap }
 
 with test_tabs
@@ -18,9 +18,10 @@ const screens = [
   Screen { width: 360, height: 800 },
   Screen { width: 700, height: 900 },
   Screen { width: 900, height: 639 },
-  Screen { width: 1024, height: 520 },
-  Screen { width: 1024, height: 640 },
-  Screen { width: 1366, height: 640 },
+  Screen { width: 960, height: 520 },
+  Screen { width: 960, height: 640 },
+  Screen { width: 1024, height: 704 },
+  Screen { width: 1216, height: 640 },
   Screen { width: 1366, height: 768 },
 ]
 
@@ -30,9 +31,12 @@ const boards = ".board svg"
 const first_board = ".party-card:first-child {boards}"
 const essentials = "{boards}, .share, .party-card footer, .advice, .advice p, .shapes svg, button"
 
-fn open_in(screen: Screen, cake: Str) -> BrowserTab {
-  tab = open_tab("/?cake={cake}")
+// Buttons are larger on a touch screen.
+fn open_in(screen: Screen, cake: Str, has_touch: Bool) -> BrowserTab {
+  tab = open_blank_tab()
+  if has_touch { tab.add_touch_screen() }
   tab.resize(screen.width, screen.height)
+  tab.visit("/?cake={cake}")
   wait(1s)
   tab
 }
@@ -59,7 +63,7 @@ fn expect_in_view(tab: BrowserTab, screen: Screen, boards_at_first: [BoundingBox
 test "on a small phone, every hint is in view with the board, which stays still" {
   set_time_limit(5m)
   screen = each(small_phone, phone_on_its_side)
-  tab = open_in(screen, each("loaf", "battenberg", "wreath", "wedding"))
+  tab = open_in(screen, each("loaf", "battenberg", "wreath", "wedding"), true)
   expect tab.count(role(:tab)) == 3 and tab.count(css(".share")) == 1
   expect square_width(tab) >= smallest_square
   boards_at_first = tab.bounding_boxes(css(boards))
@@ -81,19 +85,26 @@ fn expect_words_to_be_clear(tab: BrowserTab) {
   }
 }
 
-// These are the tallest and the widest cakes, and their first hints are as long as a hint can be.
+const all_that_a_hint_says = ["they all agree here", "Cut along", "Drag through", "will carry"]
+
+// The first two are the tallest and the widest cakes, and start with the longest hint that there
+// is. The third starts with one that has many pictures.
 test "in any window, the longest hint is in view with the board, which stays still" {
   set_time_limit(5m)
-  tab = open_in(small_phone, each("devious-38", "devious-23"))
+  (cake, phrases) = each(
+    ("devious-38", all_that_a_hint_says.list()),
+    ("devious-23", all_that_a_hint_says.list()),
+    ("devious-32", ["only 6 fair pieces"].list()),
+  )
+  tab = open_in(small_phone, cake, each(true, false))
   for screen in screens {
     tab.resize(screen.width, screen.height)
-    expect square_width(tab) >= smallest_square
+
+    // Three of the widest cake, side by side, need a window of about 1,000 pixels for that.
+    expect screen.width == 960 or square_width(tab) >= smallest_square
     boards_at_first = tab.bounding_boxes(css(boards))
     tab.press("h")
-    for words in ["they all agree here", "Cut along", "Drag through", "will carry"] {
-      expect advice(tab).contains(words)
-    }
-
+    expect phrases.all(phrase => advice(tab).contains(phrase))
     expect_in_view(tab, screen, boards_at_first)
     expect_words_to_be_clear(tab)
     for key in ["h", "ctrl+z"] { tab.press(key) }
@@ -104,7 +115,7 @@ test "in any window, the longest hint is in view with the board, which stays sti
 
 test "in any window, the lesson's opening, a remark and a warning are in view with the board" {
   set_time_limit(5m)
-  tab = open_in(small_phone, "loaf")
+  tab = open_in(small_phone, "loaf", each(true, false))
   for screen in screens {
     tab.resize(screen.width, screen.height)
     wait(9s)

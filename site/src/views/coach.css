@@ -1,4 +1,5 @@
 .coach {
+  grid-area: coach;
   display: flex;
   align-items: center;
   gap: 0.5rem 1.5rem;
@@ -25,11 +26,26 @@
 .touch { fill: white; stroke: var(--flavor-deep); stroke-width: 3 }
 
 @media (width < 60rem) {
-  .coach { flex-direction: column-reverse; align-items: stretch; padding: 0.5rem 0.75rem 0.75rem }
+  .coach { flex-direction: column-reverse; align-items: stretch; padding: 0.5rem 0.75rem }
+
+  /* A hint's pictures get whatever room its words leave. */
+  .coach:has(:global(.shapes)) { flex: 1; max-height: 16rem }
+  .advice { display: grid; align-content: start }
+  .advice:has(:global(.shapes)) { align-content: stretch }
+
   .tools { align-self: stretch; justify-content: space-between; gap: 0; margin: 0 }
-  .tools .ghost { padding-inline: 0.5rem }
-  .advice p { font-size: 0.95rem }
+  .tools .ghost { flex: 1; min-width: 0; gap: 0.25rem; padding-inline: 0 }
+  .advice p { font-size: 0.9rem }
   .controls { gap: 0.15rem 1rem }
   .controls li { flex-basis: 15rem }
   .controls svg { width: 1.6rem; height: 1.6rem }
+}
+
+@media (width < 60rem) and (height < 50rem), (height < 40rem) {
+  .coach { gap: 0.25rem 1rem; padding: 0.25rem 0.625rem 0.375rem; border-radius: 14px }
+  .tools button { height: 2.25rem; min-height: 0; font-size: 0.875rem }
+}
+
+@media (37rem <= width < 60rem) and (height < 40rem) {
+  .coach:has(:global(.shapes)) { max-height: none }
 }

@@ -1,4 +1,4 @@
-.premise { display: flex; flex-wrap: wrap; align-items: center; gap: 0.4rem 3rem; padding: 0.25rem 0.25rem 0.5rem }
+.premise { grid-area: premise; display: flex; flex-wrap: wrap; align-items: center; gap: 0.4rem 3rem; padding: 0.25rem 0.25rem 0.5rem }
 .premise p { flex: 1 1 22rem; margin: 0; font-size: 1.1rem; line-height: 1.4 }
 .premise p + p, .ring { display: flex; align-items: center; gap: 0.6rem }
 .premise svg, .ring svg { flex: none; width: 2.75rem; height: 2.75rem }
@@ -18,4 +18,9 @@
   .premise { gap: 0.15rem; padding: 0 0.25rem }
   .premise p { font-size: 0.875rem; line-height: 1.3 }
   .premise svg { display: none }
+}
+
+@media (width < 60rem) and (height < 50rem), (height < 40rem) {
+  .premise { align-content: start; padding: 0 0.25rem 0.25rem }
+  .premise p { font-size: 0.8125rem; line-height: 1.3 }
 }

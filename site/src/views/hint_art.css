@@ -12,15 +12,23 @@
   to { opacity: 0.25 }
 }
 
-.hint { display: flex; flex-wrap: wrap; align-items: center; gap: 0.25rem 1rem }
-.hint > :first-child { flex: 1 1 18rem }
+.hint { display: flex; align-items: center; gap: 0.25rem 1rem }
+.hint > :first-child { flex: 1 0 60% }
 .hint p { margin: 0; font-size: 1.05rem; line-height: 1.35 }
 .hint strong { color: light-dark(color-mix(in srgb, var(--flavor-deep) 80%, black), var(--flavor)) }
 .hint .how { color: var(--muted-foreground); font-size: 0.875rem }
 
-.shapes { display: flex; max-width: 100%; overflow-x: auto }
-.shapes svg { flex: none; height: 4.25rem }
+.shapes { display: flex; min-width: 0 }
+.shapes svg { min-width: 0; height: 4.25rem }
+
+@media (width < 60rem), (height < 44rem) {
+  .hint p { font-size: 0.9rem; line-height: 1.3 }
+  .hint .how { font-size: 0.8125rem }
+}
 
 @media (width < 60rem) {
-  .hint p { font-size: 0.95rem }
+  .hint { flex-direction: column; align-items: stretch }
+  .hint > :first-child { flex: none }
+  .shapes { flex: 1; min-height: 2rem; max-height: 4.25rem; contain: size }
+  .shapes svg { height: 100% }
 }

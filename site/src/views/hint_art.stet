@@ -38,9 +38,11 @@ pub view HintWords(sheet: Sheet, hint: Hint) {
       <p><strong>"Party of {hint.party.word}."</strong> " {hint.sentence}"</p>
       <p class="how">{hint.how_to_follow(sheet)}</p>
     </div>
-    <div class="shapes">
-      for i, shape in hint.shapes key i { <Shape cake={sheet.cake} squares={shape}/> }
-    </div>
+    if not hint.shapes.is_empty() {
+      <div class="shapes">
+        for i, shape in hint.shapes key i { <Shape cake={sheet.cake} squares={shape}/> }
+      </div>
+    }
   </div>
 }
 

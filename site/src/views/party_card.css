@@ -49,3 +49,18 @@ footer p { margin: 0 }
   .guests { flex: 1 1 0; justify-content: end }
   .guests svg { width: 34px; height: 34px; margin-right: -8px }
 }
+
+@media (width < 60rem) {
+  footer { min-height: 2.625rem; padding-bottom: 0.25rem }
+}
+
+@media (width < 60rem) and (height < 50rem), (height < 40rem) {
+  .party-card { border-radius: 14px }
+  header { padding: 0.125rem 0.6rem 0.5rem }
+  header > :first-child { display: contents }
+  h2 { font-size: 0.9rem; white-space: nowrap }
+  .share { width: auto; font-size: 0.8125rem; line-height: 1.25 }
+  .guests { display: none }
+  footer { min-height: 2.125rem; padding: 0 0.5rem; font-size: 0.8125rem }
+  .finish { height: 1.875rem; min-height: 0 }
+}
