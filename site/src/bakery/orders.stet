@@ -32,6 +32,8 @@ pub data Order { level: Level, seed: Size }
 
 pub fn Order.id(self) -> Text { "{@level.name}-{@seed}" }
 
+pub fn Order.name(self) -> Text { "Fresh Bake {@seed}" }
+
 pub fn read_order(id: Str) -> Order? {
   (name, digits) = id.cut('-')
   level = try Level.from_name(name)
@@ -70,5 +72,5 @@ pub fn fill(order: Order) -> Dish {
   drawing = draw_cake(bake(recipe, order.seed))
   cake = read_cake(drawing) else panic("a cake's drawing should be readable")
   level = level_of(cake) else panic("a baked cake should be solvable")
-  Dish { id: order.id(), name: "Fresh Bake {order.seed}", level, drawing }
+  Dish { id: order.id(), name: order.name(), level, drawing }
 }

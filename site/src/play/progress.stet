@@ -1,5 +1,6 @@
 // What's kept in the browser between visits.
 import json { Json }
+import ../bakery/orders { Order, read_order }
 import ../rules/cake { Cake }
 import ../rules/judge { judge }
 import ../rules/marks { Mark }
@@ -11,6 +12,8 @@ pub data Progress {
   last_opened: Text = "",
   marks: Map<Text, Text> = Map(),
   served: List<Text> = [],
+  // The cakes whose marks have changed, with the latest last. An older save has none.
+  changed: List<Text> = [],
 }
 
 Progress is Json
@@ -18,7 +21,31 @@ Progress is Json
 pub fn Progress.keep(edit self, id: Str, sheet: Sheet) {
   if sheet.is_blank() { _ = @marks.swap_remove(id) } else { @marks[id] = write_marks(sheet) }
   if judge(sheet) is not none and not @served.has(id) { @served.push(id) }
+  @changed.retain(other => other != id)
+  @changed.push(id)
 }
+
+// The fresh cakes that have marks or have been served, in the order that Cakes lists them.
+pub fn Progress.fresh_cakes(self) -> List<Order> {
+  var orders = List<Order>()
+  for id in @marks.keys() + @served {
+    if order_saved_as(id) is some(order) and not orders.has(order) { orders.push(order) }
+  }
+
+  // The level and the seed hold an older save's cakes steady, which the Map's order wouldn't.
+  orders.sort_by(
+    order => (@served.has(order.id()), -@recency(order.id()), Int(order.level), order.seed)
+  )
+  orders
+}
+
+// "gentle-007" is an address too, but its marks are kept under "gentle-7".
+fn order_saved_as(id: Str) -> Order? {
+  order = try read_order(id)
+  if order.id() == id { order } else { none }
+}
+
+fn Progress.recency(self, id: Str) -> Int { @changed.find_last_where(other => other == id) else -1 }
 
 // Saved text may have been damaged, so each mark is made as if the player were making it.
 pub fn Progress.sheet_for(self, id: Str, take cake: Cake) -> Sheet {

@@ -1,3 +1,4 @@
+import json
 import ../bakery/menu { menu }
 import ../rules/helpers { cake_from }
 import ../solver/solve { deduce }
@@ -29,4 +30,60 @@ test "a cake is listed as served once, and stays so" {
   for _ in 0..2 { progress.keep("loaf", deduce(loaf(), 0)) }
   progress.keep("loaf", Sheet(loaf()))
   expect progress.served == ["loaf"]
+}
+
+type Move = mark | clear | solve
+
+const ids = ["gentle-7", "tricky-7", "devious-12", "gentle-100", "loaf"]
+
+type Which = Int where 0 <= it < 5
+
+fn listed(progress: Progress) -> List<Text> { progress.fresh_cakes().map(order => order.id()) }
+
+test "fresh cakes are listed as a plain model has them" (moves: List<(Which, Move)>) {
+  var marked = Sheet(loaf())
+  marked.put(:three, 0, :cut)
+  (blank, solved) = (Sheet(loaf()), deduce(loaf(), 0))
+
+  var progress = Progress {}, started = List<Text>(), served = List<Text>()
+  for (which, move) in moves {
+    id = ids[which]
+    progress.keep(id, match move {
+      :mark => marked
+      :clear => blank
+      :solve => solved
+    })
+
+    is_served = move == :solve or served.has(id)
+    started.retain(other => other != id)
+    served.retain(other => other != id)
+    if is_served { served.insert(0, id) } else if move == :mark { started.insert(0, id) }
+    expect listed(progress) == (started + served).filter(other => other != "loaf")
+  }
+}
+
+test "an older save's cakes follow those changed since, and hold still when one is cleared" {
+  var progress = json.decode<Progress>(
+    `{"marks":{"tricky-3":"|","gentle-10":"|","devious-1":"|","gentle-9":"|","gentle-2":"|"},`
+      + `"served":["devious-5","gentle-2"]}`
+  )
+  expect listed(progress)
+    == ["gentle-9", "gentle-10", "tricky-3", "devious-1", "gentle-2", "devious-5"]
+
+  var marked = Sheet(loaf())
+  marked.put(:three, 0, :cut)
+  progress.keep("tricky-3", Sheet(loaf()))
+  progress.keep("tricky-8", marked)
+  progress.keep("devious-5", marked)
+  expect listed(progress)
+    == ["tricky-8", "gentle-9", "gentle-10", "devious-1", "devious-5", "gentle-2"]
+}
+
+test "a damaged save lists no cake twice, and none that couldn't be opened" {
+  progress = Progress {
+    served: ["gentle-7", "gentle-007", "gentle-7", "lesson-1", "tricky-1000000", "trifle", ""],
+    changed: ["tricky-2", "gentle-7", "gentle-7"],
+  }
+
+  expect listed(progress) == ["gentle-7"]
 }
