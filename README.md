@@ -47,7 +47,7 @@ These are **only tested**:
 - The plan, its share, the tabs, the buttons and all of a hint or remark are in view together, and the board stays still. That's tried through whole games at 360x640 and 800x380, where a square is at least 36 pixels wide, and with the longest hint in ten other windows.
 - A hint goes away when the player does something else.
 - Keys mark the plan that the player is on, in a wide window or a narrow one. A resize leaves the focus and the cursor where they were.
-- A tab that has missed another's save takes it in before making a change.
+- A tab that has missed another's save takes it in before making a change, or showing Cakes.
 - Reading and writing a cake's drawing, the gestures, Undo, saving, and all that's drawn, including that the page serves a cake when the judge passes it.
 
 ## Choices
@@ -61,7 +61,7 @@ These are **only tested**:
 - A fresh cake's address holds the level that was ordered, and a seed. Links and saved marks rely on it, so a change to the baker or the solver mustn't change the cake that it gives. bakery/addresses.tests watches for that.
 - A fresh cake very seldom comes out easier than was ordered, as `devious-9013` does. It's then labeled with the easier level. Baking another would change an old address, and an address keeping its cake matters more.
 - "Your fresh cakes" lists each cake once, with the level that was ordered. Started ones come before Served ones, and within each, the one whose marks changed last comes first. Opening a cake doesn't move it. Cakes from a save that's older than the list follow the rest, by level and number. "0 of 12 served" counts house cakes alone.
-- It uses Stet's look, dialog, tabs, shortcuts, icons and undo. It leaves out toasts, since remarks belong in the advice bar beside the hints, and tooltips, since on a wide screen the buttons already have labels.
+- It uses Stet's look, dialog, tabs, shortcuts, icons and undo. It leaves out toasts, since remarks belong in the advice bar beside the hints, and tooltips, since on a wide screen the buttons already have labels. "Your fresh cakes" is a list of links in one fixed order, drawn like the house cakes, so it doesn't use data_table.
 
 ## Limits
 

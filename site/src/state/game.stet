@@ -46,6 +46,10 @@ pub fn open(chosen: Dish) {
   @saved.change(it => it.last_opened = copy chosen.id)
 }
 
+// A tab that was frozen hasn't heard what the others saved. It would write over that, or leave it
+// out of Cakes.
+pub fn read_save_again() { @saved.read_again() }
+
 // Takes in the marks that another tab has made on this cake.
 fn catch_up() {
   latest = @progress.sheet_for(@dish.id, @sheet.cake)
@@ -71,8 +75,7 @@ pub fn step_forward() { revise((marked, steps) => steps.redo(edit marked)) }
 pub fn start_over() { play(it => it = Sheet(it.cake)) }
 
 fn revise(change: fn(edit Sheet, edit undo.History<Sheet>)) {
-  // A tab that was frozen hasn't heard what the others saved, and would write over it.
-  @saved.read_again()
+  read_save_again()
 
   var marked = copy @sheet
   change(edit marked, edit @history)

@@ -9,6 +9,11 @@ pub view Masthead() {
   var is_choosing = false
   var is_reading = false
 
+  fn show_cakes() {
+    game.read_save_again()
+    @is_choosing = true
+  }
+
   <header class="masthead">
     <h1><img src="cherry.svg" alt=""/>"More Guests for Cake"</h1>
     <p class="dish" class.away={kitchen.is_baking}>
@@ -16,7 +21,7 @@ pub view Masthead() {
         {game.dish.level.label}
       </span>
     </p>
-    <button on.click={@is_choosing = true}>
+    <button on.click={show_cakes()}>
       <Icon name={icons.cake_slice}/><span>"Cakes"</span>
     </button>
     <button on.click={@is_reading = true}>

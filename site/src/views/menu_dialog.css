@@ -4,7 +4,7 @@ header { display: flex; align-items: center; gap: 1rem }
 header h2 { flex: none; margin: 0 }
 header p { flex: 1; margin: 0; color: var(--muted-foreground) }
 
-.dishes {
+ul {
   display: grid;
   grid-template-columns: repeat(auto-fill, minmax(7.75rem, 1fr));
   gap: 0.6rem;
@@ -13,9 +13,9 @@ header p { flex: 1; margin: 0; color: var(--muted-foreground) }
   list-style: none;
 }
 
-.dishes li { margin: 0 }
+li { margin: 0 }
 
-.dishes a {
+a {
   display: grid;
   justify-items: center;
   height: 100%;
@@ -28,12 +28,25 @@ header p { flex: 1; margin: 0; color: var(--muted-foreground) }
   text-decoration: none;
 }
 
-.dishes a:hover, .dishes a[aria-current] { border-color: var(--flavor) }
-.dishes svg { width: 100%; height: 6rem; margin-bottom: 0.3rem }
-.dishes strong { font-size: 0.9rem }
-.dishes small { color: var(--ink) }
+a:hover, a[aria-current] { border-color: var(--flavor) }
+a svg { width: 100%; height: 6rem; margin-bottom: 0.3rem }
+a strong { font-size: 0.9rem }
+a small { color: var(--ink) }
 .served { font-weight: 700 }
 
 .fresh { display: flex; flex-wrap: wrap; align-items: center; gap: 0.5rem; margin-top: 1rem }
 .fresh p { flex: 1 1 20rem; max-width: none; margin: 0 }
 .fresh button { background: var(--awning); color: var(--ink) }
+
+h3 { margin: 1rem 0 0; font: 700 1.15rem var(--font-heading) }
+
+/* The list scrolls by itself, so the buttons above it stay near, wherever the open cake is in it. */
+.fresh-cakes {
+  grid-template-columns: repeat(auto-fill, minmax(8.5rem, 1fr));
+  max-height: min(18rem, 40dvh);
+  margin: 0.25rem -0.25rem 0;
+  padding: 0.25rem;
+  overflow-y: auto;
+}
+
+.fresh-cakes a { align-content: center; padding: 0.35rem 0 }

@@ -1,7 +1,7 @@
 // The cakes to choose from.
 import icons { Icon }
 import widgets/dialog
-import ../bakery/menu { Dish, menu }
+import ../bakery/menu { Dish, Level, menu }
 import ../bakery/orders { levels }
 import ../state/game
 import ../state/kitchen
@@ -20,7 +20,11 @@ pub view MenuDialog(on.close) {
       </button>
     </header>
     <ul class="dishes">
-      for dish in menu { <DishLink dish={dish} on.choose={on.close()}/> }
+      for dish in menu {
+        <CakeLink id={dish.id} name={dish.name} level={dish.level} on.choose={on.close()}>
+          <Picture dish={dish}/>
+        </CakeLink>
+      }
     </ul>
     <div class="fresh">
       <p>
@@ -39,40 +43,59 @@ pub view MenuDialog(on.close) {
         </button>
       }
     </div>
+    <FreshCakes on.choose={on.close()}/>
   </dialog.Dialog>
 }
 
-view DishLink(dish: Dish, on.choose) {
-  live cake = dish.cake()
-  live is_served = game.progress.served.has(dish.id)
-  live is_open = dish.id == game.dish.id
+// Nothing is baked for these, so even a long list opens at once.
+view FreshCakes(on.choose) {
+  live orders = game.progress.fresh_cakes()
+
+  if not @orders.is_empty() {
+    <h3 id="fresh-cakes-title">"Your fresh cakes"</h3>
+    <ul class="fresh-cakes" aria-labelledby="fresh-cakes-title">
+      for order in @orders key order.id() {
+        <CakeLink id={order.id()} name={order.name()} level={order.level} on.choose={on.choose()}/>
+      }
+    </ul>
+  }
+}
+
+view CakeLink(id: Str, name: Str, level: Level, on.choose, children: view()) {
+  live is_open = id == game.dish.id
 
   <li>
     <a
-      href="?cake={dish.id}"
-      class="level-{dish.level.name}"
+      href="?cake={id}"
+      class="level-{level.name}"
       aria-current={if @is_open { "page" }}
       autofocus={@is_open}
       on.click={on.choose()}
     >
-      <svg viewBox={frame(@cake)} aria-hidden="true">
-        <Sponge cake={@cake} squares={@cake.all_squares()}/>
-        <Icing
-          cake={@cake}
-          edges={@cake.edges_within(@cake.all_squares())}
-          is_finished={@is_served}
-        />
-        <Cherries cake={@cake} squares={@cake.all_squares()}/>
-      </svg>
-      <strong>{dish.name}</strong>
+      children()
+      <strong>{name}</strong>
       <small>
-        {dish.level.label}
-        if @is_served {
+        {level.label}
+        if game.progress.served.has(id) {
           <span class="served">" · Served"</span>
-        } else if game.progress.marks.has(dish.id) {
+        } else if game.progress.marks.has(id) {
           " · Started"
         }
       </small>
     </a>
   </li>
+}
+
+view Picture(dish: Dish) {
+  live cake = dish.cake()
+
+  <svg viewBox={frame(@cake)} aria-hidden="true">
+    <Sponge cake={@cake} squares={@cake.all_squares()}/>
+    <Icing
+      cake={@cake}
+      edges={@cake.edges_within(@cake.all_squares())}
+      is_finished={game.progress.served.has(dish.id)}
+    />
+    <Cherries cake={@cake} squares={@cake.all_squares()}/>
+  </svg>
 }

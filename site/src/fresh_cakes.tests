@@ -1,0 +1,160 @@
+// "Your fresh cakes", in Cakes.
+import test_tabs { BrowserTab, css, open_blank_tab, open_tab, wait }
+import ./player { own_cuts, press_all, solve_by_hints }
+
+with test_tabs
+
+fn bake(tab: BrowserTab, id: Str) {
+  tab.visit("/?cake={id}")
+  wait(1s)
+}
+
+// Cuts the next edge without a number on the way down and across, on the plan for three.
+fn cut_a_plain_edge(tab: BrowserTab) {
+  tab.press("3")
+  for _ in 0..20 {
+    if tab.has_text(css("#cursor-words"), "no number, open") { return tab.press("c") }
+    press_all(tab, "right")
+    if tab.has_text(css("#cursor-words"), "no number, open") { return tab.press("c") }
+    press_all(tab, "down")
+  }
+
+  panic("the cursor should have come to an open edge")
+}
+
+fn entries(tab: BrowserTab) -> List<Text> {
+  labels = tab.texts(css(".fresh-cakes small"))
+  names = tab.texts(css(".fresh-cakes strong"))
+  List.filled_by(names.size, at => "{names[at]}, {labels[at]}")
+}
+
+// Opens Cakes, reads the list, and closes it again.
+fn listed(tab: BrowserTab) -> List<Text> {
+  tab.click("Cakes")
+  found = entries(tab)
+  expect tab.is_visible("Your fresh cakes") == not found.is_empty()
+  tab.click("Close")
+  found
+}
+
+fn choose(tab: BrowserTab, id: Str) {
+  tab.click("Cakes")
+  tab.click(css("a[href='?cake={id}']"))
+  wait(1s)
+}
+
+const seven = "Fresh Bake 7, Gentle · Started"
+const twelve = "Fresh Bake 12, Tricky · Started"
+
+test "a fresh cake is listed for as long as it has marks, and opens with them" {
+  set_time_limit(2m)
+  tab = open_blank_tab()
+  bake(tab, "gentle-7")
+  expect listed(tab) == []
+  cut_a_plain_edge(tab)
+  cut = own_cuts(tab, "three")
+  expect cut != ""
+  choose(tab, "cupcake")
+  expect listed(tab) == [seven]
+  tab.reload()
+  expect listed(tab) == [seven]
+
+  choose(tab, "gentle-7")
+  expect tab.texts(css(".dish strong")) == ["Fresh Bake 7"] and own_cuts(tab, "three") == cut
+  tab.click("Clear")
+  expect listed(tab) == []
+  tab.click("Undo")
+  expect listed(tab) == [seven]
+}
+
+test "the cake whose marks changed last comes first, and a served one comes after and stays" {
+  set_time_limit(3m)
+  tab = open_blank_tab()
+  for id in ["gentle-7", "tricky-12"] {
+    bake(tab, id)
+    cut_a_plain_edge(tab)
+  }
+
+  expect listed(tab) == [twelve, seven]
+  choose(tab, "gentle-7")
+  expect listed(tab) == [twelve, seven]
+  cut_a_plain_edge(tab)
+  expect listed(tab) == [seven, twelve]
+  bake(tab, "gentle-007")
+  cut_a_plain_edge(tab)
+  expect own_cuts(tab, "three").bytes.count(letter => letter == 'M') == 3
+  tab.click("Cakes")
+  expect entries(tab) == [seven, twelve]
+  expect tab.texts(css("a[aria-current] strong")) == ["Fresh Bake 7"]
+  tab.click("Close")
+
+  solve_by_hints(tab)
+  tab.click("Cakes")
+  expect entries(tab) == [twelve, "Fresh Bake 7, Gentle · Served"]
+  expect tab.is_visible("0 of 12 served")
+  tab.click("Close")
+  tab.press("ctrl+z")
+  tab.click("Clear")
+  expect listed(tab) == [twelve, "Fresh Bake 7, Gentle · Served"]
+}
+
+test "an entry has the level that was ordered, even if the cake came out easier" {
+  tab = open_blank_tab()
+  tab.store(:local, "cake-progress", `{"served":["devious-9013"]}`)
+  tab.visit("/")
+  expect listed(tab) == ["Fresh Bake 9013, Devious · Served"]
+}
+
+test "an older save's 200 cakes are all listed, and don't get in the way on a phone" {
+  set_time_limit(3m)
+
+  // Each of the four tins has this many letters of marks.
+  sizes = [180, 171, 168, 174]
+  marks = List.filled_by(
+    200,
+    at => "\"devious-{at + 1}\":\"{"|".pad_end(sizes[(at + 1) % 4], fill: '.')}\"",
+  )
+  tab = open_blank_tab()
+  tab.resize(360, 640)
+  tab.store(:local, "cake-progress", `{"marks":{` + marks.join(",") + "}}")
+  bake(tab, "devious-50")
+  expect tab.is_enabled("Clear")
+  tab.click("Cakes")
+  expect entries(tab) == List.filled_by(200, at => "Fresh Bake {at + 1}, Devious · Started")
+  for part in ["html", "dialog", ".fresh-cakes"] {
+    expect not tab.overflows_horizontally(css(part))
+  }
+
+  // The open cake is far down the list, and yet it's in view along with the buttons.
+  expect tab.is_focused(css("a[aria-current]"))
+  for box in tab.bounding_boxes(css("a[aria-current], .fresh button")) {
+    expect box.y >= 0.0 and box.y + box.height <= 640.0
+  }
+
+  tab.click("Close")
+  cut_a_plain_edge(tab)
+  expect listed(tab)[..2] == ["Fresh Bake 50, Devious · Started", "Fresh Bake 1, Devious · Started"]
+}
+
+test "two tabs that mark different fresh cakes both list both" {
+  set_time_limit(2m)
+  (first, second) = (open_tab("/?cake=gentle-7"), open_tab("/?cake=tricky-12"))
+  wait(1s)
+  for tab in [first, second] { cut_a_plain_edge(tab) }
+  wait(1s)
+  expect listed(first) == [twelve, seven] and listed(second) == [twelve, seven]
+}
+
+test "a tab that missed another's save lists its cake, and opens it with its marks" {
+  set_time_limit(2m)
+  tab = open_tab("/?cake=gentle-7")
+  wait(1s)
+  cut_a_plain_edge(tab)
+  (cut, save) = (own_cuts(tab, "three"), tab.stored(:local, "cake-progress") else "")
+
+  frozen = open_tab("/?cake=tray", browser: "another")
+  frozen.store(:local, "cake-progress", save, is_heard: false)
+  expect listed(frozen) == [seven]
+  choose(frozen, "gentle-7")
+  expect own_cuts(frozen, "three") == cut
+}
