@@ -45,6 +45,7 @@ These are **only tested**:
 - Each house cake's address, and a sample of fresh ones, give the cake that they always have, and old saved marks come back on the same edges.
 - Warnings have the right words and the right place, and icing or cuts that can't make a share get one before the plan is finished.
 - The plan, its share, the tabs, the buttons and all of a hint or remark are in view together, and the board stays still. That's tried through whole games at 360x640 and 800x380, where a square is at least 36 pixels wide, and with the longest hint in ten other windows.
+- A number keeps clear of the cherries, and its rim shows each plan's mark where "How to play" says.
 - A hint goes away when the player does something else.
 - Keys mark the plan that the player is on, in a wide window or a narrow one. A resize leaves the focus and the cursor where they were.
 - A tab that has missed another's save takes it in before making a change, or showing Cakes.

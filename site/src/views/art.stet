@@ -30,10 +30,11 @@ pub view Cuts(cake: Cake, edges: [Int], is_carried: Bool = false) {
   <path class="cuts" class.carried={is_carried} d={edges_path(cake, edges)}/>
 }
 
+// They keep to the middle of a square, clear of the numbers on its edges.
 pub view Cherries(cake: Cake, squares: [Int]) {
   for square in squares {
     spot = square_spot(cake, square)
-    <g transform="translate({x_of(spot)} {y_of(spot)}) scale(0.92)">
+    <g transform="translate({x_of(spot)} {y_of(spot)}) scale(0.84)">
       match cake.squares[square].cherries {
         0 => {}
         1 => {
@@ -41,9 +42,9 @@ pub view Cherries(cake: Cake, squares: [Int]) {
           <Cherry x={0} y={5}/>
         }
         else => {
-          <path class="stalk" d="M-12 0Q-8-16 4-23Q11-13 12 2"/>
-          <Cherry x={-13} y={6}/>
-          <Cherry x={13} y={8}/>
+          <path class="stalk" d="M-11 0Q-7-16 4-22Q10-13 11 2"/>
+          <Cherry x={-11} y={6}/>
+          <Cherry x={11} y={8}/>
         }
       }
     </g>

@@ -11,7 +11,7 @@
 .example { display: grid; grid-template-columns: repeat(auto-fit, minmax(9rem, 1fr)); gap: 0.5rem }
 .example figure { margin: 0 }
 .example svg { display: block; width: 100% }
-.example svg :global(.number-badge.settled) { scale: 1.1 }
+.example svg :global(.number-badge.settled) { scale: 1 }
 .example figcaption { margin: 0; text-align: center }
 
 @media (width < 60rem) {

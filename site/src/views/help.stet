@@ -68,7 +68,11 @@ pub view HelpDialog(on.close) {
       <svg viewBox="-24 -24 48 48" aria-hidden="true">
         <Badge number={2} marks={[:cut, :open, :open]}/>
       </svg>
-      "The ring has an arc for each plan: colored if it cuts, gray if it’s undecided, and gone if it’s iced."
+      <svg viewBox="-24 -24 48 48" aria-hidden="true">
+        <Badge number={1} marks={[:iced, :open, :open]}/>
+      </svg>
+      "A number’s rim has a part for each plan: left for three, top for four and right for six. It’s "
+      "thick and colored if that plan cuts, thin and dark if it’s undecided, and gone if it’s iced."
     </p>
     <p>"Every cake has one solution, which you can reach without guessing."</p>
     <details>

@@ -1,4 +1,5 @@
 // SVG paths for the parts of a cake. A square is 100 units wide.
+import math { tau }
 import ../play/spot { Spot, edge_spot, square_spot }
 import ../rules/cake { Cake }
 
@@ -82,4 +83,14 @@ pub fn icing_path(cake: Cake, edges: [Int]) -> Text {
   }
 
   path
+}
+
+// The thirds go clockwise from the bottom, so they're on the left, on top and on the right.
+pub fn third_of_circle(third: Int, radius: F64) -> Text {
+  "M{round_circle(third, radius)}A{radius} {radius} 0 0 1 {round_circle(third + 1, radius)}"
+}
+
+fn round_circle(thirds: Int, radius: F64) -> Text {
+  angle = F64(thirds) * tau / 3.0
+  "{(-radius * angle.sin()).to_fixed(2)} {(radius * angle.cos()).to_fixed(2)}"
 }

@@ -5,7 +5,9 @@ import ../rules/party { Party }
 import ../rules/sheet { Sheet }
 import ../rules/survey { Survey }
 import ./art { Cherries, Cuts, Icing, Sponge }
-import ./paths { edges_path, x_of, y_of }
+import ./paths { edges_path, third_of_circle, x_of, y_of }
+
+const badge_radius = 22.0
 
 pub view PlanArt(sheet: Sheet, survey: Survey) {
   cake = sheet.cake
@@ -32,17 +34,25 @@ pub view Numbers(sheet: Sheet, party: Party) {
   }
 }
 
-// A number, in a ring that has an arc for what each plan does with its edge.
+// A number, whose rim has a third for what each plan does with its edge.
 pub view Badge(number: Int, marks: [Mark]) {
   <g class="number-badge" class.settled={not marks.has(:open)}>
-    <circle r="21"/>
+    <circle r={badge_radius}/>
     for i, party in Party.all key i {
+      width = rim_width(marks[i])
       <path
         class="arc party-{party.name} {marks[i].name}"
-        d="M-13.4-11.2A17.5 17.5 0 0 1 13.4-11.2"
-        transform="rotate({120 * (i - 1)})"
+        d={third_of_circle(i, badge_radius - width / 2.0)}
+        stroke-width={width}
       />
     }
-    <text y="8">{number}</text>
+    <text y="9">{number}</text>
   </g>
+}
+
+// The marks differ in weight, so they can be told apart without their colors.
+table rim_width(mark: Mark) -> F64 {
+  :cut  => 8.0
+  :open => 3.0
+  :iced => 0.0
 }
