@@ -32,6 +32,12 @@ These are **proved**, for every cake and all marks. An *answer* is three plans i
 - A hint is never wrong. If any of the player's marks is wrong, it points at one that is. Otherwise, every mark that it gives is in the answer. On a cake that the solver finishes at its level, a wrong mark always gets a hint.
 - Rubbing out the mistake that a hint points at leaves its edge open, unless that's a number which the player has marked on all three plans. A hint that's partly followed asks for nothing new.
 
+These are **proved** for every save:
+
+- The list of fresh cakes has each one that has marks or has been served, once, and no others. Each entry's address names its own cake.
+- In that list, Started comes before Served, and within each, a cake whose marks changed later comes first.
+- Saving one cake's marks records it as the latest to change. It never alters another's marks, or makes any cake unserved.
+
 The proofs are about plain functions, and about calls that return. None says that a call ends or never panics, that the page passes it the right values, or what the page then draws.
 
 This is **checked on every bake**: the solver finishes a fresh cake at the level on its label, and at no easier one. With the proof above, that gives each fresh cake exactly one answer. A level is the solver's count of the shapes that a step needs, and that count is only tested.
@@ -43,6 +49,7 @@ These are **only tested**:
 - There's always a next hint, so hints lead to the end from a half-played cake. That's tried on every house cake, and on a fresh one from each tin at each level.
 - A hint's words are true of the plan. A separate checker reads them through a game of each house cake.
 - Each house cake's address, and a sample of fresh ones, give the cake that they always have, and old saved marks come back on the same edges.
+- Cakes shows the list of fresh cakes, with the right labels, and an entry opens its cake with its marks. Just opening a cake doesn't move it, and an older save's cakes keep a steady order.
 - Warnings have the right words and the right place, and icing or cuts that can't make a share get one before the plan is finished.
 - The plan, its share, the tabs, the buttons and all of a hint or remark are in view together, and the board stays still. That's tried through whole games at 360x640 and 800x380, where a square is at least 36 pixels wide, and with the longest hint in ten other windows.
 - A number keeps clear of the cherries, and its rim shows each plan's mark where "How to play" says.

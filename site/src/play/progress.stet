@@ -1,6 +1,6 @@
 // What's kept in the browser between visits.
 import json { Json }
-import ../bakery/orders { Order, read_order }
+import ../bakery/orders { Order, read_order, seed_count }
 import ../rules/cake { Cake }
 import ../rules/judge { judge }
 import ../rules/marks { Mark }
@@ -19,6 +19,13 @@ pub data Progress {
 Progress is Json
 
 pub fn Progress.keep(edit self, id: Str, sheet: Sheet) {
+  claim @marks.has(id) == not sheet.is_blank()
+  claim @changed == (old @changed).filter(other => other != id) + [Text(id)]
+
+  // Marking one cake never costs another its marks, or any cake its having been served.
+  claim every other: Text { other == id or @marks.get(other) == (old @marks).get(other) }
+  claim every other in old @served { @served.has(other) }
+
   if sheet.is_blank() { _ = @marks.swap_remove(id) } else { @marks[id] = write_marks(sheet) }
   if judge(sheet) is not none and not @served.has(id) { @served.push(id) }
   @changed.retain(other => other != id)
@@ -27,8 +34,26 @@ pub fn Progress.keep(edit self, id: Str, sheet: Sheet) {
 
 // The fresh cakes that have marks or have been served, in the order that Cakes lists them.
 pub fn Progress.fresh_cakes(self) -> List<Order> {
+  claim every order: Order {
+    result.has(order)
+      == (can_be_ordered(order) and (@marks.has(order.id()) or @served.has(order.id())))
+  }
+
+  claim result.all_distinct(order => order)
+  claim every later in 0..result.size {
+    every earlier in 0..later { @may_come_before(result[earlier].id(), result[later].id()) }
+  }
+
+  // An entry's address leads to its own cake.
+  claim every order in result { read_order(order.id()) == order }
+
   var orders = List<Order>()
-  for id in @marks.keys() + @served {
+  ids = @marks.keys() + @served
+  for at, id in ids {
+    invariant every order: Order {
+      orders.has(order) == (can_be_ordered(order) and ids[..at].has(order.id()))
+    }
+
     if order_saved_as(id) is some(order) and not orders.has(order) { orders.push(order) }
   }
 
@@ -39,8 +64,23 @@ pub fn Progress.fresh_cakes(self) -> List<Order> {
   orders
 }
 
+spec fn can_be_ordered(order: Order) -> Bool { order.level != :lesson and order.seed < seed_count }
+
+spec fn Progress.may_come_before(self, first: Str, second: Str) -> Bool {
+  if @served.has(first) != @served.has(second) { return @served.has(second) }
+
+  // Whenever the second's marks changed, the first's changed then or later.
+  every at, id in @changed {
+    id != second or any since in at..@changed.size { @changed[since] == first }
+  }
+}
+
 // "gentle-007" is an address too, but its marks are kept under "gentle-7".
 fn order_saved_as(id: Str) -> Order? {
+  claim every order: Order {
+    (result == order) == (can_be_ordered(order) and order.id() == id)
+  }
+
   order = try read_order(id)
   if order.id() == id { order } else { none }
 }
