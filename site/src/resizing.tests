@@ -136,3 +136,14 @@ test "after a resize, the cursor still goes when the mouse leaves a board" {
   tab.hover("Hint")
   expect tab.count(css(".pointed-edge")) == 0
 }
+
+test "a board keeps the focus through a resize on a cake that was chosen later" {
+  tab = open_tab("/")
+  tab.click("Cakes")
+  tab.click(css("a[href$=tray]"))
+  press_all(tab, "4 right")
+  wait(1m)
+  resize(tab, :tablet)
+  press_all(tab, "right right enter")
+  expect all_cuts(tab) == ["", "M200 0v100", ""]
+}
