@@ -8,6 +8,9 @@ There are twelve house cakes, of which the first is a lesson, and the page will 
 - **Tap** an edge to cut it, ice it or clear it. Tap the middle of a whole share to cut round it and ice it.
 - When a number leaves no alternative, the mark is **carried** to the other plans.
 - **Hint** shows the easiest next step and the reason for it, or points out a wrong mark.
+- **Try** starts a trial, in which new marks are in *pencil* and the others are *firm*. **Keep** makes the pencil marks firm, and **Take back** removes them.
+- **Check** counts your firm marks that are wrong, without saying where.
+- A cake that's solved without Hint or Check is **served unaided**.
 - **Cakes** has the house cakes, and under them each fresh cake that has your marks or has been served.
 - It also works on a phone, and from the keyboard. "How to play" lists the keys.
 
@@ -17,6 +20,26 @@ It's written in Stet, whose pages are experimental. It has been tried only in Ch
     stet test           # runs the tests, some of them in Chromium
     stet prove          # proves the claims
     stet release        # writes the site to site/dist, which works from any folder
+
+## Trials, Check and help
+
+Three things must always hold:
+
+- Whatever is done during a trial, Take back leaves exactly the marks that there were when Try was pressed.
+- Check's count is exact, and a hint is never wrong.
+- "Served unaided" is never given for a solve that had help, and never taken away.
+
+The rest of their rules:
+
+- A cake has one trial at a time. Pencil marks carry, raise warnings and finish pieces as firm ones do, and a carried mark is pencil exactly when the firm marks alone wouldn't carry it.
+- During a trial, firm marks can't be changed. A tap or a key on one gets a remark, and a stroke passes over it.
+- Try, Keep and Take back are each one step for Undo. Clear also ends the trial, and a move that solves the cake also does Keep.
+- In a trial, Hint points at a wrong firm mark before anything else. "Do it" then takes the trial back and rubs that mark out, in one step.
+- A trial is saved with its cake, even if it's empty. Pencil marks make a cake Started, but Try and Keep neither start it nor move it in Cakes. An older save's marks are firm.
+- Check leaves out carried and pencil marks, isn't a step for Undo, and needs a firm mark to check.
+- Help is any use of Hint or Check on that cake. Only pressing Clear or "Cut it again" forgets it, and undoing that press brings it back.
+- The lesson has neither Try nor Check, and always counts as helped. A cake that an older save started or served begins as helped.
+- Cakes opens with its bake buttons in view.
 
 ## The rules that it keeps
 
