@@ -51,3 +51,44 @@ test "only a whole share can be finished" {
   cuts = [(1, 2), (1, 5), (4, 5), (4, 8)].map(((a, b)) => between(sheet.cake, a, b))
   expect Survey(sheet, :four).edges_marked(:cut) == cuts
 }
+
+type LoafEdge = Int where 0 <= it < 17
+type LoafSquare = Int where 0 <= it < 12
+type Move = tap(LoafEdge) | key(LoafEdge, Mark) | stroke(List<LoafEdge>, Mark) | finish(LoafSquare)
+
+fn make_moves(edit sheet: Sheet, moves: [(Party, Move)]) {
+  for (party, move) in moves {
+    match move {
+      :tap(edge) => cycle(edit sheet, party, edge)
+      :key(edge, mark) => toggle(edit sheet, party, edge, mark)
+      :stroke(edges, mark) => mark_along(edit sheet, party, edges.map(edge => Int(edge)), mark)
+      :finish(square) => finish_piece(edit sheet, party, square)
+    }
+  }
+}
+
+test "no moves in a trial change a firm mark, or what Take back leaves" (
+  before: List<(Party, Move)>,
+  during: List<(Party, Move)>,
+) {
+  var firm = loaf()
+  make_moves(edit firm, before)
+  var sheet = copy firm
+  sheet.start_trial()
+  make_moves(edit sheet, during)
+  for party in Party.all {
+    for edge, mark in firm.layer(party) { expect mark == :open or sheet.shown(party, edge) == mark }
+  }
+
+  sheet.take_back()
+  expect sheet == firm
+}
+
+test "on a blank cake, moves make the same marks in pencil" (moves: List<(Party, Move)>) {
+  var firm = loaf(), sheet = loaf()
+  sheet.start_trial()
+  make_moves(edit firm, moves)
+  make_moves(edit sheet, moves)
+  sheet.keep_trial()
+  expect sheet == firm
+}

@@ -39,3 +39,43 @@ test "nothing is carried over an edge that has no number" {
   sheet.put(:four, plain, :iced)
   expect sheet.across(plain) == [:iced, :iced, :open]
 }
+
+fn Sheet.pencil_across(self, edge: Int) -> List<Bool> {
+  Party.all.map(party => @is_in_pencil(party, edge))
+}
+
+test "a carried mark is in pencil only if the firm marks alone wouldn't carry it" {
+  var sheet = loaf()
+  (one, two) = (between(sheet.cake, 1, 2), between(sheet.cake, 2, 3))
+  sheet.put(:three, one, :cut)
+  sheet.put(:four, two, :cut)
+  sheet.start_trial()
+  sheet.put(:six, two, :cut)
+  expect sheet.across(two) == [:iced, :cut, :cut]
+    and sheet.pencil_across(two) == [true, false, true]
+  for edge in [one, between(sheet.cake, 0, 1), between(sheet.cake, 0, 4)] {
+    expect sheet.pencil_across(edge) == [false, false, false]
+  }
+
+  sheet.keep_trial()
+  expect sheet.across(two) == [:iced, :cut, :cut]
+  expect sheet.pencil_across(two) == [false, false, false]
+}
+
+test "a trial can't change a firm mark, whether it was made or carried" {
+  var sheet = loaf()
+  one = between(sheet.cake, 1, 2)
+  sheet.put(:three, one, :cut)
+  sheet.start_trial()
+  expect not sheet.put(each(Party.all), one, each(Mark.all))
+  expect sheet.marks[one] == Marks { three: :cut }
+}
+
+test "a second Try doesn't make the first one's marks firm" {
+  var sheet = loaf()
+  sheet.start_trial()
+  sheet.put(:three, between(sheet.cake, 5, 6), :cut)
+  sheet.start_trial()
+  sheet.take_back()
+  expect sheet == loaf()
+}
