@@ -3,7 +3,7 @@ import json { Json }
 import ../bakery/orders { Order, read_order, seed_count }
 import ../rules/cake { Cake }
 import ../rules/judge { judge }
-import ../rules/marks { Mark }
+import ../rules/marks { Mark, Marks }
 import ../rules/party { Party }
 import ../rules/sheet { Sheet }
 
@@ -14,22 +14,44 @@ pub data Progress {
   served: List<Text> = [],
   // The cakes whose marks have changed, with the latest last. An older save has none.
   changed: List<Text> = [],
+  // The firm marks of each cake that has a trial. `marks` has its pencil ones too.
+  trials: Map<Text, Text> = Map(),
 }
 
 Progress is Json
 
 pub fn Progress.keep(edit self, id: Str, sheet: Sheet) {
   claim @marks.has(id) == not sheet.is_blank()
-  claim @changed == (old @changed).filter(other => other != id) + [Text(id)]
+  claim @trials.has(id) == sheet.has_trial()
+  claim @changed
+    == if @marks.get(id) == (old @marks).get(id) {
+      old @changed
+    } else {
+      (old @changed).filter(other => other != id) + [Text(id)]
+    }
 
-  // Marking one cake never costs another its marks, or any cake its having been served.
+  // Marking one cake never costs another its marks or its trial, or any cake its having been
+  // served.
   claim every other: Text { other == id or @marks.get(other) == (old @marks).get(other) }
+  claim every other: Text {
+    other == id or @trials.get(other) == (old @trials).get(other)
+  }
+
   claim every other in old @served { @served.has(other) }
 
-  if sheet.is_blank() { _ = @marks.swap_remove(id) } else { @marks[id] = write_marks(sheet) }
+  marks: Text? = if sheet.is_blank() { none } else { write_marks(sheet.marks) }
+  if marks != @marks.get(id) {
+    @changed.retain(other => other != id)
+    @changed.push(id)
+  }
+
+  set_or_remove(edit @marks, id, marks)
+  set_or_remove(edit @trials, id, sheet.before_trial.map(firm => write_marks(firm)))
   if judge(sheet) is not none and not @served.has(id) { @served.push(id) }
-  @changed.retain(other => other != id)
-  @changed.push(id)
+}
+
+fn set_or_remove(edit texts: Map<Text, Text>, id: Str, take value: Text?) {
+  if value is some(text) { texts[id] = text } else { _ = texts.swap_remove(id) }
 }
 
 // The fresh cakes that have marks or have been served, in the order that Cakes lists them.
@@ -87,17 +109,23 @@ fn order_saved_as(id: Str) -> Order? {
 
 fn Progress.recency(self, id: Str) -> Int { @changed.find_last_where(other => other == id) else -1 }
 
-// Saved text may have been damaged, so each mark is made as if the player were making it.
 pub fn Progress.sheet_for(self, id: Str, take cake: Cake) -> Sheet {
   var sheet = Sheet(cake)
-  text = @marks.get(id) else return sheet
-  if text.size != 3 * sheet.marks.size { return sheet }
+  if @trials.get(id) is some(firm) and read_marks(edit sheet, firm) { sheet.start_trial() }
+  if @marks.get(id) is some(text) { _ = read_marks(edit sheet, text) }
+  sheet
+}
+
+// Saved text may have been damaged, so each mark is made as if the player were making it. Returns
+// false if the text is for a cake of another size.
+fn read_marks(edit sheet: Sheet, text: Str) -> Bool {
+  if text.size != 3 * sheet.marks.size { return false }
   for at, letter in text.bytes {
     mark = Mark.all.first_where(mark => letter_for(mark) == letter) else continue
     sheet.put(Party.all[at % 3], at / 3, mark)
   }
 
-  sheet
+  true
 }
 
 table letter_for(mark: Mark) -> Ascii {
@@ -107,9 +135,9 @@ table letter_for(mark: Mark) -> Ascii {
 }
 
 // Three letters for each edge, one for each plan.
-fn write_marks(sheet: Sheet) -> Text {
+fn write_marks(edges: [Marks]) -> Text {
   var text = ""
-  for marks in sheet.marks {
+  for marks in edges {
     for party in Party.all { text.push(letter_for(marks.get(party))) }
   }
 

@@ -18,6 +18,31 @@ test "whatever marks are kept come back the same" (moves: List<(Party, LoafEdge,
   expect progress.sheet_for("another", loaf()).is_blank()
 }
 
+test "a trial comes back the same, even an empty one" (
+  before: List<(Party, LoafEdge, Mark)>,
+  during: List<(Party, LoafEdge, Mark)>,
+) {
+  var sheet = Sheet(loaf()), progress = Progress {}
+  for (party, edge, mark) in before { sheet.put(party, edge, mark) }
+  sheet.start_trial()
+  for (party, edge, mark) in during { sheet.put(party, edge, mark) }
+  progress.keep("loaf", sheet)
+  expect progress.sheet_for("loaf", loaf()) == sheet
+  expect progress.sheet_for("another", loaf()) == Sheet(loaf())
+
+  sheet.keep_trial()
+  progress.keep("loaf", sheet)
+  expect progress.sheet_for("loaf", loaf()) == sheet
+}
+
+test "a damaged trial leaves every mark firm" {
+  var sheet = Sheet(loaf()), progress = Progress {}
+  sheet.put(:three, 0, :cut)
+  progress.keep("loaf", sheet)
+  progress.trials["loaf"] = "..."
+  expect progress.sheet_for("loaf", loaf()) == sheet
+}
+
 test "marks that were saved for a cake of another size are ignored" {
   progress = Progress { marks: Map.of(["loaf"], id => (Text(id), "|".repeat(each(0, 50, 54)))) }
   expect progress.sheet_for("loaf", loaf()).is_blank()
@@ -40,24 +65,33 @@ type Which = Int where 0 <= it < 5
 
 fn listed(progress: Progress) -> List<Text> { progress.fresh_cakes().map(order => order.id()) }
 
-test "fresh cakes are listed as a plain model has them" (moves: List<(Which, Move)>) {
+test "fresh cakes are listed as a plain model has them" (moves: List<(Which, Move, Bool)>) {
   var marked = Sheet(loaf())
   marked.put(:three, 0, :cut)
   (blank, solved) = (Sheet(loaf()), deduce(loaf(), 0))
 
   var progress = Progress {}, started = List<Text>(), served = List<Text>()
-  for (which, move) in moves {
+  var last_moves = List.filled(ids.size, Move.clear)
+  for (which, move, has_trial) in moves {
     id = ids[which]
-    progress.keep(id, match move {
-      :mark => marked
-      :clear => blank
-      :solve => solved
-    })
+    var sheet = match move {
+      :mark => copy marked
+      :clear => copy blank
+      :solve => copy solved
+    }
 
-    is_served = move == :solve or served.has(id)
-    started.retain(other => other != id)
-    served.retain(other => other != id)
-    if is_served { served.insert(0, id) } else if move == :mark { started.insert(0, id) }
+    if has_trial { sheet.start_trial() }
+    progress.keep(id, sheet)
+
+    // The same move again leaves the same marks, as Try and Keep do.
+    if move != last_moves[which] {
+      is_served = move == :solve or served.has(id)
+      started.retain(other => other != id)
+      served.retain(other => other != id)
+      if is_served { served.insert(0, id) } else if move == :mark { started.insert(0, id) }
+    }
+
+    last_moves[which] = move
     expect listed(progress) == (started + served).filter(other => other != "loaf")
   }
 }
