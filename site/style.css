@@ -11,6 +11,8 @@
   --paper: light-dark(#fffdf9, #342726);
   --ink: light-dark(#43261a, #f8ebdd);
   --alarm: light-dark(#b3170f, #ff9a8f);
+  --graphite: light-dark(#4b5563, #c5ccd6);
+  --graphite-pale: light-dark(#eceef2, #45464d);
   --lift: 0 1px 2px rgb(74 40 24 / 0.1), 0 8px 24px -8px rgb(74 40 24 / 0.25);
 
   /* A cake is the same color by day and by night. */

@@ -1,6 +1,6 @@
 // "Your fresh cakes", in Cakes.
 import test_tabs { BrowserTab, css, open_blank_tab, open_tab, wait }
-import ./player { own_cuts, press_all, solve_by_hints }
+import ./player { has_trial, own_cuts, press_all, solve_by_hints }
 
 with test_tabs
 
@@ -96,6 +96,40 @@ test "the cake whose marks changed last comes first, and a served one comes afte
   tab.press("ctrl+z")
   tab.click("Clear")
   expect listed(tab) == [twelve, "Fresh Bake 7, Gentle · Served"]
+}
+
+test "pencil marks start a cake, in every tab, until they're taken back" {
+  set_time_limit(2m)
+  first = open_blank_tab()
+  bake(first, "gentle-7")
+  first.click("Try")
+  expect listed(first) == []
+  cut_a_plain_edge(first)
+  cut = own_cuts(first, "three")
+  choose(first, "cupcake")
+  expect not has_trial(first) and listed(first) == [seven]
+
+  second = open_tab("/?cake=gentle-7")
+  wait(1s)
+  expect has_trial(second) and cut != "" and own_cuts(second, "three") == cut
+  second.click("Take back")
+  expect listed(first) == [] and listed(second) == []
+}
+
+test "Try and Keep don't move a cake in the list, and nor does undoing them" {
+  set_time_limit(2m)
+  tab = open_blank_tab()
+  for id in ["gentle-7", "tricky-12"] {
+    bake(tab, id)
+    tab.click("Try")
+    cut_a_plain_edge(tab)
+  }
+
+  choose(tab, "gentle-7")
+  for button in ["Keep", "Try", "Take back", "Undo", "Undo", "Undo"] {
+    tab.click(button)
+    expect listed(tab) == [twelve, seven]
+  }
 }
 
 test "an entry has the level that was ordered, even if the cake came out easier" {

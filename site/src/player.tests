@@ -47,6 +47,13 @@ pub fn plans_on_show(tab: BrowserTab) -> List<Text> {
   })
 }
 
+// Whether Try has given way to Keep and Take back.
+pub fn has_trial(tab: BrowserTab) -> Bool {
+  is_on = tab.is_visible("Take back")
+  expect tab.is_visible("Keep") == is_on and tab.is_visible("Try") != is_on
+  is_on
+}
+
 pub fn advice(tab: BrowserTab) -> Text { tab.texts(css(".advice")).join("") }
 
 pub fn footer(tab: BrowserTab, party: Str) -> Text {

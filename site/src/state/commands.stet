@@ -7,7 +7,16 @@ import ./hand
 import ./hints
 import ./kitchen
 
-pub type Action = mark(Mark) | turn_to(Party) | hint | undo | redo | call_off
+pub type Action =
+  | mark(Mark)
+  | turn_to(Party)
+  | hint
+  | start_trial
+  | keep_trial
+  | take_back
+  | undo
+  | redo
+  | call_off
 
 pub const commands: List<Command<Action>> = [
   Command { id: :mark(:cut), label: "Cut the edge", keys: "c" },
@@ -16,6 +25,9 @@ pub const commands: List<Command<Action>> = [
   Command { id: :turn_to(:four), label: "Plan for four", keys: "4" },
   Command { id: :turn_to(:six), label: "Plan for six", keys: "6" },
   Command { id: :hint, label: "Hint", keys: "h" },
+  Command { id: :start_trial, label: "Try", keys: "t" },
+  Command { id: :keep_trial, label: "Keep", keys: "k" },
+  Command { id: :take_back, label: "Take back", keys: "b" },
   Command { id: :undo, label: "Undo", keys: "mod+z" },
   Command { id: :redo, label: "Redo", keys: "mod+shift+z" },
   Command { id: :call_off, label: "Call off a drag", keys: "escape" },
@@ -33,6 +45,9 @@ pub fn run(action: Action) {
       Window.focus("board-{party.name}")
     }
     :hint => hints.advance()
+    :start_trial => if not hints.is_lesson { game.start_trial() }
+    :keep_trial => game.keep_trial()
+    :take_back => game.take_back()
     :undo => game.step_back()
     :redo => game.step_forward()
     :call_off => hand.cancel()

@@ -50,7 +50,7 @@ pub fn open(chosen: Dish) {
 // out of Cakes.
 pub fn read_save_again() { @saved.read_again() }
 
-// Takes in the marks that another tab has made on this cake.
+// Takes in what another tab has done to this cake.
 fn catch_up() {
   latest = @progress.sheet_for(@dish.id, @sheet.cake)
   if latest == @sheet { return }
@@ -65,8 +65,19 @@ pub fn tell(sentence: Str) { @remark = sentence }
 
 pub fn hush() { @remark = none }
 
-// Makes a change as one step, which Undo takes back whole.
-pub fn play(change: fn(edit Sheet)) { revise((marked, steps) => steps.change(edit marked, change)) }
+// Makes a change as one step, which Undo takes back whole. One that solves the cake does Keep too.
+pub fn play(change: fn(edit Sheet)) {
+  revise((marked, steps) => steps.change(edit marked, it => {
+    change(edit it)
+    if it.has_trial() and judge(it) is not none { it.keep_trial() }
+  }))
+}
+
+pub fn start_trial() { play(it => it.start_trial()) }
+
+pub fn keep_trial() { play(it => it.keep_trial()) }
+
+pub fn take_back() { play(it => it.take_back()) }
 
 pub fn step_back() { revise((marked, steps) => steps.undo(edit marked)) }
 

@@ -30,6 +30,13 @@ pub live is_dragging = @drag is not none
 // The sheet as it would be if the stroke were let go now.
 pub live draft = with_stroke(game.sheet, @drag)
 
+// A stroke that was begun in pencil mustn't land as firm marks, or the other way round.
+task stop_at_trial {
+  restart on game.sheet.has_trial()
+
+  cancel()
+}
+
 fn with_stroke(take sheet: Sheet, held: read Drag?) -> Sheet {
   if held is some(stroking) { draw(edit sheet, stroking) }
   sheet

@@ -13,8 +13,15 @@
 .advice { flex: 1; min-width: 0 }
 .advice p { margin: 0; font-size: 1.05rem; line-height: 1.35 }
 /* The buttons stay under the pointer when a long hint makes the bar taller. */
-.tools { display: flex; align-self: start; gap: 0.25rem; margin-top: 1.15rem }
-.hint-button { min-width: 5.75rem }
+.tools { display: grid; grid-template-columns: repeat(4, auto); align-self: start; gap: 0.125rem 0.25rem }
+:global(.lesson) .tools { margin-top: 1.15rem }
+.hint-button { grid-area: 1 / 4; min-width: 5.75rem }
+
+/* Try has the room that Keep and Take back will need, so no other button moves. */
+.trial { display: flex; grid-column: span 3; border-radius: 12px }
+.trial button { flex: 1 1 auto }
+.trial.on { background: var(--graphite-pale); outline: 2px dashed var(--graphite); outline-offset: -2px }
+.trial.on button { color: var(--ink) }
 
 .controls { display: flex; flex-wrap: wrap; gap: 0.4rem 1.25rem; margin: 0; padding: 0; list-style: none }
 .controls li { display: flex; flex: 1 1 10rem; align-items: center; gap: 0.6rem; max-width: 18rem; margin: 0; line-height: 1.3 }
@@ -33,8 +40,15 @@
   .advice { display: grid; align-content: start }
   .advice:has(:global(.shapes)) { align-content: stretch }
 
-  .tools { align-self: stretch; justify-content: space-between; gap: 0; margin: 0 }
+  .tools, :global(.lesson) .tools { display: flex; align-self: stretch; gap: 0; margin: 0 }
   .tools .ghost { flex: 1; min-width: 0; gap: 0.25rem; padding-inline: 0 }
+
+  /* There's no height for a second row, so with a trial's buttons, each word goes under its icon. */
+  .tools:has(.trial) button { flex-direction: column; gap: 0.125rem; padding: 0; font-size: 0.75rem; line-height: 1 }
+  .tools:has(.trial) .hint-button { flex: 1.2; min-width: 0 }
+  .tools .trial { flex: 2.7; min-width: 0 }
+  .tools .trial .ghost { flex: 1 1 auto }
+
   .advice p { font-size: 0.9rem }
   .controls { gap: 0.15rem 1rem }
   .controls li { flex-basis: 15rem }

@@ -15,6 +15,11 @@ pub view Coach() {
         <p>"All three plans are fair, but they don’t make enough cuts where a number is ringed."</p>
       } else if hints.current is some(hint) {
         <HintWords sheet={game.sheet} hint={hint}/>
+      } else if game.sheet.has_trial() {
+        <p>
+          <strong>"A trial is on,"</strong>
+          " so new marks are in pencil. Keep makes them firm, and Take back removes them."
+        </p>
       } else {
         <Controls/>
       }
@@ -26,9 +31,14 @@ pub view Coach() {
       <button class="ghost" disabled={not game.can_redo} on.click={game.step_forward()}>
         <Icon name={icons.redo_2}/><span>"Redo"</span>
       </button>
-      <button class="ghost" disabled={game.sheet.is_blank()} on.click={game.start_over()}>
+      <button
+        class="ghost"
+        disabled={game.sheet.is_blank() and not game.sheet.has_trial()}
+        on.click={game.start_over()}
+      >
         <Icon name={icons.eraser}/><span>"Clear"</span>
       </button>
+      if not hints.is_lesson { <TrialButtons/> }
       <button
         class="primary hint-button"
         disabled={game.feast is not none}
@@ -38,6 +48,34 @@ pub view Coach() {
         if hints.current is none { "Hint" } else { "Do it" }
       </button>
     </div>
+  </div>
+}
+
+// Try turns into Keep, and takes the focus when Take back goes, so the keyboard keeps its place.
+view TrialButtons() {
+  live is_on = game.sheet.has_trial()
+
+  <div class="trial" class.on={@is_on} role="group" aria-label="Trial">
+    <button
+      id="try-or-keep"
+      class="ghost"
+      disabled={game.feast is not none}
+      on.click={if @is_on { game.keep_trial() } else { game.start_trial() }}
+    >
+      <Icon name={if @is_on { icons.pen_line } else { icons.pencil }}/>
+      <span>if @is_on { "Keep" } else { "Try" }</span>
+    </button>
+    if @is_on {
+      <button
+        class="ghost"
+        on.click={
+          game.take_back()
+          Window.focus("try-or-keep")
+        }
+      >
+        <Icon name={icons.pencil_off}/><span>"Take back"</span>
+      </button>
+    }
   </div>
 }
 
