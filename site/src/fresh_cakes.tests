@@ -1,6 +1,6 @@
 // "Your fresh cakes", in Cakes.
 import test_tabs { BrowserTab, css, open_blank_tab, open_tab, wait }
-import ./player { has_trial, own_cuts, press_all, solve_by_hints }
+import ./player { has_trial, own_cuts, pencil_cuts, press_all, solve_by_hints }
 
 with test_tabs
 
@@ -105,13 +105,13 @@ test "pencil marks start a cake, in every tab, until they're taken back" {
   first.click("Try")
   expect listed(first) == []
   cut_a_plain_edge(first)
-  cut = own_cuts(first, "three")
+  cut = pencil_cuts(first, "three")
   choose(first, "cupcake")
   expect not has_trial(first) and listed(first) == [seven]
 
   second = open_tab("/?cake=gentle-7")
   wait(1s)
-  expect has_trial(second) and cut != "" and own_cuts(second, "three") == cut
+  expect has_trial(second) and cut != "" and pencil_cuts(second, "three") == cut
   second.click("Take back")
   expect listed(first) == [] and listed(second) == []
 }

@@ -26,13 +26,23 @@ pub fn press_all(tab: BrowserTab, keys: Str) {
 
 pub fn spoken(tab: BrowserTab) -> List<Text> { tab.texts(css("#cursor-words")) }
 
-// The lines that are drawn for the player's own cuts, and for those that were carried.
+// The lines that are drawn for the player's own firm cuts, and for those that were carried.
 pub fn own_cuts(tab: BrowserTab, party: Str) -> Text {
-  tab.attribute(css("#board-{party} .cuts:not(.carried)"), "d") else ""
+  tab.attribute(css("#board-{party} .cuts:not(.carried, .pencil)"), "d") else ""
 }
 
 pub fn carried_cuts(tab: BrowserTab, party: Str) -> Text {
-  tab.attribute(css("#board-{party} .cuts.carried"), "d") else ""
+  tab.attribute(css("#board-{party} .cuts.carried:not(.pencil)"), "d") else ""
+}
+
+pub fn pencil_cuts(tab: BrowserTab, party: Str) -> Text {
+  tab.attribute(css("#board-{party} .cuts.pencil:not(.carried)"), "d") else ""
+}
+
+// Where the crosses are that show which icing is in pencil.
+pub fn stitches(tab: BrowserTab, party: Str) -> Text {
+  path = tab.attribute(css("#board-{party} .stitches"), "d") else ""
+  path.replace("m-7-7l14 14m0-14l-14 14", "")
 }
 
 pub fn icing(tab: BrowserTab, party: Str) -> Text {

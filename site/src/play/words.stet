@@ -50,6 +50,8 @@ pub fn why_carried(sheet: Sheet, party: Party, edge: Int) -> Text {
   }
 }
 
+pub const why_locked = "That mark is firm, so it can’t be changed until the trial ends."
+
 // What a screen reader says of the cursor.
 pub fn describe_spot(sheet: Sheet, party: Party, spot: Spot) -> Text {
   if square_at(sheet.cake, spot) is some(at) {
@@ -61,7 +63,8 @@ pub fn describe_spot(sheet: Sheet, party: Party, spot: Spot) -> Text {
   edge = sheet.cake.edges[at]
   side = if spot.x % 2 == 0 { "right of" } else { "below" }
   number = if edge.number is some(cuts) { "number {cuts}" } else { "no number" }
-  "Edge {side} row {address(sheet.cake.squares[edge.first])}: {number}, {sheet.shown(party, at).name}."
+  mark = "{sheet.shown(party, at).name}{if sheet.is_in_pencil(party, at) { " in pencil" } else { "" }}"
+  "Edge {side} row {address(sheet.cake.squares[edge.first])}: {number}, {mark}."
 }
 
 fn address(square: Square) -> Text { "{square.row + 1}, column {square.column + 1}" }

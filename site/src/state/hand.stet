@@ -2,7 +2,7 @@
 import ../play/gesture { Point, Stroke, spot_near }
 import ../play/moves { cycle, finish_piece, mark_along, toggle }
 import ../play/spot { Spot, edge_at, is_on_cake, next_spot, square_at, square_spot }
-import ../play/words { why_carried }
+import ../play/words { why_carried, why_locked }
 import ../rules/marks { Mark }
 import ../rules/party { Party }
 import ../rules/sheet { Sheet }
@@ -118,10 +118,17 @@ pub fn toggle_at(party: Party, spot: Spot, mark: Mark) {
   game.play(it => toggle(edit it, party, edge, mark))
 }
 
-// The edge at this spot. If its mark was carried, the player is told why it can't be changed.
+// The edge at this spot. If its mark is carried or locked, the player is told why it can't change.
 fn free_edge_at(party: Party, spot: Spot) -> Int? {
   edge = try edge_at(game.sheet.cake, spot)
-  if not game.sheet.is_carried(party, edge) { return edge }
-  game.tell(why_carried(game.sheet, party, edge))
+  game.read_save_again()
+  if game.sheet.is_carried(party, edge) {
+    game.tell(why_carried(game.sheet, party, edge))
+  } else if game.sheet.is_locked(party, edge) {
+    game.tell(why_locked)
+  } else {
+    return edge
+  }
+
   none
 }

@@ -16,6 +16,11 @@
 .cuts { fill: none; stroke: var(--chocolate); stroke-width: 9; stroke-linecap: round }
 .cuts.carried { stroke: #a8672c }
 
+/* Pencil marks differ in shape, so they can be told from firm ones without their colors. */
+.cuts.pencil { stroke: #39424f; stroke-dasharray: 7 11 7 0; stroke-linecap: butt }
+.cuts.pencil.carried { stroke: #6b7686 }
+.stitches { fill: none; stroke: #39424f; stroke-width: 3.25; stroke-linecap: round }
+
 .cherry { fill: #c8142f; stroke: #8a0c20; stroke-width: 1.5 }
 .shine { fill: white; opacity: 0.75 }
 .stalk { fill: none; stroke: #3f6427; stroke-width: 3; stroke-linecap: round; stroke-linejoin: round }

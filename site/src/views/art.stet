@@ -1,7 +1,7 @@
 // The parts that every picture of a cake is made of.
 import ../play/spot { square_spot }
 import ../rules/cake { Cake }
-import ./paths { edges_path, icing_path, squares_path, thickness, x_of, y_of }
+import ./paths { edges_path, icing_path, squares_path, stitches_path, thickness, x_of, y_of }
 
 // The side is the top again, drawn lower down in layers of sponge and jam.
 pub view Sponge(cake: Cake, squares: [Int]) {
@@ -26,8 +26,18 @@ pub view Icing(cake: Cake, edges: [Int], is_finished: Bool = false) {
   </g>
 }
 
-pub view Cuts(cake: Cake, edges: [Int], is_carried: Bool = false) {
-  <path class="cuts" class.carried={is_carried} d={edges_path(cake, edges)}/>
+// Icing that's in pencil is only tacked together.
+pub view Stitches(cake: Cake, edges: [Int]) {
+  <path class="stitches" d={stitches_path(cake, edges)}/>
+}
+
+pub view Cuts(cake: Cake, edges: [Int], is_carried: Bool = false, is_in_pencil: Bool = false) {
+  <path
+    class="cuts"
+    class.carried={is_carried}
+    class.pencil={is_in_pencil}
+    d={edges_path(cake, edges)}
+  />
 }
 
 // They keep to the middle of a square, clear of the numbers on its edges.

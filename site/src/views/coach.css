@@ -42,13 +42,8 @@
 
   .tools, :global(.lesson) .tools { display: flex; align-self: stretch; gap: 0; margin: 0 }
   .tools .ghost { flex: 1; min-width: 0; gap: 0.25rem; padding-inline: 0 }
-
-  /* There's no height for a second row, so with a trial's buttons, each word goes under its icon. */
-  .tools:has(.trial) button { flex-direction: column; gap: 0.125rem; padding: 0; font-size: 0.75rem; line-height: 1 }
-  .tools:has(.trial) .hint-button { flex: 1.2; min-width: 0 }
-  .tools .trial { flex: 2.7; min-width: 0 }
+  .tools .trial { flex: 2.6; min-width: 0 }
   .tools .trial .ghost { flex: 1 1 auto }
-
   .advice p { font-size: 0.9rem }
   .controls { gap: 0.15rem 1rem }
   .controls li { flex-basis: 15rem }
@@ -60,6 +55,13 @@
   .tools button { height: 2.25rem; min-height: 0; font-size: 0.875rem }
 }
 
+/* An upright phone has no height for a second row of buttons, so each word goes under its icon. */
+@media (width < 37rem) {
+  .tools:has(.trial) button { flex-direction: column; gap: 0.125rem; padding: 0; font-size: 0.75rem; line-height: 1 }
+  .tools:has(.trial) .hint-button { flex: 1.1; min-width: 0 }
+}
+
 @media (37rem <= width < 60rem) and (height < 40rem) {
+  .tools { display: grid; grid-template-columns: repeat(3, 1fr) auto }
   .coach:has(:global(.shapes)) { max-height: none }
 }

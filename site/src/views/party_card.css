@@ -9,6 +9,7 @@
 
 /* The header is an awning, with a scalloped hem. */
 header {
+  position: relative;
   display: flex;
   align-items: center;
   justify-content: space-between;
@@ -17,6 +18,26 @@ header {
   background:
     linear-gradient(var(--awning), var(--awning)) top / 100% calc(100% - 8px) no-repeat,
     radial-gradient(circle at 50% 0, var(--awning) 8px, transparent 8.5px) bottom / 16px 9px round no-repeat;
+}
+
+/* Neither sign of a trial takes up room, so the board stays still. The tag hangs on the hem. */
+.on-trial { outline: 2px dashed var(--graphite) }
+
+.trial-tag {
+  position: absolute;
+  bottom: -0.45rem;
+  left: 50%;
+  margin: 0;
+  padding: 0 0.5rem;
+  border-radius: 1rem;
+  background: var(--graphite);
+  color: var(--paper);
+  font-size: 0.75rem;
+  font-weight: 600;
+  line-height: 0.9rem;
+  white-space: nowrap;
+  pointer-events: none;
+  translate: -50%;
 }
 
 h2 { margin: 0; font-size: 1.25rem; line-height: 1.25 }

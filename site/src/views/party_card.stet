@@ -14,7 +14,11 @@ pub view PartyCard(sheet: Sheet, party: Party) {
   live survey = Survey(sheet, party)
   live finished = @survey.finished_pieces().size
 
-  <section class="party-card party-{party.name}" aria-label="Party of {party.word}">
+  <section
+    class="party-card party-{party.name}"
+    class.on-trial={sheet.has_trial()}
+    aria-label="Party of {party.word}"
+  >
     <header>
       <div>
         <h2>"Party of {party.word}"</h2>
@@ -27,6 +31,7 @@ pub view PartyCard(sheet: Sheet, party: Party) {
           </svg>
         }
       </div>
+      if sheet.has_trial() { <p class="trial-tag">"Trial in pencil"</p> }
     </header>
     <Board sheet={sheet} survey={@survey}/>
     <footer>

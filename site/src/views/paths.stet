@@ -65,6 +65,20 @@ pub fn edges_path(cake: Cake, edges: [Int]) -> Text {
   path
 }
 
+// Two little crosses on each edge, one on either side of where its number would be.
+pub fn stitches_path(cake: Cake, edges: [Int]) -> Text {
+  var path = ""
+  for edge in edges {
+    middle = edge_spot(cake, edge)
+    for along in [-30, 30] {
+      (x, y) = if middle.x % 2 == 0 { (0, along) } else { (along, 0) }
+      path.add("M{x_of(middle) + x} {y_of(middle) + y}m-7-7l14 14m0-14l-14 14")
+    }
+  }
+
+  path
+}
+
 // Icing over each edge and its two squares, which also covers any corner that it goes all round.
 pub fn icing_path(cake: Cake, edges: [Int]) -> Text {
   middles = edges.map(edge => edge_spot(cake, edge))

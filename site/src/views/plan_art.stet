@@ -4,21 +4,32 @@ import ../rules/marks { Mark }
 import ../rules/party { Party }
 import ../rules/sheet { Sheet }
 import ../rules/survey { Survey }
-import ./art { Cherries, Cuts, Icing, Sponge }
+import ./art { Cherries, Cuts, Icing, Sponge, Stitches }
 import ./paths { edges_path, third_of_circle, x_of, y_of }
 
 const badge_radius = 22.0
 
 pub view PlanArt(sheet: Sheet, survey: Survey) {
   cake = sheet.cake
-  cuts = survey.edges_marked(:cut)
+  party = survey.party
+  (cuts, iced) = (survey.edges_marked(:cut), survey.edges_marked(:iced))
 
   <Sponge cake={cake} squares={cake.all_squares()}/>
   <path class="grid" d={edges_path(cake, survey.edges_marked(:open))}/>
-  <Icing cake={cake} edges={survey.edges_marked(:iced)}/>
+  <Icing cake={cake} edges={iced}/>
   <Icing cake={cake} edges={survey.finished_pieces().flat_map(piece => piece.inside)} is_finished/>
-  <Cuts cake={cake} edges={cuts.filter(edge => sheet.is_carried(survey.party, edge))} is_carried/>
-  <Cuts cake={cake} edges={cuts.filter(edge => not sheet.is_carried(survey.party, edge))}/>
+  <Stitches cake={cake} edges={iced.filter(edge => sheet.is_in_pencil(party, edge))}/>
+  for is_in_pencil in [true, false] {
+    alike = cuts.filter(edge => sheet.is_in_pencil(party, edge) == is_in_pencil)
+    for is_carried in [true, false] {
+      <Cuts
+        cake={cake}
+        edges={alike.filter(edge => sheet.is_carried(party, edge) == is_carried)}
+        is_carried={is_carried}
+        is_in_pencil={is_in_pencil}
+      />
+    }
+  }
   <Cherries cake={cake} squares={cake.all_squares()}/>
 }
 
