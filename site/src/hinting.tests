@@ -1,5 +1,6 @@
-import test_tabs { css, open_tab }
-import ./player { advice, drag, icing, tap }
+import test_tabs { BrowserTab, css, open_tab }
+import ./player { advice, drag, has_trial, icing, own_cuts, pencil_cuts, tap }
+import ./tray { b, d, line_b, line_d }
 
 with test_tabs
 
@@ -90,4 +91,53 @@ test "a mistake that's pointed out can be tapped away, even where two wrong mark
   }
 
   expect seen.has("Edge right of row 1, column 2: number 2, open.")
+}
+
+// Cuts D for this party, cuts B for six in pencil, and asks for a hint.
+fn hint_in_a_trial(party: Str) -> BrowserTab {
+  tab = open_tab("/?cake=tray")
+  tap(tab, party, d)
+  tab.click("Try")
+  tap(tab, "six", b)
+  tab.click("Hint")
+  tab
+}
+
+fn ringed(tab: BrowserTab, party: Str) -> List<Text> {
+  ["cx", "cy"].map(name => tab.attribute(css("#board-{party} .to-clear"), name) else "")
+}
+
+test "in a trial, a wrong firm mark comes first, and Do it takes the trial back too" {
+  tab = hint_in_a_trial("three")
+  expect ringed(tab, "three") == ["100", "150"]
+  expect advice(tab)
+    == "Party of three. This cut is a mistake. It’s firm, so the trial must be taken back first."
+  tab.click("Do it")
+  expect not has_trial(tab) and tab.is_disabled("Clear")
+  tab.click("Undo")
+  expect has_trial(tab) and own_cuts(tab, "three") == line_d and pencil_cuts(tab, "six") == line_b
+}
+
+test "a hint to take the trial back goes on to the mistake once the player has" {
+  tab = hint_in_a_trial("three")
+  tab.click("Take back")
+  expect ringed(tab, "three") == ["100", "150"]
+  expect advice(tab).ends_with("Tap the ringed edge until it’s clear.")
+}
+
+test "a wrong pencil mark is rubbed out by itself, and the trial goes on" {
+  tab = hint_in_a_trial("four")
+  expect ringed(tab, "six") == ["200", "50"]
+  expect advice(tab) == "Party of six. This cut is a mistake. Tap the ringed edge until it’s clear."
+  tab.click("Do it")
+  expect has_trial(tab) and own_cuts(tab, "four") == line_d and pencil_cuts(tab, "six") == ""
+}
+
+test "an old hint doesn't take back a trial that another tab has since started" {
+  tab = hint_in_a_trial("three")
+  (firm, all) = (".".repeat(114), "|".pad_end(114, fill: '.'))
+  save = `{"marks":{"tray":"` + all + `"},"trials":{"tray":"` + firm + `"}}`
+  tab.store(:local, "cake-progress", save, is_heard: false)
+  tab.click("Do it")
+  expect has_trial(tab) and pencil_cuts(tab, "three") == "M100 0v100"
 }

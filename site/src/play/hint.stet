@@ -16,17 +16,28 @@ pub data Hint {
   marks: List<(Int, Mark)>,
   squares: List<Int> = [],
   shapes: List<List<Int>> = [],
+  // The wrong mark is a firm one, so the trial has to be taken back first.
+  takes_back: Bool = false,
 }
 
-// A wrong mark comes first, since anything that's deduced from it could be wrong too.
+// A wrong mark comes first, since anything that's deduced from it could be wrong too. For the same
+// reason, a firm one comes before any in pencil.
 pub fn find_hint(sheet: Sheet, level: Level, preferred: Party) -> Hint? {
   claim every answer: Feast {
     if result is some(hint) and is_answer(answer, sheet.cake) {
       if leads_to(sheet, answer) {
         are_right(hint.marks, answer.plan(hint.party), sheet.cake)
+      } else if hint.takes_back {
+        shows_a_mistake(hint, sheet.firm(), answer)
       } else {
         shows_a_mistake(hint, sheet, answer)
       }
+    }
+  }
+
+  claim every answer: Feast {
+    if result is some(hint) and is_answer(answer, sheet.cake) {
+      hint.takes_back == (sheet.has_trial() and not leads_to(sheet.firm(), answer))
     }
   }
 
@@ -36,6 +47,10 @@ pub fn find_hint(sheet: Sheet, level: Level, preferred: Party) -> Hint? {
 
   // This is just how the baker solved it, so it works for every cake at this level.
   answer = try solve(sheet.cake, level.effort)
+  if sheet.has_trial() and find_mistake(sheet.firm(), answer) is some(mistake) {
+    return Hint { ..mistake, takes_back: true }
+  }
+
   if find_mistake(sheet, answer) is some(mistake) { return mistake }
   step = try easiest_step(sheet, level, preferred)
   shapes = if step.reason is :few_shapes(found) { found } else { [] }
@@ -54,6 +69,7 @@ spec fn shows_a_mistake(hint: Hint, sheet: Sheet, answer: Feast) -> Bool {
   hint.marks is [(at, :open)]
     and 0 <= at < sheet.marks.size
     and not is_right(sheet.own(hint.party, at), answer.plan(hint.party), sheet.cake.edges[at])
+    and not sheet.is_locked(hint.party, at)
     and can_be_cleared(sheet, hint.party, at)
 }
 
@@ -77,8 +93,9 @@ spec fn is_right_up_to(count: Int, sheet: Sheet, party: Party, answer: Feast) ->
 
 fn find_mistake(sheet: Sheet, answer: Feast) -> Hint? {
   proved require is_answer(answer, sheet.cake)
+  proved require not sheet.has_trial() or leads_to(sheet.firm(), answer)
   claim (result is none) == leads_to(sheet, answer)
-  claim if result is some(hint) { shows_a_mistake(hint, sheet, answer) }
+  claim if result is some(hint) { shows_a_mistake(hint, sheet, answer) and not hint.takes_back }
 
   for at, edge in sheet.cake.edges {
     invariant every party: Party { is_right_up_to(at, sheet, party, answer) }
@@ -136,6 +153,7 @@ fn explain(reason: Reason) -> Text {
 }
 
 pub fn follow_hint(edit sheet: Sheet, hint: Hint) {
+  if hint.takes_back { sheet.take_back() }
   for (edge, mark) in hint.marks { sheet.put(hint.party, edge, mark) }
 }
 
@@ -144,6 +162,7 @@ pub fn Hint.edges_to_get(self, wanted: Mark) -> List<Int> {
 }
 
 pub fn Hint.how_to_follow(self, sheet: Sheet) -> Text {
+  if @takes_back { return "It’s firm, so the trial must be taken back first." }
   if @marks.any(((_, mark)) => mark == :open) { return "Tap the ringed edge until it’s clear." }
   var parts = List<Text>()
   if Survey(sheet, @party).pieces().any(piece => piece.squares == @squares) {
@@ -171,12 +190,13 @@ fn Hint.carries_over(self, sheet: Sheet) -> Bool {
 }
 
 // What's left of a hint that was given for an earlier sheet. It lasts for as long as the player has
-// done nothing but make some of its marks.
+// done nothing but some of what it asks.
 pub fn Hint.remainder(self, earlier: Sheet, now: Sheet) -> Hint? {
   // It asks for nothing new, and for nothing that's been done.
   claim if result is some(rest) {
     rest.party == @party
       and now.cake == earlier.cake
+      and rest.takes_back == (@takes_back and now.has_trial())
       and not rest.marks.is_empty()
       and every (edge, mark) in rest.marks {
         @marks.has((edge, mark)) and now.own(@party, edge) != mark
@@ -186,6 +206,13 @@ pub fn Hint.remainder(self, earlier: Sheet, now: Sheet) -> Hint? {
   if earlier.cake != now.cake { return none }
   left = @marks.filter(((edge, mark)) => now.own(@party, edge) != mark)
   var expected = copy earlier
-  follow_hint(edit expected, Hint { ..self, marks: @marks.filter(mark => not left.has(mark)) })
-  if expected == now and not left.is_empty() { Hint { ..self, marks: left } } else { none }
+  done = Hint {
+    ..self,
+    marks: @marks.filter(mark => not left.has(mark)),
+    takes_back: @takes_back and not now.has_trial(),
+  }
+
+  follow_hint(edit expected, done)
+  if expected != now or left.is_empty() { return none }
+  Hint { ..self, marks: left, takes_back: @takes_back and now.has_trial() }
 }

@@ -8,9 +8,10 @@ import ../solver/solve { deduce }
 fn loaf() -> Sheet { Sheet(cake_from(menu[0].drawing)) }
 
 // Scatters marks that are mostly right, as a player who guesses might.
-fn half_played(solution: Sheet, moves: Int, seed: Int) -> Sheet {
+fn half_played(solution: Sheet, moves: Int, seed: Int, trial_at: Int?) -> Sheet {
   var sheet = Sheet(solution.cake), rng = random.new(seed)
-  for _ in 0..moves {
+  for move in 0..moves {
+    if move == trial_at { sheet.start_trial() }
     (party, edge) = (Party.all[rng.below(3)], rng.below(sheet.marks.size))
     sheet.put(
       party,
@@ -22,9 +23,18 @@ fn half_played(solution: Sheet, moves: Int, seed: Int) -> Sheet {
   sheet
 }
 
-fn follow_to_the_end(dish: Dish, moves: Int, seed: Int) {
+fn wrong_marks(sheet: Sheet, solution: Sheet) -> Int {
+  Party.all.sum(
+    party => sheet.cake.all_edges().count(
+      edge => sheet.own(party, edge) != :open
+        and sheet.own(party, edge) != solution.shown(party, edge)
+    )
+  )
+}
+
+fn follow_to_the_end(dish: Dish, moves: Int, seed: Int, trial_at: Int? = none) {
   solution = deduce(dish.cake(), dish.level.effort)
-  var sheet = half_played(solution, moves, seed)
+  var sheet = half_played(solution, moves, seed, trial_at)
   while judge(sheet) is none {
     hint = find_hint(sheet, dish.level, :three) else panic("there should be a hint")
     for (edge, mark) in hint.marks {
@@ -32,6 +42,7 @@ fn follow_to_the_end(dish: Dish, moves: Int, seed: Int) {
       expect if mark == :open { sheet.own(hint.party, edge) != right } else { mark == right }
     }
 
+    expect hint.takes_back == (sheet.has_trial() and wrong_marks(sheet.firm(), solution) > 0)
     before = copy sheet
     follow_hint(edit sheet, hint)
     expect sheet != before
@@ -42,6 +53,12 @@ test "hints lead to the end of every house cake, from wherever the player has go
   set_time_limit(2m)
   seed = each(0, 1, 4)
   follow_to_the_end(each(menu), 8 * seed, seed)
+}
+
+test "hints lead to the end of every house cake from the middle of a trial" {
+  set_time_limit(2m)
+  (seed, trial_at) = each((1, 4), (4, 30))
+  follow_to_the_end(each(menu), 60, seed, trial_at: trial_at)
 }
 
 test "hints lead to the end of a fresh cake from each tin, at each level" {

@@ -43,6 +43,9 @@ task lead_lesson {
 
 // The first press shows a hint, and the second makes its marks.
 pub fn advance() {
+  // A hint for marks that another tab has since changed could take back the wrong trial.
+  game.read_save_again()
+
   if game.feast is not none { return }
   if @current is some(hint) {
     game.turn_to(hint.party)
