@@ -52,6 +52,16 @@ pub fn why_carried(sheet: Sheet, party: Party, edge: Int) -> Text {
 
 pub const why_locked = "That mark is firm, so it can’t be changed until the trial ends."
 
+pub fn describe_check(mistakes: Int, has_trial: Bool) -> Text {
+  verdict: Text = match mistakes {
+    0 => "No mistakes so far."
+    1 => "1 of your marks is wrong."
+    else => "{mistakes} of your marks are wrong."
+  }
+
+  if has_trial { "{verdict} Pencil marks aren't checked." } else { verdict }
+}
+
 // What a screen reader says of the cursor.
 pub fn describe_spot(sheet: Sheet, party: Party, spot: Spot) -> Text {
   if square_at(sheet.cake, spot) is some(at) {

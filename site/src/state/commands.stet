@@ -11,6 +11,7 @@ pub type Action =
   | mark(Mark)
   | turn_to(Party)
   | hint
+  | check
   | start_trial
   | keep_trial
   | take_back
@@ -25,6 +26,7 @@ pub const commands: List<Command<Action>> = [
   Command { id: :turn_to(:four), label: "Plan for four", keys: "4" },
   Command { id: :turn_to(:six), label: "Plan for six", keys: "6" },
   Command { id: :hint, label: "Hint", keys: "h" },
+  Command { id: :check, label: "Check for mistakes", keys: "m" },
   Command { id: :start_trial, label: "Try", keys: "t" },
   Command { id: :keep_trial, label: "Keep", keys: "k" },
   Command { id: :take_back, label: "Take back", keys: "b" },
@@ -45,6 +47,7 @@ pub fn run(action: Action) {
       Window.focus("board-{party.name}")
     }
     :hint => hints.advance()
+    :check => hints.check()
     :start_trial => if not hints.is_lesson { game.start_trial() }
     :keep_trial => game.keep_trial()
     :take_back => game.take_back()

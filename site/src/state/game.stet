@@ -29,14 +29,6 @@ pub live short_numbers = numbers_to_ring(@sheet)
 pub live can_undo = @history.can_undo()
 pub live can_redo = @history.can_redo()
 
-task fade_remark {
-  run while @remark is not none
-  restart on @remark
-
-  await sleep(8s)
-  @remark = none
-}
-
 pub fn open(chosen: Dish) {
   if chosen.id != @dish.id { @party = :three }
   @dish = chosen
@@ -61,7 +53,13 @@ fn catch_up() {
 
 pub fn turn_to(chosen: Party) { @party = chosen }
 
-pub fn tell(sentence: Str) { @remark = sentence }
+pub action tell(take sentence: Text) {
+  restart if running
+
+  @remark = sentence
+  await sleep(8s)
+  @remark = none
+}
 
 pub fn hush() { @remark = none }
 

@@ -1,5 +1,7 @@
-// The hint that's on show. In the lesson there's always one, and elsewhere it has to be asked for.
+// Hint and Check. The lesson always has a hint on show, and elsewhere one has to be asked for.
+import ../play/check { count_mistakes }
 import ../play/hint { Hint, find_hint, follow_hint }
+import ../play/words { describe_check }
 import ../rules/sheet { Sheet }
 import ./game
 import ./hand
@@ -17,6 +19,8 @@ pub live current = if game.feast is not none {
 } else {
   still_useful(@asked, game.sheet)
 }
+
+pub live can_check = not @is_lesson and game.feast is none and not game.sheet.firm().is_blank()
 
 fn still_useful(request: read Asked?, sheet: Sheet) -> Hint? {
   given = try request
@@ -57,4 +61,12 @@ pub fn advance() {
     game.hush()
     @asked = Asked { hint, sheet: game.sheet }
   }
+}
+
+pub fn check() {
+  game.read_save_again()
+  if not @can_check { return }
+  mistakes = count_mistakes(game.sheet, game.dish.level) else panic("a cake should have an answer")
+  @asked = none
+  game.tell(describe_check(mistakes, game.sheet.has_trial()))
 }

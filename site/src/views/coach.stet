@@ -38,7 +38,12 @@ pub view Coach() {
       >
         <Icon name={icons.eraser}/><span>"Clear"</span>
       </button>
-      if not hints.is_lesson { <TrialButtons/> }
+      if not hints.is_lesson {
+        <TrialButtons/>
+        <button class="ghost" disabled={not hints.can_check} on.click={hints.check()}>
+          <Icon name={icons.search_check}/><span>"Check"</span>
+        </button>
+      }
       <button
         class="primary hint-button"
         disabled={game.feast is not none}
