@@ -1,11 +1,13 @@
 // What's kept in the browser between visits.
 import json { Json }
+import ../bakery/menu { Dish }
 import ../bakery/orders { Order, read_order, seed_count }
 import ../rules/cake { Cake }
 import ../rules/judge { judge }
 import ../rules/marks { Mark, Marks }
 import ../rules/party { Party }
 import ../rules/sheet { Sheet }
+import ./attempt { Attempt }
 
 // Cakes are named by their dishes' ids. One that has been served stays so, even if it's cleared.
 pub data Progress {
@@ -16,13 +18,17 @@ pub data Progress {
   changed: List<Text> = [],
   // The firm marks of each cake that has a trial. `marks` has its pencil ones too.
   trials: Map<Text, Text> = Map(),
+  // Whether each cake has had help. An older save doesn't say.
+  helped: Map<Text, Bool> = Map(),
+  served_unaided: List<Text> = [],
 }
 
 Progress is Json
 
-pub fn Progress.keep(edit self, id: Str, sheet: Sheet) {
-  claim @marks.has(id) == not sheet.is_blank()
-  claim @trials.has(id) == sheet.has_trial()
+pub fn Progress.keep(edit self, id: Str, attempt: Attempt) {
+  claim @marks.has(id) == not attempt.sheet.is_blank()
+  claim @trials.has(id) == attempt.sheet.has_trial()
+  claim @is_helped(id) == attempt.is_helped
   claim @changed
     == if @marks.get(id) == (old @marks).get(id) {
       old @changed
@@ -39,6 +45,20 @@ pub fn Progress.keep(edit self, id: Str, sheet: Sheet) {
 
   claim every other in old @served { @served.has(other) }
 
+  // Nor does it change whether another has had help.
+  claim every other: Text {
+    other == id or @is_helped(other) == (old self).is_helped(other)
+  }
+
+  // "Served unaided" is given just for a solve that had no help, and is never taken away.
+  spec is_earned = judge(attempt.sheet) is not none and not attempt.is_helped
+  claim every other: Text {
+    @served_unaided.has(other) == ((old @served_unaided).has(other) or (other == id and is_earned))
+  }
+
+  claim if is_earned { @served.has(id) }
+
+  sheet = attempt.sheet
   marks: Text? = if sheet.is_blank() { none } else { write_marks(sheet.marks) }
   if marks != @marks.get(id) {
     @changed.retain(other => other != id)
@@ -48,6 +68,13 @@ pub fn Progress.keep(edit self, id: Str, sheet: Sheet) {
   set_or_remove(edit @marks, id, marks)
   set_or_remove(edit @trials, id, sheet.before_trial.map(firm => write_marks(firm)))
   if judge(sheet) is not none and not @served.has(id) { @served.push(id) }
+  if attempt.is_solved_unaided() and not @served_unaided.has(id) { @served_unaided.push(id) }
+  @helped[id] = attempt.is_helped
+}
+
+// Nobody knows what help a cake had if an older save started or served it, so it counts as helped.
+fn Progress.is_helped(self, id: Str) -> Bool {
+  @helped.get(id) else (@marks.has(id) or @served.has(id))
 }
 
 fn set_or_remove(edit texts: Map<Text, Text>, id: Str, take value: Text?) {
@@ -109,7 +136,14 @@ fn order_saved_as(id: Str) -> Order? {
 
 fn Progress.recency(self, id: Str) -> Int { @changed.find_last_where(other => other == id) else -1 }
 
-pub fn Progress.sheet_for(self, id: Str, take cake: Cake) -> Sheet {
+pub fn Progress.attempt_at(self, dish: Dish, take cake: Cake) -> Attempt {
+  spec is_old_work = not @helped.has(dish.id) and (@marks.has(dish.id) or @served.has(dish.id))
+  claim result.is_helped == (dish.level == :lesson or is_old_work or @helped.get(dish.id) == true)
+
+  Attempt(@sheet_for(dish.id, cake), dish.level, @is_helped(dish.id))
+}
+
+fn Progress.sheet_for(self, id: Str, take cake: Cake) -> Sheet {
   var sheet = Sheet(cake)
   if @trials.get(id) is some(firm) and read_marks(edit sheet, firm) { sheet.start_trial() }
   if @marks.get(id) is some(text) { _ = read_marks(edit sheet, text) }

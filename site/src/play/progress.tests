@@ -7,11 +7,13 @@ type LoafEdge = Int where 0 <= it < 17
 
 fn loaf() -> Cake { cake_from(menu[0].drawing) }
 
+fn by_hand(sheet: Sheet) -> Attempt { Attempt(sheet, :gentle, false) }
+
 test "whatever marks are kept come back the same" (moves: List<(Party, LoafEdge, Mark)>) {
   var sheet = Sheet(loaf()), progress = Progress {}
   for (party, edge, mark) in moves {
     sheet.put(party, edge, mark)
-    progress.keep("loaf", sheet)
+    progress.keep("loaf", by_hand(sheet))
   }
 
   expect progress.sheet_for("loaf", loaf()) == sheet
@@ -26,19 +28,19 @@ test "a trial comes back the same, even an empty one" (
   for (party, edge, mark) in before { sheet.put(party, edge, mark) }
   sheet.start_trial()
   for (party, edge, mark) in during { sheet.put(party, edge, mark) }
-  progress.keep("loaf", sheet)
+  progress.keep("loaf", by_hand(sheet))
   expect progress.sheet_for("loaf", loaf()) == sheet
   expect progress.sheet_for("another", loaf()) == Sheet(loaf())
 
   sheet.keep_trial()
-  progress.keep("loaf", sheet)
+  progress.keep("loaf", by_hand(sheet))
   expect progress.sheet_for("loaf", loaf()) == sheet
 }
 
 test "a damaged trial leaves every mark firm" {
   var sheet = Sheet(loaf()), progress = Progress {}
   sheet.put(:three, 0, :cut)
-  progress.keep("loaf", sheet)
+  progress.keep("loaf", by_hand(sheet))
   progress.trials["loaf"] = "..."
   expect progress.sheet_for("loaf", loaf()) == sheet
 }
@@ -50,11 +52,33 @@ test "marks that were saved for a cake of another size are ignored" {
 
 test "a cake is listed as served once, and stays so" {
   var progress = Progress {}
-  progress.keep("loaf", Sheet(loaf()))
+  progress.keep("loaf", by_hand(Sheet(loaf())))
   expect progress.served.is_empty()
-  for _ in 0..2 { progress.keep("loaf", deduce(loaf(), 0)) }
-  progress.keep("loaf", Sheet(loaf()))
+  for _ in 0..2 { progress.keep("loaf", by_hand(deduce(loaf(), 0))) }
+  progress.keep("loaf", by_hand(Sheet(loaf())))
   expect progress.served == ["loaf"]
+}
+
+test "only a solve without help is served unaided, and nothing takes that away" {
+  dish = menu[1]
+  var progress = Progress {}
+  (blank, solved) = (Sheet(dish.cake()), deduce(dish.cake(), 0))
+  for (sheet, is_helped, is_unaided) in [
+    (solved, true, false), (blank, false, false), (solved, false, true), (blank, true, true),
+    (solved, true, true), (solved, false, true),
+  ] {
+    attempt = Attempt(sheet, dish.level, is_helped)
+    progress.keep(dish.id, attempt)
+    expect progress.attempt_at(dish, dish.cake()) == attempt
+    expect progress.served == ["cupcake"] and progress.served_unaided.size == Int(is_unaided)
+  }
+}
+
+test "the lesson, and the cakes that an older save started or served, begin as helped" {
+  progress =
+    json.decode<Progress>(`{"marks":{"cupcake":"|"},"served":["tray"],"changed":["sponge"]}`)
+  helped = menu.filter(dish => progress.attempt_at(dish, dish.cake()).is_helped)
+  expect helped.map(dish => dish.id) == ["loaf", "cupcake", "tray"]
 }
 
 type Move = mark | clear | solve
@@ -81,7 +105,7 @@ test "fresh cakes are listed as a plain model has them" (moves: List<(Which, Mov
     }
 
     if has_trial { sheet.start_trial() }
-    progress.keep(id, sheet)
+    progress.keep(id, by_hand(sheet))
 
     // The same move again leaves the same marks, as Try and Keep do.
     if move != last_moves[which] {
@@ -106,9 +130,9 @@ test "an older save's cakes follow those changed since, and hold still when one 
 
   var marked = Sheet(loaf())
   marked.put(:three, 0, :cut)
-  progress.keep("tricky-3", Sheet(loaf()))
-  progress.keep("tricky-8", marked)
-  progress.keep("devious-5", marked)
+  progress.keep("tricky-3", by_hand(Sheet(loaf())))
+  progress.keep("tricky-8", by_hand(marked))
+  progress.keep("devious-5", by_hand(marked))
   expect listed(progress)
     == ["tricky-8", "gentle-9", "gentle-10", "devious-1", "devious-5", "gentle-2"]
 }

@@ -2,6 +2,7 @@
 import storage
 import extra/undo
 import ../bakery/menu { Dish, menu }
+import ../play/attempt { Attempt }
 import ../play/progress { Progress }
 import ../rules/judge { judge }
 import ../rules/party { Party }
@@ -9,7 +10,8 @@ import ../rules/sheet { Sheet }
 import ../rules/warnings { numbers_to_ring }
 
 pub var dish = menu[0]
-pub var sheet = Sheet(menu[0].cake())
+pub var attempt = Attempt(Sheet(menu[0].cake()), menu[0].level, false)
+pub live sheet = @attempt.sheet
 
 // The plan that was last touched.
 pub var party = Party.three
@@ -18,7 +20,7 @@ pub var party = Party.three
 // read.
 pub var remark: Text? = none
 
-var history = undo.History<Sheet>.new()
+var history = undo.History<Attempt>.new()
 
 live saved = storage.slot("cake-progress", Progress {}, on.outside_change: catch_up())
 
@@ -32,7 +34,7 @@ pub live can_redo = @history.can_redo()
 pub fn open(chosen: Dish) {
   if chosen.id != @dish.id { @party = :three }
   @dish = chosen
-  @sheet = @progress.sheet_for(chosen.id, chosen.cake())
+  @attempt = @progress.attempt_at(chosen, chosen.cake())
   @history.clear()
   @remark = none
   @saved.change(it => it.last_opened = copy chosen.id)
@@ -44,11 +46,15 @@ pub fn read_save_again() { @saved.read_again() }
 
 // Takes in what another tab has done to this cake.
 fn catch_up() {
-  latest = @progress.sheet_for(@dish.id, @sheet.cake)
-  if latest == @sheet { return }
-  @sheet = latest
-  @history.clear()
-  @remark = none
+  latest = @progress.attempt_at(@dish, @sheet.cake)
+
+  // A Hint or a Check there changes no marks, so it leaves Undo alone here.
+  if latest.sheet != @sheet {
+    @history.clear()
+    @remark = none
+  }
+
+  @attempt = latest
 }
 
 pub fn turn_to(chosen: Party) { @party = chosen }
@@ -63,12 +69,9 @@ pub action tell(take sentence: Text) {
 
 pub fn hush() { @remark = none }
 
-// Makes a change as one step, which Undo takes back whole. One that solves the cake does Keep too.
-pub fn play(change: fn(edit Sheet)) {
-  revise((marked, steps) => steps.change(edit marked, it => {
-    change(edit it)
-    if it.has_trial() and judge(it) is not none { it.keep_trial() }
-  }))
+// Makes a change as one step, which Undo takes back whole.
+pub fn play(move: fn(edit Sheet)) {
+  revise((next, steps) => steps.change(edit next, it => it.play(move)))
 }
 
 pub fn start_trial() { play(it => it.start_trial()) }
@@ -77,20 +80,22 @@ pub fn keep_trial() { play(it => it.keep_trial()) }
 
 pub fn take_back() { play(it => it.take_back()) }
 
-pub fn step_back() { revise((marked, steps) => steps.undo(edit marked)) }
+pub fn step_back() { revise((next, steps) => next.undo(edit steps)) }
 
-pub fn step_forward() { revise((marked, steps) => steps.redo(edit marked)) }
+pub fn step_forward() { revise((next, steps) => next.redo(edit steps)) }
 
-pub fn start_over() { play(it => it = Sheet(it.cake)) }
+pub fn start_over() { revise((next, steps) => steps.change(edit next, it => it.start_over())) }
 
-fn revise(change: fn(edit Sheet, edit undo.History<Sheet>)) {
+pub fn accept_help() { revise((next, _) => next.accept_help()) }
+
+fn revise(change: fn(edit Attempt, edit undo.History<Attempt>)) {
   read_save_again()
 
-  var marked = copy @sheet
-  change(edit marked, edit @history)
-  if marked == @sheet { return }
-  @sheet = copy marked
+  var next = copy @attempt
+  change(edit next, edit @history)
+  if next == @attempt { return }
+  @attempt = copy next
   @remark = none
   id = copy @dish.id
-  @saved.change(it => it.keep(id, marked))
+  @saved.change(it => it.keep(id, next))
 }

@@ -16,8 +16,11 @@ pub live current = if game.feast is not none {
   none
 } else if @is_lesson {
   find_hint(game.sheet, game.dish.level, game.party)
-} else {
+} else if game.attempt.is_helped {
   still_useful(@asked, game.sheet)
+} else {
+  // Clear has forgotten the help, so the hint mustn't stay to be followed for free.
+  none
 }
 
 pub live can_check = not @is_lesson and game.feast is none and not game.sheet.firm().is_blank()
@@ -58,6 +61,7 @@ pub fn advance() {
     hint = find_hint(game.sheet, game.dish.level, game.party)
       else panic("a cake that isn't solved should have a next step")
     game.turn_to(hint.party)
+    game.accept_help()
     game.hush()
     @asked = Asked { hint, sheet: game.sheet }
   }
@@ -67,6 +71,7 @@ pub fn check() {
   game.read_save_again()
   if not @can_check { return }
   mistakes = count_mistakes(game.sheet, game.dish.level) else panic("a cake should have an answer")
+  game.accept_help()
   @asked = none
   game.tell(describe_check(mistakes, game.sheet.has_trial()))
 }
