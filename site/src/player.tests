@@ -1,5 +1,9 @@
 // Plays the page as a person would. Positions are in squares from the cake's top left corner.
 import test_tabs { BrowserTab, css, wait }
+import ./bakery/menu { Dish }
+import ./play/spot { edge_spot }
+import ./rules/party { Party }
+import ./solver/solve { deduce }
 
 pub fn board(party: Str) -> Text { css("#board-{party}") }
 
@@ -73,5 +77,21 @@ pub fn footer(tab: BrowserTab, party: Str) -> Text {
 // Follows hints until the cake is solved, and waits for the table to be laid.
 pub fn solve_by_hints(tab: BrowserTab) {
   while tab.is_enabled(css(".hint-button")) { tab.click(css(".hint-button")) }
+  wait(1s)
+}
+
+// Taps each of the answer's cuts that isn't there yet, and waits for the table to be laid.
+pub fn solve_by_hand(tab: BrowserTab, dish: Dish) {
+  solution = deduce(dish.cake(), dish.level.effort)
+  for party in Party.all {
+    tab.press("{party.guests}")
+    for edge, mark in solution.layer(party) {
+      if mark != :cut { continue }
+      spot = edge_spot(solution.cake, edge)
+      point(tab, party.name, (F64(spot.x) / 2.0, F64(spot.y) / 2.0))
+      if spoken(tab).join("").ends_with("open.") { tab.press("enter") }
+    }
+  }
+
   wait(1s)
 }

@@ -76,7 +76,9 @@ view CakeLink(id: Str, name: Str, level: Level, on.choose, children: view()) {
       <strong>{name}</strong>
       <small>
         {level.label}
-        if game.progress.served.has(id) {
+        if game.progress.served_unaided.has(id) {
+          <span class="served">" · Served unaided"</span>
+        } else if game.progress.served.has(id) {
           <span class="served">" · Served"</span>
         } else if game.progress.marks.has(id) {
           " · Started"

@@ -51,7 +51,10 @@ pub view Serving(feast: Feast) {
     </tabs.Panel>
     <section class="bill party-{@party.name}">
       <header>
-        <p class="kicker">"{game.dish.name} is served"</p>
+        <p class="kicker">
+          "{game.dish.name} is served"
+          if not game.attempt.is_helped { " unaided" }
+        </p>
         <h2 aria-live="polite">{announcement(@party)}</h2>
       </header>
       <PartyTabs

@@ -1,0 +1,148 @@
+// "Served unaided", and the help that stands in its way.
+import test_tabs { BrowserTab, css, open_blank_tab, open_tab, wait }
+import ./bakery/menu { house_dish }
+import ./bakery/orders { Order, fill }
+import ./player { has_trial, own_cuts, pencil_cuts, press_all, solve_by_hand, solve_by_hints, tap }
+
+with test_tabs
+
+const parties = ["three", "four", "six"]
+
+fn announcement(tab: BrowserTab) -> Text { tab.texts(css(".kicker")).join("") }
+
+// Solves a house cake by hand, and returns what's announced.
+fn serve(tab: BrowserTab, id: Str) -> Text {
+  solve_by_hand(tab, house_dish(id) else panic("it should be a house cake"))
+  announcement(tab)
+}
+
+fn label(tab: BrowserTab, id: Str) -> Text {
+  tab.click("Cakes")
+  found = tab.texts(css("a[href='?cake={id}'] small")).join("")
+  tab.click("Close")
+  found
+}
+
+test "a cake that's solved in a trial is served unaided, and stays so when that's taken back" {
+  set_time_limit(2m)
+  tab = open_tab("/?cake=cupcake")
+  tab.click("Try")
+  expect serve(tab, "cupcake") == "Cupcake is served unaided"
+  tab.click("Cakes")
+  expect tab.is_visible("1 of 12 served")
+  tab.click("Close")
+
+  // The answer has 24 cuts, and the last is undone.
+  tab.press("ctrl+z")
+  expect has_trial(tab) and parties.all(party => own_cuts(tab, party) == "")
+  expect parties.sum(party => pencil_cuts(tab, party).bytes.count(letter => letter == 'M')) == 23
+  tab.click("Take back")
+  expect tab.is_disabled("Clear") and label(tab, "cupcake") == "Gentle · Served unaided"
+}
+
+test "help lasts until the cake is cut again, and a later solve by hints takes nothing away" {
+  set_time_limit(3m)
+  tab = open_tab("/?cake=tray")
+  for button in ["Hint", "Do it", "Undo"] { tab.click(button) }
+  tab.reload()
+  expect serve(tab, "tray") == "Tea Tray is served" and label(tab, "tray") == "Gentle · Served"
+  for button in ["Cut it again", "Undo"] { tab.click(button) }
+  wait(1s)
+  expect announcement(tab) == "Tea Tray is served" and label(tab, "tray") == "Gentle · Served"
+
+  tab.click("Cut it again")
+  expect serve(tab, "tray") == "Tea Tray is served unaided"
+  tab.reload()
+  wait(1s)
+  expect announcement(tab) == "Tea Tray is served unaided"
+  tab.click("Cut it again")
+  solve_by_hints(tab)
+  expect announcement(tab) == "Tea Tray is served"
+  expect label(tab, "tray") == "Gentle · Served unaided"
+}
+
+// Each begins with one wrong cut, and ends with none. "clear" is the button.
+test "only a press of Clear forgets a Hint or a Check" {
+  set_time_limit(3m)
+  (presses, is_unaided) = each(
+    ("m ctrl+z", false),
+    ("t h b c", false),
+    ("ctrl+z h ctrl+shift+z ctrl+z", false),
+    ("m clear", true),
+    ("m clear ctrl+z ctrl+z", false),
+    ("m clear ctrl+z ctrl+shift+z", false),
+    ("clear h ctrl+z ctrl+z", false),
+    ("ctrl+z m", true),  // There's nothing to check, so the key does nothing.
+  )
+  tab = open_tab("/?cake=cupcake")
+  press_all(tab, "3 right c")
+  for press in presses.split(' ') {
+    if press == "clear" { tab.click("Clear") } else { tab.press(press) }
+  }
+
+  expect serve(tab, "cupcake").ends_with("unaided") == is_unaided
+}
+
+test "Clear takes a hint off the board along with the help" {
+  tab = open_tab("/?cake=forest")
+  tab.click("Hint")
+
+  // This is one of the hint's two marks, so Clear goes back to the marks that it was given for.
+  tap(tab, "six", (5.5, 2.0))
+  expect tab.count(css(".sketch")) == 1
+  tab.click("Clear")
+  expect tab.count(css(".sketch")) == 0
+}
+
+test "help in one tab counts in another, and leaves its Undo alone" {
+  set_time_limit(2m)
+  (first, second) = (open_tab("/?cake=cupcake"), open_tab("/?cake=cupcake"))
+  press_all(first, "3 right c")
+  second.press(each("h", "m"))
+  first.click("Undo")
+  expect serve(first, "cupcake") == "Cupcake is served"
+  expect label(second, "cupcake") == "Gentle · Served"
+}
+
+test "help that a tab never heard of counts too" {
+  set_time_limit(2m)
+  tab = open_tab("/?cake=cupcake")
+  tab.store(:local, "cake-progress", `{"helped":{"cupcake":true}}`, is_heard: false)
+  expect serve(tab, "cupcake") == "Cupcake is served"
+}
+
+test "a press of Hint in a tab that missed the solve doesn't spoil it" {
+  set_time_limit(2m)
+  tab = open_tab("/?cake=cupcake")
+  expect serve(tab, "cupcake") == "Cupcake is served unaided"
+  frozen = open_tab("/?cake=cupcake", browser: "another")
+  frozen.store(
+    :local,
+    "cake-progress",
+    tab.stored(:local, "cake-progress") else "",
+    is_heard: false,
+  )
+  frozen.click("Hint")
+  wait(1s)
+  expect announcement(frozen) == "Cupcake is served unaided"
+}
+
+test "the lesson is never served unaided" {
+  set_time_limit(2m)
+  tab = open_tab("/")
+  press_all(tab, "3 right c")
+  tab.click("Clear")
+  expect serve(tab, "loaf") == "Little Loaf is served" and label(tab, "loaf") == "Lesson · Served"
+}
+
+test "a fresh cake that's served unaided is listed among the served ones" {
+  set_time_limit(2m)
+  tab = open_blank_tab()
+  tab.store(:local, "cake-progress", `{"marks":{"tricky-3":"|"},"served":["gentle-2"]}`)
+  tab.visit("/?cake=gentle-7")
+  wait(1s)
+  solve_by_hand(tab, fill(Order { level: :gentle, seed: 7 }))
+  tab.click("Cakes")
+  expect tab.texts(css(".fresh-cakes small"))
+    == ["Tricky · Started", "Gentle · Served unaided", "Gentle · Served"]
+}
