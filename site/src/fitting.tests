@@ -1,6 +1,6 @@
 // A hint can be read while looking at the squares that it speaks of, even in a small window.
 import test_tabs { BoundingBox, BrowserTab, css, open_blank_tab, role, wait }
-import ./player { advice, drag, footer, tap }
+import ./player { advice, drag, footer, has_trial, old_wedding_save, own_cuts, press_all, tap }
 
 with test_tabs
 
@@ -29,7 +29,9 @@ const smallest_square = 36.0
 
 const boards = ".board svg"
 const first_board = ".party-card:first-child {boards}"
-const essentials = "{boards}, .share, .party-card footer, .advice, .advice p, .shapes svg, button"
+
+const essentials =
+  "{boards}, .share, .party-card footer, .advice, .advice p, .shapes svg, button, .trial-tag"
 
 // Buttons are larger on a touch screen.
 fn open_in(screen: Screen, cake: Str, has_touch: Bool) -> BrowserTab {
@@ -74,6 +76,31 @@ test "on a small phone, every hint is in view with the board, which stays still"
   }
 }
 
+test "on a small phone, an older save's cake can be tried, checked and finished, all in view" {
+  set_time_limit(5m)
+  screen = each(small_phone, phone_on_its_side)
+  tab = open_in(screen, "tray", true)
+  tab.store(:local, "cake-progress", old_wedding_save)
+  tab.visit("/?cake=wedding")
+  tab.click("For four")
+  expect own_cuts(tab, "four") == "M500 0v100" and not has_trial(tab)
+  expect square_width(tab) >= smallest_square
+  boards_at_first = tab.bounding_boxes(css(boards))
+  expect_in_view(tab, screen, boards_at_first)
+  for button in ["Try", "Check"] {
+    tab.click(button)
+    expect_in_view(tab, screen, boards_at_first)
+  }
+
+  expect advice(tab) == "No mistakes so far. Pencil marks aren't checked."
+  while tab.is_enabled(css(".hint-button")) {
+    tab.press("h")
+    expect_in_view(tab, screen, boards_at_first)
+  }
+
+  expect not has_trial(tab)
+}
+
 // Nothing covers the words, and they stay on their paper.
 fn expect_words_to_be_clear(tab: BrowserTab) {
   paper = tab.bounding_box(css(".coach"))
@@ -110,6 +137,50 @@ test "in any window, the longest hint is in view with the board, which stays sti
     for key in ["h", "ctrl+z"] { tab.press(key) }
     expect_in_view(tab, screen, boards_at_first)
     expect_words_to_be_clear(tab)
+  }
+}
+
+// Each button has its own place, which holds all of its label.
+fn expect_buttons_to_be_clear(tab: BrowserTab) {
+  buttons = tab.bounding_boxes(css(".tools button"))
+  for at, button in buttons {
+    expect button.width >= 36.0
+    expect not buttons[..at].any(other => other.overlaps(shrunk(button)))
+  }
+
+  for label in tab.bounding_boxes(css(".tools span")) {
+    expect buttons.count(button => button.overlaps(label)) == 1
+  }
+}
+
+// Neighbors may share a rounded pixel.
+fn shrunk(box: BoundingBox) -> BoundingBox {
+  BoundingBox { x: box.x + 0.5, y: box.y + 0.5, width: box.width - 1.0, height: box.height - 1.0 }
+}
+
+test "in any window, a trial's buttons and words are in view, and nothing moves for them" {
+  set_time_limit(5m)
+  tab = open_in(small_phone, each("devious-38", "devious-23"), each(true, false))
+  for screen in screens {
+    tab.resize(screen.width, screen.height)
+    boards_at_first = tab.bounding_boxes(css(boards))
+    buttons_at_first = tab.bounding_boxes(css(".tools > button"))
+
+    // These show the longest hint in a trial, then Check's answer, and then take it all back.
+    for keys in ["t", "h", "h k t m", "b", "ctrl+z ctrl+z ctrl+z ctrl+z ctrl+z"] {
+      press_all(tab, keys)
+      expect_in_view(tab, screen, boards_at_first)
+      expect_words_to_be_clear(tab)
+      expect_buttons_to_be_clear(tab)
+      expect tab.bounding_boxes(css(".tools > button")) == buttons_at_first
+      if not has_trial(tab) { continue }
+      covered = tab.bounding_boxes(css(".board .top, .party-card h2, .share"))
+      for tag in tab.bounding_boxes(css(".trial-tag")) {
+        expect not covered.any(other => other.overlaps(tag))
+      }
+    }
+
+    expect tab.is_disabled("Clear")
   }
 }
 

@@ -5,6 +5,10 @@ import ./play/spot { edge_spot }
 import ./rules/party { Party }
 import ./solver/solve { deduce }
 
+// A save from before there were trials. It has one right cut, on the plan for four.
+pub const old_wedding_save =
+  `{"marks":{"wedding":"` + ".............|".pad_end(174, fill: '.') + `"},"changed":["wedding"]}`
+
 pub fn board(party: Str) -> Text { css("#board-{party}") }
 
 pub fn point(tab: BrowserTab, party: Str, at: (F64, F64)) {

@@ -2,7 +2,9 @@
 import test_tabs { BrowserTab, css, open_blank_tab, open_tab, wait }
 import ./bakery/menu { house_dish }
 import ./bakery/orders { Order, fill }
-import ./player { has_trial, own_cuts, pencil_cuts, press_all, solve_by_hand, solve_by_hints, tap }
+import ./player {
+  has_trial, old_wedding_save, own_cuts, pencil_cuts, press_all, solve_by_hand, solve_by_hints, tap,
+}
 
 with test_tabs
 
@@ -133,6 +135,15 @@ test "the lesson is never served unaided" {
   press_all(tab, "3 right c")
   tab.click("Clear")
   expect serve(tab, "loaf") == "Little Loaf is served" and label(tab, "loaf") == "Lesson · Served"
+}
+
+test "a cake that an older save started is plain Served" {
+  set_time_limit(3m)
+  tab = open_blank_tab()
+  tab.store(:local, "cake-progress", old_wedding_save)
+  tab.visit("/?cake=wedding")
+  expect serve(tab, "wedding") == "Wedding Cake is served"
+  expect label(tab, "wedding") == "Devious · Served"
 }
 
 test "a fresh cake that's served unaided is listed among the served ones" {
