@@ -46,6 +46,16 @@ test "the lesson states the rules, and any cake can open the help" {
   expect tab.count(css("dialog")) == 0
 }
 
+test "the help explains trials, Check and serving unaided, and lists their keys" {
+  tab = open_tab("/?cake=tray")
+  tab.click("How to play")
+  terms = tab.texts(css(".help p strong"))
+  expect terms == ["Try", "Keep", "Take back", "Check", "Hint", "served unaided"]
+  tab.click("With a keyboard")
+  keys = tab.texts(css(".help dl")).join(" ")
+  expect ["Try T", "Keep K", "Take back B", "Check for mistakes M"].all(key => keys.contains(key))
+}
+
 test "random clicks and keys don't break the page" {
   set_time_limit(3m)
   open_tab(each("/", "/?cake=cupcake")).run_random_steps(40)

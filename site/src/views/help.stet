@@ -75,6 +75,27 @@ pub view HelpDialog(on.close) {
       "thick and colored if that plan cuts, thin and dark if it’s undecided, and gone if it’s iced."
     </p>
     <p>"Every cake has one solution, which you can reach without guessing."</p>
+    <h3>"Trying something out"</h3>
+    <p>
+      <strong>"Try"</strong>
+      " starts a trial. Until it ends, new marks are in pencil: cuts are dashed, and icing has little "
+      "crosses. They carry and raise warnings like any others. Your earlier marks are firm, and can’t "
+      "be changed meanwhile. "
+      <strong>"Keep"</strong>
+      " makes the pencil marks firm, and "
+      <strong>"Take back"</strong>
+      " removes them. Solving the cake keeps them too. A trial is saved with its cake."
+    </p>
+    <h3>"With help, or unaided"</h3>
+    <p>
+      <strong>"Check"</strong>
+      " counts your own firm marks that are wrong, without saying where. "
+      <strong>"Hint"</strong>
+      " points at one, or shows the next step. Solve a cake with neither, and it’s "
+      <strong>"served unaided"</strong>
+      " for good. A trial isn’t help. Undo doesn’t forget help, but Clear and “Cut it again” do. The "
+      "lesson has no Try or Check, and always counts as helped."
+    </p>
     <details>
       <summary>"With a keyboard"</summary>
       <p>"On a plan, the arrows move between squares and edges, and Enter taps."</p>
