@@ -1,5 +1,6 @@
 // A hint can be read while looking at the squares that it speaks of, even in a small window.
 import test_tabs { BoundingBox, BrowserTab, css, open_blank_tab, role, wait }
+import ./bakery/menu { menu }
 import ./player { advice, drag, footer, has_trial, old_wedding_save, own_cuts, press_all, tap }
 
 with test_tabs
@@ -202,5 +203,30 @@ test "in any window, the lesson's opening, a remark and a warning are in view wi
     expect_in_view(tab, screen, boards_at_first)
     expect_words_to_be_clear(tab)
     tab.press("ctrl+z")
+  }
+}
+
+test "Cakes opens with the bake buttons in view, beside whichever cake is open" {
+  set_time_limit(5m)
+  screen = each(small_phone, phone_on_its_side, Screen { width: 640, height: 360 })
+  tab = open_in(screen, "loaf", true)
+  if each(false, true) {
+    tab.store(:local, "cake-progress", `{"served":["gentle-1","gentle-2","gentle-3","gentle-7"]}`)
+  }
+
+  for id in menu.map(dish => dish.id) + [Text("gentle-7")] {
+    tab.visit("/?cake={id}")
+    wait(1s)
+    tab.click("Cakes")
+    dialog = tab.bounding_box(css("dialog"))
+    buttons = tab.bounding_boxes(css(".fresh button"))
+    expect buttons.size == 3 and is_inside(dialog, screen)
+    for box in tab.bounding_boxes(css(".fresh button, a[aria-current] strong")) {
+      expect dialog.y <= box.y and box.y + box.height <= dialog.y + dialog.height
+    }
+
+    if tab.count(css("a[aria-current]")) == 0 { continue }
+    name = tab.bounding_box(css("a[aria-current] strong"))
+    expect not tab.bounding_box(css(".fresh")).overlaps(name)
   }
 }

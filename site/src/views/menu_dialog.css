@@ -1,4 +1,5 @@
-.menu { width: min(58rem, 100vw - 1.5rem); max-width: none }
+/* The scroll padding keeps a cake that has the focus from going under the bake buttons. */
+.menu { width: min(58rem, 100vw - 1.5rem); max-width: none; padding-bottom: 0; scroll-padding-bottom: 7rem }
 
 header { display: flex; align-items: center; gap: 1rem }
 header h2 { flex: none; margin: 0 }
@@ -17,6 +18,7 @@ li { margin: 0 }
 
 a {
   display: grid;
+  align-content: start;
   justify-items: center;
   height: 100%;
   padding: 0.6rem 0.25rem;
@@ -34,19 +36,36 @@ a strong { font-size: 0.9rem }
 a small { color: var(--ink) }
 .served { font-weight: 700 }
 
-.fresh { display: flex; flex-wrap: wrap; align-items: center; gap: 0.5rem; margin-top: 1rem }
+/* The bake buttons stay at the dialog's foot until the house cakes have been scrolled past. */
+.fresh {
+  position: sticky;
+  bottom: 0;
+  display: flex;
+  flex-wrap: wrap;
+  align-items: center;
+  gap: 0.5rem;
+  margin-top: 0.5rem;
+  padding: 0.5rem 0 1rem;
+  background: var(--paper);
+}
+
 .fresh p { flex: 1 1 20rem; max-width: none; margin: 0 }
 .fresh button { background: var(--awning); color: var(--ink) }
 
-h3 { margin: 1rem 0 0; font: 700 1.15rem var(--font-heading) }
+h3 { margin: 0; font: 700 1.15rem var(--font-heading) }
 
 /* The list scrolls by itself, so the buttons above it stay near, wherever the open cake is in it. */
 .fresh-cakes {
   grid-template-columns: repeat(auto-fill, minmax(8.5rem, 1fr));
   max-height: min(18rem, 40dvh);
-  margin: 0.25rem -0.25rem 0;
+  margin: 0.25rem -0.25rem 1rem;
   padding: 0.25rem;
   overflow-y: auto;
 }
 
 .fresh-cakes a { align-content: center; padding: 0.35rem 0 }
+
+@media (width < 37rem) {
+  .fresh p { font-size: 0.875rem; line-height: 1.3 }
+  .fresh button { flex: 1 1 0; min-width: 0; gap: 0.25rem; padding-inline: 0 }
+}
