@@ -29,6 +29,7 @@ pub fn Attempt.is_solved_unaided(self) -> Bool {
 // A move that solves the cake does Keep too.
 pub fn Attempt.play(edit self, move: fn(edit Sheet)) {
   claim @is_helped == old @is_helped
+  claim not @sheet.has_trial() or judge(@sheet) is none
 
   move(edit @sheet)
   if @sheet.has_trial() and judge(@sheet) is not none { @sheet.keep_trial() }

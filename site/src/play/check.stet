@@ -1,6 +1,6 @@
 // Counts the player's mistakes, without giving away where they are.
 import ../bakery/menu { Level }
-import ../rules/answer { Feast, is_answer, is_right, leads_to }
+import ../rules/answer { Feast, is_answer, is_only_answer, is_right, leads_to }
 import ../rules/judge { separates }
 import ../rules/party { Party }
 import ../rules/sheet { Sheet }
@@ -11,7 +11,7 @@ pub fn count_mistakes(sheet: Sheet, level: Level) -> Int? {
   claim (result is none) == (solve(sheet.cake, level.effort) is none)
   claim every answer: Feast {
     if result is some(count) and is_answer(answer, sheet.cake) {
-      count == wrong_marks(sheet.firm(), answer)
+      count == wrong_marks(sheet.marks.size, sheet.firm(), answer)
     }
   }
 
@@ -24,22 +24,42 @@ pub fn count_mistakes(sheet: Sheet, level: Level) -> Int? {
   }
 
   answer = try solve(sheet.cake, level.effort)
-  firm = sheet.firm()
+  count_against(answer, sheet.firm())
+}
+
+fn count_against(answer: Feast, sheet: Sheet) -> Int {
+  proved require is_only_answer(answer, sheet.cake)
+  claim every other: Feast {
+    if is_answer(other, sheet.cake) { result == wrong_marks(sheet.marks.size, sheet, other) }
+  }
+
+  claim every other: Feast {
+    if is_answer(other, sheet.cake) { (result == 0) == leads_to(sheet, other) }
+  }
+
   var count = 0
-  for at, edge in firm.cake.edges {
-    for party in [Party.three, Party.four, Party.six] {
-      mark = firm.own(party, at)
-      if mark != :open and (mark == :cut) != separates(answer.plan(party), edge) { count += 1 }
+  for at, edge in sheet.cake.edges {
+    invariant count >= 0
+    invariant every other: Feast {
+      if is_answer(other, sheet.cake) { count == wrong_marks(at, sheet, other) }
     }
+
+    invariant (count == 0) == every done in 0..at { wrong_marks_on(done, sheet, answer) == 0 }
+
+    count += [Party.three, Party.four, Party.six].count(
+      party => sheet.own(party, at) != :open
+        and (sheet.own(party, at) == :cut) != separates(answer.plan(party), edge)
+    )
   }
 
   count
 }
 
-spec fn wrong_marks(sheet: Sheet, answer: Feast) -> Int {
-  require is_answer(answer, sheet.cake)
+// The wrong marks on the first `edges` edges, over all three plans.
+spec fn wrong_marks(edges: Int, sheet: Sheet, answer: Feast) -> Int {
+  require is_answer(answer, sheet.cake), 0 <= edges <= sheet.marks.size
 
-  range_list(0, sheet.marks.size).sum(at => wrong_marks_on(at, sheet, answer))
+  range_list(0, edges).sum(at => wrong_marks_on(at, sheet, answer))
 }
 
 spec fn wrong_marks_on(at: Int, sheet: Sheet, answer: Feast) -> Int {

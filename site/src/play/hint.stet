@@ -153,6 +153,8 @@ fn explain(reason: Reason) -> Text {
 }
 
 pub fn follow_hint(edit sheet: Sheet, hint: Hint) {
+  claim sheet.before_trial == if hint.takes_back { none } else { old sheet.before_trial }
+
   if hint.takes_back { sheet.take_back() }
   for (edge, mark) in hint.marks { sheet.put(hint.party, edge, mark) }
 }

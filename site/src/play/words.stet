@@ -73,7 +73,8 @@ pub fn describe_spot(sheet: Sheet, party: Party, spot: Spot) -> Text {
   edge = sheet.cake.edges[at]
   side = if spot.x % 2 == 0 { "right of" } else { "below" }
   number = if edge.number is some(cuts) { "number {cuts}" } else { "no number" }
-  mark = "{sheet.shown(party, at).name}{if sheet.is_in_pencil(party, at) { " in pencil" } else { "" }}"
+  mark =
+    "{sheet.shown(party, at).name}{if sheet.is_in_pencil(party, at) { " in pencil" } else { "" }}"
   "Edge {side} row {address(sheet.cake.squares[edge.first])}: {number}, {mark}."
 }
 

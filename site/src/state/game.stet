@@ -84,7 +84,9 @@ pub fn step_back() { revise((next, steps) => next.undo(edit steps)) }
 
 pub fn step_forward() { revise((next, steps) => next.redo(edit steps)) }
 
-pub fn start_over() { revise((next, steps) => steps.change(edit next, it => it.start_over())) }
+pub fn start_over() {
+  revise((next, steps) => steps.change(edit next, it => it.start_over()))
+}
 
 pub fn accept_help() { revise((next, _) => next.accept_help()) }
 

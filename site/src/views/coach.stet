@@ -68,7 +68,9 @@ view TrialButtons() {
       on.click={if @is_on { game.keep_trial() } else { game.start_trial() }}
     >
       <Icon name={if @is_on { icons.pen_line } else { icons.pencil }}/>
-      <span>if @is_on { "Keep" } else { "Try" }</span>
+      <span>
+        if @is_on { "Keep" } else { "Try" }
+      </span>
     </button>
     if @is_on {
       <button
