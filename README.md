@@ -48,18 +48,24 @@ These are **proved**, for every cake and all marks. An *answer* is three plans i
 - A cake has just the squares and numbers that it was made from, with an edge wherever two squares share a side. No square or edge is listed twice.
 - The judge passes a cake exactly when the cuts on show are those of an answer.
 - A plan shows a cut that the player didn't make exactly when the edge's number and the other plans leave no alternative. The same goes for icing.
-- No marks can contradict a number. A mark is refused only if it would, so one can always be rubbed out, and an edge that looks open takes either mark.
+- No marks can contradict a number. A mark is refused only if it would, or if a trial is on and the edge has a firm mark. So any other mark can be rubbed out, and an edge that looks open takes either mark.
 - Marks that all agree with an answer never get a red warning, whether hatching or a ring round a number.
 - A cake that looks finished is never refused in silence. A plan that's cut into pieces no bigger than a share either passes or has a warning, and three fair plans either are an answer or have a number ringed.
 - The solver never guesses: each mark that it makes is in every answer. So a cake that it finishes has only one answer.
 - A hint is never wrong. If any of the player's marks is wrong, it points at one that is. Otherwise, every mark that it gives is in the answer. On a cake that the solver finishes at its level, a wrong mark always gets a hint.
-- Rubbing out the mistake that a hint points at leaves its edge open, unless that's a number which the player has marked on all three plans. A hint that's partly followed asks for nothing new.
+- In a trial, a hint asks for Take back exactly when a firm mark is wrong, and then points at a wrong firm mark.
+- Rubbing out the mistake that a hint points at, after any Take back that it asks for, leaves its edge open, unless that's a number which the player has marked on all three plans. A hint that's partly followed asks for nothing new.
+- Try records the marks that there are, and Take back leaves just those. No tap, key, stroke or finished piece changes that record, and nor does a second Try, or a hint that doesn't ask for Take back.
+- During a trial, every firm mark stays on show. A mark is in pencil exactly when the firm marks alone wouldn't show it. No move leaves a cake solved with its trial still on.
+- On a cake that the solver finishes at its level, Check's count is exactly the number of the player's own firm marks that disagree with the answer.
+- No move, Undo or Redo forgets help. Starting over does, except in the lesson, which always counts as helped.
 
 These are **proved** for every save:
 
 - The list of fresh cakes has each one that has marks or has been served, once, and no others. Each entry's address names its own cake.
 - In that list, Started comes before Served, and within each, a cake whose marks changed later comes first.
-- Saving one cake's marks records it as the latest to change. It never alters another's marks, or makes any cake unserved.
+- Saving a cake records it as the latest to change if its saved marks are now different, and otherwise leaves the order alone. It never alters another's marks, trial or help, or makes any cake unserved.
+- A save gives "Served unaided" exactly when the cake is solved and isn't marked as helped, and none takes it away. A cake that an older save started or served opens as helped.
 
 The proofs are about plain functions, and about calls that return. None says that a call ends or never panics, that the page passes it the right values, or what the page then draws.
 
@@ -72,9 +78,12 @@ These are **only tested**:
 - There's always a next hint, so hints lead to the end from a half-played cake. That's tried on every house cake, and on a fresh one from each tin at each level.
 - A hint's words are true of the plan. A separate checker reads them through a game of each house cake.
 - Each house cake's address, and a sample of fresh ones, give the cake that they always have, and old saved marks come back on the same edges.
+- A trial comes back the same from a save, from Undo and in another tab. Pencil marks are drawn and spoken as such.
+- Every Hint and Check marks the cake as helped, in every tab, and undoing a Clear brings help back. The page announces "served unaided", and Cakes shows it, at the right times.
+- Cakes opens with the bake buttons and the open cake in view, at 360x640, 640x360 and 800x380.
 - Cakes shows the list of fresh cakes, with the right labels, and an entry opens its cake with its marks. Just opening a cake doesn't move it, and an older save's cakes keep a steady order.
 - Warnings have the right words and the right place, and icing or cuts that can't make a share get one before the plan is finished.
-- The plan, its share, the tabs, the buttons and all of a hint or remark are in view together, and the board stays still. That's tried through whole games at 360x640 and 800x380, where a square is at least 36 pixels wide, and with the longest hint in ten other windows.
+- The plan, its share, the tabs, the buttons and all of a hint or remark are in view together, and the board stays still. That's tried through whole games at 360x640 and 800x380, where a square is at least 36 pixels wide, and with the longest hint in ten other windows, with and without a trial.
 - A number keeps clear of the cherries, and its rim shows each plan's mark where "How to play" says.
 - A hint goes away when the player does something else.
 - Keys mark the plan that the player is on, in a wide window or a narrow one. A resize leaves the focus and the cursor where they were.
@@ -84,6 +93,11 @@ These are **only tested**:
 ## Choices
 
 - The page infers nothing but what the numbers carry. Even a piece that's plainly complete isn't cut out until the player asks.
+- Pencil cuts are dashed, and pencil icing has little crosses. A number's rim doesn't tell pencil from firm.
+- Try, Keep, Take back and Check have the keys T, K, B and M. Try's button becomes Keep. A stroke that's under way when a trial starts or ends is called off.
+- Redo never forgets help, even when the step is a Clear, since that isn't a press of Clear.
+- Clear is disabled when there are no marks and no trial, even if the cake has had help. To forget that, make a mark and then press Clear.
+- Check, Try, Keep and Clear put a hint away. Check's answer is a remark, so it goes after eight seconds or at the next change.
 - Only cuts decide whether a cake is solved. Icing is a note, and an edge that's left open counts as uncut.
 - In a wide window, keys go to the plan that the keyboard or the mouse last went to. In a narrow one, they go to the plan on show.
 - When a window narrows, it shows the plan that has the focus, even if a hint or the mouse is on another. A stroke that's under way when the layout changes is called off.
@@ -97,6 +111,7 @@ These are **only tested**:
 ## Limits
 
 - All progress is one value in the browser's local storage. If two tabs save within a few milliseconds, one move may be lost.
+- A version of the page from before trials drops what it doesn't know when it saves, after a rollback or in a tab that was left open. Pencil marks then become firm, "Served unaided" becomes Served, and only started and served cakes count as helped.
 - A browser that's killed may lose its last minute.
 - A window that's smaller than 360x640 upright, 640x360 on its side or 960x520 with three plans may have to be scrolled, since the board stops shrinking.
 
@@ -104,9 +119,9 @@ These are **only tested**:
 
 | In site/src | What it has |
 |-|-|
-| rules/ | Cakes, marks, carrying, the judge and the warnings, and what an answer is |
+| rules/ | Cakes, marks, carrying, trials, the judge and the warnings, and what an answer is |
 | solver/ | Deductions of the kind that a person makes, their proofs, and a brute force to check them |
 | bakery/ | The house cakes, and the baker of fresh ones |
-| play/ | Gestures, moves, hints, saved progress and wording, as plain functions |
+| play/ | Gestures, moves, hints, Check, help, saved progress and wording, as plain functions |
 | state/ | The page's vars |
 | views/ | The HTML and SVG, each view beside its styles |
