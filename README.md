@@ -10,7 +10,8 @@ There are twelve house cakes, of which the first is a lesson, and the page will 
 - **Hint** shows the easiest next step and the reason for it, or points out a wrong mark.
 - **Try** starts a trial, in which new marks are in *pencil* and the others are *firm*. **Keep** makes the pencil marks firm, and **Take back** removes them.
 - **Check** counts your firm marks that are wrong, without saying where.
-- A cake that's solved without Hint or Check is **served unaided**.
+- **Count my slips**, a switch in "How to play", keeps that count on show as you go.
+- A cake that's solved without Hint, Check or the count of slips is **served unaided**.
 - **Cakes** has the house cakes, and under them each fresh cake that has your marks or has been served.
 - It also works on a phone, and from the keyboard. "How to play" lists the keys.
 
@@ -21,13 +22,19 @@ It's written in Stet, whose pages are experimental. It has been tried only in Ch
     stet prove          # proves the claims
     stet release        # writes the site to site/dist, which works from any folder
 
+## An open question
+
+Is the count of slips help? Its ticket doesn't say. It tells the player all that Check would after every move, and "Served unaided" must never go to a solve that had help, so it counts. The cost is that with the switch on, just opening a cake that has firm marks makes it helped, and so does having it open in another tab. "How to play" says so beside the switch.
+
 ## Trials, Check and help
 
-Three things must always hold:
+These must always hold:
 
 - Whatever is done during a trial, Take back leaves exactly the marks that there were when Try was pressed.
 - Check's count is exact, and a hint is never wrong.
 - "Served unaided" is never given for a solve that had help, and never taken away.
+- The count of slips on show is exact, for the cake and the marks that are on show.
+- For a player who never turns "Count my slips" on, the game plays as it would without the switch.
 
 The rest of their rules:
 
@@ -37,7 +44,9 @@ The rest of their rules:
 - In a trial, Hint points at a wrong firm mark before anything else. "Do it" then takes the trial back and rubs that mark out, in one step.
 - A trial is saved with its cake, even if it's empty. Pencil marks make a cake Started, but Try and Keep neither start it nor move it in Cakes. An older save's marks are firm.
 - Check leaves out carried and pencil marks, isn't a step for Undo, and needs a firm mark to check.
-- Help is any use of Hint or Check on that cake. Only pressing Clear or "Cut it again" forgets it, and undoing that press brings it back.
+- "Count my slips" is one saved setting for all cakes and tabs. It's off in a new browser and for an older save, and S flips it. That changes no marks, isn't a step for Undo, and neither starts a cake nor moves it in Cakes.
+- The count of slips is Check's count. It's on show exactly when the switch is on and Check is enabled, along with any hint or remark. It follows each change at once, and a stroke when it's let go. It doesn't fade, and a screen reader is told when it changes.
+- Help is any use of Hint or Check on that cake, or its count of slips being on show, even as "No slips". Only pressing Clear or "Cut it again" forgets it, and undoing that press brings it back.
 - The lesson has neither Try nor Check, and always counts as helped. A cake that an older save started or served begins as helped.
 - Cakes opens with its bake buttons in view.
 
