@@ -22,7 +22,7 @@ test "Check counts the player's own firm marks that are wrong, and isn't a step 
   expect check(tab) == "2 of your marks are wrong."
   tab.click("Try")
   tap(tab, "six", b)
-  expect check(tab) == "2 of your marks are wrong. Pencil marks aren't checked."
+  expect check(tab) == "2 of your marks are wrong. Pencil marks aren’t checked."
   tab.click("Keep")
   expect not advice(tab).contains("wrong")
   expect check(tab) == "3 of your marks are wrong."

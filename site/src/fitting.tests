@@ -93,7 +93,7 @@ test "on a small phone, an older save's cake can be tried, checked and finished,
     expect_in_view(tab, screen, boards_at_first)
   }
 
-  expect advice(tab) == "No mistakes so far. Pencil marks aren't checked."
+  expect advice(tab) == "No mistakes so far. Pencil marks aren’t checked."
   while tab.is_enabled(css(".hint-button")) {
     tab.press("h")
     expect_in_view(tab, screen, boards_at_first)

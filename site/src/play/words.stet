@@ -59,7 +59,7 @@ pub fn describe_check(mistakes: Int, has_trial: Bool) -> Text {
     else => "{mistakes} of your marks are wrong."
   }
 
-  if has_trial { "{verdict} Pencil marks aren't checked." } else { verdict }
+  if has_trial { "{verdict} Pencil marks aren’t checked." } else { verdict }
 }
 
 // What a screen reader says of the cursor.
