@@ -54,6 +54,7 @@ test "the help explains trials, Check and serving unaided, and lists their keys"
   tab.click("With a keyboard")
   keys = tab.texts(css(".help dl")).join(" ")
   expect ["Try T", "Keep K", "Take back B", "Check for mistakes M"].all(key => keys.contains(key))
+  expect keys.contains("Turn the count of slips on or off S")
 }
 
 test "random clicks and keys don't break the page" {

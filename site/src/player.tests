@@ -72,6 +72,18 @@ pub fn has_trial(tab: BrowserTab) -> Bool {
   is_on
 }
 
+// Looks in "How to play" to see whether "Count my slips" is on.
+pub fn is_switched_on(tab: BrowserTab) -> Bool {
+  tab.click("How to play")
+  is_on = tab.is_checked("Count my slips")
+  tab.click("Close")
+  is_on
+}
+
+pub fn click_switch(tab: BrowserTab) {
+  for control in ["How to play", "Count my slips", "Close"] { tab.click(control) }
+}
+
 pub fn advice(tab: BrowserTab) -> Text { tab.texts(css(".advice")).join("") }
 
 pub fn footer(tab: BrowserTab, party: Str) -> Text {

@@ -21,6 +21,8 @@ pub data Progress {
   // Whether each cake has had help. An older save doesn't say.
   helped: Map<Text, Bool> = Map(),
   served_unaided: List<Text> = [],
+  // The switch "Count my slips", which is for all cakes.
+  counts_slips: Bool = false,
 }
 
 Progress is Json
@@ -29,6 +31,7 @@ pub fn Progress.keep(edit self, id: Str, attempt: Attempt) {
   claim @marks.has(id) == not attempt.sheet.is_blank()
   claim @trials.has(id) == attempt.sheet.has_trial()
   claim @is_helped(id) == attempt.is_helped
+  claim @counts_slips == old @counts_slips
   claim @changed
     == if @marks.get(id) == (old @marks).get(id) {
       old @changed

@@ -12,6 +12,7 @@ pub type Action =
   | turn_to(Party)
   | hint
   | check
+  | flip_slips
   | start_trial
   | keep_trial
   | take_back
@@ -27,6 +28,7 @@ pub const commands: List<Command<Action>> = [
   Command { id: :turn_to(:six), label: "Plan for six", keys: "6" },
   Command { id: :hint, label: "Hint", keys: "h" },
   Command { id: :check, label: "Check for mistakes", keys: "m" },
+  Command { id: :flip_slips, label: "Turn the count of slips on or off", keys: "s" },
   Command { id: :start_trial, label: "Try", keys: "t" },
   Command { id: :keep_trial, label: "Keep", keys: "k" },
   Command { id: :take_back, label: "Take back", keys: "b" },
@@ -36,10 +38,7 @@ pub const commands: List<Command<Action>> = [
 ]
 
 pub fn run(action: Action) {
-  if kitchen.is_baking { return }
-
-  // A solved cake is out of sight, so only Undo may change it.
-  if game.feast is not none and action != :undo { return }
+  if not is_available(action) { return }
   match action {
     :mark(mark) => if hand.pointed is some(spot) { hand.toggle_at(hand.pointed_party, spot, mark) }
     :turn_to(party) => {
@@ -48,6 +47,7 @@ pub fn run(action: Action) {
     }
     :hint => hints.advance()
     :check => hints.check()
+    :flip_slips => game.set_counts_slips(not game.progress.counts_slips)
     :start_trial => if not hints.is_lesson { game.start_trial() }
     :keep_trial => game.keep_trial()
     :take_back => game.take_back()
@@ -55,4 +55,12 @@ pub fn run(action: Action) {
     :redo => game.step_forward()
     :call_off => hand.cancel()
   }
+}
+
+fn is_available(action: Action) -> Bool {
+  // The switch is for all cakes, so it can be flipped between one and the next.
+  if action == :flip_slips { return true }
+
+  // A solved cake is out of sight, so only Undo may change it.
+  not kitchen.is_baking and (game.feast is none or action == :undo)
 }

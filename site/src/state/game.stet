@@ -57,6 +57,8 @@ fn catch_up() {
   @attempt = latest
 }
 
+pub fn set_counts_slips(is_on: Bool) { @saved.change(it => it.counts_slips = is_on) }
+
 pub fn turn_to(chosen: Party) { @party = chosen }
 
 pub action tell(take sentence: Text) {

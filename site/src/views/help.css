@@ -8,6 +8,10 @@
 .help h3 { margin: 1.1rem 0 0.3rem; font-size: 1.05rem }
 .help p { max-width: none; margin: 0.5rem 0 }
 
+.setting { display: flex; flex-wrap: wrap; align-items: center; gap: 0.15rem 1rem; margin: 0.5rem 0; padding: 0.5rem 0.75rem; border-radius: 12px; background: var(--cloth) }
+.setting label { margin: 0; font-weight: 600 }
+.setting small { flex: 1 1 16rem; color: var(--muted-foreground); line-height: 1.3 }
+
 .example { display: grid; grid-template-columns: repeat(auto-fit, minmax(9rem, 1fr)); gap: 0.5rem }
 .example figure { margin: 0 }
 .example svg { display: block; width: 100% }

@@ -7,6 +7,7 @@ import ../rules/party { Party }
 import ../rules/survey { Survey }
 import ../solver/solve { deduce }
 import ../state/commands { commands }
+import ../state/game
 import ./coach { Controls }
 import ./paths { frame }
 import ./plan_art { Badge, Numbers, PlanArt }
@@ -46,6 +47,7 @@ pub view HelpDialog(on.close) {
         <Icon name={icons.x}/>
       </button>
     </header>
+    <SlipSwitch/>
     <p>
       "Make three plans for one cake. In each, every guest gets one connected piece, with as many "
       "squares and as many cherries as everyone else. A number says how many of the plans cut along "
@@ -102,6 +104,24 @@ pub view HelpDialog(on.close) {
       <shortcuts.Sheet commands={commands}/>
     </details>
   </dialog.Dialog>
+}
+
+view SlipSwitch() {
+  <div class="setting">
+    <label>
+      <input
+        type="checkbox"
+        role="switch"
+        aria-describedby="about-slips"
+        checked={game.progress.counts_slips}
+        on.change={game.set_counts_slips(checked)}
+      />
+      "Count my slips"
+    </label>
+    <small id="about-slips">
+      "Shows how many of your firm marks are wrong, on all three plans together."
+    </small>
+  </div>
 }
 
 view Example() {
