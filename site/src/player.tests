@@ -84,6 +84,8 @@ pub fn click_switch(tab: BrowserTab) {
   for control in ["How to play", "Count my slips", "Close"] { tab.click(control) }
 }
 
+pub fn slips(tab: BrowserTab) -> Text { tab.texts(css(".slips")).join("") }
+
 pub fn advice(tab: BrowserTab) -> Text { tab.texts(css(".advice")).join("") }
 
 pub fn footer(tab: BrowserTab, party: Str) -> Text {

@@ -1,9 +1,10 @@
 // The switch "Count my slips", and the count that it shows.
 import test_tabs { css, open_blank_tab, open_tab, wait }
 import ./player {
-  click_switch, is_switched_on, old_wedding_save, own_cuts, press_all, solve_by_hints,
+  advice, click_switch, has_trial, hold, is_switched_on, old_wedding_save, own_cuts, press_all,
+  slips, solve_by_hints, tap,
 }
-import ./tray { line_a }
+import ./tray { a, b, c, d, line_a }
 
 with test_tabs
 
@@ -58,4 +59,122 @@ test "flipping the switch neither starts a fresh cake nor moves one in Cakes" {
 
   tab.click("Cakes")
   expect tab.texts(css(".fresh-cakes strong")) == ["Fresh Bake 8", "Fresh Bake 4"]
+}
+
+test "the count comes and goes with the switch, and doesn't fade" {
+  tab = open_tab("/?cake=tray")
+  tap(tab, "three", a)
+  expect slips(tab) == "" and not is_switched_on(tab)
+  click_switch(tab)
+  expect slips(tab) == "1 slip"
+  wait(10s)
+  expect tab.is_visible("1 slip")
+  tab.press("s")
+  expect slips(tab) == ""
+  tab.click("Undo")
+  expect own_cuts(tab, "three") == "" and not is_switched_on(tab)
+}
+
+test "the count follows each change to the marks" {
+  tab = open_tab("/?cake=tray")
+  tab.press("s")
+  expect slips(tab) == ""
+  tab.click("Cakes")
+  expect tab.texts(css("a[href='?cake=tray'] small")) == ["Gentle"]
+  tab.click("Close")
+
+  tap(tab, "four", d)
+  expect slips(tab) == "No slips"
+  tap(tab, "three", a)
+  expect slips(tab) == "1 slip"
+  for _ in 0..2 { tap(tab, "six", c) }
+  expect slips(tab) == "2 slips"
+
+  // The first tap cut C, which is right.
+  tab.click("Undo")
+  expect slips(tab) == "1 slip"
+  tab.click("Redo")
+  expect slips(tab) == "2 slips"
+  tap(tab, "three", a)
+  expect slips(tab) == "1 slip"
+  tab.click("Clear")
+  expect slips(tab) == ""
+}
+
+test "pencil marks are counted only once they're kept" {
+  tab = open_tab("/?cake=tray")
+  tab.press("s")
+  tab.click("Try")
+  tap(tab, "six", b)
+  expect slips(tab) == ""
+  tab.click("Keep")
+  expect slips(tab) == "1 slip"
+  tab.click("Try")
+  tap(tab, "three", d)
+  expect slips(tab) == "1 slip"
+  tab.click("Check")
+  expect advice(tab) == "1 of your marks is wrong. Pencil marks aren’t checked."
+  expect tab.is_visible("1 slip")
+  tab.click("Keep")
+  expect slips(tab) == "2 slips"
+  tab.click("Undo")
+  expect slips(tab) == "1 slip" and has_trial(tab)
+  tab.click("Take back")
+  expect slips(tab) == "1 slip"
+}
+
+test "the count is for the cake on show, after a reload and in another tab" {
+  tab = open_tab("/?cake=tray")
+  tab.press("s")
+  tap(tab, "three", a)
+  tap(tab, "six", b)
+  tab.reload()
+  expect is_switched_on(tab) and slips(tab) == "2 slips"
+  for id in ["loaf", "cupcake"] {
+    tab.click("Cakes")
+    tab.click(css("a[href='?cake={id}']"))
+    expect slips(tab) == ""
+    tab.back()
+    expect slips(tab) == "2 slips"
+  }
+
+  other = open_tab("/?cake=tray")
+  expect slips(other) == "2 slips"
+  for _ in 0..2 { tap(other, "six", b) }
+  expect slips(tab) == "1 slip" and slips(other) == "1 slip"
+  other.press("s")
+  expect slips(tab) == "" and slips(other) == ""
+}
+
+test "a stroke counts when it's let go" {
+  tab = open_tab("/?cake=tray")
+  tab.press("s")
+  tap(tab, "four", d)
+  hold(tab, "six", [(2.0, 0.0), (2.0, 1.0)])
+  expect own_cuts(tab, "six") != "" and slips(tab) == "No slips"
+  tab.pointer_up()
+  expect slips(tab) == "1 slip"
+}
+
+test "there's no count in the lesson, on a solved cake or while another bakes" {
+  set_time_limit(2m)
+  tab = open_tab("/")
+  press_all(tab, "s 3 right c")
+  expect tab.is_enabled("Clear") and slips(tab) == ""
+  tab.visit("/?cake=cupcake")
+  solve_by_hints(tab)
+  expect slips(tab) == ""
+  tab.press("ctrl+z")
+  expect slips(tab) == "No slips"
+  for button in ["Cakes", "Bake a gentle cake"] { tab.click(button) }
+  expect tab.is_visible("Your cake is in the oven…") and slips(tab) == ""
+}
+
+test "a screen reader has one place to hear the count, which is there before it comes" {
+  tab = open_tab("/?cake=tray")
+  tab.resize(each(360, 1300), 800)
+  region = css("[aria-live=polite].slips")
+  expect tab.count(region) == 1
+  press_all(tab, "s 3 right c h")
+  expect tab.texts(region) == ["1 slip"] and advice(tab).contains("This cut is a mistake.")
 }

@@ -62,6 +62,10 @@ pub fn describe_check(mistakes: Int, has_trial: Bool) -> Text {
   if has_trial { "{verdict} Pencil marks aren’t checked." } else { verdict }
 }
 
+pub fn describe_slips(slips: Int) -> Text {
+  if slips == 0 { "No slips" } else { slips.with_noun("slip", "slips") }
+}
+
 // What a screen reader says of the cursor.
 pub fn describe_spot(sheet: Sheet, party: Party, spot: Spot) -> Text {
   if square_at(sheet.cake, spot) is some(at) {

@@ -1,10 +1,12 @@
-// Hint and Check. The lesson always has a hint on show, and elsewhere one has to be asked for.
+// Hint, Check and the count of slips. The lesson always has a hint on show, and elsewhere one has
+// to be asked for.
 import ../play/check { count_mistakes }
 import ../play/hint { Hint, find_hint, follow_hint }
 import ../play/words { describe_check }
 import ../rules/sheet { Sheet }
 import ./game
 import ./hand
+import ./kitchen
 
 data Asked { hint: Hint, sheet: Sheet }
 
@@ -24,6 +26,16 @@ pub live current = if game.feast is not none {
 }
 
 pub live can_check = not @is_lesson and game.feast is none and not game.sheet.firm().is_blank()
+
+live mistakes = count_mistakes(game.sheet, game.dish.level)
+  else panic("a cake should have an answer")
+
+// While a cake bakes, the game still holds the last one, which is out of sight.
+pub live slips: Int? = if game.progress.counts_slips and @can_check and not kitchen.is_baking {
+  @mistakes
+} else {
+  none
+}
 
 fn still_useful(request: read Asked?, sheet: Sheet) -> Hint? {
   given = try request
@@ -70,8 +82,7 @@ pub fn advance() {
 pub fn check() {
   game.read_save_again()
   if not @can_check { return }
-  mistakes = count_mistakes(game.sheet, game.dish.level) else panic("a cake should have an answer")
   game.accept_help()
   @asked = none
-  game.tell(describe_check(mistakes, game.sheet.has_trial()))
+  game.tell(describe_check(@mistakes, game.sheet.has_trial()))
 }

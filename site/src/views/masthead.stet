@@ -2,8 +2,10 @@
 import icons { Icon }
 import ../state/game
 import ../state/kitchen
+import ../state/screen
 import ./help { HelpDialog }
 import ./menu_dialog { MenuDialog }
+import ./slip_count { SlipCount }
 
 pub view Masthead() {
   var is_choosing = false
@@ -16,6 +18,7 @@ pub view Masthead() {
 
   <header class="masthead">
     <h1><img src="cherry.svg" alt=""/>"More Guests for Cake"</h1>
+    if not screen.is_narrow { <SlipCount/> }
     <p class="dish" class.away={kitchen.is_baking}>
       <strong>{game.dish.name}</strong> <span class="badge level-{game.dish.level.name}">
         {game.dish.level.label}

@@ -46,10 +46,11 @@ h2 { margin: 0; font-size: 1.25rem; line-height: 1.25 }
 .guests { display: flex; min-width: 0; padding-right: 10px }
 .guests svg { width: 46px; min-width: 0; height: 46px; margin-right: -10px; overflow: visible }
 
+/* The last column is for the count of slips, which only pushes the words aside if they're long. */
 footer {
-  display: flex;
+  display: grid;
+  grid-template-columns: 1fr auto 1fr;
   align-items: center;
-  justify-content: center;
   min-height: 3rem;
   padding: 0 1rem 0.4rem;
   color: var(--muted-foreground);
@@ -58,7 +59,7 @@ footer {
   text-align: center;
 }
 
-footer p { margin: 0 }
+footer p, .finish { grid-column: 2; margin: 0 }
 .complaint { color: var(--alarm); font-weight: 600 }
 .finish { border-color: var(--flavor); border-radius: 2rem; background: var(--awning); color: var(--ink) }
 

@@ -7,8 +7,10 @@ import ../rules/party { Party }
 import ../rules/sheet { Sheet }
 import ../rules/survey { Survey }
 import ../state/hand
+import ../state/screen
 import ./board { Board }
 import ./guest { Guest, Portrait }
+import ./slip_count { SlipCount }
 
 pub view PartyCard(sheet: Sheet, party: Party) {
   live survey = Survey(sheet, party)
@@ -36,6 +38,7 @@ pub view PartyCard(sheet: Sheet, party: Party) {
     <Board sheet={sheet} survey={@survey}/>
     <footer>
       <Status sheet={sheet} survey={@survey}/>
+      if screen.is_narrow { <SlipCount/> }
     </footer>
   </section>
 }
