@@ -15,7 +15,7 @@ test "whatever a tab does after missing a save, it shows what's saved, and no ma
   for key in "4 right right right h h h h ctrl+z h".split(' ') { tab.press(key) }
   marks = "|".pad_end(114, fill: '.')
   tab.store(:local, "cake-progress", `{"marks":{"tray":"` + marks + `"}}`, is_heard: false)
-  match each("c", "enter", "ctrl+z", "ctrl+shift+z", "h", "t", "k", "b", "m", "clear") {
+  match each("c", "enter", "ctrl+z", "ctrl+shift+z", "h", "t", "k", "b", "m", "s", "clear") {
     "clear" => for button in ["Clear", "Undo"] { tab.click(button) }
     key => tab.press(key)
   }

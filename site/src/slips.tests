@@ -178,3 +178,50 @@ test "a screen reader has one place to hear the count, which is there before it 
   press_all(tab, "s 3 right c h")
   expect tab.texts(region) == ["1 slip"] and advice(tab).contains("This cut is a mistake.")
 }
+
+test "a remark stays when the count comes, and a hint stays when it goes" {
+  tab = open_tab("/?cake=tray")
+  press_all(tab, "3 right c 4 c s")
+  expect slips(tab) == "1 slip" and advice(tab).starts_with("You cut this 1")
+  press_all(tab, "h s")
+  expect slips(tab) == "" and advice(tab).contains("This cut is a mistake.")
+}
+
+// The count saves its cake as helped, which mustn't write old marks over new ones.
+test "a tab that missed another's save counts the marks that were saved, and loses none" {
+  tab = open_tab("/?cake=tray")
+  press_all(tab, "6 right c")
+  is_away = each(false, true)
+  if is_away {
+    tab.click("Cakes")
+    tab.click(css("a[href$=cupcake]"))
+    tab.press("s")
+  }
+
+  // A is cut for three, and B, which is the third edge, for all.
+  marks = "|.....|||".pad_end(114, fill: '.')
+  save = `{"marks":{"tray":"` + marks + `"},"helped":{"tray":false},"counts_slips":` + "{is_away}}"
+  tab.store(:local, "cake-progress", save, is_heard: false)
+  if is_away { tab.back() } else { tab.press("s") }
+  expect slips(tab) == "4 slips"
+  tab.reload()
+  expect slips(tab) == "4 slips"
+}
+
+test "the count works when nothing more can be saved" {
+  tab = open_tab("/?cake=tray")
+  tab.set_storage_full(true)
+  press_all(tab, "s 3 right c right right c")
+  expect slips(tab) == "2 slips"
+}
+
+test "when one flip shows a count in several tabs, each saves its help and keeps its marks" {
+  ids = ["cupcake", "tray", "forest"]
+  tabs = ids.map(id => open_tab("/?cake={id}"))
+  for tab in tabs { press_all(tab, "3 right c") }
+  tabs[0].press("s")
+  wait(1s)
+  save = tabs[0].stored(:local, "cake-progress") else ""
+  expect ids.all(id => save.contains("\"{id}\":true"))
+  expect tabs.all(tab => slips(tab) != "" and own_cuts(tab, "three") != "")
+}

@@ -3,7 +3,8 @@ import test_tabs { BrowserTab, css, open_blank_tab, open_tab, wait }
 import ./bakery/menu { house_dish }
 import ./bakery/orders { Order, fill }
 import ./player {
-  has_trial, old_wedding_save, own_cuts, pencil_cuts, press_all, solve_by_hand, solve_by_hints, tap,
+  click_switch, has_trial, old_wedding_save, own_cuts, pencil_cuts, press_all, slips, solve_by_hand,
+  solve_by_hints, tap,
 }
 
 with test_tabs
@@ -64,7 +65,7 @@ test "help lasts until the cake is cut again, and a later solve by hints takes n
 }
 
 // Each begins with one wrong cut, and ends with none. "clear" is the button.
-test "only a press of Clear forgets a Hint or a Check" {
+test "only a press of Clear forgets a Hint, a Check or a count of slips" {
   set_time_limit(3m)
   (presses, is_unaided) = each(
     ("m ctrl+z", false),
@@ -75,6 +76,11 @@ test "only a press of Clear forgets a Hint or a Check" {
     ("m clear ctrl+z ctrl+shift+z", false),
     ("clear h ctrl+z ctrl+z", false),
     ("ctrl+z m", true),  // There's nothing to check, so the key does nothing.
+    ("s s ctrl+z", false),
+    ("s clear s", true),
+    ("s clear ctrl+z s ctrl+z", false),
+    ("clear s ctrl+z ctrl+shift+z s", false),
+    ("ctrl+z s s", true),  // There's nothing to count.
   )
   tab = open_tab("/?cake=cupcake")
   press_all(tab, "3 right c")
@@ -113,18 +119,20 @@ test "help that a tab never heard of counts too" {
   expect serve(tab, "cupcake") == "Cupcake is served"
 }
 
-test "a press of Hint in a tab that missed the solve doesn't spoil it" {
+test "a press of Hint or S in a tab that missed the solve doesn't spoil it" {
   set_time_limit(2m)
   tab = open_tab("/?cake=cupcake")
   expect serve(tab, "cupcake") == "Cupcake is served unaided"
   frozen = open_tab("/?cake=cupcake", browser: "another")
+  is_hint = each(true, false)
+  if not is_hint { press_all(frozen, "3 right c") }
   frozen.store(
     :local,
     "cake-progress",
     tab.stored(:local, "cake-progress") else "",
     is_heard: false,
   )
-  frozen.click("Hint")
+  if is_hint { frozen.click("Hint") } else { frozen.press("s") }
   wait(1s)
   expect announcement(frozen) == "Cupcake is served unaided"
 }
@@ -156,4 +164,53 @@ test "a fresh cake that's served unaided is listed among the served ones" {
   tab.click("Cakes")
   expect tab.texts(css(".fresh-cakes small"))
     == ["Tricky · Started", "Gentle · Served unaided", "Gentle · Served"]
+}
+
+test "a cake that's solved under a count of No slips is plain Served" {
+  set_time_limit(2m)
+  tab = open_tab("/?cake=cupcake")
+  click_switch(tab)
+  expect serve(tab, "cupcake") == "Cupcake is served" and label(tab, "cupcake") == "Gentle · Served"
+}
+
+test "a cake that's solved all in pencil shows no count, and a later count takes nothing away" {
+  set_time_limit(2m)
+  tab = open_tab("/?cake=cupcake")
+  press_all(tab, "s t")
+  expect serve(tab, "cupcake") == "Cupcake is served unaided"
+  tab.click("Cut it again")
+  press_all(tab, "3 right c")
+  expect slips(tab) == "1 slip" and label(tab, "cupcake") == "Gentle · Served unaided"
+}
+
+test "a count is help on a cake that's only opened, or is in another tab, and on no other" {
+  set_time_limit(3m)
+  tab = open_tab("/?cake=cupcake")
+  press_all(tab, "3 right c")
+  tab.visit("/?cake=tray")
+  way = each("opened", "another tab", "unseen")
+  other = open_tab(if way == "another tab" { "/?cake=cupcake" } else { "/?cake=loaf" })
+  press_all(tab, "3 right c s")
+  if way == "opened" { other.visit("/?cake=cupcake") }
+  expect (slips(other) == "1 slip") == (way != "unseen")
+  other.close()
+  tab.press("s")
+
+  tab.visit("/?cake=cupcake")
+  press_all(tab, "3 right c")
+  expect serve(tab, "cupcake").ends_with("unaided") == (way == "unseen")
+}
+
+test "turning the switch on while a cake bakes is no help with the one before" {
+  set_time_limit(2m)
+  tab = open_tab("/?cake=cupcake")
+  press_all(tab, "3 right c")
+  for button in ["Cakes", "Bake a gentle cake"] { tab.click(button) }
+  tab.press("s")
+  expect tab.is_visible("Your cake is in the oven…")
+  wait(1s)
+  tab.press("s")
+  tab.visit("/?cake=cupcake")
+  press_all(tab, "3 right c")
+  expect serve(tab, "cupcake") == "Cupcake is served unaided"
 }

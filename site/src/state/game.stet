@@ -48,7 +48,7 @@ pub fn read_save_again() { @saved.read_again() }
 fn catch_up() {
   latest = @progress.attempt_at(@dish, @sheet.cake)
 
-  // A Hint or a Check there changes no marks, so it leaves Undo alone here.
+  // Help that's given there changes no marks, so it leaves Undo alone here.
   if latest.sheet != @sheet {
     @history.clear()
     @remark = none
@@ -98,8 +98,8 @@ fn revise(change: fn(edit Attempt, edit undo.History<Attempt>)) {
   var next = copy @attempt
   change(edit next, edit @history)
   if next == @attempt { return }
+  if next.sheet != @sheet { @remark = none }
   @attempt = copy next
-  @remark = none
   id = copy @dish.id
   @saved.change(it => it.keep(id, next))
 }

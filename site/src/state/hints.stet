@@ -37,6 +37,16 @@ pub live slips: Int? = if game.progress.counts_slips and @can_check and not kitc
   none
 }
 
+// The count gives away all that Check does. A file's tasks run before the page is drawn, so the help
+// is saved before the count can be seen, however it came to be on show.
+task count_as_help {
+  run while @slips is not none and not game.attempt.is_helped
+
+  game.accept_help()
+}
+
+tested claim @slips is none or game.attempt.is_helped
+
 fn still_useful(request: read Asked?, sheet: Sheet) -> Hint? {
   given = try request
   given.hint.remainder(given.sheet, sheet)

@@ -93,7 +93,8 @@ pub view HelpDialog(on.close) {
       <strong>"Check"</strong>
       " counts your own firm marks that are wrong, without saying where. "
       <strong>"Hint"</strong>
-      " points at one, or shows the next step. Solve a cake with neither, and it’s "
+      " points at one, or shows the next step. Solve a cake with neither, and without a count of "
+      "slips, and it’s "
       <strong>"served unaided"</strong>
       " for good. A trial isn’t help. Undo doesn’t forget help, but Clear and “Cut it again” do. The "
       "lesson has no Try or Check, and always counts as helped."
@@ -119,7 +120,8 @@ view SlipSwitch() {
       "Count my slips"
     </label>
     <small id="about-slips">
-      "Shows how many of your firm marks are wrong, on all three plans together."
+      "Shows how many of your firm marks are wrong, on all three plans together. That’s help, so a "
+      "cake that shows its count isn’t served unaided."
     </small>
   </div>
 }
