@@ -1,7 +1,10 @@
 // A hint can be read while looking at the squares that it speaks of, even in a small window.
 import test_tabs { BoundingBox, BrowserTab, css, open_blank_tab, role, wait }
 import ./bakery/menu { menu }
-import ./player { advice, drag, footer, has_trial, old_wedding_save, own_cuts, press_all, tap }
+import ./bakery/orders { Order, fill }
+import ./player {
+  advice, drag, footer, has_trial, old_wedding_save, own_cuts, press_all, slips, tap,
+}
 
 with test_tabs
 
@@ -31,8 +34,7 @@ const smallest_square = 36.0
 const boards = ".board svg"
 const first_board = ".party-card:first-child {boards}"
 
-const essentials =
-  "{boards}, .share, .party-card footer, .advice, .advice p, .shapes svg, button, .trial-tag"
+const essentials = "{boards}, .share, .party-card footer, .advice, .advice p, .shapes svg, button, .trial-tag, .slips"
 
 // Buttons are larger on a touch screen.
 fn open_in(screen: Screen, cake: Str, has_touch: Bool) -> BrowserTab {
@@ -100,6 +102,24 @@ test "on a small phone, an older save's cake can be tried, checked and finished,
   }
 
   expect not has_trial(tab)
+}
+
+test "on a small phone, the count of slips is in view through a whole game" {
+  set_time_limit(5m)
+  screen = each(small_phone, phone_on_its_side)
+  tab = open_in(screen, "wedding", true)
+  boards_at_first = tab.bounding_boxes(css(boards))
+  tab.click("How to play")
+  expect is_inside(tab.bounding_box(css(".setting")), screen)
+  for control in ["Count my slips", "Close"] { tab.click(control) }
+  press_all(tab, "h h")
+  while tab.is_enabled(css(".hint-button")) {
+    expect tab.is_visible("No slips")
+    expect_in_view(tab, screen, boards_at_first)
+    tab.press("h")
+  }
+
+  expect slips(tab) == ""
 }
 
 // Nothing covers the words, and they stay on their paper.
@@ -182,6 +202,34 @@ test "in any window, a trial's buttons and words are in view, and nothing moves 
     }
 
     expect tab.is_disabled("Clear")
+  }
+}
+
+// No cake has a longer name. Cutting every edge makes many slips, and the longest kind of warning.
+test "in any window, the count of slips has its own place, and the board doesn't move for it" {
+  set_time_limit(5m)
+  dish = fill(Order { level: :devious, seed: 999_999 })
+  tab = open_in(small_phone, dish.id, each(true, false))
+  marks = "|".repeat(3 * dish.cake().edges.size)
+  tab.store(:local, "cake-progress", `{"marks":{"devious-999999":"` + marks + `"}}`)
+  tab.press("h")
+  for screen in screens {
+    tab.resize(screen.width, screen.height)
+    tab.click("How to play")
+    (switch, dialog) = (tab.bounding_box(css(".setting")), tab.bounding_box(css("dialog")))
+    expect is_inside(switch, screen) and switch.y + switch.height <= dialog.y + dialog.height
+    tab.click("Close")
+
+    boards_at_first = tab.bounding_boxes(css(boards))
+    buttons_at_first = tab.bounding_boxes(css("button"))
+    tab.press("s")
+    expect slips(tab).size >= "10 slips".size and tab.has_text(css("main"), "Cut off:")
+    expect_in_view(tab, screen, boards_at_first)
+    expect tab.bounding_boxes(css("button")) == buttons_at_first
+    count = shrunk(tab.bounding_box(css(".slips span")))
+    others = tab.bounding_boxes(css("{boards}, .complaint, .coach, h1, .dish, button"))
+    expect not others.any(other => other.overlaps(count))
+    tab.press("s")
   }
 }
 
