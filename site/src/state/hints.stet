@@ -27,8 +27,8 @@ pub live current = if game.feast is not none {
 
 pub live can_check = not @is_lesson and game.feast is none and not game.sheet.firm().is_blank()
 
-live mistakes = count_mistakes(game.sheet, game.dish.level)
-  else panic("a cake should have an answer")
+live mistakes =
+  count_mistakes(game.sheet, game.dish.level) else panic("a cake should have an answer")
 
 // While a cake bakes, the game still holds the last one, which is out of sight.
 pub live slips: Int? = if game.progress.counts_slips and @can_check and not kitchen.is_baking {
@@ -37,8 +37,8 @@ pub live slips: Int? = if game.progress.counts_slips and @can_check and not kitc
   none
 }
 
-// The count gives away all that Check does. A file's tasks run before the page is drawn, so the help
-// is saved before the count can be seen, however it came to be on show.
+// The count gives away all that Check does. A file's tasks run before the page is drawn, so the
+// help is saved before the count can be seen, however it came to be on show.
 task count_as_help {
   run while @slips is not none and not game.attempt.is_helped
 

@@ -5,6 +5,8 @@ import ../state/hints
 // The outer element stays while there's no count, so that a screen reader hears the first one.
 pub view SlipCount() {
   <div class="slips" aria-live="polite" aria-atomic="true">
-    if hints.slips is some(slips) { <span class.any={slips > 0}>{describe_slips(slips)}</span> }
+    if hints.slips is some(slips) {
+      <span class.any={slips > 0}>{describe_slips(slips)}</span>
+    }
   </div>
 }
