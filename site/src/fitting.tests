@@ -229,6 +229,7 @@ test "in any window, the count of slips has its own place, and the board doesn't
     count = shrunk(tab.bounding_box(css(".slips span")))
     others = tab.bounding_boxes(css("{boards}, .complaint, .coach, h1, .dish, button"))
     expect not others.any(other => other.overlaps(count))
+    expect screen.width < 960 or not tab.overflows_horizontally(css("h1"))
     tab.press("s")
   }
 }

@@ -2,7 +2,6 @@
 
 span {
   display: block;
-  margin-inline: 0.375rem 0;
   padding: 0.2em 0.55em;
   border: 1px solid;
   border-radius: 1rem;
@@ -15,6 +14,11 @@ span {
 
 .any { border-color: var(--alarm); background: var(--alarm); color: var(--paper) }
 
-@media (width >= 60rem) {
-  span { margin-inline: 0 0.5rem }
+@media (width < 60rem) {
+  span { margin-left: 0.375rem }
+}
+
+/* The title and a fresh cake's name leave little room in a window that's only just wide enough. */
+@media (60rem <= width < 76rem) {
+  span { font-size: 0.8125rem }
 }
