@@ -66,14 +66,14 @@ These are **proved**, for every cake and all marks. An *answer* is three plans i
 - Rubbing out the mistake that a hint points at, after any Take back that it asks for, leaves its edge open, unless that's a number which the player has marked on all three plans. A hint that's partly followed asks for nothing new.
 - Try records the marks that there are, and Take back leaves just those. No tap, key, stroke or finished piece changes that record, and nor does a second Try, or a hint that doesn't ask for Take back.
 - During a trial, every firm mark stays on show. A mark is in pencil exactly when the firm marks alone wouldn't show it. No move leaves a cake solved with its trial still on.
-- On a cake that the solver finishes at its level, Check's count is exactly the number of the player's own firm marks that disagree with the answer.
+- On a cake that the solver finishes at its level, Check's count is exactly the number of the player's own firm marks that disagree with the answer. The count of slips comes from the same function. When it's on show, and for which marks, is only tested.
 - No move, Undo or Redo forgets help. Starting over does, except in the lesson, which always counts as helped.
 
 These are **proved** for every save:
 
 - The list of fresh cakes has each one that has marks or has been served, once, and no others. Each entry's address names its own cake.
 - In that list, Started comes before Served, and within each, a cake whose marks changed later comes first.
-- Saving a cake records it as the latest to change if its saved marks are now different, and otherwise leaves the order alone. It never alters another's marks, trial or help, or makes any cake unserved.
+- Saving a cake records it as the latest to change if its saved marks are now different, and otherwise leaves the order alone. It never alters another's marks, trial or help, makes any cake unserved, or flips "Count my slips".
 - A save gives "Served unaided" exactly when the cake is solved and isn't marked as helped, and none takes it away. A cake that an older save started or served opens as helped.
 
 The proofs are about plain functions, and about calls that return. None says that a call ends or never panics, that the page passes it the right values, or what the page then draws.
@@ -89,6 +89,9 @@ These are **only tested**:
 - Each house cake's address, and a sample of fresh ones, give the cake that they always have, and old saved marks come back on the same edges.
 - A trial comes back the same from a save, from Undo and in another tab. Pencil marks are drawn and spoken as such.
 - Every Hint and Check marks the cake as helped, in every tab, and undoing a Clear brings help back. The page announces "served unaided", and Cakes shows it, at the right times.
+- The count of slips is on show at the right times, follows the marks on show, and is in a live region. No real screen reader has been tried. The switch is the same after a reload and in other tabs, and flipping it leaves the marks, Undo and Cakes alone.
+- A count is never on show for a cake that isn't marked as helped. Every test of the page checks that after each step. A cake that has shown no count can still be served unaided.
+- The switch is in view when "How to play" opens, and the count is in view with the board, which doesn't move for it. That's tried through the Wedding Cake at 360x640 and 800x380, and with a long name and a long warning in ten other windows.
 - Cakes opens with the bake buttons and the open cake in view, at 360x640, 640x360 and 800x380.
 - Cakes shows the list of fresh cakes, with the right labels, and an entry opens its cake with its marks. Just opening a cake doesn't move it, and an older save's cakes keep a steady order.
 - Warnings have the right words and the right place, and icing or cuts that can't make a share get one before the plan is finished.
@@ -107,6 +110,9 @@ These are **only tested**:
 - Redo never forgets help, even when the step is a Clear, since that isn't a press of Clear.
 - Clear is disabled when there are no marks and no trial, even if the cake has had help. To forget that, make a mark and then press Clear.
 - Check, Try, Keep and Clear put a hint away. Check's answer is a remark, so it goes after eight seconds or at the next change.
+- The count of slips is beside the cake's name in a wide window, and at the foot of the plan in a narrow one, where it's still for all three plans. It's red when there's a slip.
+- S also works in the lesson, and while a cake is being served or baked, so the switch can be set before the next cake. In a tab that has missed a flip, it sets the opposite of what that tab had.
+- The switch alone isn't help. A cake that's solved all in pencil never shows a count, so it's served unaided.
 - Only cuts decide whether a cake is solved. Icing is a note, and an edge that's left open counts as uncut.
 - In a wide window, keys go to the plan that the keyboard or the mouse last went to. In a narrow one, they go to the plan on show.
 - When a window narrows, it shows the plan that has the focus, even if a hint or the mouse is on another. A stroke that's under way when the layout changes is called off.
@@ -121,6 +127,7 @@ These are **only tested**:
 
 - All progress is one value in the browser's local storage. If two tabs save within a few milliseconds, one move may be lost.
 - A version of the page from before trials drops what it doesn't know when it saves, after a rollback or in a tab that was left open. Pencil marks then become firm, "Served unaided" becomes Served, and only started and served cakes count as helped.
+- A version from before "Count my slips" turns the switch off when it saves.
 - A browser that's killed may lose its last minute.
 - A window that's smaller than 360x640 upright, 640x360 on its side or 960x520 with three plans may have to be scrolled, since the board stops shrinking.
 
