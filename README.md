@@ -55,28 +55,33 @@ The rest of their rules:
 These are **proved**, for every cake and all marks. An *answer* is three plans in which every piece is connected and has exactly one guest's share of the squares and of the cherries, and each number is the count of plans that cut its edge. rules/answer.stet says that without using the code of the judge or the solver.
 
 - A cake has just the squares and numbers that it was made from, with an edge wherever two squares share a side. No square or edge is listed twice.
-- The judge passes a cake exactly when the cuts on show are those of an answer.
+- The judge, which decides when a cake is solved, passes it exactly when the cuts on show are those of an answer.
 - A plan shows a cut that the player didn't make exactly when the edge's number and the other plans leave no alternative. The same goes for icing.
-- No marks can contradict a number. A mark is refused only if it would, or if a trial is on and the edge has a firm mark. So any other mark can be rubbed out, and an edge that looks open takes either mark.
+- No marks can contradict a number. A mark is refused only if it would, or if a trial is on and the edge has a firm mark. So an edge that looks open takes either mark, and the player's own marks can be rubbed out, except for firm ones during a trial.
 - Marks that all agree with an answer never get a red warning, whether hatching or a ring round a number.
 - A cake that looks finished is never refused in silence. A plan that's cut into pieces no bigger than a share either passes or has a warning, and three fair plans either are an answer or have a number ringed.
 - The solver never guesses: each mark that it makes is in every answer. So a cake that it finishes has only one answer.
-- A hint is never wrong. If any of the player's marks is wrong, it points at one that is. Otherwise, every mark that it gives is in the answer. On a cake that the solver finishes at its level, a wrong mark always gets a hint.
+- A hint's marks are never wrong. If any of the player's marks is wrong, it points at one that is. Otherwise, every mark that it gives is in the answer. Its words, and that "Do it" makes those marks, are only tested.
 - In a trial, a hint asks for Take back exactly when a firm mark is wrong, and then points at a wrong firm mark.
-- Rubbing out the mistake that a hint points at, after any Take back that it asks for, leaves its edge open, unless that's a number which the player has marked on all three plans. A hint that's partly followed asks for nothing new.
-- Try records the marks that there are, and Take back leaves just those. No tap, key, stroke or finished piece changes that record, and nor does a second Try, or a hint that doesn't ask for Take back.
-- During a trial, every firm mark stays on show. A mark is in pencil exactly when the firm marks alone wouldn't show it. No move leaves a cake solved with its trial still on.
-- On a cake that the solver finishes at its level, Check's count is exactly the number of the player's own firm marks that disagree with the answer. The count of slips comes from the same function. When it's on show, and for which marks, is only tested.
-- No move, Undo or Redo forgets help. Starting over does, except in the lesson, which always counts as helped.
+- Rubbing out the mistake that a hint points at, after any Take back that it asks for, leaves its edge open. The exception is a number that the player has marked on all three plans.
+- A hint that's partly followed asks for nothing new.
+- Try records the marks that there are, and Take back leaves just those. Making or rubbing out marks never changes that record, and nor does a second Try, or a hint that doesn't ask for Take back.
+- During a trial, every firm mark stays on show. A mark is in pencil exactly when the firm marks alone wouldn't show it.
+- A move that solves the cake ends its trial. That it keeps the pencil marks, and that other marking leaves the trial on, are only tested.
+- On a cake that the solver finishes at its level, a wrong mark always gets a hint, and Check's count is exactly the number of the player's own firm marks that are wrong. The count of slips is worked out in the same way. When it's on show, and for which marks, is only tested.
+- Once a cake is marked as helped, no move, Undo or Redo forgets it. Clear and "Cut it again" do, except in the lesson, which always counts as helped. That Hint, Check and the count of slips mark it as helped is only tested.
 
 These are **proved** for every save:
 
 - The list of fresh cakes has each one that has marks or has been served, once, and no others. Each entry's address names its own cake.
-- In that list, Started comes before Served, and within each, a cake whose marks changed later comes first.
-- Saving a cake records it as the latest to change if its saved marks are now different, and otherwise leaves the order alone. It never alters another's marks, trial or help, makes any cake unserved, or flips "Count my slips".
-- A save gives "Served unaided" exactly when the cake is solved and isn't marked as helped, and none takes it away. A cake that an older save started or served opens as helped.
+- In that list, Started comes before Served, and within each, a cake whose marks changed later comes first. Saving a cake makes it the latest if its marks have changed, and otherwise leaves that order alone.
+- Saving a cake never alters another's marks, trial or help, makes any cake unserved, or flips "Count my slips". That its own marks and trial come back the same is only tested.
+- Saving a cake gives it "Served unaided" exactly when it's solved and isn't marked as helped, and never takes that away. When it gives plain Served is only tested.
+- A cake that an older save started or served opens as helped.
 
-The proofs are about plain functions, and about calls that return. None says that a call ends or never panics, that the page passes it the right values, or what the page then draws.
+Those are about one tab's change to the save that it last read. They don't stop another tab, or an older version of the page, from writing over that change. See "Limits".
+
+The proofs cover the rules, and not the page that uses them. None says that a tap or a key reaches the right rule with the right marks, what the page then draws, or that it never hangs or crashes.
 
 This is **checked on every bake**: the solver finishes a fresh cake at the level on its label, and at no easier one. With the proof above, that gives each fresh cake exactly one answer. A level is the solver's count of the shapes that a step needs, and that count is only tested.
 
