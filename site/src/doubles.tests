@@ -1,0 +1,81 @@
+// Double clicks and double taps on something that the first half takes away.
+import test_tabs { BoundingBox, BrowserTab, css, open_blank_tab, wait }
+import ./player { icing, own_cuts, solve_by_hints, tap }
+import ./tray { a, line_a }
+
+with test_tabs
+
+type Pointer = mouse | finger
+
+fn open_in(size: (Int, Int), pointer: Pointer, address: Str) -> BrowserTab {
+  tab = open_blank_tab()
+  if pointer == :finger { tab.add_touch_screen() }
+  tab.resize(size.0, size.1)
+  tab.visit(address)
+  tab
+}
+
+// Presses whatever is at this point of the window.
+fn press_at(tab: BrowserTab, pointer: Pointer, at: (F64, F64)) {
+  layer = css(if tab.count(css("dialog")) > 0 { "dialog" } else { "body" })
+  box = tab.bounding_box(layer)
+  if pointer == :finger {
+    tab.finger_down(layer, at.0 - box.x, at.1 - box.y)
+    tab.finger_up()
+  } else {
+    tab.point_at(layer, at.0 - box.x, at.1 - box.y)
+    tab.pointer_down()
+    tab.pointer_up()
+  }
+}
+
+fn press_twice(tab: BrowserTab, pointer: Pointer, at: (F64, F64), gap: Duration) {
+  press_at(tab, pointer, at)
+  wait(gap)
+  press_at(tab, pointer, at)
+}
+
+fn middle(box: BoundingBox) -> (F64, F64) { (box.x + box.width / 2.0, box.y + box.height / 2.0) }
+
+const tray_entry = "a[href='?cake=tray']"
+
+test "a double click on the Tea Tray or on Close leaves it blank, and one on an edge ices it" {
+  set_time_limit(2m)
+  gap = each(80ms, 150ms, 300ms, 450ms)
+  tab = open_in((1920, 1000), :mouse, "/")
+  tab.click("Cakes")
+  press_twice(tab, :mouse, (886.0, 417.0), gap)
+  expect tab.texts(css(".dish strong")) == ["Tea Tray"]
+  expect tab.is_disabled("Clear") and tab.is_disabled("Undo")
+  tab.click("Cakes")
+  expect tab.texts(css("{tray_entry} small")) == ["Gentle"]
+  press_twice(tab, :mouse, middle(tab.bounding_box("Close")), gap)
+  expect tab.is_disabled("Clear") and tab.is_disabled("Undo")
+
+  wait(1s)
+  for _ in 0..2 { tap(tab, "three", a) }
+  expect icing(tab, "three") != ""
+  tab.click("Undo")
+  expect own_cuts(tab, "three") == line_a
+  tab.click("Undo")
+  expect tab.is_disabled("Undo")
+}
+
+test "a double tap on the Tea Tray opens it blank" {
+  tab = open_in((390, 844), :finger, "/")
+  tab.click("Cakes")
+  press_twice(tab, :finger, middle(tab.bounding_box(css(tray_entry))), each(80ms, 450ms))
+  expect tab.texts(css(".dish strong")) == ["Tea Tray"]
+  expect tab.is_disabled("Clear") and tab.is_disabled("Undo")
+}
+
+test "a double click on a solved cake leaves it solved" {
+  set_time_limit(2m)
+  tab = open_in((1366, 650), :mouse, "/?cake=tray")
+  solve_by_hints(tab)
+  save = tab.stored(:local, "cake-progress")
+  for button in ["Next cake", "Cakes"] { tab.click(button) }
+  press_twice(tab, :mouse, (609.0, 242.0), 150ms)
+  wait(1s)
+  expect tab.is_visible("Tea Tray is served") and tab.stored(:local, "cake-progress") == save
+}
