@@ -1,6 +1,7 @@
 // Double clicks and double taps on something that the first half takes away.
+import random
 import test_tabs { BoundingBox, BrowserTab, css, open_blank_tab, wait }
-import ./player { icing, own_cuts, solve_by_hints, tap }
+import ./player { advice, icing, own_cuts, plans_on_show, press_all, solve_by_hints, tap }
 import ./tray { a, line_a }
 
 with test_tabs
@@ -78,4 +79,76 @@ test "a double click on a solved cake leaves it solved" {
   press_twice(tab, :mouse, (609.0, 242.0), 150ms)
   wait(1s)
   expect tab.is_visible("Tea Tray is served") and tab.stored(:local, "cake-progress") == save
+}
+
+// All that a press can change, and a pointer that only passes over can't.
+fn state_of(tab: BrowserTab) -> List<Text> {
+  save = tab.stored(:local, "cake-progress") else ""
+  [tab.address(), save, advice(tab)] + plans_on_show(tab) + tab.texts(css("h2, button:enabled"))
+}
+
+const devices: List<((Int, Int), Pointer)> = [
+  ((1366, 650), :mouse), ((960, 520), :mouse), ((360, 640), :finger), ((640, 360), :finger),
+]
+
+// The second half comes up to half a second later, and a hand may have moved a little by then.
+fn expect_second_half_to_do_nothing(
+  tab: BrowserTab,
+  pointer: Pointer,
+  at: (F64, F64),
+  edit rng: random.Rng,
+) {
+  wait(Duration.from_ms(20 + rng.below(481)))
+  after_one = state_of(tab)
+  press_at(tab, pointer, (at.0 + rng.float() * 30.0 - 15.0, at.1 + rng.float() * 30.0 - 15.0))
+  expect state_of(tab) == after_one
+}
+
+test "wherever a press closes a dialog, a double does just what a single one does" {
+  set_time_limit(5m)
+  (size, pointer) = devices[each(0..devices.size)]
+  tab = open_in(size, pointer, "/?cake=tray")
+  press_all(tab, "3 right c")
+  var rng = random.new(size.0), doubles = 0
+  while doubles < 16 {
+    wait(1s)
+    tab.click(if rng.below(3) == 0 { "How to play" } else { "Cakes" })
+    at = if doubles % 4 == 0 {
+      middle(tab.bounding_box("Close"))
+    } else {
+      (F64(16 + rng.below(size.0 - 32)), F64(16 + rng.below(size.1 - 32)))
+    }
+
+    press_at(tab, pointer, at)
+    if tab.count(css("dialog")) > 0 {
+      tab.press("escape")
+    } else {
+      expect_second_half_to_do_nothing(tab, pointer, at, edit rng)
+      doubles += 1
+    }
+
+    if not tab.address().ends_with("tray") { tab.back() }
+  }
+}
+
+test "a double on a button that leaves the table does just what a single one does" {
+  set_time_limit(5m)
+  (size, pointer) = devices[each(0..devices.size)]
+  tab = open_in(size, pointer, "/?cake=cupcake")
+  solve_by_hints(tab)
+  solved = tab.stored(:local, "cake-progress")
+  var rng = random.new(size.0)
+  for button in ["Next cake", "Cut it again"] {
+    for share in [0.2, 0.5, 0.8] {
+      tab.store(:local, "cake-progress", solved)
+      tab.visit("/?cake=cupcake")
+      wait(1s)
+      tab.focus(button)
+      box = tab.bounding_box(button)
+      at = (box.x + share * box.width, box.y + box.height / 2.0)
+      press_at(tab, pointer, at)
+      expect not tab.is_visible(button)
+      expect_second_half_to_do_nothing(tab, pointer, at, edit rng)
+    }
+  }
 }
