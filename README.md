@@ -50,6 +50,13 @@ The rest of their rules:
 - The lesson has neither Try nor Check, and always counts as helped. A cake that an older save started or served begins as helped.
 - Cakes opens with its bake buttons in view.
 
+## Double clicks
+
+This must always hold: choosing a cake or closing a dialog never changes any cake's marks, trial or help.
+
+- A click or tap that closes a dialog, or leaves the table by "Next cake" or "Cut it again", may be the first half of a *double*. The next press is its second half if it begins **within 0.75 seconds and 40 pixels**, and it then does nothing at all. So does a third.
+- Two quick taps anywhere else both count, so they ice an edge.
+
 ## The rules that it keeps
 
 These are **proved**, for every cake and all marks. An *answer* is three plans in which every piece is connected and has exactly one guest's share of the squares and of the cherries, and each number is the count of plans that cut its edge. rules/answer.stet says that without using the code of the judge or the solver.

@@ -1,6 +1,7 @@
 import site
 import widgets/shortcuts
 import ./state/commands { commands, run }
+import ./state/doubles
 import ./state/game
 import ./state/hints
 import ./state/kitchen

@@ -1,7 +1,7 @@
 // Double clicks and double taps on something that the first half takes away.
 import random
 import test_tabs { BoundingBox, BrowserTab, css, open_blank_tab, wait }
-import ./player { advice, icing, own_cuts, plans_on_show, press_all, solve_by_hints, tap }
+import ./player { advice, icing, own_cuts, plans_on_show, point, press_all, solve_by_hints, tap }
 import ./tray { a, line_a }
 
 with test_tabs
@@ -113,6 +113,7 @@ test "wherever a press closes a dialog, a double does just what a single one doe
   while doubles < 16 {
     wait(1s)
     tab.click(if rng.below(3) == 0 { "How to play" } else { "Cakes" })
+    wait(1s)
     at = if doubles % 4 == 0 {
       middle(tab.bounding_box("Close"))
     } else {
@@ -151,4 +152,29 @@ test "a double on a button that leaves the table does just what a single one doe
       expect_second_half_to_do_nothing(tab, pointer, at, edit rng)
     }
   }
+}
+
+test "a press counts once it's too late or too far away to be half of a double" {
+  set_time_limit(2m)
+  (gap, shift, is_double) = each((740ms, 38.0, true), (760ms, 0.0, false), (80ms, 42.0, false))
+  tab = open_in((1920, 1000), :mouse, "/?cake=tray")
+  point(tab, "four", (2.0, 3.5))
+  edge = middle(tab.bounding_box(css("#board-four .pointed-edge")))
+  tab.click("Cakes")
+  press_at(tab, :mouse, (edge.0 - shift, edge.1))
+  expect tab.count(css("dialog")) == 0
+  wait(gap)
+  press_at(tab, :mouse, edge)
+  expect tab.is_disabled("Undo") == is_double
+}
+
+test "a key works straight after a double, and both halves count in a dialog that stays" {
+  tab = open_in((1920, 1000), :mouse, "/?cake=tray")
+  tab.click("How to play")
+  press_twice(tab, :mouse, middle(tab.bounding_box("Count my slips")), 80ms)
+  expect not tab.is_checked("Count my slips")
+  press_twice(tab, :mouse, middle(tab.bounding_box("Close")), 80ms)
+  expect tab.is_focused("How to play")
+  tab.press("enter")
+  expect tab.is_visible("Count my slips")
 }

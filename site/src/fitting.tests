@@ -219,6 +219,7 @@ test "in any window, the count of slips has its own place, and the board doesn't
     (switch, dialog) = (tab.bounding_box(css(".setting")), tab.bounding_box(css("dialog")))
     expect is_inside(switch, screen) and switch.y + switch.height <= dialog.y + dialog.height
     tab.click("Close")
+    wait(1s)
 
     boards_at_first = tab.bounding_boxes(css(boards))
     buttons_at_first = tab.bounding_boxes(css("button"))

@@ -166,6 +166,7 @@ test "an older save's 200 cakes are all listed, and don't get in the way on a ph
   }
 
   tab.click("Close")
+  wait(1s)
   cut_a_plain_edge(tab)
   expect listed(tab)[..2] == ["Fresh Bake 50, Devious · Started", "Fresh Bake 1, Devious · Started"]
 }

@@ -33,6 +33,7 @@ test "every screen fits a phone" {
     tab.click(opener)
     expect not tab.overflows_horizontally(css("dialog"))
     tab.click("Close")
+    wait(1s)
   }
 
   tab.visit("/?cake=cupcake")
