@@ -1,7 +1,7 @@
 // Double clicks and double taps on something that the first half takes away.
 import random
 import test_tabs { BoundingBox, BrowserTab, css, open_blank_tab, wait }
-import ./player { advice, icing, own_cuts, plans_on_show, point, press_all, solve_by_hints, tap }
+import ./player { advice, own_cuts, plans_on_show, point, press_all, solve_by_hints, spoken, tap }
 import ./tray { a, line_a }
 
 with test_tabs
@@ -55,7 +55,7 @@ test "a double click on the Tea Tray or on Close leaves it blank, and one on an 
 
   wait(1s)
   for _ in 0..2 { tap(tab, "three", a) }
-  expect icing(tab, "three") != ""
+  expect spoken(tab).join("").ends_with("iced.")
   tab.click("Undo")
   expect own_cuts(tab, "three") == line_a
   tab.click("Undo")
