@@ -1,0 +1,68 @@
+// A tab that the player isn't using. Real tabs run side by side, so what it writes can land well
+// after it read the save. To choose that moment, it has a browser of its own here.
+import test_tabs { BrowserTab, css, open_blank_tab, open_tab }
+import ./player { is_switched_on, own_cuts, press_all, slips, spoken }
+import ./tray { line_a }
+
+with test_tabs
+
+// `heard` is what was in its storage before it wrote anything more.
+type IdleTab { tab: BrowserTab, heard: Map<Text, Text> = Map() }
+
+fn storage_of(tab: BrowserTab) -> Map<Text, Text> {
+  Map.of(tab.stored_keys(:local), key => (copy key, tab.stored(:local, key) else ""))
+}
+
+fn open_idle_tab(player: BrowserTab, id: Str) -> IdleTab {
+  var idle = IdleTab { tab: open_blank_tab(browser: "idle") }
+  idle.hear(player)
+  idle.tab.visit("/?cake={id}")
+  idle
+}
+
+fn IdleTab.hear(edit self, player: BrowserTab) {
+  for key, text in storage_of(player) {
+    if @heard.get(key) == text { continue }
+    @heard[key] = copy text
+    @tab.store(:local, key, text)
+  }
+}
+
+fn IdleTab.land_writes(edit self, player: BrowserTab) {
+  for key, text in storage_of(@tab) {
+    if @heard.get(key) == text { continue }
+    @heard[key] = copy text
+    player.store(:local, key, text)
+  }
+}
+
+test "a cut or a flip stays when another tab is slow to show its count" {
+  tab = open_tab("/?cake=wedding")
+  press_all(tab, "3 right right right right right c")
+  tab.visit("/?cake=tray")
+  var idle = open_idle_tab(tab, "wedding")
+  idle.land_writes(tab)
+  press_all(tab, "3 right s")
+  idle.hear(tab)
+  expect slips(idle.tab) != ""
+
+  key = each("c", "s")
+  tab.press(key)
+  idle.land_writes(tab)
+  if key == "c" {
+    expect own_cuts(tab, "three") == line_a and slips(tab) == "1 slip"
+    tab.click("Undo")
+    expect tab.is_disabled("Undo")
+  } else {
+    expect not is_switched_on(tab)
+  }
+}
+
+test "a mark stays when another tab is slow to open" {
+  tab = open_tab("/?cake=tray")
+  press_all(tab, "3 right c")
+  var idle = open_idle_tab(tab, "wedding")
+  tab.press("i")
+  idle.land_writes(tab)
+  expect spoken(tab).join("").ends_with("iced.") and tab.is_enabled("Undo")
+}
