@@ -14,6 +14,18 @@ import ./views/serving { Serving }
 
 const config = site.Config { base: "./" }
 
+// The save is one value, so a tab that wrote it unasked could put an old copy over another tab's
+// move. Only these write it, and each is something that the player does.
+claim never uses Storage.set except [
+  game.play,
+  game.step_back,
+  game.step_forward,
+  game.start_over,
+  game.set_counts_slips,
+  hints.advance,
+  hints.check,
+]
+
 // The finished plans stay in view for a moment before the table is laid.
 var is_table_laid = false
 

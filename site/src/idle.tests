@@ -66,3 +66,51 @@ test "a mark stays when another tab is slow to open" {
   idle.land_writes(tab)
   expect spoken(tab).join("").ends_with("iced.") and tab.is_enabled("Undo")
 }
+
+type Step =
+  | press(Key)
+  | clear
+  | choose(Cake)
+  | idle_opens(Cake)
+  | idle_hides
+  | idle_shows
+  | idle_hears
+  | idle_writes_land
+
+type Steps = List<Step> where it.size <= 24
+type Cake = cupcake | tray
+
+table Key | keys: Str {
+  cut     | "3 right c"
+  ice     | "4 down i"
+  flip    | "s"
+  trial   | "t"
+  hint    | "h"
+  undo    | "ctrl+z"
+}
+
+test "whatever an idle tab does, and however late, the player's work stays as it is" (
+  steps: Steps,
+) {
+  set_time_limit(2m)
+  tab = open_tab("/?cake=cupcake")
+  press_all(tab, "3 right c")
+  var idle = open_idle_tab(tab, "cupcake")
+  tab.visit("/?cake=tray")
+  for step in steps + [Step.idle_hears, :press(:cut), :idle_writes_land] {
+    match step {
+      :press(key) => press_all(tab, key.keys)
+      :clear => if tab.is_enabled("Clear") { tab.click("Clear") }
+      :choose(cake) => tab.visit("/?cake={cake.name}")
+      :idle_opens(cake) => idle.tab.visit("/?cake={cake.name}")
+      :idle_hides => idle.tab.hide()
+      :idle_shows => idle.tab.show()
+      :idle_hears => idle.hear(tab)
+      :idle_writes_land => {
+        (shown, save) = (tab.screen(), tab.stored(:local, "cake-progress"))
+        idle.land_writes(tab)
+        expect tab.screen() == shown and tab.stored(:local, "cake-progress") == save
+      }
+    }
+  }
+}
