@@ -57,6 +57,14 @@ This must always hold: choosing a cake or closing a dialog never changes any cak
 - A click or tap that closes a dialog, or leaves the table by "Next cake" or "Cut it again", may be the first half of a *double*. The next press is its second half if it begins **within 0.75 seconds and 40 pixels**, and it then does nothing at all. So does a third.
 - Two quick taps anywhere else both count, so they ice an edge.
 
+## Several tabs
+
+This must always hold: a tab that the player isn't playing in never undoes anything that they did in another.
+
+- Only the player's own move, flip of the switch, Hint or Check writes the save. Opening a tab or a cake doesn't, and nor does showing a count.
+- The cake that was opened last, in any tab, is kept under a key of its own.
+- So is each cake's note that its count was on show, which joins the save when that cake next changes. A note names the cake's *round*, which lasts from its first mark until it's blank again, so a late one can't bring back help that Clear has forgotten.
+
 ## The rules that it keeps
 
 These are **proved**, for every cake and all marks. An *answer* is three plans in which every piece is connected and has exactly one guest's share of the squares and of the cherries, and each number is the count of plans that cut its edge. rules/answer.stet says that without using the code of the judge or the solver.

@@ -1,6 +1,8 @@
 import site
 import widgets/shortcuts
+import ./state/bookmark
 import ./state/commands { commands, run }
+import ./state/counts
 import ./state/doubles
 import ./state/game
 import ./state/hints
@@ -24,6 +26,9 @@ claim never uses Storage.set except [
   game.set_counts_slips,
   hints.advance,
   hints.check,
+  // These two have keys of their own.
+  bookmark.move_to_open_cake,
+  counts.note,
 ]
 
 // The finished plans stay in view for a moment before the table is laid.

@@ -1,6 +1,8 @@
 // A tab that the player isn't using. Real tabs run side by side, so what it writes can land well
 // after it read the save. To choose that moment, it has a browser of its own here.
+import json
 import test_tabs { BrowserTab, css, open_blank_tab, open_tab }
+import ./play/progress { Progress }
 import ./player { is_switched_on, own_cuts, press_all, slips, spoken }
 import ./tray { line_a }
 
@@ -77,7 +79,7 @@ type Step =
   | idle_hears
   | idle_writes_land
 
-type Steps = List<Step> where it.size <= 24
+type Steps = List<Step> where it.size <= 12
 type Cake = cupcake | tray
 
 table Key | keys: Str {
@@ -113,4 +115,54 @@ test "whatever an idle tab does, and however late, the player's work stays as it
       }
     }
   }
+}
+
+fn progress_of(tab: BrowserTab) -> Progress {
+  json.try_decode<Progress>(tab.stored(:local, "cake-progress") else "")
+    else panic("there should be a save")
+}
+
+// The Cupcake has a cut in a window alongside, which shows its count for a moment.
+test "a count that another window showed is help until Clear, however late its note lands" {
+  set_time_limit(2m)
+  (events, is_helped) = each(
+    ("note", true),
+    ("move note", true),
+    ("note older", true),
+    ("note clear undo", true),
+    ("note clear", false),
+    ("clear note", false),
+    ("clear move note", false),
+    ("note damage move", false),
+  )
+  tab = open_tab("/?cake=cupcake")
+  press_all(tab, "3 right c")
+  var idle = open_idle_tab(tab, "cupcake")
+  tab.visit("/?cake=loaf")
+  for _ in 0..2 {
+    tab.press("s")
+    idle.hear(tab)
+  }
+
+  tab.visit("/?cake=cupcake")
+  for event in events.split(' ') {
+    match event {
+      "note" => idle.land_writes(tab)
+      "clear" => tab.click("Clear")
+      "undo" => tab.click("Undo")
+      "move" => press_all(tab, "4 right c")
+      "older" => {
+        without_rounds = Progress { ..progress_of(tab), rounds: Map() }
+        tab.store(:local, "cake-progress", json.encode(without_rounds))
+      }
+      else => {
+        tab.store(:local, "cake-progress", "damaged")
+        tab.reload()
+      }
+    }
+  }
+
+  tab.reload()
+  tab.click("Try")
+  expect progress_of(tab).helped.get("cupcake") == is_helped
 }

@@ -1,5 +1,5 @@
-import test_tabs { BrowserTab, css, open_tab }
-import ./player { icing, own_cuts }
+import test_tabs { BrowserTab, css, open_blank_tab, open_tab }
+import ./player { icing, own_cuts, pencil_cuts, slips }
 
 with test_tabs
 
@@ -35,4 +35,55 @@ test "when nothing more can be saved, marks last for as long as the page does" {
   tab.click(css("a[href$=forest]"))
   tab.back()
   expect own_cuts(tab, "three") == "M100 0v100M200 0v100"
+}
+
+test "a save from before rounds opens with its cake, marks, trial, help, servings and switch" {
+  tab = open_blank_tab()
+  (firm, all) = ("|".pad_end(114, fill: '.'), "|.....|".pad_end(114, fill: '.'))
+  (is_helped, is_on) = each((false, false), (true, false), (true, true))
+  tab.store(
+    :local,
+    "cake-progress",
+    `{"last_opened":"tray","marks":{"tray":"`
+      + all
+      + `"},"served":["loaf","cupcake"],`
+      + `"changed":["tray"],"trials":{"tray":"`
+      + firm
+      + `"},"served_unaided":["cupcake"],`
+      + "\"helped\":\{\"tray\":{is_helped}},\"counts_slips\":{is_on}}",
+  )
+  tab.visit("/")
+  expect own_cuts(tab, "three") == "M100 0v100" and pencil_cuts(tab, "three") == "M200 0v100"
+  expect slips(tab) == if is_on { "1 slip" } else { "" }
+  tab.click("Keep")
+  expect (tab.stored(:local, "cake-progress") else "").contains("\"tray\":{is_helped}")
+  tab.click("Cakes")
+  expect tab.texts(css(".dishes small"))[..3]
+    == ["Lesson · Served", "Gentle · Served unaided", "Gentle · Started"]
+}
+
+test "a save that can't be read starts the game afresh, at the lesson" {
+  tab = open_tab("/?cake=tray")
+  for key in "3 right c".split(' ') { tab.press(key) }
+  tab.store(:local, "cake-progress", "damaged")
+  tab.visit("/")
+  expect tab.texts(css(".dish strong")) == ["Little Loaf"]
+  tab.visit("/?cake=tray")
+  expect tab.is_disabled("Clear")
+  for key in "4 right c".split(' ') { tab.press(key) }
+  tab.visit("/")
+  expect own_cuts(tab, "three") == "" and own_cuts(tab, "four") == "M100 0v100"
+}
+
+test "when nothing more can be saved, a count is help for as long as the page lasts" {
+  tab = open_tab("/?cake=tray")
+  for key in "3 right c".split(' ') { tab.press(key) }
+  tab.set_storage_full(true)
+  for key in "s s".split(' ') { tab.press(key) }
+  tab.click("Cakes")
+  tab.click(css("a[href$=forest]"))
+  tab.back()
+  tab.set_storage_full(false)
+  tab.press("t")
+  expect (tab.stored(:local, "cake-progress") else "").contains(`"tray":true`)
 }

@@ -221,7 +221,15 @@ test "when one flip shows a count in several tabs, each saves its help and keeps
   for tab in tabs { press_all(tab, "3 right c") }
   tabs[0].press("s")
   wait(1s)
+  expect tabs.all(tab => slips(tab) != "" and own_cuts(tab, "three") != "")
+
+  // The help outlasts the page, and joins the save with each cake's next move.
+  tabs[0].press("s")
+  for tab in tabs {
+    tab.reload()
+    press_all(tab, "3 right c")
+  }
+
   save = tabs[0].stored(:local, "cake-progress") else ""
   expect ids.all(id => save.contains("\"{id}\":true"))
-  expect tabs.all(tab => slips(tab) != "" and own_cuts(tab, "three") != "")
 }

@@ -11,6 +11,7 @@ import ./attempt { Attempt }
 
 // Cakes are named by their dishes' ids. One that has been served stays so, even if it's cleared.
 pub data Progress {
+  // Only an older version of the page writes this. See state/bookmark.
   last_opened: Text = "",
   marks: Map<Text, Text> = Map(),
   served: List<Text> = [],
@@ -23,6 +24,9 @@ pub data Progress {
   served_unaided: List<Text> = [],
   // The switch "Count my slips", which is for all cakes.
   counts_slips: Bool = false,
+  // The name of each cake's round, which lasts from its first mark until it's blank again. An older
+  // save has none.
+  rounds: Map<Text, Text> = Map(),
 }
 
 Progress is Json
@@ -31,7 +35,7 @@ pub fn Progress.keep(edit self, id: Str, attempt: Attempt) {
   claim @marks.has(id) == not attempt.sheet.is_blank()
   claim @trials.has(id) == attempt.sheet.has_trial()
   claim @is_helped(id) == attempt.is_helped
-  claim @counts_slips == old @counts_slips
+  claim @counts_slips == old @counts_slips and identical(@rounds, old @rounds)
   claim @changed
     == if @marks.get(id) == (old @marks).get(id) {
       old @changed
@@ -78,6 +82,31 @@ pub fn Progress.keep(edit self, id: Str, attempt: Attempt) {
 // Nobody knows what help a cake had if an older save started or served it, so it counts as helped.
 fn Progress.is_helped(self, id: Str) -> Bool {
   @helped.get(id) else (@marks.has(id) or @served.has(id))
+}
+
+pub fn Progress.begin_round_if_blank(edit self, id: Str, name: Str) {
+  claim identical(self, Progress { ..old self, rounds: @rounds })
+  claim every other: Text {
+    @rounds.get(other)
+      == if other == id and not @marks.has(id) { some(name) } else { (old @rounds).get(other) }
+  }
+
+  if not @marks.has(id) { @rounds[id] = name }
+}
+
+pub fn Progress.round_of(self, id: Str) -> Text { @rounds.get(id) else "" }
+
+// Whether a count was on show in this round of a cake, given the rounds in which one was noted.
+pub fn Progress.was_counted(self, id: Str, noted: [Text]) -> Bool {
+  // A count that was seen isn't overlooked, even if an older version has dropped the rounds.
+  claim if @marks.has(id) and noted.has(@round_of(id)) { result }
+  claim if @marks.has(id) and not @rounds.has(id) { result == not noted.is_empty() }
+
+  // A note from before Clear doesn't bring the help back, however late it's written.
+  claim if not @marks.has(id) { not result }
+  claim if @rounds.get(id) is some(round) and not noted.has(round) { not result }
+
+  @marks.has(id) and if @rounds.get(id) is some(round) { noted.has(round) } else { not noted.is_empty() }
 }
 
 fn set_or_remove(edit texts: Map<Text, Text>, id: Str, take value: Text?) {

@@ -1,4 +1,5 @@
 // The cake that's being worked on. Every change that the player makes to it goes through `revise`.
+import page
 import storage
 import extra/undo
 import ../bakery/menu { Dish, menu }
@@ -8,6 +9,7 @@ import ../rules/judge { judge }
 import ../rules/party { Party }
 import ../rules/sheet { Sheet }
 import ../rules/warnings { numbers_to_ring }
+import ./counts
 
 pub var dish = menu[0]
 pub var attempt = Attempt(Sheet(menu[0].cake()), menu[0].level, false)
@@ -25,6 +27,7 @@ var history = undo.History<Attempt>.new()
 live saved = storage.slot("cake-progress", Progress {}, on.outside_change: catch_up())
 
 pub live progress = @saved.value
+pub live is_unreadable = @saved.is_unreadable
 pub live feast = judge(@sheet)
 pub live short_numbers = numbers_to_ring(@sheet)
 
@@ -37,12 +40,15 @@ pub fn open(chosen: Dish) {
   @attempt = @progress.attempt_at(chosen, chosen.cake())
   @history.clear()
   @remark = none
-  @saved.change(it => it.last_opened = copy chosen.id)
+  read_save_again()
 }
 
 // A tab that was frozen hasn't heard what the others saved. It would write over that, or leave it
 // out of Cakes.
-pub fn read_save_again() { @saved.read_again() }
+pub fn read_save_again() {
+  @saved.read_again()
+  take_in_counts()
+}
 
 // Takes in what another tab has done to this cake.
 fn catch_up() {
@@ -55,6 +61,17 @@ fn catch_up() {
   }
 
   @attempt = latest
+  take_in_counts()
+}
+
+// The help that a count gave joins the save with this cake's next change.
+fn take_in_counts() {
+  if @progress.was_counted(@dish.id, counts.rounds_noted(@dish.id)) { @attempt.accept_help() }
+}
+
+pub fn note_count() {
+  counts.note(@dish.id, @progress.round_of(@dish.id))
+  @attempt.accept_help()
 }
 
 pub fn set_counts_slips(is_on: Bool) { @saved.change(it => it.counts_slips = is_on) }
@@ -100,6 +117,9 @@ fn revise(change: fn(edit Attempt, edit undo.History<Attempt>)) {
   if next == @attempt { return }
   if next.sheet != @sheet { @remark = none }
   @attempt = copy next
-  id = copy @dish.id
-  @saved.change(it => it.keep(id, next))
+  (id, new_round) = (copy @dish.id, page.uuid())
+  @saved.change(it => {
+    it.begin_round_if_blank(id, new_round)
+    it.keep(id, next)
+  })
 }

@@ -38,11 +38,11 @@ pub live slips: Int? = if game.progress.counts_slips and @can_check and not kitc
 }
 
 // The count gives away all that Check does. A file's tasks run before the page is drawn, so the
-// help is saved before the count can be seen, however it came to be on show.
+// help is noted before the count can be seen, however it came to be on show.
 task count_as_help {
   run while @slips is not none and not game.attempt.is_helped
 
-  game.accept_help()
+  game.note_count()
 }
 
 tested claim @slips is none or game.attempt.is_helped

@@ -3,6 +3,7 @@ import router
 import worker
 import ../bakery/menu { Level, house_dish, menu }
 import ../bakery/orders { Order, fill, read_order, seed_count }
+import ./bookmark
 import ./game
 
 pub var is_baking = false
@@ -12,7 +13,7 @@ task follow_address {
 
   @is_baking = false
   wanted = router.query("cake") else {
-    last = game.progress.last_opened
+    last = bookmark.id
     router.replace("?cake={if last.is_empty() { menu[0].id } else { last }}")
     return
   }
@@ -29,6 +30,8 @@ task follow_address {
     game.open(menu[0])
     game.tell("That cake isn’t on the menu, so here’s another.")
   }
+
+  bookmark.move_to_open_cake()
 }
 
 pub fn order_fresh(level: Level) {
