@@ -214,3 +214,34 @@ test "turning the switch on while a cake bakes is no help with the one before" {
   press_all(tab, "3 right c")
   expect serve(tab, "cupcake") == "Cupcake is served unaided"
 }
+
+// Cuts A for six, which is right, and opens the lesson in a second tab.
+fn open_tray_and_lesson(is_hidden: Bool) -> (BrowserTab, BrowserTab) {
+  tab = open_tab("/?cake=tray")
+  press_all(tab, "6 right c")
+  if is_hidden { tab.hide() }
+  (tab, open_tab("/?cake=loaf"))
+}
+
+test "turning the switch on and off elsewhere is help in a window that's in view, not a hidden tab" {
+  set_time_limit(3m)
+  is_hidden = each(true, false)
+  (tab, lesson) = open_tray_and_lesson(is_hidden)
+  lesson.press("s")
+  wait(1s)
+  lesson.press("s")
+  tab.show()
+  expect serve(tab, "tray")
+    == if is_hidden { "Tea Tray is served unaided" } else { "Tea Tray is served" }
+}
+
+test "a tab that comes into view with the switch on shows its count, which is help" {
+  set_time_limit(3m)
+  (tab, lesson) = open_tray_and_lesson(true)
+  lesson.press("s")
+  tab.show()
+  expect slips(tab) == "No slips"
+  tab.press("s")
+  tab.reload()
+  expect serve(tab, "tray") == "Tea Tray is served" and label(tab, "tray") == "Gentle · Served"
+}
