@@ -166,3 +166,39 @@ test "a count that another window showed is help until Clear, however late its n
   tab.click("Try")
   expect progress_of(tab).helped.get("cupcake") == is_helped
 }
+
+type Glance = hide | show | reload | flip | flip_while_frozen
+type Glances = List<Glance> where it.size <= 8
+
+test "a cake is helped exactly when its tab has been in view with the switch on" (
+  glances: Glances,
+) {
+  tab = open_tab("/?cake=cupcake")
+  press_all(tab, "3 right c")
+  tab.hide()
+  var is_in_view = false, is_on = false, has_seen_count = false
+  for glance in glances + [Glance.show] {
+    match glance {
+      :hide => {
+        tab.hide()
+        is_in_view = false
+      }
+      :show => {
+        tab.show()
+        is_in_view = true
+      }
+      :reload => tab.reload()
+      :flip | :flip_while_frozen => {
+        is_on = not is_on
+        save = json.encode(Progress { ..progress_of(tab), counts_slips: is_on })
+        tab.store(:local, "cake-progress", save, is_heard: is_in_view or glance == :flip)
+      }
+    }
+
+    if is_in_view and is_on { has_seen_count = true }
+    if is_in_view { expect (slips(tab) != "") == is_on }
+  }
+
+  tab.click("Try")
+  expect progress_of(tab).helped.get("cupcake") == has_seen_count
+}
