@@ -22,17 +22,13 @@ It's written in Stet, whose pages are experimental. It has been tried only in Ch
     stet prove          # proves the claims
     stet release        # writes the site to site/dist, which works from any folder
 
-## An open question
-
-Is the count of slips help? Its ticket doesn't say. It tells the player all that Check would after every move, and "Served unaided" must never go to a solve that had help, so it counts. The cost is that with the switch on, just opening a cake that has firm marks makes it helped, and so does having it open in another tab. "How to play" says so beside the switch.
-
 ## Trials, Check and help
 
 These must always hold:
 
 - Whatever is done during a trial, Take back leaves exactly the marks that there were when Try was pressed.
 - Check's count is exact, and a hint is never wrong.
-- "Served unaided" is never given for a solve that had help, and never taken away.
+- "Served unaided" is never given for a solve that had help, and never taken away. So it never goes to a solve whose count the player could have seen, and a tab that stays hidden never costs it.
 - The count of slips on show is exact, for the cake and the marks that are on show.
 - For a player who never turns "Count my slips" on, the game plays as it would without the switch.
 
@@ -45,8 +41,9 @@ The rest of their rules:
 - A trial is saved with its cake, even if it's empty. Pencil marks make a cake Started, but Try and Keep neither start it nor move it in Cakes. An older save's marks are firm.
 - Check leaves out carried and pencil marks, isn't a step for Undo, and needs a firm mark to check.
 - "Count my slips" is one saved setting for all cakes and tabs. It's off in a new browser and for an older save, and S flips it. That changes no marks, isn't a step for Undo, and neither starts a cake nor moves it in Cakes.
-- The count of slips is Check's count. It's on show exactly when the switch is on and Check is enabled, along with any hint or remark. It follows each change at once, and a stroke when it's let go. It doesn't fade, and a screen reader is told when it changes.
+- The count of slips is Check's count. It's on show exactly when the switch is on, Check is enabled and the tab is in view, along with any hint or remark. It follows each change at once, and a stroke when it's let go. It doesn't fade, and a screen reader is told when it changes.
 - Help is any use of Hint or Check on that cake, or its count of slips being on show, even as "No slips". Only pressing Clear or "Cut it again" forgets it, and undoing that press brings it back.
+- A hidden tab shows no count. If it comes into view with the switch on, its count appears, and is help from then on. A window that's in view counts, whether or not it has the focus.
 - The lesson has neither Try nor Check, and always counts as helped. A cake that an older save started or served begins as helped.
 - Cakes opens with its bake buttons in view.
 

@@ -173,11 +173,24 @@ type Glances = List<Glance> where it.size <= 8
 test "a cake is helped exactly when its tab has been in view with the switch on" (
   glances: Glances,
 ) {
+  expect_help_when_seen(glances)
+}
+
+test "a tab that was frozen goes by the switch as it is now, when it comes into view" {
+  expect_help_when_seen([:flip_while_frozen])
+}
+
+test "a tab that was frozen with the switch on shows no count if it's off by now" {
+  expect_help_when_seen([:flip, :flip_while_frozen])
+}
+
+// The tab is hidden at first, and is shown at the end.
+fn expect_help_when_seen(glances: [Glance]) {
   tab = open_tab("/?cake=cupcake")
   press_all(tab, "3 right c")
   tab.hide()
   var is_in_view = false, is_on = false, has_seen_count = false
-  for glance in glances + [Glance.show] {
+  for glance in glances.list() + [Glance.show] {
     match glance {
       :hide => {
         tab.hide()

@@ -1,6 +1,7 @@
 // The cake that's being worked on. Every change that the player makes to it goes through `revise`.
 import page
 import storage
+import tab
 import extra/undo
 import ../bakery/menu { Dish, menu }
 import ../play/attempt { Attempt }
@@ -48,6 +49,14 @@ pub fn open(chosen: Dish) {
 pub fn read_save_again() {
   @saved.read_again()
   take_in_counts()
+}
+
+// This comes before the tasks of the files that import this one, so a switch that has been turned
+// off meanwhile shows no count.
+task read_on_coming_into_view {
+  run while tab.visible
+
+  read_save_again()
 }
 
 // Takes in what another tab has done to this cake.

@@ -1,5 +1,6 @@
 // Hint, Check and the count of slips. The lesson always has a hint on show, and elsewhere one has
 // to be asked for.
+import tab
 import ../play/check { count_mistakes }
 import ../play/hint { Hint, find_hint, follow_hint }
 import ../play/words { describe_check }
@@ -31,7 +32,9 @@ live mistakes =
   count_mistakes(game.sheet, game.dish.level) else panic("a cake should have an answer")
 
 // While a cake bakes, the game still holds the last one, which is out of sight.
-pub live slips: Int? = if game.progress.counts_slips and @can_check and not kitchen.is_baking {
+live is_in_view = tab.visible and not kitchen.is_baking
+
+pub live slips: Int? = if game.progress.counts_slips and @can_check and @is_in_view {
   @mistakes
 } else {
   none
