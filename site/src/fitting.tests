@@ -3,7 +3,8 @@ import test_tabs { BoundingBox, BrowserTab, css, open_blank_tab, role, wait }
 import ./bakery/menu { menu }
 import ./bakery/orders { Order, fill }
 import ./player {
-  advice, drag, footer, has_trial, old_wedding_save, own_cuts, press_all, slips, tap,
+  advice, drag, footer, has_trial, old_wedding_save, own_cuts, press_all, slips, solve_by_hints,
+  tap,
 }
 
 with test_tabs
@@ -279,4 +280,51 @@ test "Cakes opens with the bake buttons in view, beside whichever cake is open" 
     name = tab.bounding_box(css("a[aria-current] strong"))
     expect not tab.bounding_box(css(".fresh")).overlaps(name)
   }
+}
+
+const phones = [
+  Screen { width: 640, height: 360 },
+  phone_on_its_side,
+  Screen { width: 844, height: 390 },
+  small_phone,
+]
+
+// A click would scroll to its tab, so the parties are left to come by themselves.
+fn expect_serving_in_view(tab: BrowserTab, screen: Screen) {
+  parts = ".tea-table, .diner, .kicker, [role=tab], .bill footer button"
+  expect tab.count(css(parts)) == 7 + tab.count(css(".guest-list li"))
+  expect tab.bounding_boxes(css(parts)).filter(box => not is_inside(box, screen)) == []
+}
+
+test "on a phone, each party's table is in view with the way onward" {
+  set_time_limit(5m)
+  screen = phones[each(0..phones.size)]
+  tab = open_in(screen, "tray", true)
+  tab.set_reduced_motion(true)
+  solve_by_hints(tab)
+  for party in ["three", "four", "six"] {
+    expect tab.is_visible(role(:img, "A table for {party}"))
+      and tab.is_visible("Tea Tray is served")
+    expect_serving_in_view(tab, screen)
+    wait(5200ms)
+  }
+}
+
+// Each is whole, and inside the dialog, and neither of the dialog's ends covers the open cake.
+fn expect_cakes_in_view(tab: BrowserTab, screen: Screen) {
+  dialog = tab.bounding_box(css("dialog"))
+  parts = tab.bounding_boxes(css("dialog button, a[aria-current]"))
+  expect parts.size == 5 and is_inside(dialog, screen)
+  expect parts.filter(box => box.y < dialog.y or box.y + box.height > dialog.y + dialog.height)
+    == []
+  entry = tab.bounding_box(css("a[aria-current]"))
+  expect not tab.bounding_boxes(css("dialog header, .fresh")).any(end => end.overlaps(entry))
+}
+
+test "on a phone, Cakes opens with Close, the Wedding Cake and the bake buttons in view" {
+  set_time_limit(2m)
+  screen = phones[each(0..phones.size)]
+  tab = open_in(screen, "wedding", true)
+  tab.click("Cakes")
+  expect_cakes_in_view(tab, screen)
 }
