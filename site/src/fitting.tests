@@ -1,11 +1,15 @@
 // A hint can be read while looking at the squares that it speaks of, even in a small window.
+import json
 import test_tabs { BoundingBox, BrowserTab, css, open_blank_tab, role, wait }
 import ./bakery/menu { menu }
 import ./bakery/orders { Order, fill }
+import ./play/attempt { Attempt }
+import ./play/progress { Progress }
 import ./player {
   advice, drag, footer, has_trial, old_wedding_save, own_cuts, press_all, slips, solve_by_hints,
   tap,
 }
+import ./solver/solve { deduce }
 
 with test_tabs
 
@@ -327,4 +331,44 @@ test "on a phone, Cakes opens with Close, the Wedding Cake and the bake buttons 
   tab = open_in(screen, "wedding", true)
   tab.click("Cakes")
   expect_cakes_in_view(tab, screen)
+}
+
+// No cake has a longer name, and "unaided" makes its line as long as it gets.
+test "in any window, each party's table is in view with the way onward" {
+  set_time_limit(5m)
+  dish = fill(Order { level: :devious, seed: 999_999 })
+  var progress = Progress {}
+  progress.keep(dish.id, Attempt(deduce(dish.cake(), dish.level.effort), dish.level, false))
+  tab = open_in(small_phone, "loaf", each(true, false))
+  tab.set_reduced_motion(true)
+  tab.set_frame_rate(4)
+  tab.store(:local, "cake-progress", json.encode(progress))
+  for screen in screens {
+    tab.resize(screen.width, screen.height)
+    tab.visit("/?cake={dish.id}")
+    wait(2s)
+    for _ in 0..3 {
+      expect tab.is_visible("Fresh Bake 999999 is served unaided")
+      expect_serving_in_view(tab, screen)
+      wait(5200ms)
+    }
+  }
+}
+
+test "in any window, Cakes opens with Close, whichever cake is open and the bake buttons in view" {
+  set_time_limit(5m)
+  tab = open_in(small_phone, "loaf", each(true, false))
+  fresh = List.filled_by(30, at => "gentle-{at + 1}")
+  served = menu.map(dish => dish.id) + fresh
+  tab.store(:local, "cake-progress", json.encode(Progress { served, served_unaided: served }))
+  for id in ["loaf", menu[5].id, "wedding", "gentle-1", "gentle-30"] {
+    tab.visit("/?cake={id}")
+    wait(1s)
+    for screen in screens {
+      tab.resize(screen.width, screen.height)
+      tab.click("Cakes")
+      expect_cakes_in_view(tab, screen)
+      tab.press("escape")
+    }
+  }
 }
