@@ -45,7 +45,8 @@ The rest of their rules:
 - Help is any use of Hint or Check on that cake, or its count of slips being on show, even as "No slips". Only pressing Clear or "Cut it again" forgets it, and undoing that press brings it back.
 - A hidden tab shows no count. If it comes into view with the switch on, its count appears, and is help from then on. A window that's in view counts, whether or not it has the focus.
 - The lesson has neither Try nor Check, and always counts as helped. A cake that an older save started or served begins as helped.
-- Cakes opens with its bake buttons in view.
+- Cakes opens with Close, the open cake and the bake buttons in view.
+- When a cake is served, the table, the line that says so, the party tabs, "Cut it again" and "Next cake" are in view together. On an upright phone, the list of guests may run on below.
 
 ## Double clicks
 

@@ -1,7 +1,19 @@
-/* The scroll padding keeps a cake that has the focus from going under the bake buttons. */
-.menu { width: min(58rem, 100vw - 1.5rem); max-width: none; padding-bottom: 0; scroll-padding-bottom: 7rem }
+/* The scroll padding keeps a cake that has the focus from going under the header or the bake buttons. */
+.menu { width: min(58rem, 100vw - 1.5rem); max-width: none; padding-block: 0; scroll-padding-block: 5rem 8rem }
 
-header { display: flex; align-items: center; gap: 1rem }
+/* Close stays at the dialog's head, however far down the open cake is. */
+header {
+  position: sticky;
+  top: 0;
+  z-index: 1;
+  display: flex;
+  align-items: center;
+  gap: 1rem;
+  margin: 0;
+  padding: 1.5rem 0 0.5rem;
+  background: var(--paper);
+}
+
 header h2 { flex: none; margin: 0 }
 header p { flex: 1; margin: 0; color: var(--muted-foreground) }
 
@@ -9,7 +21,7 @@ ul {
   display: grid;
   grid-template-columns: repeat(auto-fill, minmax(7.75rem, 1fr));
   gap: 0.6rem;
-  margin: 1rem 0 0;
+  margin: 0.5rem 0 0;
   padding: 0;
   list-style: none;
 }
@@ -68,4 +80,12 @@ h3 { margin: 0; font: 700 1.15rem var(--font-heading) }
 @media (width < 37rem) {
   .fresh p { font-size: 0.875rem; line-height: 1.3 }
   .fresh button { flex: 1 1 0; min-width: 0; gap: 0.25rem; padding-inline: 0 }
+}
+
+/* On a phone that's on its side, both ends shrink to leave room for a whole row of cakes. */
+@media (width >= 37rem) and (height < 30rem) {
+  .menu { scroll-padding-block: 3.5rem 4rem }
+  header { padding: 0.5rem 0 0.25rem }
+  .fresh { padding-bottom: 0.5rem }
+  .fresh p { flex-basis: 10rem; font-size: 0.875rem; line-height: 1.3 }
 }

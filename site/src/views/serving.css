@@ -1,4 +1,15 @@
-.serving { display: grid; grid-template-columns: minmax(0, 46rem) 26rem; align-items: center; justify-content: center; gap: 2rem }
+/* The table gets the height that the rest leaves. The scroll margin stops the focus from moving the page. */
+.serving {
+  --table-height: calc(100dvh - 7rem);
+
+  display: grid;
+  grid-template-columns: minmax(0, 46rem) 26rem;
+  align-items: center;
+  justify-content: center;
+  gap: 2rem;
+  scroll-margin-top: 7rem;
+}
+
 .serving:focus { outline: none }
 .stage { margin: 0; padding: 0 }
 
@@ -15,8 +26,19 @@ h2 { margin: 0; font: 700 1.55rem / 1.25 var(--font-heading) }
 footer { display: flex; justify-content: space-between }
 
 @media (width < 60rem) {
-  .serving { --miniature-height: 3.75rem; grid-template-columns: minmax(0, 1fr); gap: 0.25rem }
+  .serving { --miniature-height: 3.75rem; --table-height: max(22rem, 100dvh - 22rem); grid-template-columns: minmax(0, 1fr); gap: 0.25rem }
   .bill { gap: 0.75rem; padding: 1rem }
   h2 { font-size: 1.3rem }
   .guest-list { order: 1; min-height: 0 }
+}
+
+/* On a phone that's on its side, and in any window as short, the words are small and beside the table. */
+@media (width >= 37rem) and (height < 40rem) {
+  .serving { --table-height: max(16rem, 100dvh - 3.5rem); grid-template-columns: minmax(0, var(--table-height)) clamp(20rem, 45vw, 26rem); gap: 0.5rem }
+  .bill { gap: 0.375rem; padding: 0.5rem 0.625rem; border-radius: 14px; font-size: 0.875rem }
+  h2 { font-size: 1.1rem }
+
+  .guest-list { --row: clamp(1.4rem, (100dvh - 15rem) / 6, 2.5rem); order: 1; min-height: calc(6 * var(--row)) }
+  .guest-list li { height: var(--row) }
+  .guest-list svg { width: auto; height: 85% }
 }

@@ -1,4 +1,4 @@
-.tea-table { display: block; width: 100%; max-height: max(22rem, 100dvh - 7rem) }
+.tea-table { display: block; width: 100%; max-height: var(--table-height) }
 
 .cloth { fill: var(--awning); filter: drop-shadow(0 10px 14px rgb(74 40 24 / 0.25)) }
 .lace { fill: none; stroke: var(--awning); stroke-width: 30; stroke-dasharray: 0 27.49; stroke-linecap: round }
