@@ -19,8 +19,13 @@ It's written in Stet, whose pages are experimental. It has been tried only in Ch
 
     stet run --watch    # serves it at http://127.0.0.1:8080
     stet test           # runs the tests, some of them in Chromium
+    stet test --scripts # also plays two tabs at once in real time, which needs Python 3
     stet prove          # proves the claims
     stet release        # writes the site to site/dist, which works from any folder
+
+## An open question
+
+Choosing a cake must never change its help, but a count on show is help. With the switch on, choosing a cake that has firm marks shows its count, so the two rules clash. Here the count wins and the cake is helped, since "Served unaided" must never go to a solve whose count could have been seen.
 
 ## Trials, Check and help
 
@@ -50,7 +55,7 @@ The rest of their rules:
 
 ## Double clicks
 
-This must always hold: choosing a cake or closing a dialog never changes any cake's marks, trial or help.
+This must always hold: choosing a cake or closing a dialog never changes any cake's marks, trial or help. A count that then comes on show is still help.
 
 - A click or tap that closes a dialog, or leaves the table by "Next cake" or "Cut it again", may be the first half of a *double*. The next press is its second half if it begins **within 0.75 seconds and 40 pixels**, and it then does nothing at all. So does a third.
 - Two quick taps anywhere else both count, so they ice an edge.
@@ -91,8 +96,11 @@ These are **proved** for every save:
 - Saving a cake never alters another's marks, trial or help, makes any cake unserved, or flips "Count my slips". That its own marks and trial come back the same is only tested.
 - Saving a cake gives it "Served unaided" exactly when it's solved and isn't marked as helped, and never takes that away. When it gives plain Served is only tested.
 - A cake that an older save started or served opens as helped.
+- A note of a count is help if the cake has marks and the note names its round, and never if the cake is blank or the note names another round. If the save names no round, any note is help. A cake's round can change only while it's blank. That a count is noted, that the note is read, and that each round gets a new name are only tested.
 
-Those are about one tab's change to the save that it last read. They don't stop another tab, or an older version of the page, from writing over that change. See "Limits".
+The compiler **checks** that nothing in the page writes to the browser's storage except by way of a move, Undo, Redo, Clear, the switch, Hint or Check, or the two functions that keep the last cake opened and the notes of counts. That only the player sets off the former, and that the latter leave the save alone, is only tested.
+
+Those are about one tab's change to the save that it last read. They don't stop another tab that's being played in, or an older version of the page, from writing over that change. See "Limits".
 
 The proofs cover the rules, and not the page that uses them. None says that a tap or a key reaches the right rule with the right marks, what the page then draws, or that it never hangs or crashes.
 
@@ -110,7 +118,10 @@ These are **only tested**:
 - The count of slips is on show at the right times, follows the marks on show, and is in a live region. No real screen reader has been tried. The switch is the same after a reload and in other tabs, and flipping it leaves the marks, Undo and Cakes alone.
 - A count is never on show for a cake that isn't marked as helped. Every test of the page checks that after each step. A cake that has shown no count can still be served unaided.
 - The switch is in view when "How to play" opens, and the count is in view with the board, which doesn't move for it. That's tried through the Wedding Cake at 360x640 and 800x380, and with a long name and a long warning in ten other windows.
-- Cakes opens with the bake buttons and the open cake in view, at 360x640, 640x360 and 800x380.
+- Cakes opens with Close, the open cake and the bake buttons in view. Each party's table is in view with its line, the tabs and both buttons. Both are tried in twelve windows from 360x640 and 640x360 up, and at 844x390.
+- The second half of a double does nothing, with a mouse or a finger, at random places in both dialogs and on the table's buttons. A later or farther press counts. Touch is emulated.
+- Nothing that an idle tab writes changes the player's screen or the save, however late it lands, and a late note doesn't undo Clear. The scripts in test/ also make quick moves beside a real second tab, at full speed and slowed.
+- A cake gets help from the switch exactly when its tab has been in view with the switch on, through any hiding, freezing and reloading.
 - Cakes shows the list of fresh cakes, with the right labels, and an entry opens its cake with its marks. Just opening a cake doesn't move it, and an older save's cakes keep a steady order.
 - Warnings have the right words and the right place, and icing or cuts that can't make a share get one before the plan is finished.
 - The plan, its share, the tabs, the buttons and all of a hint or remark are in view together, and the board stays still. That's tried through whole games at 360x640 and 800x380, where a square is at least 36 pixels wide, and with the longest hint in ten other windows, with and without a trial.
@@ -143,10 +154,14 @@ These are **only tested**:
 
 ## Limits
 
-- All progress is one value in the browser's local storage. If two tabs save within a few milliseconds, one move may be lost.
+- All marks, trials and servings, and the switch, are one value in the browser's local storage, which has no lock. If the player acts in two tabs at nearly the same instant, even on different cakes, the later save may win. The other move, flip, Hint or Check is then lost, and a lost move empties that tab's Undo. The risk lasts for as long as a tab takes to handle a press and the other to hear of it. That was under 50 ms with the processor slowed fourfold, but nothing bounds it on a busy computer.
 - A version of the page from before trials drops what it doesn't know when it saves, after a rollback or in a tab that was left open. Pencil marks then become firm, "Served unaided" becomes Served, and only started and served cakes count as helped.
 - A version from before "Count my slips" turns the switch off when it saves.
+- A version from before rounds doesn't see a count's help until that cake has next changed in this one. It drops the rounds when it saves, so a started cake then counts as helped if it has ever shown a count.
 - A browser that's killed may lose its last minute.
+- A save that can't be read starts the game afresh.
+- A held key repeats, so holding S may leave the switch either way.
+- The letter keys need a Latin layout.
 - A window that's smaller than 360x640 upright, 640x360 on its side or 960x520 with three plans may have to be scrolled, since the board stops shrinking.
 
 ## The code
@@ -157,5 +172,5 @@ These are **only tested**:
 | solver/ | Deductions of the kind that a person makes, their proofs, and a brute force to check them |
 | bakery/ | The house cakes, and the baker of fresh ones |
 | play/ | Gestures, moves, hints, Check, help, saved progress and wording, as plain functions |
-| state/ | The page's vars |
+| state/ | The page's vars, what it stores, and the guard against doubles |
 | views/ | The HTML and SVG, each view beside its styles |
