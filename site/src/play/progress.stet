@@ -106,7 +106,8 @@ pub fn Progress.was_counted(self, id: Str, noted: [Text]) -> Bool {
   claim if not @marks.has(id) { not result }
   claim if @rounds.get(id) is some(round) and not noted.has(round) { not result }
 
-  @marks.has(id) and if @rounds.get(id) is some(round) { noted.has(round) } else { not noted.is_empty() }
+  @marks.has(id)
+    and if @rounds.get(id) is some(round) { noted.has(round) } else { not noted.is_empty() }
 }
 
 fn set_or_remove(edit texts: Map<Text, Text>, id: Str, take value: Text?) {
