@@ -102,12 +102,12 @@ class Tab:
             time.sleep(0.03)
 
     def begin_visit(self, cake):
-        self.send("Page.navigate", url=self.browser.address + (cake and f"?cake={cake}"))
+        """Returns once the last page has gone, which is before this one has started."""
+        self.call("Page.navigate", url=self.browser.address + (cake and f"?cake={cake}"))
 
     def visit(self, cake):
-        self.read("window.is_leaving = true")
         self.begin_visit(cake)
-        self.wait_until("!window.is_leaving && document.querySelector('.board')")
+        self.wait_until("document.querySelector('.board')")
 
     def close(self):
         self.browser.call("Target.closeTarget", targetId=self.target)
