@@ -23,10 +23,6 @@ It's written in Stet, whose pages are experimental. It has been tried only in Ch
     stet prove          # proves the claims
     stet release        # writes the site to site/dist, which works from any folder
 
-## An open question
-
-Choosing a cake must never change its help, but a count on show is help. With the switch on, choosing a cake that has firm marks shows its count, so the two rules clash. Here the count wins and the cake is helped, since "Served unaided" must never go to a solve whose count could have been seen.
-
 ## Trials, Check and help
 
 These must always hold:
@@ -55,7 +51,7 @@ The rest of their rules:
 
 ## Double clicks
 
-This must always hold: choosing a cake or closing a dialog never changes any cake's marks, trial or help. A count that then comes on show is still help.
+This must always hold: choosing a cake or closing a dialog never changes any cake's marks, trial or help, except that a count that comes on show when a cake is chosen is help.
 
 - A click or tap that closes a dialog, or leaves the table by "Next cake" or "Cut it again", may be the first half of a *double*. The next press is its second half if it begins **within 0.75 seconds and 40 pixels**, and it then does nothing at all. So does a third.
 - Two quick taps anywhere else both count, so they ice an edge.
