@@ -8,6 +8,7 @@ from chromium import Tab, expect, open_browser
 
 WEDDING_EDGE = (3, 1.5)
 TRAY_A = (1, 0.5)
+SAVE = "localStorage['cake-progress']"
 
 
 def tap_twice(browser, slowness, gap):
@@ -33,7 +34,7 @@ def flip_and_press(browser, slowness, gap, key, is_in_view):
     browser.start_afresh()
     idle = Tab(browser, "wedding")
     idle.click(idle.place_of("three", WEDDING_EDGE))
-    idle.wait_until("localStorage['cake-progress']?.includes('|')")
+    idle.wait_until(f"{SAVE}?.includes('|')")
     tab = Tab(browser, "tray", newWindow=is_in_view)
     idle.wait_until(f"document.hidden != {int(is_in_view)}")
     for either in [idle, tab]:
@@ -44,7 +45,7 @@ def flip_and_press(browser, slowness, gap, key, is_in_view):
     tab.press(key)
     tab.settle()
 
-    is_on = tab.read("JSON.parse(localStorage['cake-progress']).counts_slips")
+    is_on = tab.read(f"JSON.parse({SAVE}).counts_slips")
     expect((is_on, tab.mark_at("three", TRAY_A), tab.text(".slips"), tab.undo_all()),
            (True, "cut", "1 slip", 1) if key == "c" else (False, "open", "", 0),
            f"s and {key} {gap} s apart, with the other tab {'in view' if is_in_view else 'hidden'}")

@@ -1,6 +1,7 @@
 import test_tabs { BrowserTab, css, open_tab, wait }
-import ./player { advice, has_trial, own_cuts, pencil_cuts, press_all, tap }
-import ./tray { a, b, c, d, line_b }
+import ./testing/player { advice, has_trial, own_cuts, pencil_cuts, press_all, tap }
+import ./testing/saves { save_of, store_save }
+import ./testing/tray { a, b, c, d, line_b, tea_tray, tray_with_four_slips }
 
 with test_tabs
 
@@ -53,10 +54,7 @@ test "Check puts a hint away, and its answer stays for as long after each press"
 test "a tab that missed another's save checks the marks that were saved" {
   tab = open_tab("/?cake=tray")
   press_all(tab, "6 right c")
-
-  // A is cut for three, and B, which is the third edge, for all.
-  marks = "|.....|||".pad_end(114, fill: '.')
-  tab.store(:local, "cake-progress", `{"marks":{"tray":"` + marks + `"}}`, is_heard: false)
+  store_save(tab, save_of(tea_tray, tray_with_four_slips(), is_helped: true), is_heard: false)
   expect check(tab) == "4 of your marks are wrong."
 }
 

@@ -1,5 +1,8 @@
 import test_tabs { css, open_tab, wait }
-import ./player { advice, icing, own_cuts, solve_by_hints, tap }
+import ./testing/old_saves
+import ./testing/player { advice, icing, own_cuts, solve_by_hints, tap }
+import ./testing/saves { save_of, store_save, store_save_text }
+import ./testing/tray { a, tea_tray, tray_with }
 
 with test_tabs
 
@@ -85,13 +88,8 @@ test "after a cake that came out easy, the next is ordered at the level that was
 // does.
 test "marks that the first version saved come back on the same edges of the same fresh cake" {
   set_time_limit(2m)
-  marks = "...======.||.=......|.||..|..........|.....=..|..|..|".pad_end(108, fill: '.')
   tab = open_tab("/")
-  tab.store(
-    :local,
-    "cake-progress",
-    `{"last_opened":"tricky-4821","marks":{"tricky-4821":"` + marks + `"},"served":["tray"]}`,
-  )
+  store_save_text(tab, old_saves.fresh_cake_before_the_list)
   tab.visit("/")
   wait(1s)
   expect tab.texts(css(".dish strong")) == ["Fresh Bake 4821"]
@@ -113,11 +111,9 @@ test "going back while a cake is in the oven leaves it there" {
   expect tab.texts(css(".dish strong")) == ["Tea Tray"] and tab.count(css(".party-card")) == 3
 }
 
-// A tab that's frozen, or that's come back by Back, hasn't heard what the others saved meanwhile.
 test "a tab that missed another's mark keeps both that and its own next one" {
   tab = open_tab("/?cake=tray")
-  marks = "|".pad_end(114, fill: '.')
-  tab.store(:local, "cake-progress", `{"marks":{"tray":"` + marks + `"}}`, is_heard: false)
+  store_save(tab, save_of(tea_tray, tray_with([(:three, a)]), is_helped: true), is_heard: false)
   for key in ["4", "right", "right", "right", "c"] { tab.press(key) }
   expect own_cuts(tab, "three") == "M100 0v100" and own_cuts(tab, "four") == "M200 0v100"
   tab.reload()

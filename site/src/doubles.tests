@@ -1,8 +1,11 @@
 // Double clicks and double taps on something that the first half takes away.
 import random
 import test_tabs { BoundingBox, BrowserTab, css, open_blank_tab, wait }
-import ./player { advice, own_cuts, plans_on_show, point, press_all, solve_by_hints, spoken, tap }
-import ./tray { a, line_a }
+import ./testing/player {
+  advice, own_cuts, plans_on_show, point, press_all, solve_by_hints, spoken, tap,
+}
+import ./testing/saves { save_text, store_save_text }
+import ./testing/tray { a, line_a }
 
 with test_tabs
 
@@ -74,17 +77,18 @@ test "a double click on a solved cake leaves it solved" {
   set_time_limit(2m)
   tab = open_in((1366, 650), :mouse, "/?cake=tray")
   solve_by_hints(tab)
-  save = tab.stored(:local, "cake-progress")
+  save = save_text(tab)
   for button in ["Next cake", "Cakes"] { tab.click(button) }
   press_twice(tab, :mouse, (609.0, 242.0), 150ms)
   wait(1s)
-  expect tab.is_visible("Tea Tray is served") and tab.stored(:local, "cake-progress") == save
+  expect tab.is_visible("Tea Tray is served") and save_text(tab) == save
 }
 
 // All that a press can change, and a pointer that only passes over can't.
 fn state_of(tab: BrowserTab) -> List<Text> {
-  save = tab.stored(:local, "cake-progress") else ""
-  [tab.address(), save, advice(tab)] + plans_on_show(tab) + tab.texts(css("h2, button:enabled"))
+  [tab.address(), save_text(tab), advice(tab)]
+    + plans_on_show(tab)
+    + tab.texts(css("h2, button:enabled"))
 }
 
 const devices: List<((Int, Int), Pointer)> = [
@@ -137,11 +141,11 @@ test "a double on a button that leaves the table does just what a single one doe
   (size, pointer) = devices[each(0..devices.size)]
   tab = open_in(size, pointer, "/?cake=cupcake")
   solve_by_hints(tab)
-  solved = tab.stored(:local, "cake-progress")
+  solved = save_text(tab)
   var rng = random.new(size.0)
   for button in ["Next cake", "Cut it again"] {
     for share in [0.2, 0.5, 0.8] {
-      tab.store(:local, "cake-progress", solved)
+      store_save_text(tab, solved)
       tab.visit("/?cake=cupcake")
       wait(1s)
       tab.focus(button)

@@ -1,15 +1,16 @@
 // A hint can be read while looking at the squares that it speaks of, even in a small window.
-import json
 import test_tabs { BoundingBox, BrowserTab, css, open_blank_tab, role, wait }
 import ./bakery/menu { menu }
 import ./bakery/orders { Order, fill }
-import ./play/attempt { Attempt }
 import ./play/progress { Progress }
-import ./player {
-  advice, drag, footer, has_trial, old_wedding_save, own_cuts, press_all, slips, solve_by_hints,
-  tap,
-}
+import ./rules/party { Party }
+import ./rules/sheet { Sheet }
 import ./solver/solve { deduce }
+import ./testing/old_saves
+import ./testing/player {
+  advice, drag, footer, has_trial, own_cuts, press_all, slips, solve_by_hints, tap,
+}
+import ./testing/saves { save_of, store_save, store_save_text }
 
 with test_tabs
 
@@ -88,7 +89,7 @@ test "on a small phone, an older save's cake can be tried, checked and finished,
   set_time_limit(5m)
   screen = each(small_phone, phone_on_its_side)
   tab = open_in(screen, "tray", true)
-  tab.store(:local, "cake-progress", old_wedding_save)
+  store_save_text(tab, old_saves.wedding_before_trials)
   tab.visit("/?cake=wedding")
   tab.click("For four")
   expect own_cuts(tab, "four") == "M500 0v100" and not has_trial(tab)
@@ -215,8 +216,12 @@ test "in any window, the count of slips has its own place, and the board doesn't
   set_time_limit(5m)
   dish = fill(Order { level: :devious, seed: 999_999 })
   tab = open_in(small_phone, dish.id, each(true, false))
-  marks = "|".repeat(3 * dish.cake().edges.size)
-  tab.store(:local, "cake-progress", `{"marks":{"devious-999999":"` + marks + `"}}`)
+  var sheet = Sheet(dish.cake())
+  for edge in 0..sheet.marks.size {
+    for party in Party.all { sheet.put(party, edge, :cut) }
+  }
+
+  store_save(tab, save_of(dish, sheet, is_helped: true))
   tab.press("h")
   for screen in screens {
     tab.resize(screen.width, screen.height)
@@ -266,7 +271,7 @@ test "Cakes opens with the bake buttons in view, beside whichever cake is open" 
   screen = each(small_phone, phone_on_its_side, Screen { width: 640, height: 360 })
   tab = open_in(screen, "loaf", true)
   if each(false, true) {
-    tab.store(:local, "cake-progress", `{"served":["gentle-1","gentle-2","gentle-3","gentle-7"]}`)
+    store_save(tab, Progress { served: ["gentle-1", "gentle-2", "gentle-3", "gentle-7"] })
   }
 
   for id in menu.map(dish => dish.id) + [Text("gentle-7")] {
@@ -337,12 +342,10 @@ test "on a phone, Cakes opens with Close, the Wedding Cake and the bake buttons 
 test "in any window, each party's table is in view with the way onward" {
   set_time_limit(5m)
   dish = fill(Order { level: :devious, seed: 999_999 })
-  var progress = Progress {}
-  progress.keep(dish.id, Attempt(deduce(dish.cake(), dish.level.effort), dish.level, false))
   tab = open_in(small_phone, "loaf", each(true, false))
   tab.set_reduced_motion(true)
   tab.set_frame_rate(4)
-  tab.store(:local, "cake-progress", json.encode(progress))
+  store_save(tab, save_of(dish, deduce(dish.cake(), dish.level.effort), is_helped: false))
   for screen in screens {
     tab.resize(screen.width, screen.height)
     tab.visit("/?cake={dish.id}")
@@ -360,7 +363,7 @@ test "in any window, Cakes opens with Close, whichever cake is open and the bake
   tab = open_in(small_phone, "loaf", each(true, false))
   fresh = List.filled_by(30, at => "gentle-{at + 1}")
   served = menu.map(dish => dish.id) + fresh
-  tab.store(:local, "cake-progress", json.encode(Progress { served, served_unaided: served }))
+  store_save(tab, Progress { served, served_unaided: served })
   for id in ["loaf", menu[5].id, "wedding", "gentle-1", "gentle-30"] {
     tab.visit("/?cake={id}")
     wait(1s)

@@ -1,6 +1,9 @@
 // "Your fresh cakes", in Cakes.
 import test_tabs { BrowserTab, css, open_blank_tab, open_tab, wait }
-import ./player { has_trial, own_cuts, pencil_cuts, press_all, solve_by_hints }
+import ./play/progress { Progress }
+import ./testing/old_saves
+import ./testing/player { has_trial, own_cuts, pencil_cuts, press_all, solve_by_hints }
+import ./testing/saves { save_text, store_save, store_save_text }
 
 with test_tabs
 
@@ -134,23 +137,16 @@ test "Try and Keep don't move a cake in the list, and nor does undoing them" {
 
 test "an entry has the level that was ordered, even if the cake came out easier" {
   tab = open_blank_tab()
-  tab.store(:local, "cake-progress", `{"served":["devious-9013"]}`)
+  store_save(tab, Progress { served: ["devious-9013"] })
   tab.visit("/")
   expect listed(tab) == ["Fresh Bake 9013, Devious · Served"]
 }
 
-test "an older save's 200 cakes are all listed, and don't get in the way on a phone" {
+test "200 cakes from before the list are all listed, and don't get in the way on a phone" {
   set_time_limit(3m)
-
-  // Each of the four tins has this many letters of marks.
-  sizes = [180, 171, 168, 174]
-  marks = List.filled_by(
-    200,
-    at => "\"devious-{at + 1}\":\"{"|".pad_end(sizes[(at + 1) % 4], fill: '.')}\"",
-  )
   tab = open_blank_tab()
   tab.resize(360, 640)
-  tab.store(:local, "cake-progress", `{"marks":{` + marks.join(",") + "}}")
+  store_save_text(tab, old_saves.many_cakes_before_the_list())
   bake(tab, "devious-50")
   expect tab.is_enabled("Clear")
   tab.click("Cakes")
@@ -185,10 +181,10 @@ test "a tab that missed another's save lists its cake, and opens it with its mar
   tab = open_tab("/?cake=gentle-7")
   wait(1s)
   cut_a_plain_edge(tab)
-  (cut, save) = (own_cuts(tab, "three"), tab.stored(:local, "cake-progress") else "")
+  (cut, save) = (own_cuts(tab, "three"), save_text(tab))
 
   frozen = open_tab("/?cake=tray", browser: "another")
-  frozen.store(:local, "cake-progress", save, is_heard: false)
+  store_save_text(frozen, save, is_heard: false)
   expect listed(frozen) == [seven]
   choose(frozen, "gentle-7")
   expect own_cuts(frozen, "three") == cut

@@ -1,6 +1,7 @@
 import test_tabs { BrowserTab, css, open_tab }
-import ./player { advice, drag, has_trial, icing, own_cuts, pencil_cuts, tap }
-import ./tray { b, d, line_b, line_d }
+import ./testing/player { advice, drag, has_trial, icing, own_cuts, pencil_cuts, tap }
+import ./testing/saves { save_of, store_save }
+import ./testing/tray { a, b, d, line_b, line_d, tea_tray, tray_with }
 
 with test_tabs
 
@@ -135,9 +136,8 @@ test "a wrong pencil mark is rubbed out by itself, and the trial goes on" {
 
 test "an old hint doesn't take back a trial that another tab has since started" {
   tab = hint_in_a_trial("three")
-  (firm, all) = (".".repeat(114), "|".pad_end(114, fill: '.'))
-  save = `{"marks":{"tray":"` + all + `"},"trials":{"tray":"` + firm + `"}}`
-  tab.store(:local, "cake-progress", save, is_heard: false)
+  sheet = tray_with([], in_pencil: [(:three, a)])
+  store_save(tab, save_of(tea_tray, sheet, is_helped: true), is_heard: false)
   tab.click("Do it")
   expect has_trial(tab) and pencil_cuts(tab, "three") == "M100 0v100"
 }

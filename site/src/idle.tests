@@ -1,10 +1,11 @@
 // A tab that the player isn't using. Real tabs run side by side, so what it writes can land well
 // after it read the save. To choose that moment, it has a browser of its own here.
-import json
 import test_tabs { BrowserTab, css, open_blank_tab, open_tab }
 import ./play/progress { Progress }
-import ./player { is_switched_on, own_cuts, press_all, slips, spoken }
-import ./tray { line_a }
+import ./testing/old_saves
+import ./testing/player { is_switched_on, own_cuts, press_all, slips, spoken }
+import ./testing/saves { save_text, saved_progress, store_save, store_save_text }
+import ./testing/tray { line_a }
 
 with test_tabs
 
@@ -109,17 +110,12 @@ test "whatever an idle tab does, and however late, the player's work stays as it
       :idle_shows => idle.tab.show()
       :idle_hears => idle.hear(tab)
       :idle_writes_land => {
-        (shown, save) = (tab.screen(), tab.stored(:local, "cake-progress"))
+        (shown, save) = (tab.screen(), save_text(tab))
         idle.land_writes(tab)
-        expect tab.screen() == shown and tab.stored(:local, "cake-progress") == save
+        expect tab.screen() == shown and save_text(tab) == save
       }
     }
   }
-}
-
-fn progress_of(tab: BrowserTab) -> Progress {
-  json.try_decode<Progress>(tab.stored(:local, "cake-progress") else "")
-    else panic("there should be a save")
 }
 
 // The Cupcake has a cut in a window alongside, which shows its count for a moment.
@@ -151,12 +147,9 @@ test "a count that another window showed is help until Clear, however late its n
       "clear" => tab.click("Clear")
       "undo" => tab.click("Undo")
       "move" => press_all(tab, "4 right c")
-      "older" => {
-        without_rounds = Progress { ..progress_of(tab), rounds: Map() }
-        tab.store(:local, "cake-progress", json.encode(without_rounds))
-      }
+      "older" => store_save_text(tab, old_saves.cupcake_before_rounds)
       else => {
-        tab.store(:local, "cake-progress", "damaged")
+        store_save_text(tab, "damaged")
         tab.reload()
       }
     }
@@ -164,7 +157,7 @@ test "a count that another window showed is help until Clear, however late its n
 
   tab.reload()
   tab.click("Try")
-  expect progress_of(tab).helped.get("cupcake") == is_helped
+  expect saved_progress(tab).helped.get("cupcake") == is_helped
 }
 
 type Glance = hide | show | reload | flip | flip_while_frozen
@@ -203,8 +196,8 @@ fn expect_help_when_seen(glances: [Glance]) {
       :reload => tab.reload()
       :flip | :flip_while_frozen => {
         is_on = not is_on
-        save = json.encode(Progress { ..progress_of(tab), counts_slips: is_on })
-        tab.store(:local, "cake-progress", save, is_heard: is_in_view or glance == :flip)
+        save = Progress { ..saved_progress(tab), counts_slips: is_on }
+        store_save(tab, save, is_heard: is_in_view or glance == :flip)
       }
     }
 
@@ -213,5 +206,5 @@ fn expect_help_when_seen(glances: [Glance]) {
   }
 
   tab.click("Try")
-  expect progress_of(tab).helped.get("cupcake") == has_seen_count
+  expect saved_progress(tab).helped.get("cupcake") == has_seen_count
 }

@@ -1,5 +1,7 @@
 import test_tabs { BrowserTab, css, open_tab, wait }
-import ./player { board, icing, own_cuts, plans_on_show, point, press_all, solve_by_hints, spoken }
+import ./testing/player {
+  board, icing, own_cuts, plans_on_show, point, press_all, solve_by_hints, spoken,
+}
 
 with test_tabs
 

@@ -6,7 +6,9 @@
 //       3   2
 //     o .0%1o
 import test_tabs { BrowserTab, css, open_blank_tab, open_tab, wait }
-import ./player { advice, board, carried_cuts, drag, footer, hold, icing, own_cuts, point, tap }
+import ./testing/player {
+  advice, board, carried_cuts, drag, footer, hold, icing, own_cuts, point, tap,
+}
 
 with test_tabs
 

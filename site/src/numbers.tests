@@ -1,6 +1,6 @@
 // How the numbers look on a phone.
 import test_tabs { BoundingBox, BrowserTab, css, open_tab }
-import ./player { drag, tap }
+import ./testing/player { drag, tap }
 
 with test_tabs
 

@@ -1,5 +1,5 @@
 import test_tabs { BrowserTab, css, open_tab, wait }
-import ./player { board, carried_cuts, drag, plans_on_show, solve_by_hints, tap }
+import ./testing/player { board, carried_cuts, drag, plans_on_show, solve_by_hints, tap }
 
 with test_tabs
 

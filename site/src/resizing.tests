@@ -1,6 +1,6 @@
 // Someone who zooms, or turns a tablet, carries on where they were.
 import test_tabs { BrowserTab, css, open_tab, wait }
-import ./player { board, hold, own_cuts, point, press_all, spoken }
+import ./testing/player { board, hold, own_cuts, point, press_all, spoken }
 
 with test_tabs
 

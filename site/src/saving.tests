@@ -1,5 +1,8 @@
 import test_tabs { BrowserTab, css, open_blank_tab, open_tab }
-import ./player { icing, own_cuts, pencil_cuts, slips }
+import ./testing/old_saves
+import ./testing/player { icing, own_cuts, pencil_cuts, slips }
+import ./testing/saves { save_of, saved_progress, store_save, store_save_text }
+import ./testing/tray { a, tea_tray, tray_with }
 
 with test_tabs
 
@@ -13,8 +16,7 @@ test "whatever a tab does after missing a save, it shows what's saved, and no ma
 
   // This leaves a step to undo, a step to redo and a hint to follow.
   for key in "4 right right right h h h h ctrl+z h".split(' ') { tab.press(key) }
-  marks = "|".pad_end(114, fill: '.')
-  tab.store(:local, "cake-progress", `{"marks":{"tray":"` + marks + `"}}`, is_heard: false)
+  store_save(tab, save_of(tea_tray, tray_with([(:three, a)]), is_helped: true), is_heard: false)
   match each("c", "enter", "ctrl+z", "ctrl+shift+z", "h", "t", "k", "b", "m", "s", "clear") {
     "clear" => for button in ["Clear", "Undo"] { tab.click(button) }
     key => tab.press(key)
@@ -39,24 +41,13 @@ test "when nothing more can be saved, marks last for as long as the page does" {
 
 test "a save from before rounds opens with its cake, marks, trial, help, servings and switch" {
   tab = open_blank_tab()
-  (firm, all) = ("|".pad_end(114, fill: '.'), "|.....|".pad_end(114, fill: '.'))
   (is_helped, is_on) = each((false, false), (true, false), (true, true))
-  tab.store(
-    :local,
-    "cake-progress",
-    `{"last_opened":"tray","marks":{"tray":"`
-      + all
-      + `"},"served":["loaf","cupcake"],`
-      + `"changed":["tray"],"trials":{"tray":"`
-      + firm
-      + `"},"served_unaided":["cupcake"],`
-      + "\"helped\":\{\"tray\":{is_helped}},\"counts_slips\":{is_on}}",
-  )
+  store_save_text(tab, old_saves.trial_before_rounds(is_helped, is_on))
   tab.visit("/")
   expect own_cuts(tab, "three") == "M100 0v100" and pencil_cuts(tab, "three") == "M200 0v100"
   expect slips(tab) == if is_on { "1 slip" } else { "" }
   tab.click("Keep")
-  expect (tab.stored(:local, "cake-progress") else "").contains("\"tray\":{is_helped}")
+  expect saved_progress(tab).helped.get("tray") == is_helped
   tab.click("Cakes")
   expect tab.texts(css(".dishes small"))[..3]
     == ["Lesson · Served", "Gentle · Served unaided", "Gentle · Started"]
@@ -65,7 +56,7 @@ test "a save from before rounds opens with its cake, marks, trial, help, serving
 test "a save that can't be read starts the game afresh, at the lesson" {
   tab = open_tab("/?cake=tray")
   for key in "3 right c".split(' ') { tab.press(key) }
-  tab.store(:local, "cake-progress", "damaged")
+  store_save_text(tab, "damaged")
   tab.visit("/")
   expect tab.texts(css(".dish strong")) == ["Little Loaf"]
   tab.visit("/?cake=tray")
@@ -85,5 +76,5 @@ test "when nothing more can be saved, a count is help for as long as the page la
   tab.back()
   tab.set_storage_full(false)
   tab.press("t")
-  expect (tab.stored(:local, "cake-progress") else "").contains(`"tray":true`)
+  expect saved_progress(tab).helped.get("tray") == true
 }

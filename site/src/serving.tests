@@ -1,5 +1,5 @@
 import test_tabs { BrowserTab, css, open_tab, wait }
-import ./player { hold, own_cuts, point, solve_by_hints }
+import ./testing/player { hold, own_cuts, point, solve_by_hints }
 
 with test_tabs
 

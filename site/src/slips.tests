@@ -1,16 +1,19 @@
 // The switch "Count my slips", and the count that it shows.
 import test_tabs { css, open_blank_tab, open_tab, wait }
-import ./player {
-  advice, click_switch, has_trial, hold, is_switched_on, old_wedding_save, own_cuts, press_all,
-  slips, solve_by_hints, tap,
+import ./play/progress { Progress }
+import ./testing/old_saves
+import ./testing/player {
+  advice, click_switch, has_trial, hold, is_switched_on, own_cuts, press_all, slips, solve_by_hints,
+  tap,
 }
-import ./tray { a, b, c, d, line_a }
+import ./testing/saves { save_of, saved_progress, store_save, store_save_text }
+import ./testing/tray { a, b, c, d, line_a, tea_tray, tray_with_four_slips }
 
 with test_tabs
 
 test "the switch starts off, and is one setting for all cakes, visits and tabs" {
   tab = open_blank_tab()
-  if each(false, true) { tab.store(:local, "cake-progress", old_wedding_save) }
+  if each(false, true) { store_save_text(tab, old_saves.wedding_before_trials) }
   tab.visit("/?cake=wedding")
   other = open_tab("/")
   expect not is_switched_on(tab)
@@ -187,7 +190,6 @@ test "a remark stays when the count comes, and a hint stays when it goes" {
   expect slips(tab) == "" and advice(tab).contains("This cut is a mistake.")
 }
 
-// The count saves its cake as helped, which mustn't write old marks over new ones.
 test "a tab that missed another's save counts the marks that were saved, and loses none" {
   tab = open_tab("/?cake=tray")
   press_all(tab, "6 right c")
@@ -198,10 +200,12 @@ test "a tab that missed another's save counts the marks that were saved, and los
     tab.press("s")
   }
 
-  // A is cut for three, and B, which is the third edge, for all.
-  marks = "|.....|||".pad_end(114, fill: '.')
-  save = `{"marks":{"tray":"` + marks + `"},"helped":{"tray":false},"counts_slips":` + "{is_away}}"
-  tab.store(:local, "cake-progress", save, is_heard: false)
+  save = Progress {
+    ..save_of(tea_tray, tray_with_four_slips(), is_helped: false),
+    counts_slips: is_away,
+  }
+
+  store_save(tab, save, is_heard: false)
   if is_away { tab.back() } else { tab.press("s") }
   expect slips(tab) == "4 slips"
   tab.reload()
@@ -215,7 +219,7 @@ test "the count works when nothing more can be saved" {
   expect slips(tab) == "2 slips"
 }
 
-test "when one flip shows a count in several tabs, each saves its help and keeps its marks" {
+test "when one flip shows a count in several tabs, each cake is helped and keeps its marks" {
   ids = ["cupcake", "tray", "forest"]
   tabs = ids.map(id => open_tab("/?cake={id}"))
   for tab in tabs { press_all(tab, "3 right c") }
@@ -230,6 +234,5 @@ test "when one flip shows a count in several tabs, each saves its help and keeps
     press_all(tab, "3 right c")
   }
 
-  save = tabs[0].stored(:local, "cake-progress") else ""
-  expect ids.all(id => save.contains("\"{id}\":true"))
+  expect ids.all(id => saved_progress(tabs[0]).helped.get(id) == true)
 }

@@ -1,10 +1,10 @@
 // Try, Keep and Take back. Most of these play the Tea Tray.
 import test_tabs { BrowserTab, css, open_tab, wait }
-import ./player {
+import ./testing/player {
   advice, carried_cuts, drag, footer, has_trial, hold, icing, own_cuts, pencil_cuts, point,
   press_all, spoken, stitches, tap,
 }
-import ./tray { a, c, d, line_a, line_c, line_d }
+import ./testing/tray { a, c, d, line_a, line_c, line_d }
 
 with test_tabs
 

@@ -2,10 +2,13 @@
 import test_tabs { BrowserTab, css, open_blank_tab, open_tab, wait }
 import ./bakery/menu { house_dish }
 import ./bakery/orders { Order, fill }
-import ./player {
-  click_switch, has_trial, old_wedding_save, own_cuts, pencil_cuts, press_all, slips, solve_by_hand,
-  solve_by_hints, tap,
+import ./play/progress { Progress }
+import ./testing/old_saves
+import ./testing/player {
+  click_switch, has_trial, own_cuts, pencil_cuts, press_all, slips, solve_by_hand, solve_by_hints,
+  tap,
 }
+import ./testing/saves { save_text, store_save, store_save_text }
 
 with test_tabs
 
@@ -115,7 +118,9 @@ test "help in one tab counts in another, and leaves its Undo alone" {
 test "help that a tab never heard of counts too" {
   set_time_limit(2m)
   tab = open_tab("/?cake=cupcake")
-  tab.store(:local, "cake-progress", `{"helped":{"cupcake":true}}`, is_heard: false)
+  var save = Progress {}
+  save.helped["cupcake"] = true
+  store_save(tab, save, is_heard: false)
   expect serve(tab, "cupcake") == "Cupcake is served"
 }
 
@@ -126,12 +131,7 @@ test "a press of Hint or S in a tab that missed the solve doesn't spoil it" {
   frozen = open_tab("/?cake=cupcake", browser: "another")
   is_hint = each(true, false)
   if not is_hint { press_all(frozen, "3 right c") }
-  frozen.store(
-    :local,
-    "cake-progress",
-    tab.stored(:local, "cake-progress") else "",
-    is_heard: false,
-  )
+  store_save_text(frozen, save_text(tab), is_heard: false)
   if is_hint { frozen.click("Hint") } else { frozen.press("s") }
   wait(1s)
   expect announcement(frozen) == "Cupcake is served unaided"
@@ -145,10 +145,10 @@ test "the lesson is never served unaided" {
   expect serve(tab, "loaf") == "Little Loaf is served" and label(tab, "loaf") == "Lesson · Served"
 }
 
-test "a cake that an older save started is plain Served" {
+test "a cake that was started before trials is plain Served" {
   set_time_limit(3m)
   tab = open_blank_tab()
-  tab.store(:local, "cake-progress", old_wedding_save)
+  store_save_text(tab, old_saves.wedding_before_trials)
   tab.visit("/?cake=wedding")
   expect serve(tab, "wedding") == "Wedding Cake is served"
   expect label(tab, "wedding") == "Devious · Served"
@@ -157,7 +157,9 @@ test "a cake that an older save started is plain Served" {
 test "a fresh cake that's served unaided is listed among the served ones" {
   set_time_limit(2m)
   tab = open_blank_tab()
-  tab.store(:local, "cake-progress", `{"marks":{"tricky-3":"|"},"served":["gentle-2"]}`)
+  var save = Progress { served: ["gentle-2"] }
+  save.marks["tricky-3"] = "|"
+  store_save(tab, save)
   tab.visit("/?cake=gentle-7")
   wait(1s)
   solve_by_hand(tab, fill(Order { level: :gentle, seed: 7 }))

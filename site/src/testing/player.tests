@@ -1,15 +1,17 @@
 // Plays the page as a person would. Positions are in squares from the cake's top left corner.
 import test_tabs { BrowserTab, css, wait }
-import ./bakery/menu { Dish }
-import ./play/spot { edge_spot }
-import ./rules/party { Party }
-import ./solver/solve { deduce }
-
-// A save from before there were trials. It has one right cut, on the plan for four.
-pub const old_wedding_save =
-  `{"marks":{"wedding":"` + ".............|".pad_end(174, fill: '.') + `"},"changed":["wedding"]}`
+import ../bakery/menu { Dish }
+import ../play/spot { edge_spot }
+import ../rules/cake { Cake }
+import ../rules/party { Party }
+import ../solver/solve { deduce }
 
 pub fn board(party: Str) -> Text { css("#board-{party}") }
+
+pub fn middle_of(cake: Cake, edge: Int) -> (F64, F64) {
+  spot = edge_spot(cake, edge)
+  (F64(spot.x) / 2.0, F64(spot.y) / 2.0)
+}
 
 pub fn point(tab: BrowserTab, party: Str, at: (F64, F64)) {
   tab.point_at(board(party), at.0 * 100.0, at.1 * 100.0)
@@ -105,8 +107,7 @@ pub fn solve_by_hand(tab: BrowserTab, dish: Dish) {
     tab.press("{party.guests}")
     for edge, mark in solution.layer(party) {
       if mark != :cut { continue }
-      spot = edge_spot(solution.cake, edge)
-      point(tab, party.name, (F64(spot.x) / 2.0, F64(spot.y) / 2.0))
+      point(tab, party.name, middle_of(solution.cake, edge))
       if spoken(tab).join("").ends_with("open.") { tab.press("enter") }
     }
   }
