@@ -1,23 +1,17 @@
 // Double clicks and double taps on something that the first half takes away.
 import random
-import test_tabs { BoundingBox, BrowserTab, css, open_blank_tab, wait }
+import test_tabs { BoundingBox, BrowserTab, css, wait }
 import ./testing/player {
   advice, own_cuts, plans_on_show, point, press_all, solve_by_hints, spoken, tap,
 }
 import ./testing/saves { save_text, store_save_text }
+import ./testing/screens { Pointer, Screen, open_in, small_phone }
 import ./testing/tray { a, line_a }
 
 with test_tabs
 
-type Pointer = mouse | finger
-
-fn open_in(size: (Int, Int), pointer: Pointer, address: Str) -> BrowserTab {
-  tab = open_blank_tab()
-  if pointer == :finger { tab.add_touch_screen() }
-  tab.resize(size.0, size.1)
-  tab.visit(address)
-  tab
-}
+const monitor = Screen { width: 1920, height: 1000 }
+const short_laptop = Screen { width: 1366, height: 650 }
 
 // Presses whatever is at this point of the window.
 fn press_at(tab: BrowserTab, pointer: Pointer, at: (F64, F64)) {
@@ -46,7 +40,7 @@ const tray_entry = "a[href='?cake=tray']"
 test "a double click on the Tea Tray or on Close leaves it blank, and one on an edge ices it" {
   set_time_limit(2m)
   gap = each(80ms, 150ms, 300ms, 450ms)
-  tab = open_in((1920, 1000), :mouse, "/")
+  tab = open_in(monitor, "loaf")
   tab.click("Cakes")
   press_twice(tab, :mouse, (886.0, 417.0), gap)
   expect tab.texts(css(".dish strong")) == ["Tea Tray"]
@@ -66,7 +60,7 @@ test "a double click on the Tea Tray or on Close leaves it blank, and one on an 
 }
 
 test "a double tap on the Tea Tray opens it blank" {
-  tab = open_in((390, 844), :finger, "/")
+  tab = open_in(Screen { width: 390, height: 844 }, "loaf", :finger)
   tab.click("Cakes")
   press_twice(tab, :finger, middle(tab.bounding_box(css(tray_entry))), each(80ms, 450ms))
   expect tab.texts(css(".dish strong")) == ["Tea Tray"]
@@ -75,7 +69,7 @@ test "a double tap on the Tea Tray opens it blank" {
 
 test "a double click on a solved cake leaves it solved" {
   set_time_limit(2m)
-  tab = open_in((1366, 650), :mouse, "/?cake=tray")
+  tab = open_in(short_laptop, "tray")
   solve_by_hints(tab)
   save = save_text(tab)
   for button in ["Next cake", "Cakes"] { tab.click(button) }
@@ -91,8 +85,11 @@ fn state_of(tab: BrowserTab) -> List<Text> {
     + tab.texts(css("h2, button:enabled"))
 }
 
-const devices: List<((Int, Int), Pointer)> = [
-  ((1366, 650), :mouse), ((960, 520), :mouse), ((360, 640), :finger), ((640, 360), :finger),
+const devices: List<(Screen, Pointer)> = [
+  (short_laptop, :mouse),
+  (Screen { width: 960, height: 520 }, :mouse),
+  (small_phone, :finger),
+  (Screen { width: 640, height: 360 }, :finger),
 ]
 
 // The second half comes up to half a second later, and a hand may have moved a little by then.
@@ -110,10 +107,10 @@ fn expect_second_half_to_do_nothing(
 
 test "wherever a press closes a dialog, a double does just what a single one does" {
   set_time_limit(5m)
-  (size, pointer) = devices[each(0..devices.size)]
-  tab = open_in(size, pointer, "/?cake=tray")
+  (screen, pointer) = each(devices)
+  tab = open_in(screen, "tray", pointer)
   press_all(tab, "3 right c")
-  var rng = random.new(size.0), doubles = 0
+  var rng = random.new(screen.width), doubles = 0
   while doubles < 16 {
     wait(1s)
     tab.click(if rng.below(3) == 0 { "How to play" } else { "Cakes" })
@@ -121,7 +118,7 @@ test "wherever a press closes a dialog, a double does just what a single one doe
     at = if doubles % 4 == 0 {
       middle(tab.bounding_box("Close"))
     } else {
-      (F64(16 + rng.below(size.0 - 32)), F64(16 + rng.below(size.1 - 32)))
+      (F64(16 + rng.below(screen.width - 32)), F64(16 + rng.below(screen.height - 32)))
     }
 
     press_at(tab, pointer, at)
@@ -138,11 +135,11 @@ test "wherever a press closes a dialog, a double does just what a single one doe
 
 test "a double on a button that leaves the table does just what a single one does" {
   set_time_limit(5m)
-  (size, pointer) = devices[each(0..devices.size)]
-  tab = open_in(size, pointer, "/?cake=cupcake")
+  (screen, pointer) = each(devices)
+  tab = open_in(screen, "cupcake", pointer)
   solve_by_hints(tab)
   solved = save_text(tab)
-  var rng = random.new(size.0)
+  var rng = random.new(screen.width)
   for button in ["Next cake", "Cut it again"] {
     for share in [0.2, 0.5, 0.8] {
       store_save_text(tab, solved)
@@ -161,7 +158,7 @@ test "a double on a button that leaves the table does just what a single one doe
 test "a press counts once it's too late or too far away to be half of a double" {
   set_time_limit(2m)
   (gap, shift, is_double) = each((740ms, 38.0, true), (760ms, 0.0, false), (80ms, 42.0, false))
-  tab = open_in((1920, 1000), :mouse, "/?cake=tray")
+  tab = open_in(monitor, "tray")
   point(tab, "four", (2.0, 3.5))
   edge = middle(tab.bounding_box(css("#board-four .pointed-edge")))
   tab.click("Cakes")
@@ -173,7 +170,7 @@ test "a press counts once it's too late or too far away to be half of a double" 
 }
 
 test "a key works straight after a double, and both halves count in a dialog that stays" {
-  tab = open_in((1920, 1000), :mouse, "/?cake=tray")
+  tab = open_in(monitor, "tray")
   tab.click("How to play")
   press_twice(tab, :mouse, middle(tab.bounding_box("Count my slips")), 80ms)
   expect not tab.is_checked("Count my slips")

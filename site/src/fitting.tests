@@ -1,5 +1,5 @@
 // A hint can be read while looking at the squares that it speaks of, even in a small window.
-import test_tabs { BoundingBox, BrowserTab, css, open_blank_tab, role, wait }
+import test_tabs { BoundingBox, BrowserTab, css, role, wait }
 import ./bakery/menu { menu }
 import ./bakery/orders { Order, fill }
 import ./play/progress { Progress }
@@ -11,53 +11,38 @@ import ./testing/player {
   advice, drag, footer, has_trial, own_cuts, press_all, slips, solve_by_hints, tap,
 }
 import ./testing/saves { save_of, store_save, store_save_text }
+import ./testing/screens {
+  Pointer, Screen, grown, is_inside, laptop, open_in, phone_on_its_side, resize, small_phone,
+  tablet,
+}
 
 with test_tabs
 
-data Screen { width: Int, height: Int }
-
-const small_phone = Screen { width: 360, height: 640 }
-const phone_on_its_side = Screen { width: 800, height: 380 }
-
 // Phones, tablets, and laptops that are zoomed in. Several are the smallest of their layout.
-const screens = [
+const every_screen = [
   small_phone,
   phone_on_its_side,
   Screen { width: 640, height: 360 },
   Screen { width: 360, height: 799 },
   Screen { width: 360, height: 800 },
-  Screen { width: 700, height: 900 },
+  tablet,
   Screen { width: 900, height: 639 },
   Screen { width: 960, height: 520 },
   Screen { width: 960, height: 640 },
   Screen { width: 1024, height: 704 },
   Screen { width: 1216, height: 640 },
-  Screen { width: 1366, height: 768 },
+  laptop,
 ]
 
 const smallest_square = 36.0
+
+// Neighbors may overlap by this much, since their edges are rounded.
+const shared_pixels = 0.5
 
 const boards = ".board svg"
 const first_board = ".party-card:first-child {boards}"
 
 const essentials = "{boards}, .share, .party-card footer, .advice, .advice p, .shapes svg, button, .trial-tag, .slips"
-
-// Buttons are larger on a touch screen.
-fn open_in(screen: Screen, cake: Str, has_touch: Bool) -> BrowserTab {
-  tab = open_blank_tab()
-  if has_touch { tab.add_touch_screen() }
-  tab.resize(screen.width, screen.height)
-  tab.visit("/?cake={cake}")
-  wait(1s)
-  tab
-}
-
-fn is_inside(box: BoundingBox, screen: Screen) -> Bool {
-  box.x >= 0.0
-    and box.y >= 0.0
-    and box.x + box.width <= F64(screen.width)
-    and box.y + box.height <= F64(screen.height)
-}
 
 // A square is 100 units of the board's drawing.
 fn square_width(tab: BrowserTab) -> F64 {
@@ -74,7 +59,7 @@ fn expect_in_view(tab: BrowserTab, screen: Screen, boards_at_first: [BoundingBox
 test "on a small phone, every hint is in view with the board, which stays still" {
   set_time_limit(5m)
   screen = each(small_phone, phone_on_its_side)
-  tab = open_in(screen, each("loaf", "battenberg", "wreath", "wedding"), true)
+  tab = open_in(screen, each("loaf", "battenberg", "wreath", "wedding"), :finger)
   expect tab.count(role(:tab)) == 3 and tab.count(css(".share")) == 1
   expect square_width(tab) >= smallest_square
   boards_at_first = tab.bounding_boxes(css(boards))
@@ -88,7 +73,7 @@ test "on a small phone, every hint is in view with the board, which stays still"
 test "on a small phone, an older save's cake can be tried, checked and finished, all in view" {
   set_time_limit(5m)
   screen = each(small_phone, phone_on_its_side)
-  tab = open_in(screen, "tray", true)
+  tab = open_in(screen, "tray", :finger)
   store_save_text(tab, old_saves.wedding_before_trials)
   tab.visit("/?cake=wedding")
   tab.click("For four")
@@ -113,7 +98,7 @@ test "on a small phone, an older save's cake can be tried, checked and finished,
 test "on a small phone, the count of slips is in view through a whole game" {
   set_time_limit(5m)
   screen = each(small_phone, phone_on_its_side)
-  tab = open_in(screen, "wedding", true)
+  tab = open_in(screen, "wedding", :finger)
   boards_at_first = tab.bounding_boxes(css(boards))
   tab.click("How to play")
   expect is_inside(tab.bounding_box(css(".setting")), screen)
@@ -150,9 +135,9 @@ test "in any window, the longest hint is in view with the board, which stays sti
     ("devious-23", all_that_a_hint_says.list()),
     ("devious-32", ["only 6 fair pieces"].list()),
   )
-  tab = open_in(small_phone, cake, each(true, false))
-  for screen in screens {
-    tab.resize(screen.width, screen.height)
+  tab = open_in(small_phone, cake, each(Pointer.all))
+  for screen in every_screen {
+    resize(tab, screen)
 
     // Three of the widest cake, side by side, need a window of about 1,000 pixels for that.
     expect screen.width == 960 or square_width(tab) >= smallest_square
@@ -172,7 +157,7 @@ fn expect_buttons_to_be_clear(tab: BrowserTab) {
   buttons = tab.bounding_boxes(css(".tools button"))
   for at, button in buttons {
     expect button.width >= 36.0
-    expect not buttons[..at].any(other => other.overlaps(shrunk(button)))
+    expect not buttons[..at].any(other => other.overlaps(grown(button, -shared_pixels)))
   }
 
   for label in tab.bounding_boxes(css(".tools span")) {
@@ -180,16 +165,11 @@ fn expect_buttons_to_be_clear(tab: BrowserTab) {
   }
 }
 
-// Neighbors may share a rounded pixel.
-fn shrunk(box: BoundingBox) -> BoundingBox {
-  BoundingBox { x: box.x + 0.5, y: box.y + 0.5, width: box.width - 1.0, height: box.height - 1.0 }
-}
-
 test "in any window, a trial's buttons and words are in view, and nothing moves for them" {
   set_time_limit(5m)
-  tab = open_in(small_phone, each("devious-38", "devious-23"), each(true, false))
-  for screen in screens {
-    tab.resize(screen.width, screen.height)
+  tab = open_in(small_phone, each("devious-38", "devious-23"), each(Pointer.all))
+  for screen in every_screen {
+    resize(tab, screen)
     boards_at_first = tab.bounding_boxes(css(boards))
     buttons_at_first = tab.bounding_boxes(css(".tools > button"))
 
@@ -215,7 +195,7 @@ test "in any window, a trial's buttons and words are in view, and nothing moves 
 test "in any window, the count of slips has its own place, and the board doesn't move for it" {
   set_time_limit(5m)
   dish = fill(Order { level: :devious, seed: 999_999 })
-  tab = open_in(small_phone, dish.id, each(true, false))
+  tab = open_in(small_phone, dish.id, each(Pointer.all))
   var sheet = Sheet(dish.cake())
   for edge in 0..sheet.marks.size {
     for party in Party.all { sheet.put(party, edge, :cut) }
@@ -223,8 +203,8 @@ test "in any window, the count of slips has its own place, and the board doesn't
 
   store_save(tab, save_of(dish, sheet, is_helped: true))
   tab.press("h")
-  for screen in screens {
-    tab.resize(screen.width, screen.height)
+  for screen in every_screen {
+    resize(tab, screen)
     tab.click("How to play")
     (switch, dialog) = (tab.bounding_box(css(".setting")), tab.bounding_box(css("dialog")))
     expect is_inside(switch, screen) and switch.y + switch.height <= dialog.y + dialog.height
@@ -237,7 +217,7 @@ test "in any window, the count of slips has its own place, and the board doesn't
     expect slips(tab).size >= "10 slips".size and tab.has_text(css("main"), "Cut off:")
     expect_in_view(tab, screen, boards_at_first)
     expect tab.bounding_boxes(css("button")) == buttons_at_first
-    count = shrunk(tab.bounding_box(css(".slips span")))
+    count = grown(tab.bounding_box(css(".slips span")), -shared_pixels)
     others = tab.bounding_boxes(css("{boards}, .complaint, .coach, h1, .dish, button"))
     expect not others.any(other => other.overlaps(count))
     expect screen.width < 960 or not tab.overflows_horizontally(css("h1"))
@@ -247,9 +227,9 @@ test "in any window, the count of slips has its own place, and the board doesn't
 
 test "in any window, the lesson's opening, a remark and a warning are in view with the board" {
   set_time_limit(5m)
-  tab = open_in(small_phone, "loaf", each(true, false))
-  for screen in screens {
-    tab.resize(screen.width, screen.height)
+  tab = open_in(small_phone, "loaf", each(Pointer.all))
+  for screen in every_screen {
+    resize(tab, screen)
     wait(9s)
     expect square_width(tab) >= smallest_square
     boards_at_first = tab.bounding_boxes(css(boards))
@@ -269,7 +249,7 @@ test "in any window, the lesson's opening, a remark and a warning are in view wi
 test "Cakes opens with the bake buttons in view, beside whichever cake is open" {
   set_time_limit(5m)
   screen = each(small_phone, phone_on_its_side, Screen { width: 640, height: 360 })
-  tab = open_in(screen, "loaf", true)
+  tab = open_in(screen, "loaf", :finger)
   if each(false, true) {
     store_save(tab, Progress { served: ["gentle-1", "gentle-2", "gentle-3", "gentle-7"] })
   }
@@ -308,7 +288,7 @@ fn expect_serving_in_view(tab: BrowserTab, screen: Screen) {
 test "on a phone, each party's table is in view with the way onward" {
   set_time_limit(5m)
   screen = phones[each(0..phones.size)]
-  tab = open_in(screen, "tray", true)
+  tab = open_in(screen, "tray", :finger)
   tab.set_reduced_motion(true)
   solve_by_hints(tab)
   for party in ["three", "four", "six"] {
@@ -333,7 +313,7 @@ fn expect_cakes_in_view(tab: BrowserTab, screen: Screen) {
 test "on a phone, Cakes opens with Close, the Wedding Cake and the bake buttons in view" {
   set_time_limit(2m)
   screen = phones[each(0..phones.size)]
-  tab = open_in(screen, "wedding", true)
+  tab = open_in(screen, "wedding", :finger)
   tab.click("Cakes")
   expect_cakes_in_view(tab, screen)
 }
@@ -342,12 +322,12 @@ test "on a phone, Cakes opens with Close, the Wedding Cake and the bake buttons 
 test "in any window, each party's table is in view with the way onward" {
   set_time_limit(5m)
   dish = fill(Order { level: :devious, seed: 999_999 })
-  tab = open_in(small_phone, "loaf", each(true, false))
+  tab = open_in(small_phone, "loaf", each(Pointer.all))
   tab.set_reduced_motion(true)
   tab.set_frame_rate(4)
   store_save(tab, save_of(dish, deduce(dish.cake(), dish.level.effort), is_helped: false))
-  for screen in screens {
-    tab.resize(screen.width, screen.height)
+  for screen in every_screen {
+    resize(tab, screen)
     tab.visit("/?cake={dish.id}")
     wait(2s)
     for _ in 0..3 {
@@ -360,15 +340,15 @@ test "in any window, each party's table is in view with the way onward" {
 
 test "in any window, Cakes opens with Close, whichever cake is open and the bake buttons in view" {
   set_time_limit(5m)
-  tab = open_in(small_phone, "loaf", each(true, false))
+  tab = open_in(small_phone, "loaf", each(Pointer.all))
   fresh = List.filled_by(30, at => "gentle-{at + 1}")
   served = menu.map(dish => dish.id) + fresh
   store_save(tab, Progress { served, served_unaided: served })
   for id in ["loaf", menu[5].id, "wedding", "gentle-1", "gentle-30"] {
     tab.visit("/?cake={id}")
     wait(1s)
-    for screen in screens {
-      tab.resize(screen.width, screen.height)
+    for screen in every_screen {
+      resize(tab, screen)
       tab.click("Cakes")
       expect_cakes_in_view(tab, screen)
       tab.press("escape")

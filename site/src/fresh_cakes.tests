@@ -4,6 +4,7 @@ import ./play/progress { Progress }
 import ./testing/old_saves
 import ./testing/player { has_trial, own_cuts, pencil_cuts, press_all, solve_by_hints }
 import ./testing/saves { save_text, store_save, store_save_text }
+import ./testing/screens { is_inside, resize, small_phone }
 
 with test_tabs
 
@@ -145,7 +146,7 @@ test "an entry has the level that was ordered, even if the cake came out easier"
 test "200 cakes from before the list are all listed, and don't get in the way on a phone" {
   set_time_limit(3m)
   tab = open_blank_tab()
-  tab.resize(360, 640)
+  resize(tab, small_phone)
   store_save_text(tab, old_saves.many_cakes_before_the_list())
   bake(tab, "devious-50")
   expect tab.is_enabled("Clear")
@@ -158,7 +159,7 @@ test "200 cakes from before the list are all listed, and don't get in the way on
   // The open cake is far down the list, and yet it's in view along with the buttons.
   expect tab.is_focused(css("a[aria-current]"))
   for box in tab.bounding_boxes(css("a[aria-current], .fresh button")) {
-    expect box.y >= 0.0 and box.y + box.height <= 640.0
+    expect is_inside(box, small_phone)
   }
 
   tab.click("Close")

@@ -2,6 +2,7 @@ import test_tabs { BrowserTab, css, open_tab, wait }
 import ./testing/player {
   board, icing, own_cuts, plans_on_show, point, press_all, solve_by_hints, spoken,
 }
+import ./testing/screens { resize, tablet }
 
 with test_tabs
 
@@ -52,7 +53,7 @@ test "keys don't mark a cake that's being served" {
 
 test "in a narrow window, the arrows still work when the lesson turns to another plan" {
   tab = open_tab("/")
-  tab.resize(700, 900)
+  resize(tab, tablet)
   press_all(tab, "6 down down down down right right enter")
   wait(1s)
   expect tab.is_visible(board("four"))
@@ -62,7 +63,7 @@ test "in a narrow window, the arrows still work when the lesson turns to another
 
 test "in a narrow window, a letter marks the plan that a hint has turned to" {
   tab = open_tab("/?cake=tray")
-  tab.resize(700, 900)
+  resize(tab, tablet)
   press_all(tab, "3 right right right h")
   expect tab.is_visible(board("six"))
   press_all(tab, "c")
@@ -98,7 +99,7 @@ type Turn = by_number | by_tab | by_hint
 test "in a narrow window, keys work on the plan on show, however it was turned to" {
   set_time_limit(3m)
   tab = open_tab("/?cake=tray")
-  tab.resize(700, 900)
+  resize(tab, tablet)
   press_all(tab, "3 right right right")
   for next in [Plan.four, Plan.three] {
     match each(Turn.by_number, Turn.by_tab, Turn.by_hint) {

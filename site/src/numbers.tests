@@ -1,26 +1,14 @@
 // How the numbers look on a phone.
-import test_tabs { BoundingBox, BrowserTab, css, open_tab }
+import test_tabs { BrowserTab, css }
 import ./testing/player { drag, tap }
+import ./testing/screens { Screen, grown, open_in }
 
 with test_tabs
 
-fn open_phone(cake: Str) -> BrowserTab {
-  tab = open_tab("/?cake={cake}")
-  tab.resize(390, 800)
-  tab
-}
-
-fn grown(box: BoundingBox, gap: F64) -> BoundingBox {
-  BoundingBox {
-    x: box.x - gap,
-    y: box.y - gap,
-    width: box.width + 2.0 * gap,
-    height: box.height + 2.0 * gap,
-  }
-}
+const phone = Screen { width: 390, height: 800 }
 
 test "every number is at least two pixels clear of every cherry" {
-  tab = open_phone(each("wedding", "forest"))
+  tab = open_in(phone, each("wedding", "forest"))
   cherries = tab.bounding_boxes(css(".board .cherry, .board .stalk"))
   for number in tab.bounding_boxes(css(".board .number-badge")) {
     expect not cherries.any(cherry => cherry.overlaps(grown(number, 2.0)))
@@ -36,7 +24,7 @@ fn rim_widths(tab: BrowserTab, number: Str) -> List<Text> {
 }
 
 test "a number's rim is thick for a cut, thin while undecided, and gone for icing" {
-  tab = open_phone("tray")
+  tab = open_in(phone, "tray")
   (one, two) = (number_at(100, 50), number_at(400, 50))
   expect rim_widths(tab, one) == ["3", "3", "3"]
   tap(tab, "three", (4.0, 0.5))
@@ -46,7 +34,7 @@ test "a number's rim is thick for a cut, thin while undecided, and gone for icin
 }
 
 test "the rim's parts are on the left for three, on top for four and on the right for six" {
-  tab = open_phone("tray")
+  tab = open_in(phone, "tray")
   number = number_at(100, 50)
   disc = tab.bounding_box(css("{number} circle"))
   parts = ["three", "four", "six"].map(party => tab.bounding_box(css("{number} .party-{party}")))

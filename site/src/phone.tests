@@ -1,16 +1,13 @@
-import test_tabs { BrowserTab, css, open_tab, wait }
+import test_tabs { css, wait }
 import ./testing/player { board, carried_cuts, drag, plans_on_show, solve_by_hints, tap }
+import ./testing/screens { Screen, open_in }
 
 with test_tabs
 
-fn open_phone(address: Str) -> BrowserTab {
-  tab = open_tab(address)
-  tab.resize(360, 740)
-  tab
-}
+const phone = Screen { width: 360, height: 740 }
 
 test "a phone shows one plan at a time, and marks are carried to the hidden ones" {
-  tab = open_phone("/?cake=cupcake")
+  tab = open_in(phone, "cupcake")
   expect plans_on_show(tab) == ["three"]
   drag(tab, "three", [(2.5, 0.5), (2.5, 1.5)])
   tab.click("For six")
@@ -18,7 +15,7 @@ test "a phone shows one plan at a time, and marks are carried to the hidden ones
 }
 
 test "the lesson turns to the plan that it's talking about" {
-  tab = open_phone("/")
+  tab = open_in(phone, "loaf")
   expect plans_on_show(tab) == ["six"]
   tap(tab, "six", (1.5, 2.5))
   wait(1s)
@@ -27,7 +24,7 @@ test "the lesson turns to the plan that it's talking about" {
 
 test "every screen fits a phone" {
   set_time_limit(2m)
-  tab = open_phone("/?cake=wedding")
+  tab = open_in(phone, "wedding")
   expect not tab.overflows_horizontally(css("html"))
   for opener in ["Cakes", "How to play"] {
     tab.click(opener)

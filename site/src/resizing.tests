@@ -1,16 +1,9 @@
 // Someone who zooms, or turns a tablet, carries on where they were.
 import test_tabs { BrowserTab, css, open_tab, wait }
 import ./testing/player { board, hold, own_cuts, point, press_all, spoken }
+import ./testing/screens { Screen, laptop, phone_on_its_side, resize, tablet }
 
 with test_tabs
-
-table Screen  | width: Int | height: Int {
-  laptop      | 1366       | 768
-  tablet      | 700        | 900
-  on_its_side | 800        | 380
-}
-
-fn resize(tab: BrowserTab, screen: Screen) { tab.resize(screen.width, screen.height) }
 
 fn open_tray(screen: Screen) -> BrowserTab {
   tab = open_tab("/?cake=tray")
@@ -20,12 +13,12 @@ fn open_tray(screen: Screen) -> BrowserTab {
 
 // The player's cuts on the plans for three, four and six, which a laptop shows all at once.
 fn all_cuts(tab: BrowserTab) -> List<Text> {
-  resize(tab, :laptop)
+  resize(tab, laptop)
   ["three", "four", "six"].map(party => own_cuts(tab, party))
 }
 
 test "the arrows and Enter still work after a resize" {
-  (from, to) = each((Screen.laptop, Screen.tablet), (Screen.tablet, Screen.laptop))
+  (from, to) = each((laptop, tablet), (tablet, laptop))
   tab = open_tray(from)
   press_all(tab, "4 right")
   resize(tab, to)
@@ -34,10 +27,10 @@ test "the arrows and Enter still work after a resize" {
 }
 
 test "the Hint button keeps the focus through a resize" {
-  tab = open_tray(:laptop)
+  tab = open_tray(laptop)
   tab.press("4")
   tab.focus("Hint")
-  resize(tab, :tablet)
+  resize(tab, tablet)
   expect tab.is_focused("Hint")
 }
 
@@ -52,9 +45,9 @@ type Approach = by_keys | after_a_hint | by_mouse
 test "a board keeps the focus and its cursor through any resizes, however the player came to it" {
   set_time_limit(3m)
   (first, others) = each(
-    (Screen.laptop, [Screen.tablet, Screen.on_its_side]),
-    (Screen.tablet, [Screen.on_its_side, Screen.laptop]),
-    (Screen.on_its_side, [Screen.laptop, Screen.tablet]),
+    (laptop, [tablet, phone_on_its_side]),
+    (tablet, [phone_on_its_side, laptop]),
+    (phone_on_its_side, [laptop, tablet]),
   )
   tab = open_tray(first)
   press_all(tab, "4 right right right")
@@ -83,7 +76,7 @@ test "a board keeps the focus and its cursor through any resizes, however the pl
 
 test "no other control loses the focus to a resize" {
   set_time_limit(3m)
-  (from, to) = each((Screen.laptop, Screen.tablet), (Screen.tablet, Screen.laptop))
+  (from, to) = each((laptop, tablet), (tablet, laptop))
   tab = open_tab("/")
   resize(tab, from)
   press_all(tab, "6 right c")
@@ -95,7 +88,7 @@ test "no other control loses the focus to a resize" {
     "Clear",
     "Do it",
   ]
-  if from == :tablet { controls.push("For six") }
+  if from == tablet { controls.push("For six") }
   for control in controls {
     tab.focus(control)
     for screen in [to, from] {
@@ -110,27 +103,27 @@ test "no other control loses the focus to a resize" {
 }
 
 test "when the window widens, letters still mark the plan that was on show" {
-  tab = open_tray(:tablet)
+  tab = open_tray(tablet)
   press_all(tab, "3 right right right")
   tab.click("Hint")
   expect tab.is_visible(board("six"))
-  resize(tab, :laptop)
+  resize(tab, laptop)
   tab.press("c")
   expect all_cuts(tab) == ["", "", "M200 0v100"]
 }
 
 test "a stroke whose board is replaced by a resize leaves nothing behind" {
-  tab = open_tray(:laptop)
+  tab = open_tray(laptop)
   hold(tab, "three", [(2.0, 0.0), (2.0, 1.0)])
   expect own_cuts(tab, "three") == "M200 0v100"
-  resize(tab, :tablet)
+  resize(tab, tablet)
   tab.pointer_up()
   expect all_cuts(tab) == ["", "", ""] and tab.is_disabled("Undo")
 }
 
 test "after a resize, the cursor still goes when the mouse leaves a board" {
-  tab = open_tray(:laptop)
-  resize(tab, :tablet)
+  tab = open_tray(laptop)
+  resize(tab, tablet)
   point(tab, "three", (2.0, 0.5))
   expect tab.count(css(".pointed-edge")) == 1
   tab.hover("Hint")
@@ -143,7 +136,7 @@ test "a board keeps the focus through a resize on a cake that was chosen later" 
   tab.click(css("a[href$=tray]"))
   press_all(tab, "4 right")
   wait(1m)
-  resize(tab, :tablet)
+  resize(tab, tablet)
   press_all(tab, "right right enter")
   expect all_cuts(tab) == ["", "M200 0v100", ""]
 }
