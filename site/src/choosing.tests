@@ -1,8 +1,10 @@
-import test_tabs { css, open_tab, wait }
+import test_tabs { css, open_tab }
+import ./testing/cakes { cake_name, choose_cake, entry_for, label_of }
 import ./testing/old_saves
-import ./testing/player { advice, icing, own_cuts, solve_by_hints, tap }
+import ./testing/player { advice, icing, own_cuts, press_all, solve_by_hints, tap }
 import ./testing/saves { save_of, store_save, store_save_text }
 import ./testing/tray { a, tea_tray, tray_with }
+import ./testing/waits { wait_for_bake, wait_for_other_tabs }
 
 with test_tabs
 
@@ -10,23 +12,22 @@ test "choosing a cake opens it, and Back returns to the one before" {
   tab = open_tab("/")
   tab.click("Cakes")
   expect tab.count(css(".dishes a")) == 12 and tab.is_visible("0 of 12 served")
-  tab.click(css("a[href$=heart]"))
-  expect tab.texts(css(".dish strong")) == ["Sweetheart"] and tab.count(css("dialog")) == 0
+  tab.click(css(entry_for("heart")))
+  expect cake_name(tab) == "Sweetheart" and tab.count(css("dialog")) == 0
   expect tab.texts(css(".share")) == [
     "12 squares and 8 cherries each",
     "9 squares and 6 cherries each",
     "6 squares and 4 cherries each",
   ]
   tab.back()
-  expect tab.texts(css(".dish strong")) == ["Little Loaf"]
+  expect cake_name(tab) == "Little Loaf"
 }
 
 test "each cake keeps its own marks, and Undo doesn't reach back to another cake" {
   tab = open_tab("/?cake=tray")
   tap(tab, "four", (2.0, 0.5))
-  tab.click("Cakes")
-  expect tab.texts(css("a[href$=tray] small")) == ["Gentle · Started"]
-  tab.click(css("a[href$=forest]"))
+  expect label_of(tab, "tray") == "Gentle · Started"
+  choose_cake(tab, "forest")
   expect own_cuts(tab, "four") == "" and tab.is_disabled("Undo")
   tab.back()
   expect own_cuts(tab, "four") == "M200 0v100"
@@ -36,22 +37,22 @@ test "a later visit goes on where the last one stopped" {
   tab = open_tab("/?cake=tray")
   tap(tab, "four", (2.0, 0.5))
   tab.visit("/")
-  expect tab.texts(css(".dish strong")) == ["Tea Tray"] and own_cuts(tab, "four") == "M200 0v100"
+  expect cake_name(tab) == "Tea Tray" and own_cuts(tab, "four") == "M200 0v100"
 }
 
 test "two tabs on one cake share their marks, and neither can undo the other's" {
   (first, second) = (open_tab("/?cake=tray"), open_tab("/?cake=tray"))
   tap(first, "four", (2.0, 0.5))
-  wait(1s)
+  wait_for_other_tabs()
   tap(second, "six", (2.0, 0.5))
-  wait(1s)
+  wait_for_other_tabs()
   expect own_cuts(second, "four") == "M200 0v100" and own_cuts(first, "six") == "M200 0v100"
   expect first.is_disabled("Undo") and second.is_enabled("Undo")
 }
 
 test "an address that names no cake gets the first one, and says so" {
   tab = open_tab("/?cake=trifle")
-  expect tab.texts(css(".dish strong")) == ["Little Loaf"]
+  expect cake_name(tab) == "Little Loaf"
   expect advice(tab) == "That cake isn’t on the menu, so here’s another."
 }
 
@@ -61,11 +62,11 @@ test "a fresh cake is baked, and its address gives a friend the same one" {
   tab.click("Cakes")
   tab.click("Bake a gentle cake")
   expect tab.is_visible("Your cake is in the oven…")
-  wait(1s)
+  wait_for_bake()
   expect tab.texts(css(".dish .badge")) == ["Gentle"] and tab.count(css("#board-six text")) == 24
 
   friend = open_tab(tab.address(), browser: "phone")
-  wait(1s)
+  wait_for_bake()
   expect friend.screen() == tab.screen()
 
   first_address = tab.address()
@@ -77,7 +78,7 @@ test "a fresh cake is baked, and its address gives a friend the same one" {
 test "after a cake that came out easy, the next is ordered at the level that was asked for" {
   set_time_limit(3m)
   tab = open_tab("/?cake=devious-9013")
-  wait(1s)
+  wait_for_bake()
   expect tab.texts(css(".dish .badge")) == ["Tricky"]
   solve_by_hints(tab)
   tab.click("Next cake")
@@ -91,8 +92,8 @@ test "marks that the first version saved come back on the same edges of the same
   tab = open_tab("/")
   store_save_text(tab, old_saves.fresh_cake_before_the_list)
   tab.visit("/")
-  wait(1s)
-  expect tab.texts(css(".dish strong")) == ["Fresh Bake 4821"]
+  wait_for_bake()
+  expect cake_name(tab) == "Fresh Bake 4821"
   expect tab.texts(css("#board-six text")).join("") == "001112122"
   expect own_cuts(tab, "three") == "" and icing(tab, "three").contains("M326 26H374V174H326Z")
   expect own_cuts(tab, "four")
@@ -107,14 +108,14 @@ test "going back while a cake is in the oven leaves it there" {
   tab.click("Cakes")
   tab.click("Bake a gentle cake")
   tab.back()
-  wait(1s)
-  expect tab.texts(css(".dish strong")) == ["Tea Tray"] and tab.count(css(".party-card")) == 3
+  wait_for_bake()
+  expect cake_name(tab) == "Tea Tray" and tab.count(css(".party-card")) == 3
 }
 
 test "a tab that missed another's mark keeps both that and its own next one" {
   tab = open_tab("/?cake=tray")
   store_save(tab, save_of(tea_tray, tray_with([(:three, a)]), is_helped: true), is_heard: false)
-  for key in ["4", "right", "right", "right", "c"] { tab.press(key) }
+  press_all(tab, "4 right right right c")
   expect own_cuts(tab, "three") == "M100 0v100" and own_cuts(tab, "four") == "M200 0v100"
   tab.reload()
   expect own_cuts(tab, "three") == "M100 0v100" and own_cuts(tab, "four") == "M200 0v100"

@@ -1,12 +1,14 @@
 // Double clicks and double taps on something that the first half takes away.
 import random
 import test_tabs { BoundingBox, BrowserTab, css, wait }
+import ./testing/cakes { cake_name, entry_for, label_of }
 import ./testing/player {
   advice, own_cuts, plans_on_show, point, press_all, solve_by_hints, spoken, tap,
 }
 import ./testing/saves { save_text, store_save_text }
 import ./testing/screens { Pointer, Screen, open_in, small_phone }
 import ./testing/tray { a, line_a }
+import ./testing/waits { wait_for_double_to_lapse, wait_for_layout, wait_for_table }
 
 with test_tabs
 
@@ -35,22 +37,20 @@ fn press_twice(tab: BrowserTab, pointer: Pointer, at: (F64, F64), gap: Duration)
 
 fn middle(box: BoundingBox) -> (F64, F64) { (box.x + box.width / 2.0, box.y + box.height / 2.0) }
 
-const tray_entry = "a[href='?cake=tray']"
-
 test "a double click on the Tea Tray or on Close leaves it blank, and one on an edge ices it" {
   set_time_limit(2m)
   gap = each(80ms, 150ms, 300ms, 450ms)
   tab = open_in(monitor, "loaf")
   tab.click("Cakes")
   press_twice(tab, :mouse, (886.0, 417.0), gap)
-  expect tab.texts(css(".dish strong")) == ["Tea Tray"]
+  expect cake_name(tab) == "Tea Tray"
   expect tab.is_disabled("Clear") and tab.is_disabled("Undo")
+  expect label_of(tab, "tray") == "Gentle"
   tab.click("Cakes")
-  expect tab.texts(css("{tray_entry} small")) == ["Gentle"]
   press_twice(tab, :mouse, middle(tab.bounding_box("Close")), gap)
   expect tab.is_disabled("Clear") and tab.is_disabled("Undo")
 
-  wait(1s)
+  wait_for_double_to_lapse()
   for _ in 0..2 { tap(tab, "three", a) }
   expect spoken(tab).join("").ends_with("iced.")
   tab.click("Undo")
@@ -62,8 +62,8 @@ test "a double click on the Tea Tray or on Close leaves it blank, and one on an 
 test "a double tap on the Tea Tray opens it blank" {
   tab = open_in(Screen { width: 390, height: 844 }, "loaf", :finger)
   tab.click("Cakes")
-  press_twice(tab, :finger, middle(tab.bounding_box(css(tray_entry))), each(80ms, 450ms))
-  expect tab.texts(css(".dish strong")) == ["Tea Tray"]
+  press_twice(tab, :finger, middle(tab.bounding_box(css(entry_for("tray")))), each(80ms, 450ms))
+  expect cake_name(tab) == "Tea Tray"
   expect tab.is_disabled("Clear") and tab.is_disabled("Undo")
 }
 
@@ -74,7 +74,7 @@ test "a double click on a solved cake leaves it solved" {
   save = save_text(tab)
   for button in ["Next cake", "Cakes"] { tab.click(button) }
   press_twice(tab, :mouse, (609.0, 242.0), 150ms)
-  wait(1s)
+  wait_for_table()
   expect tab.is_visible("Tea Tray is served") and save_text(tab) == save
 }
 
@@ -112,9 +112,9 @@ test "wherever a press closes a dialog, a double does just what a single one doe
   press_all(tab, "3 right c")
   var rng = random.new(screen.width), doubles = 0
   while doubles < 16 {
-    wait(1s)
+    wait_for_double_to_lapse()
     tab.click(if rng.below(3) == 0 { "How to play" } else { "Cakes" })
-    wait(1s)
+    wait_for_layout()
     at = if doubles % 4 == 0 {
       middle(tab.bounding_box("Close"))
     } else {
@@ -144,7 +144,7 @@ test "a double on a button that leaves the table does just what a single one doe
     for share in [0.2, 0.5, 0.8] {
       store_save_text(tab, solved)
       tab.visit("/?cake=cupcake")
-      wait(1s)
+      wait_for_table()
       tab.focus(button)
       box = tab.bounding_box(button)
       at = (box.x + share * box.width, box.y + box.height / 2.0)

@@ -6,6 +6,7 @@ import ./play/progress { Progress }
 import ./rules/party { Party }
 import ./rules/sheet { Sheet }
 import ./solver/solve { deduce }
+import ./testing/cakes { visit_cake }
 import ./testing/old_saves
 import ./testing/player {
   advice, drag, footer, has_trial, own_cuts, press_all, slips, solve_by_hints, tap,
@@ -15,6 +16,7 @@ import ./testing/screens {
   Pointer, Screen, grown, is_inside, laptop, open_in, phone_on_its_side, resize, small_phone,
   tablet,
 }
+import ./testing/waits { wait_for_double_to_lapse }
 
 with test_tabs
 
@@ -146,7 +148,7 @@ test "in any window, the longest hint is in view with the board, which stays sti
     expect phrases.all(phrase => advice(tab).contains(phrase))
     expect_in_view(tab, screen, boards_at_first)
     expect_words_to_be_clear(tab)
-    for key in ["h", "ctrl+z"] { tab.press(key) }
+    press_all(tab, "h ctrl+z")
     expect_in_view(tab, screen, boards_at_first)
     expect_words_to_be_clear(tab)
   }
@@ -209,7 +211,7 @@ test "in any window, the count of slips has its own place, and the board doesn't
     (switch, dialog) = (tab.bounding_box(css(".setting")), tab.bounding_box(css("dialog")))
     expect is_inside(switch, screen) and switch.y + switch.height <= dialog.y + dialog.height
     tab.click("Close")
-    wait(1s)
+    wait_for_double_to_lapse()
 
     boards_at_first = tab.bounding_boxes(css(boards))
     buttons_at_first = tab.bounding_boxes(css("button"))
@@ -255,8 +257,7 @@ test "Cakes opens with the bake buttons in view, beside whichever cake is open" 
   }
 
   for id in menu.map(dish => dish.id) + [Text("gentle-7")] {
-    tab.visit("/?cake={id}")
-    wait(1s)
+    visit_cake(tab, id)
     tab.click("Cakes")
     dialog = tab.bounding_box(css("dialog"))
     buttons = tab.bounding_boxes(css(".fresh button"))
@@ -345,8 +346,7 @@ test "in any window, Cakes opens with Close, whichever cake is open and the bake
   served = menu.map(dish => dish.id) + fresh
   store_save(tab, Progress { served, served_unaided: served })
   for id in ["loaf", menu[5].id, "wedding", "gentle-1", "gentle-30"] {
-    tab.visit("/?cake={id}")
-    wait(1s)
+    visit_cake(tab, id)
     for screen in every_screen {
       resize(tab, screen)
       tab.click("Cakes")

@@ -1,17 +1,14 @@
 // "Your fresh cakes", in Cakes.
-import test_tabs { BrowserTab, css, open_blank_tab, open_tab, wait }
+import test_tabs { BrowserTab, css, open_blank_tab, open_tab }
 import ./play/progress { Progress }
+import ./testing/cakes { cake_name, choose_cake, visit_cake }
 import ./testing/old_saves
 import ./testing/player { has_trial, own_cuts, pencil_cuts, press_all, solve_by_hints }
 import ./testing/saves { save_text, store_save, store_save_text }
 import ./testing/screens { is_inside, resize, small_phone }
+import ./testing/waits { wait_for_bake, wait_for_double_to_lapse, wait_for_other_tabs }
 
 with test_tabs
-
-fn bake(tab: BrowserTab, id: Str) {
-  tab.visit("/?cake={id}")
-  wait(1s)
-}
 
 // Cuts the next edge without a number on the way down and across, on the plan for three.
 fn cut_a_plain_edge(tab: BrowserTab) {
@@ -41,30 +38,24 @@ fn listed(tab: BrowserTab) -> List<Text> {
   found
 }
 
-fn choose(tab: BrowserTab, id: Str) {
-  tab.click("Cakes")
-  tab.click(css("a[href='?cake={id}']"))
-  wait(1s)
-}
-
 const seven = "Fresh Bake 7, Gentle · Started"
 const twelve = "Fresh Bake 12, Tricky · Started"
 
 test "a fresh cake is listed for as long as it has marks, and opens with them" {
   set_time_limit(2m)
   tab = open_blank_tab()
-  bake(tab, "gentle-7")
+  visit_cake(tab, "gentle-7")
   expect listed(tab) == []
   cut_a_plain_edge(tab)
   cut = own_cuts(tab, "three")
   expect cut != ""
-  choose(tab, "cupcake")
+  choose_cake(tab, "cupcake")
   expect listed(tab) == [seven]
   tab.reload()
   expect listed(tab) == [seven]
 
-  choose(tab, "gentle-7")
-  expect tab.texts(css(".dish strong")) == ["Fresh Bake 7"] and own_cuts(tab, "three") == cut
+  choose_cake(tab, "gentle-7")
+  expect cake_name(tab) == "Fresh Bake 7" and own_cuts(tab, "three") == cut
   tab.click("Clear")
   expect listed(tab) == []
   tab.click("Undo")
@@ -75,16 +66,16 @@ test "the cake whose marks changed last comes first, and a served one comes afte
   set_time_limit(3m)
   tab = open_blank_tab()
   for id in ["gentle-7", "tricky-12"] {
-    bake(tab, id)
+    visit_cake(tab, id)
     cut_a_plain_edge(tab)
   }
 
   expect listed(tab) == [twelve, seven]
-  choose(tab, "gentle-7")
+  choose_cake(tab, "gentle-7")
   expect listed(tab) == [twelve, seven]
   cut_a_plain_edge(tab)
   expect listed(tab) == [seven, twelve]
-  bake(tab, "gentle-007")
+  visit_cake(tab, "gentle-007")
   cut_a_plain_edge(tab)
   expect own_cuts(tab, "three").bytes.count(letter => letter == 'M') == 3
   tab.click("Cakes")
@@ -105,16 +96,16 @@ test "the cake whose marks changed last comes first, and a served one comes afte
 test "pencil marks start a cake, in every tab, until they're taken back" {
   set_time_limit(2m)
   first = open_blank_tab()
-  bake(first, "gentle-7")
+  visit_cake(first, "gentle-7")
   first.click("Try")
   expect listed(first) == []
   cut_a_plain_edge(first)
   cut = pencil_cuts(first, "three")
-  choose(first, "cupcake")
+  choose_cake(first, "cupcake")
   expect not has_trial(first) and listed(first) == [seven]
 
   second = open_tab("/?cake=gentle-7")
-  wait(1s)
+  wait_for_bake()
   expect has_trial(second) and cut != "" and pencil_cuts(second, "three") == cut
   second.click("Take back")
   expect listed(first) == [] and listed(second) == []
@@ -124,12 +115,12 @@ test "Try and Keep don't move a cake in the list, and nor does undoing them" {
   set_time_limit(2m)
   tab = open_blank_tab()
   for id in ["gentle-7", "tricky-12"] {
-    bake(tab, id)
+    visit_cake(tab, id)
     tab.click("Try")
     cut_a_plain_edge(tab)
   }
 
-  choose(tab, "gentle-7")
+  choose_cake(tab, "gentle-7")
   for button in ["Keep", "Try", "Take back", "Undo", "Undo", "Undo"] {
     tab.click(button)
     expect listed(tab) == [twelve, seven]
@@ -148,7 +139,7 @@ test "200 cakes from before the list are all listed, and don't get in the way on
   tab = open_blank_tab()
   resize(tab, small_phone)
   store_save_text(tab, old_saves.many_cakes_before_the_list())
-  bake(tab, "devious-50")
+  visit_cake(tab, "devious-50")
   expect tab.is_enabled("Clear")
   tab.click("Cakes")
   expect entries(tab) == List.filled_by(200, at => "Fresh Bake {at + 1}, Devious · Started")
@@ -163,7 +154,7 @@ test "200 cakes from before the list are all listed, and don't get in the way on
   }
 
   tab.click("Close")
-  wait(1s)
+  wait_for_double_to_lapse()
   cut_a_plain_edge(tab)
   expect listed(tab)[..2] == ["Fresh Bake 50, Devious · Started", "Fresh Bake 1, Devious · Started"]
 }
@@ -171,22 +162,22 @@ test "200 cakes from before the list are all listed, and don't get in the way on
 test "two tabs that mark different fresh cakes both list both" {
   set_time_limit(2m)
   (first, second) = (open_tab("/?cake=gentle-7"), open_tab("/?cake=tricky-12"))
-  wait(1s)
+  wait_for_bake()
   for tab in [first, second] { cut_a_plain_edge(tab) }
-  wait(1s)
+  wait_for_other_tabs()
   expect listed(first) == [twelve, seven] and listed(second) == [twelve, seven]
 }
 
 test "a tab that missed another's save lists its cake, and opens it with its marks" {
   set_time_limit(2m)
   tab = open_tab("/?cake=gentle-7")
-  wait(1s)
+  wait_for_bake()
   cut_a_plain_edge(tab)
   (cut, save) = (own_cuts(tab, "three"), save_text(tab))
 
   frozen = open_tab("/?cake=tray", browser: "another")
   store_save_text(frozen, save, is_heard: false)
   expect listed(frozen) == [seven]
-  choose(frozen, "gentle-7")
+  choose_cake(frozen, "gentle-7")
   expect own_cuts(frozen, "three") == cut
 }

@@ -1,6 +1,6 @@
 // A tab that the player isn't using. Real tabs run side by side, so what it writes can land well
 // after it read the save. To choose that moment, it has a browser of its own here.
-import test_tabs { BrowserTab, css, open_blank_tab, open_tab }
+import test_tabs { BrowserTab, open_blank_tab, open_tab }
 import ./play/progress { Progress }
 import ./testing/old_saves
 import ./testing/player { is_switched_on, own_cuts, press_all, slips, spoken }

@@ -1,8 +1,9 @@
-import test_tabs { BrowserTab, css, open_tab, wait }
+import test_tabs { BrowserTab, open_tab }
 import ./testing/player {
   board, icing, own_cuts, plans_on_show, point, press_all, solve_by_hints, spoken,
 }
 import ./testing/screens { resize, tablet }
+import ./testing/waits { wait_for_lesson_to_turn, wait_for_table }
 
 with test_tabs
 
@@ -47,7 +48,7 @@ test "keys don't mark a cake that's being served" {
   press_all(tab, "3 right")
   solve_by_hints(tab)
   press_all(tab, "c i c h")
-  wait(1s)
+  wait_for_table()
   expect tab.is_visible("Little Loaf is served")
 }
 
@@ -55,7 +56,7 @@ test "in a narrow window, the arrows still work when the lesson turns to another
   tab = open_tab("/")
   resize(tab, tablet)
   press_all(tab, "6 down down down down right right enter")
-  wait(1s)
+  wait_for_lesson_to_turn()
   expect tab.is_visible(board("four"))
   press_all(tab, "left")
   expect spoken(tab) == ["Edge right of row 3, column 1: no number, open."]

@@ -1,6 +1,7 @@
-import test_tabs { css, wait }
-import ./testing/player { board, carried_cuts, drag, plans_on_show, solve_by_hints, tap }
+import test_tabs { css }
+import ./testing/player { carried_cuts, drag, plans_on_show, solve_by_hints, tap }
 import ./testing/screens { Screen, open_in }
+import ./testing/waits { wait_for_double_to_lapse, wait_for_lesson_to_turn }
 
 with test_tabs
 
@@ -18,7 +19,7 @@ test "the lesson turns to the plan that it's talking about" {
   tab = open_in(phone, "loaf")
   expect plans_on_show(tab) == ["six"]
   tap(tab, "six", (1.5, 2.5))
-  wait(1s)
+  wait_for_lesson_to_turn()
   expect plans_on_show(tab) == ["four"]
 }
 
@@ -30,7 +31,7 @@ test "every screen fits a phone" {
     tab.click(opener)
     expect not tab.overflows_horizontally(css("dialog"))
     tab.click("Close")
-    wait(1s)
+    wait_for_double_to_lapse()
   }
 
   tab.visit("/?cake=cupcake")

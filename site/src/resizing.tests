@@ -1,7 +1,9 @@
 // Someone who zooms, or turns a tablet, carries on where they were.
 import test_tabs { BrowserTab, css, open_tab, wait }
+import ./testing/cakes { choose_cake, entry_for }
 import ./testing/player { board, hold, own_cuts, point, press_all, spoken }
 import ./testing/screens { Screen, laptop, phone_on_its_side, resize, tablet }
+import ./testing/waits { wait_for_layout }
 
 with test_tabs
 
@@ -64,7 +66,7 @@ test "a board keeps the focus and its cursor through any resizes, however the pl
   plan = focused_plan(tab)
   for screen in others[..] + [first] {
     resize(tab, screen)
-    wait(1s)
+    wait_for_layout()
     expect focused_plan(tab) == plan
     expect spoken(tab) == ["Edge right of row 1, column 2: no number, open."]
   }
@@ -99,7 +101,7 @@ test "no other control loses the focus to a resize" {
 
   tab.click("Cakes")
   resize(tab, to)
-  expect tab.is_focused(css("a[href$=loaf]"))
+  expect tab.is_focused(css(entry_for("loaf")))
 }
 
 test "when the window widens, letters still mark the plan that was on show" {
@@ -132,8 +134,7 @@ test "after a resize, the cursor still goes when the mouse leaves a board" {
 
 test "a board keeps the focus through a resize on a cake that was chosen later" {
   tab = open_tab("/")
-  tab.click("Cakes")
-  tab.click(css("a[href$=tray]"))
+  choose_cake(tab, "tray")
   press_all(tab, "4 right")
   wait(1m)
   resize(tab, tablet)

@@ -1,6 +1,7 @@
 import test_tabs { BrowserTab, css, open_blank_tab, open_tab }
+import ./testing/cakes { cake_name, choose_cake }
 import ./testing/old_saves
-import ./testing/player { icing, own_cuts, pencil_cuts, slips }
+import ./testing/player { icing, own_cuts, pencil_cuts, press_all, slips }
 import ./testing/saves { save_of, saved_progress, store_save, store_save_text }
 import ./testing/tray { a, tea_tray, tray_with }
 
@@ -15,7 +16,7 @@ test "whatever a tab does after missing a save, it shows what's saved, and no ma
   tab = open_tab("/?cake=tray")
 
   // This leaves a step to undo, a step to redo and a hint to follow.
-  for key in "4 right right right h h h h ctrl+z h".split(' ') { tab.press(key) }
+  press_all(tab, "4 right right right h h h h ctrl+z h")
   store_save(tab, save_of(tea_tray, tray_with([(:three, a)]), is_helped: true), is_heard: false)
   match each("c", "enter", "ctrl+z", "ctrl+shift+z", "h", "t", "k", "b", "m", "s", "clear") {
     "clear" => for button in ["Clear", "Undo"] { tab.click(button) }
@@ -31,10 +32,9 @@ test "whatever a tab does after missing a save, it shows what's saved, and no ma
 test "when nothing more can be saved, marks last for as long as the page does" {
   tab = open_tab("/?cake=tray")
   tab.set_storage_full(true)
-  for key in "3 right c right right c ctrl+z ctrl+shift+z".split(' ') { tab.press(key) }
+  press_all(tab, "3 right c right right c ctrl+z ctrl+shift+z")
   expect own_cuts(tab, "three") == "M100 0v100M200 0v100"
-  tab.click("Cakes")
-  tab.click(css("a[href$=forest]"))
+  choose_cake(tab, "forest")
   tab.back()
   expect own_cuts(tab, "three") == "M100 0v100M200 0v100"
 }
@@ -55,24 +55,23 @@ test "a save from before rounds opens with its cake, marks, trial, help, serving
 
 test "a save that can't be read starts the game afresh, at the lesson" {
   tab = open_tab("/?cake=tray")
-  for key in "3 right c".split(' ') { tab.press(key) }
+  press_all(tab, "3 right c")
   store_save_text(tab, "damaged")
   tab.visit("/")
-  expect tab.texts(css(".dish strong")) == ["Little Loaf"]
+  expect cake_name(tab) == "Little Loaf"
   tab.visit("/?cake=tray")
   expect tab.is_disabled("Clear")
-  for key in "4 right c".split(' ') { tab.press(key) }
+  press_all(tab, "4 right c")
   tab.visit("/")
   expect own_cuts(tab, "three") == "" and own_cuts(tab, "four") == "M100 0v100"
 }
 
 test "when nothing more can be saved, a count is help for as long as the page lasts" {
   tab = open_tab("/?cake=tray")
-  for key in "3 right c".split(' ') { tab.press(key) }
+  press_all(tab, "3 right c")
   tab.set_storage_full(true)
-  for key in "s s".split(' ') { tab.press(key) }
-  tab.click("Cakes")
-  tab.click(css("a[href$=forest]"))
+  press_all(tab, "s s")
+  choose_cake(tab, "forest")
   tab.back()
   tab.set_storage_full(false)
   tab.press("t")

@@ -1,5 +1,7 @@
 import test_tabs { BrowserTab, css, open_tab, wait }
+import ./testing/cakes { cake_name, label_of }
 import ./testing/player { hold, own_cuts, point, solve_by_hints }
+import ./testing/waits { wait_for_table }
 
 with test_tabs
 
@@ -60,10 +62,10 @@ test "Next cake goes on to one that hasn't been served" {
   tab.visit("/?cake=loaf")
   solve_by_hints(tab)
   tab.click("Next cake")
-  expect tab.texts(css(".dish strong")) == ["Tea Tray"] and tab.count(css(".party-card")) == 3
+  expect cake_name(tab) == "Tea Tray" and tab.count(css(".party-card")) == 3
+  expect label_of(tab, "cupcake") == "Gentle · Served"
   tab.click("Cakes")
   expect tab.is_visible("2 of 12 served")
-  expect tab.texts(css("a[href$=cupcake] small")) == ["Gentle · Served"]
 }
 
 test "a served cake can be cut again, and Undo brings the party back" {
@@ -72,7 +74,7 @@ test "a served cake can be cut again, and Undo brings the party back" {
   tab.click("Cut it again")
   expect own_cuts(tab, "six") == "" and tab.count(css(".tea-table")) == 0
   tab.click("Undo")
-  wait(1s)
+  wait_for_table()
   expect tab.is_visible("Little Loaf is served")
 }
 
@@ -80,7 +82,7 @@ test "a stroke that's cut short by the party's arrival leaves nothing behind" {
   tab = open_tab("/")
   while tab.is_enabled(css(".hint-button")) { tab.click(css(".hint-button")) }
   hold(tab, "three", [(1.0, 0.0), (1.0, 1.0)])
-  wait(1s)
+  wait_for_table()
   tab.pointer_up()
   tab.click("Cut it again")
   point(tab, "three", (1.0, 2.0))

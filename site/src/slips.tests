@@ -1,6 +1,7 @@
 // The switch "Count my slips", and the count that it shows.
 import test_tabs { css, open_blank_tab, open_tab, wait }
 import ./play/progress { Progress }
+import ./testing/cakes { choose_cake, label_of, visit_cake }
 import ./testing/old_saves
 import ./testing/player {
   advice, click_switch, has_trial, hold, is_switched_on, own_cuts, press_all, slips, solve_by_hints,
@@ -8,6 +9,7 @@ import ./testing/player {
 }
 import ./testing/saves { save_of, saved_progress, store_save, store_save_text }
 import ./testing/tray { a, b, c, d, line_a, tea_tray, tray_with_four_slips }
+import ./testing/waits { wait_for_other_tabs }
 
 with test_tabs
 
@@ -49,14 +51,12 @@ test "flipping the switch neither starts a fresh cake nor moves one in Cakes" {
   set_time_limit(2m)
   tab = open_blank_tab()
   for id in ["gentle-4", "gentle-8"] {
-    tab.visit("/?cake={id}")
-    wait(1s)
+    visit_cake(tab, id)
     press_all(tab, "3 right c right right c down c")
   }
 
   for id in ["gentle-4", "gentle-7"] {
-    tab.visit("/?cake={id}")
-    wait(1s)
+    visit_cake(tab, id)
     press_all(tab, "s s s")
   }
 
@@ -82,9 +82,7 @@ test "the count follows each change to the marks" {
   tab = open_tab("/?cake=tray")
   tab.press("s")
   expect slips(tab) == ""
-  tab.click("Cakes")
-  expect tab.texts(css("a[href='?cake=tray'] small")) == ["Gentle"]
-  tab.click("Close")
+  expect label_of(tab, "tray") == "Gentle"
 
   tap(tab, "four", d)
   expect slips(tab) == "No slips"
@@ -134,8 +132,7 @@ test "the count is for the cake on show, after a reload and in another tab" {
   tab.reload()
   expect is_switched_on(tab) and slips(tab) == "2 slips"
   for id in ["loaf", "cupcake"] {
-    tab.click("Cakes")
-    tab.click(css("a[href='?cake={id}']"))
+    choose_cake(tab, id)
     expect slips(tab) == ""
     tab.back()
     expect slips(tab) == "2 slips"
@@ -195,8 +192,7 @@ test "a tab that missed another's save counts the marks that were saved, and los
   press_all(tab, "6 right c")
   is_away = each(false, true)
   if is_away {
-    tab.click("Cakes")
-    tab.click(css("a[href$=cupcake]"))
+    choose_cake(tab, "cupcake")
     tab.press("s")
   }
 
@@ -224,7 +220,7 @@ test "when one flip shows a count in several tabs, each cake is helped and keeps
   tabs = ids.map(id => open_tab("/?cake={id}"))
   for tab in tabs { press_all(tab, "3 right c") }
   tabs[0].press("s")
-  wait(1s)
+  wait_for_other_tabs()
   expect tabs.all(tab => slips(tab) != "" and own_cuts(tab, "three") != "")
 
   // The help outlasts the page, and joins the save with each cake's next move.

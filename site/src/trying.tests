@@ -1,10 +1,12 @@
 // Try, Keep and Take back. Most of these play the Tea Tray.
-import test_tabs { BrowserTab, css, open_tab, wait }
+import test_tabs { BrowserTab, css, open_tab }
+import ./testing/cakes { choose_cake, label_of }
 import ./testing/player {
   advice, carried_cuts, drag, footer, has_trial, hold, icing, own_cuts, pencil_cuts, point,
   press_all, spoken, stitches, tap,
 }
 import ./testing/tray { a, c, d, line_a, line_c, line_d }
+import ./testing/waits { wait_for_other_tabs }
 
 with test_tabs
 
@@ -134,9 +136,8 @@ test "an empty trial survives a reload and a visit to another cake, and Clear en
   tab.click("Try")
   tab.reload()
   expect has_trial(tab)
-  tab.click("Cakes")
-  expect tab.texts(css("a[href$=tray] small")) == ["Gentle"]
-  tab.click(css("a[href$=forest]"))
+  expect label_of(tab, "tray") == "Gentle"
+  choose_cake(tab, "forest")
   expect not has_trial(tab)
   tab.back()
   expect has_trial(tab)
@@ -166,10 +167,10 @@ test "two tabs that both press Try share one trial" {
   (first, second) = (open_tab("/?cake=tray"), open_tab("/?cake=tray"))
   press_all(first, "3 right c t right right c")
   press_all(second, "t")
-  wait(1s)
+  wait_for_other_tabs()
   expect own_cuts(second, "three") == "M100 0v100" and pencil_cuts(second, "three") == "M200 0v100"
   second.click("Take back")
-  wait(1s)
+  wait_for_other_tabs()
   expect not has_trial(first) and own_cuts(first, "three") == "M100 0v100"
 }
 

@@ -1,14 +1,16 @@
 // "Served unaided", and the help that stands in its way.
-import test_tabs { BrowserTab, css, open_blank_tab, open_tab, wait }
+import test_tabs { BrowserTab, css, open_blank_tab, open_tab }
 import ./bakery/menu { house_dish }
 import ./bakery/orders { Order, fill }
 import ./play/progress { Progress }
+import ./testing/cakes { label_of, visit_cake }
 import ./testing/old_saves
 import ./testing/player {
   click_switch, has_trial, own_cuts, pencil_cuts, press_all, slips, solve_by_hand, solve_by_hints,
   tap,
 }
 import ./testing/saves { save_text, store_save, store_save_text }
+import ./testing/waits { wait_for_bake, wait_for_other_tabs, wait_for_table }
 
 with test_tabs
 
@@ -20,13 +22,6 @@ fn announcement(tab: BrowserTab) -> Text { tab.texts(css(".kicker")).join("") }
 fn serve(tab: BrowserTab, id: Str) -> Text {
   solve_by_hand(tab, house_dish(id) else panic("it should be a house cake"))
   announcement(tab)
-}
-
-fn label(tab: BrowserTab, id: Str) -> Text {
-  tab.click("Cakes")
-  found = tab.texts(css("a[href='?cake={id}'] small")).join("")
-  tab.click("Close")
-  found
 }
 
 test "a cake that's solved in a trial is served unaided, and stays so when that's taken back" {
@@ -43,7 +38,7 @@ test "a cake that's solved in a trial is served unaided, and stays so when that'
   expect has_trial(tab) and parties.all(party => own_cuts(tab, party) == "")
   expect parties.sum(party => pencil_cuts(tab, party).bytes.count(letter => letter == 'M')) == 23
   tab.click("Take back")
-  expect tab.is_disabled("Clear") and label(tab, "cupcake") == "Gentle · Served unaided"
+  expect tab.is_disabled("Clear") and label_of(tab, "cupcake") == "Gentle · Served unaided"
 }
 
 test "help lasts until the cake is cut again, and a later solve by hints takes nothing away" {
@@ -51,20 +46,20 @@ test "help lasts until the cake is cut again, and a later solve by hints takes n
   tab = open_tab("/?cake=tray")
   for button in ["Hint", "Do it", "Undo"] { tab.click(button) }
   tab.reload()
-  expect serve(tab, "tray") == "Tea Tray is served" and label(tab, "tray") == "Gentle · Served"
+  expect serve(tab, "tray") == "Tea Tray is served" and label_of(tab, "tray") == "Gentle · Served"
   for button in ["Cut it again", "Undo"] { tab.click(button) }
-  wait(1s)
-  expect announcement(tab) == "Tea Tray is served" and label(tab, "tray") == "Gentle · Served"
+  wait_for_table()
+  expect announcement(tab) == "Tea Tray is served" and label_of(tab, "tray") == "Gentle · Served"
 
   tab.click("Cut it again")
   expect serve(tab, "tray") == "Tea Tray is served unaided"
   tab.reload()
-  wait(1s)
+  wait_for_table()
   expect announcement(tab) == "Tea Tray is served unaided"
   tab.click("Cut it again")
   solve_by_hints(tab)
   expect announcement(tab) == "Tea Tray is served"
-  expect label(tab, "tray") == "Gentle · Served unaided"
+  expect label_of(tab, "tray") == "Gentle · Served unaided"
 }
 
 // Each begins with one wrong cut, and ends with none. "clear" is the button.
@@ -112,7 +107,7 @@ test "help in one tab counts in another, and leaves its Undo alone" {
   second.press(each("h", "m"))
   first.click("Undo")
   expect serve(first, "cupcake") == "Cupcake is served"
-  expect label(second, "cupcake") == "Gentle · Served"
+  expect label_of(second, "cupcake") == "Gentle · Served"
 }
 
 test "help that a tab never heard of counts too" {
@@ -133,7 +128,7 @@ test "a press of Hint or S in a tab that missed the solve doesn't spoil it" {
   if not is_hint { press_all(frozen, "3 right c") }
   store_save_text(frozen, save_text(tab), is_heard: false)
   if is_hint { frozen.click("Hint") } else { frozen.press("s") }
-  wait(1s)
+  wait_for_table()
   expect announcement(frozen) == "Cupcake is served unaided"
 }
 
@@ -142,7 +137,8 @@ test "the lesson is never served unaided" {
   tab = open_tab("/")
   press_all(tab, "3 right c")
   tab.click("Clear")
-  expect serve(tab, "loaf") == "Little Loaf is served" and label(tab, "loaf") == "Lesson · Served"
+  expect serve(tab, "loaf") == "Little Loaf is served"
+    and label_of(tab, "loaf") == "Lesson · Served"
 }
 
 test "a cake that was started before trials is plain Served" {
@@ -151,7 +147,7 @@ test "a cake that was started before trials is plain Served" {
   store_save_text(tab, old_saves.wedding_before_trials)
   tab.visit("/?cake=wedding")
   expect serve(tab, "wedding") == "Wedding Cake is served"
-  expect label(tab, "wedding") == "Devious · Served"
+  expect label_of(tab, "wedding") == "Devious · Served"
 }
 
 test "a fresh cake that's served unaided is listed among the served ones" {
@@ -160,8 +156,7 @@ test "a fresh cake that's served unaided is listed among the served ones" {
   var save = Progress { served: ["gentle-2"] }
   save.marks["tricky-3"] = "|"
   store_save(tab, save)
-  tab.visit("/?cake=gentle-7")
-  wait(1s)
+  visit_cake(tab, "gentle-7")
   solve_by_hand(tab, fill(Order { level: :gentle, seed: 7 }))
   tab.click("Cakes")
   expect tab.texts(css(".fresh-cakes small"))
@@ -172,7 +167,8 @@ test "a cake that's solved under a count of No slips is plain Served" {
   set_time_limit(2m)
   tab = open_tab("/?cake=cupcake")
   click_switch(tab)
-  expect serve(tab, "cupcake") == "Cupcake is served" and label(tab, "cupcake") == "Gentle · Served"
+  expect serve(tab, "cupcake") == "Cupcake is served"
+    and label_of(tab, "cupcake") == "Gentle · Served"
 }
 
 test "a cake that's solved all in pencil shows no count, and a later count takes nothing away" {
@@ -182,7 +178,7 @@ test "a cake that's solved all in pencil shows no count, and a later count takes
   expect serve(tab, "cupcake") == "Cupcake is served unaided"
   tab.click("Cut it again")
   press_all(tab, "3 right c")
-  expect slips(tab) == "1 slip" and label(tab, "cupcake") == "Gentle · Served unaided"
+  expect slips(tab) == "1 slip" and label_of(tab, "cupcake") == "Gentle · Served unaided"
 }
 
 test "a count is help on a cake that's only opened, or is in another tab, and on no other" {
@@ -210,7 +206,7 @@ test "turning the switch on while a cake bakes is no help with the one before" {
   for button in ["Cakes", "Bake a gentle cake"] { tab.click(button) }
   tab.press("s")
   expect tab.is_visible("Your cake is in the oven…")
-  wait(1s)
+  wait_for_bake()
   tab.press("s")
   tab.visit("/?cake=cupcake")
   press_all(tab, "3 right c")
@@ -230,7 +226,7 @@ test "turning the switch on and off elsewhere is help in a window that's in view
   is_hidden = each(true, false)
   (tab, lesson) = open_tray_and_lesson(is_hidden)
   lesson.press("s")
-  wait(1s)
+  wait_for_other_tabs()
   lesson.press("s")
   tab.show()
   expect serve(tab, "tray")
@@ -245,5 +241,5 @@ test "a tab that comes into view with the switch on shows its count, which is he
   expect slips(tab) == "No slips"
   tab.press("s")
   tab.reload()
-  expect serve(tab, "tray") == "Tea Tray is served" and label(tab, "tray") == "Gentle · Served"
+  expect serve(tab, "tray") == "Tea Tray is served" and label_of(tab, "tray") == "Gentle · Served"
 }

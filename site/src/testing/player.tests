@@ -1,10 +1,11 @@
 // Plays the page as a person would. Positions are in squares from the cake's top left corner.
-import test_tabs { BrowserTab, css, wait }
+import test_tabs { BrowserTab, css }
 import ../bakery/menu { Dish }
 import ../play/spot { edge_spot }
 import ../rules/cake { Cake }
 import ../rules/party { Party }
 import ../solver/solve { deduce }
+import ./waits { wait_for_table }
 
 pub fn board(party: Str) -> Text { css("#board-{party}") }
 
@@ -97,7 +98,7 @@ pub fn footer(tab: BrowserTab, party: Str) -> Text {
 // Follows hints until the cake is solved, and waits for the table to be laid.
 pub fn solve_by_hints(tab: BrowserTab) {
   while tab.is_enabled(css(".hint-button")) { tab.click(css(".hint-button")) }
-  wait(1s)
+  wait_for_table()
 }
 
 // Taps each of the answer's cuts that isn't there yet, and waits for the table to be laid.
@@ -112,5 +113,5 @@ pub fn solve_by_hand(tab: BrowserTab, dish: Dish) {
     }
   }
 
-  wait(1s)
+  wait_for_table()
 }

@@ -1,5 +1,6 @@
 // Windows to open the page in, and the boxes that are measured there.
-import test_tabs { BoundingBox, BrowserTab, open_blank_tab, wait }
+import test_tabs { BoundingBox, BrowserTab, open_blank_tab }
+import ./cakes { visit_cake }
 
 pub data Screen { width: Int, height: Int }
 
@@ -15,8 +16,7 @@ pub fn open_in(screen: Screen, cake: Str, pointer: Pointer = :mouse) -> BrowserT
   tab = open_blank_tab()
   if pointer == :finger { tab.add_touch_screen() }
   resize(tab, screen)
-  tab.visit("/?cake={cake}")
-  wait(1s)
+  visit_cake(tab, cake)
   tab
 }
 
