@@ -1,20 +1,20 @@
-import ../rules/helpers { cake_from }
+import ../rules/helpers { cake_from, plain_drawing }
 
-fn loaf() -> Cake { cake_from("o o o o\n\no o o o\n\no o o o") }
+fn plain_cake() -> Cake { cake_from(plain_drawing) }
 
 // The mark that a drag through these points makes, and the pairs of squares that it's between.
 fn dragged(points: [(F64, F64)]) -> (Mark, List<(Int, Int)>) {
   var stroke = Stroke(Point { x: points[0].0, y: points[0].1 })
   for (x, y) in points { stroke.follow(Point { x, y }) }
-  edges = stroke.edges(loaf()).map(at => loaf().edges[at])
+  edges = stroke.edges(plain_cake()).map(at => plain_cake().edges[at])
   (stroke.mark(), edges.map(edge => (Int(edge.first), Int(edge.second))))
 }
 
 test "a tap means the nearest edge, unless it's well inside a square or by the rim" {
-  expect spot_near(loaf(), Point { x: 1.1, y: 0.3 }) == Spot { x: 2, y: 1 }
-  expect spot_near(loaf(), Point { x: 1.2, y: 0.9 }) == Spot { x: 3, y: 2 }
-  expect spot_near(loaf(), Point { x: 1.3, y: 0.7 }) == Spot { x: 3, y: 1 }
-  expect spot_near(loaf(), Point { x: 0.05, y: 0.5 }) == Spot { x: 1, y: 1 }
+  expect spot_near(plain_cake(), Point { x: 1.1, y: 0.3 }) == Spot { x: 2, y: 1 }
+  expect spot_near(plain_cake(), Point { x: 1.2, y: 0.9 }) == Spot { x: 3, y: 2 }
+  expect spot_near(plain_cake(), Point { x: 1.3, y: 0.7 }) == Spot { x: 3, y: 1 }
+  expect spot_near(plain_cake(), Point { x: 0.05, y: 0.5 }) == Spot { x: 1, y: 1 }
 }
 
 test "a shaky tap is still a tap" {

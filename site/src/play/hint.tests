@@ -1,11 +1,11 @@
 import random
 import ../bakery/menu { Dish, menu }
 import ../bakery/orders { Order, fill, levels }
-import ../rules/helpers { between, cake_from }
+import ../rules/helpers { between }
 import ../rules/judge { judge }
 import ../solver/solve { deduce }
 
-fn loaf() -> Sheet { Sheet(cake_from(menu[0].drawing)) }
+fn lesson_sheet() -> Sheet { Sheet(menu[0].cake()) }
 
 // Scatters marks that are mostly right, as a player who guesses might.
 fn half_played(solution: Sheet, moves: Int, seed: Int, trial_at: Int?) -> Sheet {
@@ -69,17 +69,17 @@ test "hints lead to the end of a fresh cake from each tin, at each level" {
 }
 
 test "a hint lasts while it's being followed, and no longer" {
-  hint = find_hint(loaf(), :lesson, :three) else panic("there should be a hint")
+  hint = find_hint(lesson_sheet(), :lesson, :three) else panic("there should be a hint")
   expect hint.party == :six and hint.marks.size == 3
 
-  var sheet = loaf()
+  var sheet = lesson_sheet()
   sheet.put(:six, hint.marks[0].0, :cut)
-  expect hint.remainder(loaf(), sheet)?.marks == hint.marks[1..].list()
+  expect hint.remainder(lesson_sheet(), sheet)?.marks == hint.marks[1..].list()
 
   var strayed = copy sheet
   strayed.put(:three, between(sheet.cake, 0, 1), :cut)
-  expect hint.remainder(loaf(), strayed) is none
+  expect hint.remainder(lesson_sheet(), strayed) is none
 
   follow_hint(edit sheet, hint)
-  expect hint.remainder(loaf(), sheet) is none
+  expect hint.remainder(lesson_sheet(), sheet) is none
 }

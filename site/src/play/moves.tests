@@ -1,6 +1,6 @@
-import ../rules/helpers { between, cake_from, ice }
+import ../rules/helpers { between, cake_from, ice, numbered_drawing }
 
-fn loaf() -> Sheet { Sheet(cake_from("o0o1o2o\n\no o o o\n\no o o o")) }
+fn numbered_sheet() -> Sheet { Sheet(cake_from(numbered_drawing)) }
 
 fn three_taps(take sheet: Sheet, edge: Int) -> List<Mark> {
   var seen = List<Mark>()
@@ -13,7 +13,7 @@ fn three_taps(take sheet: Sheet, edge: Int) -> List<Mark> {
 }
 
 test "taps go round the marks that a number allows" {
-  var sheet = loaf()
+  var sheet = numbered_sheet()
   expect three_taps(sheet, between(sheet.cake, 1, 2)) == [:cut, :iced, :open]
   expect three_taps(sheet, between(sheet.cake, 0, 1)) == [:iced, :iced, :iced]
 
@@ -25,7 +25,7 @@ test "taps go round the marks that a number allows" {
 }
 
 test "a stroke over a carried mark doesn't make it the player's own" {
-  var sheet = loaf()
+  var sheet = numbered_sheet()
   edges = [between(sheet.cake, 1, 2), between(sheet.cake, 2, 3)]
   sheet.put(:six, edges[0], :cut)
   mark_along(edit sheet, :three, edges, :iced)
@@ -34,7 +34,7 @@ test "a stroke over a carried mark doesn't make it the player's own" {
 }
 
 test "toggling a mark twice leaves the edge open" {
-  var sheet = loaf()
+  var sheet = numbered_sheet()
   toggle(edit sheet, :four, 3, :iced)
   expect sheet.own(:four, 3) == :iced
   toggle(edit sheet, :four, 3, :iced)
@@ -42,7 +42,7 @@ test "toggling a mark twice leaves the edge open" {
 }
 
 test "only a whole share can be finished" {
-  var sheet = loaf()
+  var sheet = numbered_sheet()
   finish_piece(edit sheet, :four, 0)
   expect sheet.is_blank()
 
@@ -52,9 +52,9 @@ test "only a whole share can be finished" {
   expect Survey(sheet, :four).edges_marked(:cut) == cuts
 }
 
-type LoafEdge = Int where 0 <= it < 17
-type LoafSquare = Int where 0 <= it < 12
-type Move = tap(LoafEdge) | key(LoafEdge, Mark) | stroke(List<LoafEdge>, Mark) | finish(LoafSquare)
+type AnyEdge = Int where 0 <= it < 17
+type AnySquare = Int where 0 <= it < 12
+type Move = tap(AnyEdge) | key(AnyEdge, Mark) | stroke(List<AnyEdge>, Mark) | finish(AnySquare)
 
 fn make_moves(edit sheet: Sheet, moves: [(Party, Move)]) {
   for (party, move) in moves {
@@ -71,7 +71,7 @@ test "no moves in a trial change a firm mark, or what Take back leaves" (
   before: List<(Party, Move)>,
   during: List<(Party, Move)>,
 ) {
-  var firm = loaf()
+  var firm = numbered_sheet()
   make_moves(edit firm, before)
   var sheet = copy firm
   sheet.start_trial()
@@ -85,7 +85,7 @@ test "no moves in a trial change a firm mark, or what Take back leaves" (
 }
 
 test "on a blank cake, moves make the same marks in pencil" (moves: List<(Party, Move)>) {
-  var firm = loaf(), sheet = loaf()
+  var firm = numbered_sheet(), sheet = numbered_sheet()
   sheet.start_trial()
   make_moves(edit firm, moves)
   make_moves(edit sheet, moves)

@@ -1,61 +1,60 @@
 import json
 import ../bakery/menu { menu }
-import ../rules/helpers { cake_from }
 import ../solver/solve { deduce }
 
 type LoafEdge = Int where 0 <= it < 17
 
-fn loaf() -> Cake { cake_from(menu[0].drawing) }
+fn little_loaf() -> Cake { menu[0].cake() }
 
 fn by_hand(sheet: Sheet) -> Attempt { Attempt(sheet, :gentle, false) }
 
 test "whatever marks are kept come back the same" (moves: List<(Party, LoafEdge, Mark)>) {
-  var sheet = Sheet(loaf()), progress = Progress {}
+  var sheet = Sheet(little_loaf()), progress = Progress {}
   for (party, edge, mark) in moves {
     sheet.put(party, edge, mark)
     progress.keep("loaf", by_hand(sheet))
   }
 
-  expect progress.sheet_for("loaf", loaf()) == sheet
-  expect progress.sheet_for("another", loaf()).is_blank()
+  expect progress.sheet_for("loaf", little_loaf()) == sheet
+  expect progress.sheet_for("another", little_loaf()).is_blank()
 }
 
 test "a trial comes back the same, even an empty one" (
   before: List<(Party, LoafEdge, Mark)>,
   during: List<(Party, LoafEdge, Mark)>,
 ) {
-  var sheet = Sheet(loaf()), progress = Progress {}
+  var sheet = Sheet(little_loaf()), progress = Progress {}
   for (party, edge, mark) in before { sheet.put(party, edge, mark) }
   sheet.start_trial()
   for (party, edge, mark) in during { sheet.put(party, edge, mark) }
   progress.keep("loaf", by_hand(sheet))
-  expect progress.sheet_for("loaf", loaf()) == sheet
-  expect progress.sheet_for("another", loaf()) == Sheet(loaf())
+  expect progress.sheet_for("loaf", little_loaf()) == sheet
+  expect progress.sheet_for("another", little_loaf()) == Sheet(little_loaf())
 
   sheet.keep_trial()
   progress.keep("loaf", by_hand(sheet))
-  expect progress.sheet_for("loaf", loaf()) == sheet
+  expect progress.sheet_for("loaf", little_loaf()) == sheet
 }
 
 test "a damaged trial leaves every mark firm" {
-  var sheet = Sheet(loaf()), progress = Progress {}
+  var sheet = Sheet(little_loaf()), progress = Progress {}
   sheet.put(:three, 0, :cut)
   progress.keep("loaf", by_hand(sheet))
   progress.trials["loaf"] = "..."
-  expect progress.sheet_for("loaf", loaf()) == sheet
+  expect progress.sheet_for("loaf", little_loaf()) == sheet
 }
 
 test "marks that were saved for a cake of another size are ignored" {
   progress = Progress { marks: Map.of(["loaf"], id => (Text(id), "|".repeat(each(0, 50, 54)))) }
-  expect progress.sheet_for("loaf", loaf()).is_blank()
+  expect progress.sheet_for("loaf", little_loaf()).is_blank()
 }
 
 test "a cake is listed as served once, and stays so" {
   var progress = Progress {}
-  progress.keep("loaf", by_hand(Sheet(loaf())))
+  progress.keep("loaf", by_hand(Sheet(little_loaf())))
   expect progress.served.is_empty()
-  for _ in 0..2 { progress.keep("loaf", by_hand(deduce(loaf(), 0))) }
-  progress.keep("loaf", by_hand(Sheet(loaf())))
+  for _ in 0..2 { progress.keep("loaf", by_hand(deduce(little_loaf(), 0))) }
+  progress.keep("loaf", by_hand(Sheet(little_loaf())))
   expect progress.served == ["loaf"]
 }
 
@@ -90,9 +89,9 @@ type Which = Int where 0 <= it < 5
 fn listed(progress: Progress) -> List<Text> { progress.fresh_cakes().map(order => order.id()) }
 
 test "fresh cakes are listed as a plain model has them" (moves: List<(Which, Move, Bool)>) {
-  var marked = Sheet(loaf())
+  var marked = Sheet(little_loaf())
   marked.put(:three, 0, :cut)
-  (blank, solved) = (Sheet(loaf()), deduce(loaf(), 0))
+  (blank, solved) = (Sheet(little_loaf()), deduce(little_loaf(), 0))
 
   var progress = Progress {}, started = List<Text>(), served = List<Text>()
   var last_moves = List.filled(ids.size, Move.clear)
@@ -128,9 +127,9 @@ test "an older save's cakes follow those changed since, and hold still when one 
   expect listed(progress)
     == ["gentle-9", "gentle-10", "tricky-3", "devious-1", "gentle-2", "devious-5"]
 
-  var marked = Sheet(loaf())
+  var marked = Sheet(little_loaf())
   marked.put(:three, 0, :cut)
-  progress.keep("tricky-3", by_hand(Sheet(loaf())))
+  progress.keep("tricky-3", by_hand(Sheet(little_loaf())))
   progress.keep("tricky-8", by_hand(marked))
   progress.keep("devious-5", by_hand(marked))
   expect listed(progress)

@@ -1,9 +1,9 @@
-import ../rules/helpers { between, cake_from, cut_into, ice }
+import ../rules/helpers { between, cake_from, cut_into, ice, lopsided_drawing, numbered_drawing }
 import ../rules/survey { Survey }
 
 // The party of three's share is four squares and four cherries.
 fn complaint_about(path: [Int]) -> Text {
-  var sheet = Sheet(cake_from("% % o .\n\no o . .\n\no o o %"))
+  var sheet = Sheet(cake_from(lopsided_drawing))
   ice(edit sheet, :three, path)
   survey = Survey(sheet, :three)
   survey.troubles().map(trouble => describe_trouble(trouble, survey.share)).join(" ")
@@ -17,7 +17,7 @@ test complaint_about {
 }
 
 test "a mark that it took two plans to carry names them both" {
-  var sheet = Sheet(cake_from("o0o1o2o\n\no o o o\n\no o o o"))
+  var sheet = Sheet(cake_from(numbered_drawing))
   (zero, one, two) =
     (between(sheet.cake, 0, 1), between(sheet.cake, 1, 2), between(sheet.cake, 2, 3))
   for party in [Party.three, Party.six] {
@@ -33,7 +33,7 @@ test "a mark that it took two plans to carry names them both" {
 }
 
 test "a share that's been cut out is complained of if a cut runs into it" {
-  var sheet = Sheet(cake_from("% % o .\n\no o . .\n\no o o %"))
+  var sheet = Sheet(cake_from(lopsided_drawing))
   cut_into(edit sheet, :three, "aaaa bbaa bbaa")
   sheet.put(:three, between(sheet.cake, 4, 5), :cut)
   survey = Survey(sheet, :three)

@@ -1,6 +1,6 @@
 import ./cake { Edge, Portion }
 
-const loaf = """
+const sample = """
   o1. %2o
   2   1 0
   . o3o %
@@ -9,7 +9,7 @@ const loaf = """
   """
 
 test "a drawing gives the squares, their cherries and the numbers between them" {
-  cake = read_cake(loaf) else panic("the loaf should be readable")
+  cake = read_cake(sample) else panic("it should be readable")
   expect (cake.columns(), cake.rows(), cake.edges.size) == (4, 3, 17)
   expect cake.squares.map(square => square.cherries) == [1, 0, 2, 1, 0, 1, 1, 2, 2, 0, 1, 1]
   expect cake.edges.filter(edge => edge.number is not none) == [
@@ -22,7 +22,7 @@ test "a drawing gives the squares, their cherries and the numbers between them" 
   ]
   expect cake.share(:three) == Portion { squares: 4, cherries: 4 }
   expect cake.share(:six) == Portion { squares: 2, cherries: 2 }
-  expect draw_cake(cake) == loaf
+  expect draw_cake(cake) == sample
 }
 
 test "no edge crosses a hole" {
@@ -33,6 +33,6 @@ test "no edge crosses a hole" {
 test "a cake that can't be shared equally is refused" {
   expect read_cake("") is none
   expect read_cake("% % % % % %") is none
-  expect read_cake(loaf.replace("%2", "o2")) is none
-  expect read_cake(loaf.replace("%2", "?2")) is none
+  expect read_cake(sample.replace("%2", "o2")) is none
+  expect read_cake(sample.replace("%2", "?2")) is none
 }

@@ -26,3 +26,13 @@ pub fn ice(edit sheet: Sheet, party: Party, path: [Int]) {
     sheet.put(party, edge, :iced)
   }
 }
+
+// Drawings that several files' tests use. Each has three rows of four squares and twelve cherries,
+// so the party of three's share is four squares and four cherries.
+pub const plain_drawing = "o o o o\n\no o o o\n\no o o o"
+
+// The top row's edges are a 0, a 1 and a 2.
+pub const numbered_drawing = "o0o1o2o\n\no o o o\n\no o o o"
+
+// Four of its cherries are in the first two squares.
+pub const lopsided_drawing = "% % o .\n\no o . .\n\no o o %"

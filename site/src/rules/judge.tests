@@ -1,6 +1,4 @@
-import ./helpers { between, cake_from, cut_into }
-
-const even_loaf = "o o o o\n\no o o o\n\no o o o"
+import ./helpers { between, cake_from, cut_into, plain_drawing }
 
 fn cut_up(drawing: Str, party: Party, pieces: Str) -> Sheet {
   var sheet = Sheet(cake_from(drawing))
@@ -16,15 +14,15 @@ fn cut_three_ways(drawing: Str) -> Sheet {
 }
 
 test "pieces of any shape are fair if they're equal" {
-  sheet = cut_up(even_loaf, :three, "aaab cabb cccb")
+  sheet = cut_up(plain_drawing, :three, "aaab cabb cccb")
   expect fair_plan(sheet, :three) == [0, 0, 0, 3, 4, 0, 3, 3, 4, 4, 4, 3]
   expect fair_plan(sheet, :four) is none
 }
 
 test "pieces of the wrong size, or that only meet at a corner, aren't fair" {
-  expect fair_plan(cut_up(even_loaf, :three, "aaaa abbb cccc"), :three) is none
-  expect fair_plan(cut_up(even_loaf, :three, "abab baba cccc"), :three) is none
-  expect fair_plan(cut_up(even_loaf, :three, "aabb ccdd eeff"), :three) is none
+  expect fair_plan(cut_up(plain_drawing, :three, "aaaa abbb cccc"), :three) is none
+  expect fair_plan(cut_up(plain_drawing, :three, "abab baba cccc"), :three) is none
+  expect fair_plan(cut_up(plain_drawing, :three, "aabb ccdd eeff"), :three) is none
 }
 
 test "pieces of equal size aren't fair if one has more cherries" {
@@ -34,7 +32,7 @@ test "pieces of equal size aren't fair if one has more cherries" {
 }
 
 test "a cut that stops inside a piece spoils the plan" {
-  var sheet = cut_up(even_loaf, :three, "aabb aabb cccc")
+  var sheet = cut_up(plain_drawing, :three, "aabb aabb cccc")
   expect fair_plan(sheet, :three) is not none
   sheet.put(:three, between(sheet.cake, 0, 1), :cut)
   expect fair_plan(sheet, :three) is none
@@ -50,7 +48,7 @@ test "three fair plans are served only if they meet the numbers" {
 }
 
 test "two fair plans aren't enough" {
-  var sheet = cut_three_ways(even_loaf)
+  var sheet = cut_three_ways(plain_drawing)
   sheet.put(:four, between(sheet.cake, 0, 1), :open)
   expect judge(sheet) is none
 }

@@ -1,18 +1,18 @@
 import ./helpers { between, cake_from }
 
-fn loaf() -> Sheet { Sheet(cake_from("o0o1o2o\n3\no o o o\n\no o o o")) }
+fn sheet_with_every_number() -> Sheet { Sheet(cake_from("o0o1o2o\n3\no o o o\n\no o o o")) }
 
 fn Sheet.across(self, edge: Int) -> List<Mark> { Party.all.map(party => @shown(party, edge)) }
 
 test "a 0 is iced and a 3 is cut on every plan from the start" {
-  sheet = loaf()
+  sheet = sheet_with_every_number()
   expect sheet.across(between(sheet.cake, 0, 1)) == [:iced, :iced, :iced]
   expect sheet.across(between(sheet.cake, 0, 4)) == [:cut, :cut, :cut]
   expect sheet.across(between(sheet.cake, 1, 2)) == [:open, :open, :open]
 }
 
 test "a 1 is cut on the last plan only once both others are iced" {
-  var sheet = loaf()
+  var sheet = sheet_with_every_number()
   one = between(sheet.cake, 1, 2)
   sheet.put(:three, one, :iced)
   expect sheet.across(one) == [:iced, :open, :open]
@@ -25,7 +25,7 @@ test "a 1 is cut on the last plan only once both others are iced" {
 }
 
 test "icing a 2 cuts it on both other plans, which then can't be iced" {
-  var sheet = loaf()
+  var sheet = sheet_with_every_number()
   two = between(sheet.cake, 2, 3)
   sheet.put(:four, two, :iced)
   expect not sheet.put(:six, two, :iced)
@@ -33,7 +33,7 @@ test "icing a 2 cuts it on both other plans, which then can't be iced" {
 }
 
 test "nothing is carried over an edge that has no number" {
-  var sheet = loaf()
+  var sheet = sheet_with_every_number()
   plain = between(sheet.cake, 5, 6)
   sheet.put(:three, plain, :iced)
   sheet.put(:four, plain, :iced)
@@ -45,7 +45,7 @@ fn Sheet.pencil_across(self, edge: Int) -> List<Bool> {
 }
 
 test "a carried mark is in pencil only if the firm marks alone wouldn't carry it" {
-  var sheet = loaf()
+  var sheet = sheet_with_every_number()
   (one, two) = (between(sheet.cake, 1, 2), between(sheet.cake, 2, 3))
   sheet.put(:three, one, :cut)
   sheet.put(:four, two, :cut)
@@ -63,7 +63,7 @@ test "a carried mark is in pencil only if the firm marks alone wouldn't carry it
 }
 
 test "a trial can't change a firm mark, whether it was made or carried" {
-  var sheet = loaf()
+  var sheet = sheet_with_every_number()
   one = between(sheet.cake, 1, 2)
   sheet.put(:three, one, :cut)
   sheet.start_trial()
@@ -72,10 +72,10 @@ test "a trial can't change a firm mark, whether it was made or carried" {
 }
 
 test "a second Try doesn't make the first one's marks firm" {
-  var sheet = loaf()
+  var sheet = sheet_with_every_number()
   sheet.start_trial()
   sheet.put(:three, between(sheet.cake, 5, 6), :cut)
   sheet.start_trial()
   sheet.take_back()
-  expect sheet == loaf()
+  expect sheet == sheet_with_every_number()
 }

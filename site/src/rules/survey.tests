@@ -1,16 +1,15 @@
-import ./helpers { between, cake_from, cut_into, ice }
+import ./helpers { between, cake_from, cut_into, ice, lopsided_drawing }
 
-// The party of three's share is four squares and four cherries.
-fn loaf() -> Sheet { Sheet(cake_from("% % o .\n\no o . .\n\no o o %")) }
+fn lopsided_sheet() -> Sheet { Sheet(cake_from(lopsided_drawing)) }
 
 fn faults_after_icing(path: [Int]) -> List<Fault> {
-  var sheet = loaf()
+  var sheet = lopsided_sheet()
   ice(edit sheet, :three, path)
   Survey(sheet, :three).troubles().map(trouble => trouble.fault)
 }
 
 test "a blank plan has no pieces and no troubles" {
-  survey = Survey(loaf(), :three)
+  survey = Survey(lopsided_sheet(), :three)
   expect (survey.patches.size, survey.areas.size) == (12, 1)
   expect survey.pieces().is_empty() and survey.troubles().is_empty()
 }
@@ -23,7 +22,7 @@ test "icing that can't become a piece is a trouble" {
 }
 
 test "icing round a cut is a trouble, and not a piece" {
-  var sheet = loaf()
+  var sheet = lopsided_sheet()
   ice(edit sheet, :three, [4, 8, 9, 5])
   sheet.put(:three, between(sheet.cake, 4, 5), :cut)
   survey = Survey(sheet, :three)
@@ -33,7 +32,7 @@ test "icing round a cut is a trouble, and not a piece" {
 
 test "cutting off something other than whole shares is a trouble" {
   pieces = each("abbb bbbb bbbb", "aaaa bbbb bbbb")
-  var sheet = loaf()
+  var sheet = lopsided_sheet()
   cut_into(edit sheet, :three, pieces)
   [trouble] = Survey(sheet, :three).troubles() else panic("there should be one trouble")
   expect trouble.fault == :unshareable
@@ -41,7 +40,7 @@ test "cutting off something other than whole shares is a trouble" {
 }
 
 test "a piece is found whether it's iced or cut out, and only once if it's both" {
-  var sheet = loaf()
+  var sheet = lopsided_sheet()
   ice(edit sheet, :six, [4, 8])
   ice(edit sheet, :six, [7, 11])
   cut_into(edit sheet, :six, "aaaa aaab accb")
