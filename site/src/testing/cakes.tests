@@ -1,7 +1,10 @@
 // Goes from cake to cake, by its address or through Cakes.
 import test_tabs { BrowserTab, css }
-import ../bakery/menu { house_dish }
+import ../bakery/menu { Dish, house_dish }
+import ../bakery/orders { Order, fill }
 import ./waits { wait_for_bake }
+
+pub fn cake_with_longest_name() -> Dish { fill(Order { level: :devious, seed: 999_999 }) }
 
 // The name of the cake that's open.
 pub fn cake_name(tab: BrowserTab) -> Text { tab.texts(css(".dish strong")).join("") }

@@ -9,6 +9,27 @@ pub const tablet = Screen { width: 700, height: 900 }
 pub const small_phone = Screen { width: 360, height: 640 }
 pub const phone_on_its_side = Screen { width: 800, height: 380 }
 
+// Each of these shows one plan, with little room to spare.
+pub const phones: List<Screen> = [
+  small_phone,
+  phone_on_its_side,
+  Screen { width: 640, height: 360 },
+  Screen { width: 844, height: 390 },
+]
+
+// Phones, tablets, and laptops that are zoomed in. Several are the smallest of their layout.
+pub const every_screen: List<Screen> = phones + [
+  Screen { width: 360, height: 799 },
+  Screen { width: 360, height: 800 },
+  tablet,
+  Screen { width: 900, height: 639 },
+  Screen { width: 960, height: 520 },
+  Screen { width: 960, height: 640 },
+  Screen { width: 1024, height: 704 },
+  Screen { width: 1216, height: 640 },
+  laptop,
+]
+
 // Buttons are larger on a touch screen.
 pub type Pointer = mouse | finger
 
