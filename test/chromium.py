@@ -11,6 +11,8 @@ import tempfile
 import threading
 import time
 
+SAVE = "localStorage['cake-progress']"
+
 
 class QuietHandler(http.server.SimpleHTTPRequestHandler):
     def log_message(self, *_):
@@ -79,8 +81,7 @@ class Tab:
                                    browserContextId=browser.context, **place)["targetId"]
         self.session = browser.call("Target.attachToTarget", targetId=self.target,
                                     flatten=True)["sessionId"]
-        self.call("Emulation.setDeviceMetricsOverride", width=1280, height=800,
-                  deviceScaleFactor=1, mobile=False)
+        self.resize(1280, 800)
         if cake is not None:
             self.visit(cake)
 
@@ -112,6 +113,10 @@ class Tab:
     def close(self):
         self.browser.call("Target.closeTarget", targetId=self.target)
 
+    def resize(self, width, height):
+        self.call("Emulation.setDeviceMetricsOverride", width=width, height=height,
+                  deviceScaleFactor=1, mobile=False)
+
     def slow_down(self, rate):
         self.call("Emulation.setCPUThrottlingRate", rate=rate)
 
@@ -124,9 +129,9 @@ class Tab:
     def point_at(self, place):
         self.call("Input.dispatchMouseEvent", type="mouseMoved", **place)
 
-    def click(self, place):
+    def click(self, place, button="left"):
         for kind in ["mousePressed", "mouseReleased"]:
-            self.send("Input.dispatchMouseEvent", type=kind, button="left", clickCount=1, **place)
+            self.send("Input.dispatchMouseEvent", type=kind, button=button, clickCount=1, **place)
 
     def press(self, letter):
         for kind in ["keyDown", "keyUp"]:
@@ -141,9 +146,9 @@ class Tab:
         return self.read(f"document.querySelector('{selector}').textContent.trim()")
 
     def mark_at(self, party, at):
-        """The last word that a screen reader says of an edge: cut, iced or open."""
+        """The mark that a screen reader says of an edge, such as "cut" or "iced in pencil"."""
         self.point_at(self.place_of(party, at))
-        return self.text("#cursor-words").rstrip(".").split()[-1]
+        return self.text("#cursor-words").rstrip(".").split(", ")[-1]
 
     def undo_all(self):
         """Returns how many steps Undo had."""

@@ -4,11 +4,10 @@ import sys
 import time
 
 sys.dont_write_bytecode = True
-from chromium import Tab, expect, open_browser
+from chromium import SAVE, Tab, expect, open_browser
 
 WEDDING_EDGE = (3, 1.5)
 TRAY_A = (1, 0.5)
-SAVE = "localStorage['cake-progress']"
 
 
 def tap_twice(browser, slowness, gap):

@@ -1,9 +1,10 @@
 import test_tabs { css, open_tab }
-import ./testing/cakes { cake_name, choose_cake, entry_for, label_of }
+import ./testing/cakes { cake_name, choose_cake, entry_for, label_of, visit_cake }
 import ./testing/old_saves
 import ./testing/player { advice, icing, own_cuts, press_all, solve_by_hints, tap }
-import ./testing/saves { save_of, store_save, store_save_text }
-import ./testing/tray { a, tea_tray, tray_with }
+import ./testing/saves { bookmark_key, save_of, store_save, store_save_text }
+import ./testing/screens { laptop, open_in }
+import ./testing/tray { a, line_a, tea_tray, tray_with }
 import ./testing/waits { wait_for_bake, wait_for_other_tabs }
 
 with test_tabs
@@ -38,6 +39,30 @@ test "a later visit goes on where the last one stopped" {
   tap(tab, "four", (2.0, 0.5))
   tab.visit("/")
   expect cake_name(tab) == "Tea Tray" and own_cuts(tab, "four") == "M200 0v100"
+}
+
+test "a visit goes to the cake that was opened last, even if an older version opened it" {
+  tab = open_in(laptop, "tray")
+  tap(tab, "six", a)
+  visit_cake(tab, "cupcake")
+  store_save_text(tab, old_saves.forest_opened_before_rounds)
+  tab.visit("/")
+  expect cake_name(tab) == "Black Forest"
+  visit_cake(tab, "cupcake")
+  tab.visit("/")
+  expect cake_name(tab) == "Cupcake"
+  visit_cake(tab, "tray")
+  expect own_cuts(tab, "six") == line_a
+}
+
+test "a bookmark that can't be read leads to the lesson, and costs no marks" {
+  tab = open_in(laptop, "tray")
+  tap(tab, "six", a)
+  tab.store(:local, bookmark_key, "damaged")
+  tab.visit("/")
+  expect cake_name(tab) == "Little Loaf"
+  visit_cake(tab, "tray")
+  expect own_cuts(tab, "six") == line_a
 }
 
 test "two tabs on one cake share their marks, and neither can undo the other's" {

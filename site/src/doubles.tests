@@ -15,6 +15,9 @@ with test_tabs
 const monitor = Screen { width: 1920, height: 1000 }
 const short_laptop = Screen { width: 1366, height: 650 }
 
+// The middle of its entry in Cakes, which has an edge of the Tea Tray behind it.
+const tray_on_a_monitor = (886.0, 417.0)
+
 // Presses whatever is at this point of the window.
 fn press_at(tab: BrowserTab, pointer: Pointer, at: (F64, F64)) {
   layer = css(if tab.count(css("dialog")) > 0 { "dialog" } else { "body" })
@@ -42,7 +45,7 @@ test "a double click on the Tea Tray or on Close leaves it blank, and one on an 
   gap = each(80ms, 150ms, 300ms, 450ms)
   tab = open_in(monitor, "loaf")
   tab.click("Cakes")
-  press_twice(tab, :mouse, (886.0, 417.0), gap)
+  press_twice(tab, :mouse, tray_on_a_monitor, gap)
   expect cake_name(tab) == "Tea Tray"
   expect tab.is_disabled("Clear") and tab.is_disabled("Undo")
   expect label_of(tab, "tray") == "Gentle"
@@ -57,6 +60,19 @@ test "a double click on the Tea Tray or on Close leaves it blank, and one on an 
   expect own_cuts(tab, "three") == line_a
   tab.click("Undo")
   expect tab.is_disabled("Undo")
+}
+
+test "a third click does nothing either, and one that comes a second later counts" {
+  set_time_limit(2m)
+  tab = open_in(monitor, "loaf")
+  tab.click("Cakes")
+  press_twice(tab, :mouse, tray_on_a_monitor, 150ms)
+  wait(150ms)
+  press_at(tab, :mouse, tray_on_a_monitor)
+  expect cake_name(tab) == "Tea Tray" and tab.is_disabled("Clear") and tab.is_disabled("Undo")
+  wait_for_double_to_lapse()
+  press_at(tab, :mouse, tray_on_a_monitor)
+  expect ["three", "four", "six"].map(party => own_cuts(tab, party)) == ["", "M200 300v100", ""]
 }
 
 test "a double tap on the Tea Tray opens it blank" {

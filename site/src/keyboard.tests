@@ -2,7 +2,7 @@ import test_tabs { BrowserTab, open_tab }
 import ./testing/player {
   board, icing, own_cuts, plans_on_show, point, press_all, solve_by_hints, spoken,
 }
-import ./testing/screens { resize, tablet }
+import ./testing/screens { laptop, open_in, resize, tablet }
 import ./testing/waits { wait_for_lesson_to_turn, wait_for_table }
 
 with test_tabs
@@ -19,6 +19,15 @@ test "the arrows go from square to edge to square, and Enter taps" {
   expect spoken(tab) == ["Edge below row 2, column 2: number 3, cut."]
   press_all(tab, "down down right right")
   expect spoken(tab) == ["Row 3, column 3: 2 cherries."]
+}
+
+test "the space bar taps too" {
+  tab = open_in(laptop, "tray")
+  press_all(tab, "4 right right right")
+  for mark in ["cut", "iced", "open"] {
+    tab.press("space")
+    expect spoken(tab) == ["Edge right of row 1, column 2: no number, {mark}."]
+  }
 }
 
 test "the cursor steps over a hole, and stays put from one plan to the next" {

@@ -1,8 +1,8 @@
 // Someone who zooms, or turns a tablet, carries on where they were.
 import test_tabs { BrowserTab, css, open_tab, wait }
 import ./testing/cakes { choose_cake, entry_for }
-import ./testing/player { board, hold, own_cuts, point, press_all, spoken }
-import ./testing/screens { Screen, laptop, phone_on_its_side, resize, tablet }
+import ./testing/player { board, hold, own_cuts, plans_on_show, point, press_all, spoken }
+import ./testing/screens { Screen, laptop, open_in, phone_on_its_side, resize, tablet }
 import ./testing/waits { wait_for_layout }
 
 with test_tabs
@@ -17,6 +17,12 @@ fn open_tray(screen: Screen) -> BrowserTab {
 fn all_cuts(tab: BrowserTab) -> List<Text> {
   resize(tab, laptop)
   ["three", "four", "six"].map(party => own_cuts(tab, party))
+}
+
+test "three plans need a window that's 960 pixels wide" {
+  expect plans_on_show(open_in(Screen { width: 959, height: 700 }, "tray")) == ["three"]
+  expect plans_on_show(open_in(Screen { width: 960, height: 700 }, "tray"))
+    == ["three", "four", "six"]
 }
 
 test "the arrows and Enter still work after a resize" {

@@ -2,7 +2,9 @@ import test_tabs { BrowserTab, css, open_blank_tab, open_tab }
 import ./testing/cakes { cake_name, choose_cake }
 import ./testing/old_saves
 import ./testing/player { icing, own_cuts, pencil_cuts, press_all, slips }
-import ./testing/saves { save_of, saved_progress, store_save, store_save_text }
+import ./testing/saves {
+  bookmark_key, save_of, save_text, saved_progress, store_save, store_save_text,
+}
 import ./testing/tray { a, tea_tray, tray_with }
 
 with test_tabs
@@ -37,6 +39,21 @@ test "when nothing more can be saved, marks last for as long as the page does" {
   choose_cake(tab, "forest")
   tab.back()
   expect own_cuts(tab, "three") == "M100 0v100M200 0v100"
+}
+
+// Other versions of the page read all of this, after a rollback or in a tab that was left open.
+test "the save, the bookmark and a count's note have the keys and the form that they always had" {
+  tab = open_tab("/?cake=cupcake")
+  press_all(tab, "3 right c s t 6 i")
+  round = saved_progress(tab).rounds.get("cupcake") else panic("it should have a round")
+  wanted = `{"last_opened":"","marks":{"cupcake":"|.=REST"},"served":[],"changed":["cupcake"],`
+    + `"trials":{"cupcake":"|..REST"},"helped":{"cupcake":true},"served_unaided":[],`
+    + `"counts_slips":true,"rounds":{"cupcake":"ROUND"}}`
+  other_edges = "...".repeat(15)
+  expect save_text(tab) == wanted.replace("REST", other_edges).replace("ROUND", round)
+  expect tab.stored(:local, bookmark_key) == `{"id":"cupcake","older_id":""}`
+  expect tab.stored(:local, "cake-counted/cupcake") == round
+  expect tab.stored_keys(:local).size == 3
 }
 
 test "a save from before rounds opens with its cake, marks, trial, help, servings and switch" {

@@ -1,6 +1,10 @@
 import test_tabs { BrowserTab, css, open_tab, wait }
-import ./testing/cakes { cake_name, label_of }
+import ./bakery/menu { menu }
+import ./play/progress { Progress }
+import ./testing/cakes { cake_name, label_of, visit_cake }
 import ./testing/player { hold, own_cuts, point, solve_by_hints }
+import ./testing/saves { store_save }
+import ./testing/screens { laptop, open_in }
 import ./testing/waits { wait_for_table }
 
 with test_tabs
@@ -66,6 +70,27 @@ test "Next cake goes on to one that hasn't been served" {
   expect label_of(tab, "cupcake") == "Gentle · Served"
   tab.click("Cakes")
   expect tab.is_visible("2 of 12 served")
+}
+
+// Solves the Wedding Cake, when it and these are all that haven't been served, and goes on.
+fn go_on_from_the_last_cake(unserved: [Str]) -> BrowserTab {
+  tab = open_in(laptop, "loaf")
+  served = menu.map(dish => dish.id).filter(id => id != "wedding" and not unserved.has(id))
+  store_save(tab, Progress { served })
+  visit_cake(tab, "wedding")
+  solve_by_hints(tab)
+  tab.click("Next cake")
+  tab
+}
+
+test "after the last house cake, Next cake goes round to the first that hasn't been served" {
+  set_time_limit(3m)
+  expect cake_name(go_on_from_the_last_cake(["tray", "forest"])) == "Tea Tray"
+}
+
+test "once every house cake has been served, Next cake orders a tricky one" {
+  set_time_limit(3m)
+  expect go_on_from_the_last_cake([]).address().starts_with("/?cake=tricky-")
 }
 
 test "a served cake can be cut again, and Undo brings the party back" {

@@ -40,6 +40,12 @@ pub fn trial_before_rounds(is_helped: Bool, counts_slips: Bool) -> Text {
     .replace("SWITCH", "{counts_slips}")
 }
 
+// The Tea Tray has A cut for six, and Black Forest has been opened since.
+pub const forest_opened_before_rounds = `
+  {"last_opened":"forest","marks":{"tray":"MARKS"},"served":[],"changed":["tray"],"trials":{},
+  "helped":{"tray":false},"served_unaided":[],"counts_slips":false}
+  `.replace("MARKS", padded("..|", tray_edges))
+
 // The Cupcake has its first edge cut for three, and has had no help.
 pub const cupcake_before_rounds = `
   {"last_opened":"","marks":{"cupcake":"MARKS"},"served":[],"changed":["cupcake"],"trials":{},

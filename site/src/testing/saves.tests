@@ -7,8 +7,9 @@ import ../play/attempt { Attempt }
 import ../play/progress { Progress }
 import ../rules/sheet { Sheet }
 
-// This is spelled apart from the page's own, so that a change to the key fails the tests.
+// These are spelled apart from the page's own, so that a change to a key fails the tests.
 pub const save_key = "cake-progress"
+pub const bookmark_key = "cake-last-opened"
 
 pub fn save_text(tab: BrowserTab) -> Text { tab.stored(:local, save_key) else "" }
 
