@@ -2,11 +2,12 @@ import site
 import widgets/shortcuts
 import ./state/bookmark
 import ./state/commands { commands, run }
-import ./state/counts
+import ./state/count_help
 import ./state/doubles
 import ./state/game
 import ./state/hints
 import ./state/kitchen
+import ./state/save
 import ./views/coach { Coach }
 import ./views/help { Premise }
 import ./views/masthead { Masthead }
@@ -23,12 +24,12 @@ claim never uses Storage.set except [
   game.step_back,
   game.step_forward,
   game.start_over,
-  game.set_counts_slips,
+  save.set_counts_slips,
   hints.advance,
   hints.check,
   // These two have keys of their own.
   bookmark.move_to_open_cake,
-  counts.note,
+  count_help.write_note,
 ]
 
 // The finished plans stay in view for a moment before the table is laid.

@@ -6,6 +6,7 @@ import ./game
 import ./hand
 import ./hints
 import ./kitchen
+import ./save
 
 pub type Action =
   | mark(Mark)
@@ -47,7 +48,7 @@ pub fn run(action: Action) {
     }
     :hint => hints.advance()
     :check => hints.check()
-    :flip_slips => game.set_counts_slips(not game.progress.counts_slips)
+    :flip_slips => save.set_counts_slips(not save.progress.counts_slips)
     :start_trial => if not hints.is_lesson { game.start_trial() }
     :keep_trial => game.keep_trial()
     :take_back => game.take_back()

@@ -7,6 +7,8 @@ import ../rules/marks { Mark }
 import ../rules/party { Party }
 import ../rules/sheet { Sheet }
 import ./game
+import ./other_tabs
+import ./remarks
 import ./screen
 
 data Drag { party: Party, pointer: Int, stroke: Stroke }
@@ -121,11 +123,11 @@ pub fn toggle_at(party: Party, spot: Spot, mark: Mark) {
 // The edge at this spot. If its mark is carried or locked, the player is told why it can't change.
 fn free_edge_at(party: Party, spot: Spot) -> Int? {
   edge = try edge_at(game.sheet.cake, spot)
-  game.read_save_again()
+  other_tabs.catch_up()
   if game.sheet.is_carried(party, edge) {
-    game.tell(why_carried(game.sheet, party, edge))
+    remarks.tell(why_carried(game.sheet, party, edge))
   } else if game.sheet.is_locked(party, edge) {
-    game.tell(why_locked)
+    remarks.tell(why_locked)
   } else {
     return edge
   }

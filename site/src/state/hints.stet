@@ -5,9 +5,13 @@ import ../play/check { count_mistakes }
 import ../play/hint { Hint, find_hint, follow_hint }
 import ../play/words { describe_check }
 import ../rules/sheet { Sheet }
+import ./count_help
 import ./game
 import ./hand
 import ./kitchen
+import ./other_tabs
+import ./remarks
+import ./save
 
 data Asked { hint: Hint, sheet: Sheet }
 
@@ -34,7 +38,7 @@ live mistakes =
 // While a cake bakes, the game still holds the last one, which is out of sight.
 live is_in_view = tab.visible and not kitchen.is_baking
 
-pub live slips: Int? = if game.progress.counts_slips and @can_check and @is_in_view {
+pub live slips: Int? = if save.progress.counts_slips and @can_check and @is_in_view {
   @mistakes
 } else {
   none
@@ -45,7 +49,7 @@ pub live slips: Int? = if game.progress.counts_slips and @can_check and @is_in_v
 task count_as_help {
   run while @slips is not none and not game.attempt.is_helped
 
-  game.note_count()
+  count_help.note_open_cake()
 }
 
 tested claim @slips is none or game.attempt.is_helped
@@ -76,7 +80,7 @@ task lead_lesson {
 // The first press shows a hint, and the second makes its marks.
 pub fn advance() {
   // A hint for marks that another tab has since changed could take back the wrong trial.
-  game.read_save_again()
+  other_tabs.catch_up()
 
   if game.feast is not none { return }
   if @current is some(hint) {
@@ -87,15 +91,15 @@ pub fn advance() {
       else panic("a cake that isn't solved should have a next step")
     game.turn_to(hint.party)
     game.accept_help()
-    game.hush()
+    remarks.hush()
     @asked = Asked { hint, sheet: game.sheet }
   }
 }
 
 pub fn check() {
-  game.read_save_again()
+  other_tabs.catch_up()
   if not @can_check { return }
   game.accept_help()
   @asked = none
-  game.tell(describe_check(@mistakes, game.sheet.has_trial()))
+  remarks.tell(describe_check(@mistakes, game.sheet.has_trial()))
 }

@@ -5,6 +5,8 @@ import ../bakery/menu { Level, house_dish, menu }
 import ../bakery/orders { Order, fill, read_order, seed_count }
 import ./bookmark
 import ./game
+import ./remarks
+import ./save
 
 pub var is_baking = false
 
@@ -28,7 +30,7 @@ task follow_address {
     @is_baking = false
   } else {
     game.open(menu[0])
-    game.tell("That cake isn’t on the menu, so here’s another.")
+    remarks.tell("That cake isn’t on the menu, so here’s another.")
   }
 
   bookmark.move_to_open_cake()
@@ -45,7 +47,7 @@ pub fn go_to_next() {
   at = menu.find_where(dish => dish.id == game.dish.id) else panic("it should be a house cake")
   var later = copy menu
   later.rotate_left(at)
-  next = later.first_where(dish => not game.progress.served.has(dish.id))
+  next = later.first_where(dish => not save.progress.served.has(dish.id))
     else return order_fresh(:tricky)
   router.push("?cake={next.id}")
 }

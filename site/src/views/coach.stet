@@ -2,6 +2,7 @@
 import icons { Icon }
 import ../state/game
 import ../state/hints
+import ../state/remarks
 import ./hint_art { HintWords }
 
 pub view Coach() {
@@ -9,7 +10,7 @@ pub view Coach() {
     <div class="advice" role="status">
       if game.feast is not none {
         <p>"All three plans are fair. Time for cake!"</p>
-      } else if game.remark is some(remark) {
+      } else if remarks.current is some(remark) {
         <p>{remark}</p>
       } else if not game.short_numbers.is_empty() and hints.current is none {
         <p>"All three plans are fair, but they don’t make enough cuts where a number is ringed."</p>

@@ -7,7 +7,7 @@ import ../rules/party { Party }
 import ../rules/survey { Survey }
 import ../solver/solve { deduce }
 import ../state/commands { commands }
-import ../state/game
+import ../state/save
 import ./coach { Controls }
 import ./paths { frame }
 import ./plan_art { Badge, Numbers, PlanArt }
@@ -114,8 +114,8 @@ view SlipSwitch() {
         type="checkbox"
         role="switch"
         aria-describedby="about-slips"
-        checked={game.progress.counts_slips}
-        on.change={game.set_counts_slips(checked)}
+        checked={save.progress.counts_slips}
+        on.change={save.set_counts_slips(checked)}
       />
       "Count my slips"
     </label>

@@ -2,6 +2,7 @@
 import icons { Icon }
 import ../state/game
 import ../state/kitchen
+import ../state/other_tabs
 import ../state/screen
 import ./help { HelpDialog }
 import ./menu_dialog { MenuDialog }
@@ -12,7 +13,7 @@ pub view Masthead() {
   var is_reading = false
 
   fn show_cakes() {
-    game.read_save_again()
+    other_tabs.catch_up()
     @is_choosing = true
   }
 

@@ -5,11 +5,12 @@ import ../bakery/menu { Dish, Level, menu }
 import ../bakery/orders { levels }
 import ../state/game
 import ../state/kitchen
+import ../state/save
 import ./art { Cherries, Icing, Sponge }
 import ./paths { frame }
 
 pub view MenuDialog(on.close) {
-  served = menu.count(dish => game.progress.served.has(dish.id))
+  served = menu.count(dish => save.progress.served.has(dish.id))
 
   <dialog.Dialog class="menu" aria-label="Cakes" on.close={on.close()}>
     <header>
@@ -49,7 +50,7 @@ pub view MenuDialog(on.close) {
 
 // Nothing is baked for these, so even a long list opens at once.
 view FreshCakes(on.choose) {
-  live orders = game.progress.fresh_cakes()
+  live orders = save.progress.fresh_cakes()
 
   if not @orders.is_empty() {
     <h3 id="fresh-cakes-title">"Your fresh cakes"</h3>
@@ -76,11 +77,11 @@ view CakeLink(id: Str, name: Str, level: Level, on.choose, children: view()) {
       <strong>{name}</strong>
       <small>
         {level.label}
-        if game.progress.served_unaided.has(id) {
+        if save.progress.served_unaided.has(id) {
           <span class="served">" · Served unaided"</span>
-        } else if game.progress.served.has(id) {
+        } else if save.progress.served.has(id) {
           <span class="served">" · Served"</span>
-        } else if game.progress.marks.has(id) {
+        } else if save.progress.marks.has(id) {
           " · Started"
         }
       </small>
@@ -96,7 +97,7 @@ view Picture(dish: Dish) {
     <Icing
       cake={@cake}
       edges={@cake.edges_within(@cake.all_squares())}
-      is_finished={game.progress.served.has(dish.id)}
+      is_finished={save.progress.served.has(dish.id)}
     />
     <Cherries cake={@cake} squares={@cake.all_squares()}/>
   </svg>
