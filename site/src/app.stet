@@ -1,12 +1,18 @@
 import site
 import widgets/shortcuts
+
+// Files' tasks run in the order of their imports. These two come first, so that a cake has opened
+// and its count has become help before a hint is judged to have lapsed.
+import ./state/kitchen
+import ./state/slips
 import ./state/bookmark
+import ./state/check
 import ./state/commands { commands, run }
 import ./state/count_help
 import ./state/doubles
 import ./state/game
 import ./state/hints
-import ./state/kitchen
+import ./state/lesson
 import ./state/save
 import ./views/coach { Coach }
 import ./views/help { Premise }
@@ -26,7 +32,7 @@ claim never uses Storage.set except [
   game.start_over,
   save.set_counts_slips,
   hints.advance,
-  hints.check,
+  check.tell_mistakes,
   // These two have keys of their own.
   bookmark.move_to_open_cake,
   count_help.write_note,
@@ -49,7 +55,7 @@ view Page() {
 
   <div
     class="page"
-    class.lesson={hints.is_lesson}
+    class.lesson={game.attempt.is_lesson}
     on.keydown={if @listener.press(event, commands) is some(action) { run(action) }}
   >
     <Masthead/>
@@ -58,7 +64,7 @@ view Page() {
     } else if @is_table_laid and game.feast is some(feast) {
       <Serving key={game.dish.id} feast={feast}/>
     } else {
-      if hints.is_lesson { <Premise/> }
+      if game.attempt.is_lesson { <Premise/> }
       <Plans/>
       <Coach/>
     }

@@ -2,6 +2,7 @@
 import widgets/shortcuts { Command }
 import ../rules/marks { Mark }
 import ../rules/party { Party }
+import ./check
 import ./game
 import ./hand
 import ./hints
@@ -47,9 +48,9 @@ pub fn run(action: Action) {
       Window.focus("board-{party.name}")
     }
     :hint => hints.advance()
-    :check => hints.check()
+    :check => check.tell_mistakes()
     :flip_slips => save.set_counts_slips(not save.progress.counts_slips)
-    :start_trial => if not hints.is_lesson { game.start_trial() }
+    :start_trial => if not game.attempt.is_lesson { game.start_trial() }
     :keep_trial => game.keep_trial()
     :take_back => game.take_back()
     :undo => game.step_back()

@@ -2,6 +2,7 @@
 import extra/undo
 import ../bakery/menu { Dish, menu }
 import ../play/attempt { Attempt }
+import ../play/check { count_mistakes }
 import ../rules/judge { judge }
 import ../rules/party { Party }
 import ../rules/sheet { Sheet }
@@ -21,6 +22,9 @@ var history = undo.History<Attempt>.new()
 pub live sheet = @attempt.sheet
 pub live feast = judge(@sheet)
 pub live short_numbers = numbers_to_ring(@sheet)
+
+pub live can_check = not @attempt.is_lesson and @feast is none and not @sheet.firm().is_blank()
+pub live mistakes = count_mistakes(@sheet, @dish.level) else panic("a cake should have an answer")
 
 pub live can_undo = @history.can_undo()
 pub live can_redo = @history.can_redo()

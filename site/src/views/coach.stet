@@ -1,5 +1,6 @@
 // The bar under the plans, with advice on one side and the buttons on the other.
 import icons { Icon }
+import ../state/check
 import ../state/game
 import ../state/hints
 import ../state/remarks
@@ -39,9 +40,9 @@ pub view Coach() {
       >
         <Icon name={icons.eraser}/><span>"Clear"</span>
       </button>
-      if not hints.is_lesson {
+      if not game.attempt.is_lesson {
         <TrialButtons/>
-        <button class="ghost" disabled={not hints.can_check} on.click={hints.check()}>
+        <button class="ghost" disabled={not game.can_check} on.click={check.tell_mistakes()}>
           <Icon name={icons.search_check}/><span>"Check"</span>
         </button>
       }
