@@ -4,20 +4,26 @@ import storage
 import ./game
 import ./save
 
-// An older version of the page keeps its own in the save, and `older_id` is what that was then.
+// A version from before rounds has no bookmark, and puts the cake that it opens in the save's
+// `last_opened`. So there are two records, and neither has a time. To tell which is newer, the
+// bookmark has `older_id`, a copy of `last_opened` as it was when the bookmark was moved.
 data Bookmark { id: Text = "", older_id: Text = "" }
 
 Bookmark is Json
 
-live saved = storage.slot("cake-last-opened", Bookmark {})
+live slot = storage.slot("cake-last-opened", Bookmark {})
+
+live has_older_version_opened_one_since = save.progress.last_opened != @slot.value.older_id
 
 // It's empty if the game is starting afresh.
-pub live id = if save.is_unreadable or save.progress.last_opened != @saved.value.older_id {
+pub live id: Text = if save.is_unreadable {
+  ""
+} else if @has_older_version_opened_one_since {
   save.progress.last_opened
 } else {
-  @saved.value.id
+  @slot.value.id
 }
 
 pub fn move_to_open_cake() {
-  @saved.set(Bookmark { id: game.dish.id, older_id: save.progress.last_opened })
+  @slot.set(Bookmark { id: game.dish.id, older_id: save.progress.last_opened })
 }
