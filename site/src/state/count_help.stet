@@ -6,6 +6,7 @@
 // 2. Whenever a tab opens the cake or catches up, `take_in_notes` marks it as helped there too, if
 //    the note is of the round that it's in now. Clear ends a round, so it forgets this help.
 // 3. The cake's next change saves the help along with its marks.
+import ../play/rounds { round_of, was_counted }
 import ./game
 import ./save
 
@@ -13,13 +14,13 @@ import ./save
 var own_notes = Map<Text, Text>()
 
 pub fn note_open_cake() {
-  write_note(game.dish.id, save.progress.round_of(game.dish.id))
+  write_note(game.dish.id, round_of(save.progress, game.dish.id))
   game.accept_help_unsaved()
 }
 
 pub fn take_in_notes() {
   id = game.dish.id
-  if save.progress.was_counted(id, rounds_noted(id)) { game.accept_help_unsaved() }
+  if was_counted(save.progress, id, rounds_noted(id)) { game.accept_help_unsaved() }
 }
 
 // Each cake has its own key, since one flip of the switch has every window write at once.

@@ -4,6 +4,7 @@ import page
 import storage
 import ../play/attempt { Attempt }
 import ../play/progress { Progress }
+import ../play/rounds { begin_round_if_blank }
 import ./other_tabs
 
 live slot = storage.slot("cake-progress", Progress {}, on.outside_change: other_tabs.take_in_save())
@@ -17,8 +18,8 @@ pub fn read_again() { @slot.read_again() }
 pub fn record(id: Str, attempt: Attempt) {
   new_round = page.uuid()
   @slot.change(it => {
-    it.begin_round_if_blank(id, new_round)
-    it.keep(id, attempt)
+    begin_round_if_blank(edit it, id, new_round)
+    it.record(id, attempt)
   })
 }
 

@@ -1,5 +1,6 @@
 // Saves as older versions of the page wrote them. They're written out by hand, and this file
-// imports nothing, so that a change to today's writer can't change them too.
+// imports nothing, so that a change to today's writer can't change them too. The top of
+// play/progress.stet says which fields each version lacks.
 
 // A cake's marks are three letters for each of its edges. These stop after the last that's marked.
 fn padded(marks: Str, edges: Int) -> Text { marks.pad_end(3 * edges, fill: '.') }

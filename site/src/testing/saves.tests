@@ -29,6 +29,6 @@ pub fn store_save(tab: BrowserTab, progress: Progress, is_heard: Bool = true) {
 // A save that has just this one cake.
 pub fn save_of(dish: Dish, sheet: Sheet, is_helped: Bool) -> Progress {
   var progress = Progress {}
-  progress.keep(dish.id, Attempt(sheet, dish.level, is_helped))
+  progress.record(dish.id, Attempt(sheet, dish.level, is_helped))
   progress
 }

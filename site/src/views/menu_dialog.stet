@@ -3,6 +3,7 @@ import icons { Icon }
 import widgets/dialog
 import ../bakery/menu { Dish, Level, menu }
 import ../bakery/orders { levels }
+import ../play/fresh_list { fresh_cakes }
 import ../state/game
 import ../state/kitchen
 import ../state/save
@@ -50,7 +51,7 @@ pub view MenuDialog(on.close) {
 
 // Nothing is baked for these, so even a long list opens at once.
 view FreshCakes(on.choose) {
-  live orders = save.progress.fresh_cakes()
+  live orders = fresh_cakes(save.progress)
 
   if not @orders.is_empty() {
     <h3 id="fresh-cakes-title">"Your fresh cakes"</h3>
