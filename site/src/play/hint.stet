@@ -69,7 +69,7 @@ spec fn shows_a_mistake(hint: Hint, sheet: Sheet, answer: Feast) -> Bool {
   hint.marks is [(at, :open)]
     and 0 <= at < sheet.marks.size
     and not is_right(sheet.own(hint.party, at), answer.plan(hint.party), sheet.cake.edges[at])
-    and not sheet.is_locked(hint.party, at)
+    and not sheet.is_firm_in_trial(hint.party, at)
     and can_be_cleared(sheet, hint.party, at)
 }
 
@@ -153,7 +153,7 @@ fn explain(reason: Reason) -> Text {
 }
 
 pub fn follow_hint(edit sheet: Sheet, hint: Hint) {
-  claim sheet.before_trial == if hint.takes_back { none } else { old sheet.before_trial }
+  claim sheet.firm_in_trial == if hint.takes_back { none } else { old sheet.firm_in_trial }
 
   if hint.takes_back { sheet.take_back() }
   for (edge, mark) in hint.marks { sheet.put(hint.party, edge, mark) }

@@ -7,7 +7,7 @@ import ../rules/survey { Survey }
 // Marks each edge that can take the mark. One that already shows it is left alone, so that a
 // carried mark still goes away with its cause.
 pub fn mark_along(edit sheet: Sheet, party: Party, edges: [Int], mark: Mark) {
-  claim sheet.before_trial == old sheet.before_trial
+  claim sheet.firm_in_trial == old sheet.firm_in_trial
 
   for edge in edges {
     if sheet.shown(party, edge) != mark { sheet.put(party, edge, mark) }
@@ -16,7 +16,7 @@ pub fn mark_along(edit sheet: Sheet, party: Party, edges: [Int], mark: Mark) {
 
 // Goes from open to cut to iced and back to open, past any mark that the number forbids.
 pub fn cycle(edit sheet: Sheet, party: Party, edge: Int) {
-  claim sheet.before_trial == old sheet.before_trial
+  claim sheet.firm_in_trial == old sheet.firm_in_trial
 
   next: Mark = match sheet.own(party, edge) {
     :open => :cut
@@ -30,7 +30,7 @@ pub fn cycle(edit sheet: Sheet, party: Party, edge: Int) {
 
 // Makes a mark, or rubs it out if it's already there.
 pub fn toggle(edit sheet: Sheet, party: Party, edge: Int, mark: Mark) {
-  claim sheet.before_trial == old sheet.before_trial
+  claim sheet.firm_in_trial == old sheet.firm_in_trial
 
   if sheet.own(party, edge) == mark {
     sheet.put(party, edge, :open)
@@ -50,7 +50,7 @@ pub fn fully_iced(take sheet: Sheet) -> Sheet {
 
 // Cuts round and ices over the piece that this square is in, if it's in one.
 pub fn finish_piece(edit sheet: Sheet, party: Party, square: Int) {
-  claim sheet.before_trial == old sheet.before_trial
+  claim sheet.firm_in_trial == old sheet.firm_in_trial
 
   survey = Survey(sheet, party)
   piece = survey.pieces().first_where(piece => piece.squares.has(square)) else return

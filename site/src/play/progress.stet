@@ -78,7 +78,7 @@ pub fn Progress.record(edit self, id: Str, attempt: Attempt) {
   }
 
   set_or_remove(edit @marks, id, marks)
-  set_or_remove(edit @trials, id, sheet.before_trial.map(firm => write_marks(firm)))
+  set_or_remove(edit @trials, id, sheet.firm_in_trial.map(firm => write_marks(firm)))
   if judge(sheet) is not none and not @served.has(id) { @served.push(id) }
   if attempt.is_solved_unaided() and not @served_unaided.has(id) { @served_unaided.push(id) }
   @helped[id] = attempt.is_helped

@@ -50,7 +50,7 @@ pub fn why_carried(sheet: Sheet, party: Party, edge: Int) -> Text {
   }
 }
 
-pub const why_locked = "That mark is firm, so it can’t be changed until the trial ends."
+pub const why_firm = "That mark is firm, so it can’t be changed until the trial ends."
 
 pub fn describe_check(mistakes: Int, has_trial: Bool) -> Text {
   verdict: Text = match mistakes {

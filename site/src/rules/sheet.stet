@@ -1,5 +1,8 @@
 // A cake with the player's marks on it. Carried marks are never stored, so they go away by
 // themselves when the marks that forced them do.
+//
+// A mark is firm or in pencil. Outside a trial they're all firm, and any can be changed. During
+// one, the firm marks are those that there were when it started, and none of them can.
 import ./cake { Cake, Number }
 import ./marks { Mark, Marks, is_possible }
 import ./party { Party }
@@ -8,20 +11,20 @@ pub type Sheet {
   pub readonly cake: Cake,
   // The firm marks and the pencil ones together.
   pub readonly marks: List<Marks>,
-  // During a trial, the marks that there were when it started. Those are the firm ones.
-  pub readonly before_trial: List<Marks>? = none,
+  // The firm marks alone. It's none outside a trial, when they're just `marks`.
+  pub readonly firm_in_trial: List<Marks>? = none,
 }
   claim @marks.size == @cake.edges.size
   // Whatever the player does, every number can still come out right.
   claim every edge in 0..@marks.size { @marks[edge].fits(@cake.edges[edge].number) }
-  claim if @before_trial is some(firm) {
+  claim if @firm_in_trial is some(firm) {
     firm.size == @marks.size and every edge in 0..firm.size {
       only_adds_to(firm[edge], @marks[edge], @cake.edges[edge].number)
     }
   }
   // Nothing that's done during a trial changes what Take back will leave.
   claim every method except [start_trial, keep_trial, take_back] {
-    @before_trial == old @before_trial
+    @firm_in_trial == old @firm_in_trial
   }
 
 // A trial only marks the plans on which the firm marks leave the edge open.
@@ -62,38 +65,39 @@ pub fn Sheet.layer(self, party: Party) -> List<Mark> {
 
 pub fn Sheet.is_blank(self) -> Bool { @marks.all(marks => marks == Marks {}) }
 
-// Makes a mark, or returns false if the edge is locked, or its number couldn't then come out right.
+// Makes a mark. Returns false if a trial is on and the edge has a firm one, or if its number
+// couldn't then come out right.
 pub fn Sheet.put(edit self, party: Party, edge: Int, mark: Mark) -> ignorable Bool {
   require 0 <= edge < @marks.size
   spec wanted = (old @marks)[edge].replacing(party, mark)
-  spec was_locked = (old self).is_locked(party, edge)
-  claim result == (not was_locked and wanted.fits(@cake.edges[edge].number))
+  spec was_firm = (old self).is_firm_in_trial(party, edge)
+  claim result == (not was_firm and wanted.fits(@cake.edges[edge].number))
   claim if result { @marks[edge] == wanted } else { identical(self, old self) }
   claim @cake == old @cake
   claim every other in 0..@marks.size { other == edge or @marks[other] == (old @marks)[other] }
 
   // Only a trial leaves the player stuck with a mark, and nothing keeps them from an edge that
   // looks open.
-  claim if (mark == :open and not was_locked) or (old self).shown(party, edge) == :open { result }
+  claim if (mark == :open and not was_firm) or (old self).shown(party, edge) == :open { result }
 
-  if @is_locked(party, edge) { return false }
+  if @is_firm_in_trial(party, edge) { return false }
   marks = @marks[edge].replacing(party, mark)
   if not marks.fits(@cake.edges[edge].number) { return false }
   @marks[edge] = marks
   true
 }
 
-pub fn Sheet.has_trial(self) -> Bool { @before_trial is not none }
+pub fn Sheet.has_trial(self) -> Bool { @firm_in_trial is not none }
 
 // Whether a trial is on, and the firm marks alone would show a mark here.
-pub fn Sheet.is_locked(self, party: Party, edge: Int) -> Bool {
+pub fn Sheet.is_firm_in_trial(self, party: Party, edge: Int) -> Bool {
   require 0 <= edge < @marks.size
   claim result == (@has_trial() and @firm().shown(party, edge) != :open)
 
-  // A locked edge shows just what it did before the trial.
+  // Such an edge shows just what it did before the trial.
   claim if result { @shown(party, edge) == @firm().shown(party, edge) }
 
-  @before_trial is some(firm) and firm[edge].shown(@cake.edges[edge].number, party) != :open
+  @firm_in_trial is some(firm) and firm[edge].shown(@cake.edges[edge].number, party) != :open
 }
 
 // Whether the mark on show, made or carried, would go if the trial were taken back.
@@ -101,33 +105,33 @@ pub fn Sheet.is_in_pencil(self, party: Party, edge: Int) -> Bool {
   require 0 <= edge < @marks.size
   claim result == (@shown(party, edge) != @firm().shown(party, edge))
 
-  @has_trial() and @shown(party, edge) != :open and not @is_locked(party, edge)
+  @has_trial() and @shown(party, edge) != :open and not @is_firm_in_trial(party, edge)
 }
 
-// The sheet without its trial.
+// The sheet with only its firm marks, and no trial.
 pub fn Sheet.firm(self) -> Sheet {
   claim result.cake == @cake and not result.has_trial()
-  claim result.marks == (@before_trial else @marks)
+  claim result.marks == (@firm_in_trial else @marks)
 
-  Sheet { cake: @cake, marks: @before_trial else @marks }
+  Sheet { cake: @cake, marks: @firm_in_trial else @marks }
 }
 
 pub fn Sheet.start_trial(edit self) {
   claim @cake == old @cake and @marks == old @marks
-  claim @before_trial == if (old self).has_trial() { old @before_trial } else { @marks }
+  claim @firm_in_trial == if (old self).has_trial() { old @firm_in_trial } else { @marks }
 
-  if not @has_trial() { @before_trial = copy @marks }
+  if not @has_trial() { @firm_in_trial = copy @marks }
 }
 
 pub fn Sheet.keep_trial(edit self) {
   claim @cake == old @cake and @marks == old @marks and not @has_trial()
 
-  @before_trial = none
+  @firm_in_trial = none
 }
 
 pub fn Sheet.take_back(edit self) {
   claim @cake == old @cake and not @has_trial()
-  claim @marks == ((old @before_trial) else (old @marks))
+  claim @marks == ((old @firm_in_trial) else (old @marks))
 
-  if @before_trial.take() is some(firm) { @marks = firm }
+  if @firm_in_trial.take() is some(firm) { @marks = firm }
 }

@@ -2,7 +2,7 @@
 import ../play/gesture { Point, Stroke, spot_near }
 import ../play/moves { cycle, finish_piece, mark_along, toggle }
 import ../play/spot { Spot, edge_at, is_on_cake, next_spot, square_at, square_spot }
-import ../play/words { why_carried, why_locked }
+import ../play/words { why_carried, why_firm }
 import ../rules/marks { Mark }
 import ../rules/party { Party }
 import ../rules/sheet { Sheet }
@@ -120,14 +120,14 @@ pub fn toggle_at(party: Party, spot: Spot, mark: Mark) {
   game.play(it => toggle(edit it, party, edge, mark))
 }
 
-// The edge at this spot. If its mark is carried or locked, the player is told why it can't change.
+// The edge at this spot. If its mark can't be changed, the player is told why.
 fn free_edge_at(party: Party, spot: Spot) -> Int? {
   edge = try edge_at(game.sheet.cake, spot)
   other_tabs.catch_up()
   if game.sheet.is_carried(party, edge) {
     remarks.tell(why_carried(game.sheet, party, edge))
-  } else if game.sheet.is_locked(party, edge) {
-    remarks.tell(why_locked)
+  } else if game.sheet.is_firm_in_trial(party, edge) {
+    remarks.tell(why_firm)
   } else {
     return edge
   }
