@@ -15,7 +15,7 @@ import ./state/hints
 import ./state/lesson
 import ./state/save
 import ./views/coach { Coach }
-import ./views/help { Premise }
+import ./views/how_to_play { Premise }
 import ./views/masthead { Masthead }
 import ./views/oven { Oven }
 import ./views/plans { Plans }

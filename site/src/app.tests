@@ -35,7 +35,7 @@ test "each number and cherry is drawn in its place" {
   }
 }
 
-test "the lesson states the rules, and any cake can open the help" {
+test "the lesson states the rules, and any cake can open How to play" {
   tab = open_tab("/")
   expect tab.is_visible("A number")
   tab.visit("/?cake=tray")
@@ -46,13 +46,13 @@ test "the lesson states the rules, and any cake can open the help" {
   expect tab.count(css("dialog")) == 0
 }
 
-test "the help explains trials, Check and serving unaided, and lists their keys" {
+test "How to play explains trials, Check and serving unaided, and lists their keys" {
   tab = open_tab("/?cake=tray")
   tab.click("How to play")
-  terms = tab.texts(css(".help p strong"))
+  terms = tab.texts(css(".how-to-play p strong"))
   expect terms == ["Try", "Keep", "Take back", "Check", "Hint", "served unaided"]
   tab.click("With a keyboard")
-  keys = tab.texts(css(".help dl")).join(" ")
+  keys = tab.texts(css(".how-to-play dl")).join(" ")
   expect ["Try T", "Keep K", "Take back B", "Check for mistakes M"].all(key => keys.contains(key))
   expect keys.contains("Turn the count of slips on or off S")
 }

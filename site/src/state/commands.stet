@@ -1,4 +1,4 @@
-// The keyboard's shortcuts. One list feeds both the keys and the help.
+// The keyboard's shortcuts. One list feeds both the keys and "How to play".
 import widgets/shortcuts { Command }
 import ../rules/marks { Mark }
 import ../rules/party { Party }

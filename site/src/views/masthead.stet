@@ -4,7 +4,7 @@ import ../state/game
 import ../state/kitchen
 import ../state/other_tabs
 import ../state/screen
-import ./help { HelpDialog }
+import ./how_to_play { HowToPlayDialog }
 import ./menu_dialog { MenuDialog }
 import ./slip_count { SlipCount }
 
@@ -32,6 +32,6 @@ pub view Masthead() {
       <Icon name={icons.book_open}/><span>"How to play"</span>
     </button>
   </header>
-  if @is_reading { <HelpDialog on.close={@is_reading = false}/> }
+  if @is_reading { <HowToPlayDialog on.close={@is_reading = false}/> }
   if @is_choosing { <MenuDialog on.close={@is_choosing = false}/> }
 }

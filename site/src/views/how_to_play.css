@@ -3,10 +3,10 @@
 .premise p + p, .ring { display: flex; align-items: center; gap: 0.6rem }
 .premise svg, .ring svg { flex: none; width: 2.75rem; height: 2.75rem }
 
-.help { width: min(46rem, 100vw - 1.5rem); max-width: none; font-size: 0.95rem }
-.help header { display: flex; align-items: center; justify-content: space-between; margin: 0 }
-.help h3 { margin: 1.1rem 0 0.3rem; font-size: 1.05rem }
-.help p { max-width: none; margin: 0.5rem 0 }
+.how-to-play { width: min(46rem, 100vw - 1.5rem); max-width: none; font-size: 0.95rem }
+.how-to-play header { display: flex; align-items: center; justify-content: space-between; margin: 0 }
+.how-to-play h3 { margin: 1.1rem 0 0.3rem; font-size: 1.05rem }
+.how-to-play p { max-width: none; margin: 0.5rem 0 }
 
 .setting { display: flex; flex-wrap: wrap; align-items: center; gap: 0.15rem 1rem; margin: 0.5rem 0; padding: 0.5rem 0.75rem; border-radius: 12px; background: var(--cloth) }
 .setting label { margin: 0; font-weight: 600 }

@@ -1,4 +1,4 @@
-// The rules, with a small solved cake as an example.
+// "How to play", which has the rules and a small solved cake as an example.
 import icons { Icon }
 import widgets/dialog
 import widgets/shortcuts
@@ -39,8 +39,8 @@ pub view Premise() {
   </div>
 }
 
-pub view HelpDialog(on.close) {
-  <dialog.Dialog class="help" aria-label="How to play" on.close={on.close()}>
+pub view HowToPlayDialog(on.close) {
+  <dialog.Dialog class="how-to-play" aria-label="How to play" on.close={on.close()}>
     <header>
       <h2>"How to play"</h2>
       <button class="ghost icon" aria-label="Close" on.click={on.close()}>
