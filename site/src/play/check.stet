@@ -1,10 +1,10 @@
 // Counts the player's mistakes, without giving away where they are.
 import ../bakery/menu { Level }
 import ../rules/answer { Feast, is_answer, is_only_answer, is_right, leads_to }
-import ../rules/judge { separates }
 import ../rules/party { Party }
 import ../rules/sheet { Sheet }
 import ../solver/solve { solve }
+import ./mistakes { is_mistake }
 
 // How many of the player's own firm marks are wrong.
 pub fn count_mistakes(sheet: Sheet, level: Level) -> Int? {
@@ -38,7 +38,7 @@ fn count_against(answer: Feast, sheet: Sheet) -> Int {
   }
 
   var count = 0
-  for at, edge in sheet.cake.edges {
+  for at in 0..sheet.marks.size {
     invariant count >= 0
     invariant every other: Feast {
       if is_answer(other, sheet.cake) { count == wrong_marks(at, sheet, other) }
@@ -46,10 +46,7 @@ fn count_against(answer: Feast, sheet: Sheet) -> Int {
 
     invariant (count == 0) == every done in 0..at { wrong_marks_on(done, sheet, answer) == 0 }
 
-    count += [Party.three, Party.four, Party.six].count(
-      party => sheet.own(party, at) != :open
-        and (sheet.own(party, at) == :cut) != separates(answer.plan(party), edge)
-    )
+    count += Party.all.count(party => is_mistake(sheet, party, at, answer))
   }
 
   count

@@ -1,13 +1,13 @@
 // Finds the easiest thing that the player could do next, and says why it's right.
 import ../bakery/menu { Level }
 import ../rules/answer { Feast, are_right, is_answer, is_right, leads_to }
-import ../rules/judge { separates }
 import ../rules/marks { Mark, is_possible }
 import ../rules/party { Party }
 import ../rules/sheet { Sheet }
 import ../rules/survey { Survey }
 import ../solver/solve { solve, steps_for }
 import ../solver/step { Reason, Step, follow_from }
+import ./mistakes { is_mistake }
 
 // A mark of `:open` means that the player's mark there is wrong.
 pub data Hint {
@@ -101,10 +101,7 @@ fn find_mistake(sheet: Sheet, answer: Feast) -> Hint? {
     invariant every party: Party { is_right_up_to(at, sheet, party, answer) }
 
     marks = sheet.marks[at]
-    wrong = [Party.three, Party.four, Party.six].filter(
-      party => marks.get(party) != :open
-        and (marks.get(party) == :cut) != separates(answer.plan(party), edge)
-    )
+    wrong = Party.all.filter(party => is_mistake(sheet, party, at, answer))
 
     // One wrong mark may carry another straight back, so it has to go first.
     party = wrong.first_where(

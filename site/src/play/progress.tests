@@ -1,8 +1,8 @@
 import json
 import ../bakery/menu { menu }
-import ../solver/solve { deduce }
-import ../rules/party { Party }
 import ../rules/marks { Mark }
+import ../rules/party { Party }
+import ../solver/solve { deduce }
 
 type LoafEdge = Int where 0 <= it < 17
 

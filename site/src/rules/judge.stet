@@ -94,7 +94,7 @@ spec fn cuts_shown(sheet: Sheet, edge: Int) -> Int {
 
 fn is_met(sheet: Sheet, edge: Int) -> Bool {
   number = sheet.cake.edges[edge].number else return true
-  [Party.three, Party.four, Party.six].count(party => sheet.shown(party, edge) == :cut) == number
+  Party.all.count(party => sheet.shown(party, edge) == :cut) == number
 }
 
 // The three plans, once they're all fair and agree with every number.
