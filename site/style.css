@@ -1,5 +1,28 @@
 @import "stet/look";
 
+/*
+ * The layouts. With no query, the window is wide, and has three plans side by side. The others
+ * change that, and several can apply at once. CSS can't name a query, so each sheet spells one just
+ * as it is here, with its name after it. A rem is 16 pixels.
+ *
+ * snug: (60rem <= width < 76rem)
+ *   Three plans only just fit.
+ * narrow: (width < 60rem)
+ *   One plan is on show, with tabs for the others. state/screen.stet has this query too.
+ * upright: (width < 37rem)
+ *   It's as narrow as a phone, so rows of buttons are squeezed.
+ * compact: (width < 60rem) and (height < 50rem), (height < 40rem)
+ *   Height is scarce, so the guests go, and the tabs and the spacing shrink.
+ * small print: (width < 60rem), (height < 44rem)
+ *   A hint's words are smaller.
+ * low: (width >= 37rem) and (height < 40rem)
+ *   The boards get most of the height, and the table's words are small and beside it.
+ * sideways: (37rem <= width < 60rem) and (height < 40rem)
+ *   It's narrow and low, like a phone on its side, so the words are beside the plan.
+ * very low: (width >= 37rem) and (height < 30rem)
+ *   The head and the foot of Cakes shrink.
+ */
+
 @palette { color: #b8243f; gray: warm }
 
 :root {
@@ -77,29 +100,28 @@ dialog h2 { font: 700 1.5rem var(--font-heading) }
 .page.lesson { --board-height: max(16rem, 100dvh - 25rem) }
 
 /* A hint takes more lines in a window that's only just wide enough for three plans. */
-@media (width < 76rem) {
+@media (60rem <= width < 76rem) { /* snug */
   .page { --board-height: max(17.75rem, 100dvh - 23rem) }
   .page.lesson { --board-height: max(13rem, 100dvh - 27rem) }
 }
 
-@media (width < 60rem) {
+@media (width < 60rem) { /* narrow */
   .page { --board-height: max(19rem, 100dvh - 30rem); gap: 0.5rem; max-width: 40rem; padding: 0.5rem }
   .page.lesson { --board-height: max(13rem, 100dvh - 37rem) }
 }
 
-/* In a short window, decoration gives way. The views' sheets repeat this query. */
-@media (width < 60rem) and (height < 50rem), (height < 40rem) {
+@media (width < 60rem) and (height < 50rem), (height < 40rem) { /* compact */
   .page { --board-height: max(17.75rem, 100dvh - 22.25rem); gap: 0.25rem; padding: 0.25rem 0.5rem }
   .page.lesson { --board-height: max(9rem, 100dvh - 28rem) }
 }
 
-@media (width >= 60rem) and (height < 40rem) {
+@media (width >= 37rem) and (height < 40rem) { /* low */
   .page { --board-height: max(17.75rem, 100dvh - 14.75rem) }
   .page.lesson { --board-height: max(9rem, 100dvh - 19rem) }
 }
 
-/* On a phone that's on its side, the plan has the left half, and the words have the right. */
-@media (37rem <= width < 60rem) and (height < 40rem) {
+/* The plan has the left half, and the words have the right. */
+@media (37rem <= width < 60rem) and (height < 40rem) { /* sideways */
   .page:has(.coach) {
     --board-height: max(17.75rem, 100dvh - 4.5rem);
 

@@ -3,7 +3,7 @@ import ../rules/party { Party }
 import ./game
 import ./hand
 
-// The style sheets change to their narrow layout at this width too.
+// This is the narrow layout's query, from the list at the top of site/style.css.
 const narrow = "(width < 60rem)"
 
 pub var is_narrow = Window.matches_media(narrow)

@@ -32,7 +32,7 @@
 .icing { stroke: var(--flavor); stroke-width: 15 }
 .touch { fill: white; stroke: var(--flavor-deep); stroke-width: 3 }
 
-@media (width < 60rem) {
+@media (width < 60rem) { /* narrow */
   .coach { flex-direction: column-reverse; align-items: stretch; padding: 0.5rem 0.75rem }
 
   /* A hint's pictures get whatever room its words leave. */
@@ -50,18 +50,18 @@
   .controls svg { width: 1.6rem; height: 1.6rem }
 }
 
-@media (width < 60rem) and (height < 50rem), (height < 40rem) {
+@media (width < 60rem) and (height < 50rem), (height < 40rem) { /* compact */
   .coach { gap: 0.25rem 1rem; padding: 0.25rem 0.625rem 0.375rem; border-radius: 14px }
   .tools button { height: 2.25rem; min-height: 0; font-size: 0.875rem }
 }
 
 /* An upright phone has no height for a second row of buttons, so each word goes under its icon. */
-@media (width < 37rem) {
+@media (width < 37rem) { /* upright */
   .tools:has(.trial) button { flex-direction: column; gap: 0.125rem; padding: 0; font-size: 0.75rem; line-height: 1 }
   .tools:has(.trial) .hint-button { flex: 1.1; min-width: 0 }
 }
 
-@media (37rem <= width < 60rem) and (height < 40rem) {
+@media (37rem <= width < 60rem) and (height < 40rem) { /* sideways */
   .tools { display: grid; grid-template-columns: repeat(3, 1fr) auto }
   .coach:has(:global(.shapes)) { max-height: none }
 }

@@ -21,12 +21,12 @@
 .shapes { display: flex; min-width: 0 }
 .shapes svg { min-width: 0; height: 4.25rem }
 
-@media (width < 60rem), (height < 44rem) {
+@media (width < 60rem), (height < 44rem) { /* small print */
   .hint p { font-size: 0.9rem; line-height: 1.3 }
   .hint .how { font-size: 0.8125rem }
 }
 
-@media (width < 60rem) {
+@media (width < 60rem) { /* narrow */
   .hint { flex-direction: column; align-items: stretch }
   .hint > :first-child { flex: none }
   .shapes { flex: 1; min-height: 2rem; max-height: 4.25rem; contain: size }

@@ -18,13 +18,13 @@
 .example svg :global(.number-badge.settled) { scale: 1 }
 .example figcaption { margin: 0; text-align: center }
 
-@media (width < 60rem) {
+@media (width < 60rem) { /* narrow */
   .premise { gap: 0.15rem; padding: 0 0.25rem }
   .premise p { font-size: 0.875rem; line-height: 1.3 }
   .premise svg { display: none }
 }
 
-@media (width < 60rem) and (height < 50rem), (height < 40rem) {
+@media (width < 60rem) and (height < 50rem), (height < 40rem) { /* compact */
   .premise { align-content: start; padding: 0 0.25rem 0.25rem }
   .premise p { font-size: 0.8125rem; line-height: 1.3 }
 }

@@ -10,7 +10,7 @@ h1 img { width: 1.2em; height: 1.2em }
 
 button { background: var(--paper); box-shadow: var(--lift); color: var(--ink) }
 
-@media (width < 60rem) {
+@media (width < 60rem) { /* narrow */
   .masthead { display: grid; grid-template-columns: 1fr auto auto; gap: 0 0.4rem }
   h1 { gap: 0.25rem; font-size: 1.25rem }
   .dish { grid-area: 2 / 1; margin: 0 0 0 1.75rem }
@@ -21,7 +21,7 @@ button { background: var(--paper); box-shadow: var(--lift); color: var(--ink) }
   button span { position: absolute; width: 1px; height: 1px; overflow: hidden; clip-path: inset(50%) }
 }
 
-@media (width < 60rem) and (height < 50rem), (height < 40rem) {
+@media (width < 60rem) and (height < 50rem), (height < 40rem) { /* compact */
   h1 { font-size: 1rem; line-height: 1.2 }
   .dish { line-height: 1.2; white-space: nowrap }
   .dish strong { font-size: 0.9rem }

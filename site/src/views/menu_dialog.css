@@ -77,13 +77,13 @@ h3 { margin: 0; font: 700 1.15rem var(--font-heading) }
 
 .fresh-cakes a { align-content: center; padding: 0.35rem 0 }
 
-@media (width < 37rem) {
+@media (width < 37rem) { /* upright */
   .fresh p { font-size: 0.875rem; line-height: 1.3 }
   .fresh button { flex: 1 1 0; min-width: 0; gap: 0.25rem; padding-inline: 0 }
 }
 
 /* On a phone that's on its side, both ends shrink to leave room for a whole row of cakes. */
-@media (width >= 37rem) and (height < 30rem) {
+@media (width >= 37rem) and (height < 30rem) { /* very low */
   .menu { scroll-padding-block: 3.5rem 4rem }
   header { padding: 0.5rem 0 0.25rem }
   .fresh { padding-bottom: 0.5rem }

@@ -64,7 +64,7 @@ footer p, .finish { grid-column: 2; margin: 0 }
 .finish { border-color: var(--flavor); border-radius: 2rem; background: var(--awning); color: var(--ink) }
 
 /* A narrow card gives the share a line to itself, to leave room for the guests. */
-@media (60rem <= width < 76rem) {
+@media (60rem <= width < 76rem) { /* snug */
   header { flex-wrap: wrap; gap: 0; padding-top: 0.4rem }
   header > :first-child { display: contents }
   .share { order: 1; width: 100% }
@@ -72,11 +72,11 @@ footer p, .finish { grid-column: 2; margin: 0 }
   .guests svg { width: 34px; height: 34px; margin-right: -8px }
 }
 
-@media (width < 60rem) {
+@media (width < 60rem) { /* narrow */
   footer { min-height: 2.625rem; padding-bottom: 0.25rem }
 }
 
-@media (width < 60rem) and (height < 50rem), (height < 40rem) {
+@media (width < 60rem) and (height < 50rem), (height < 40rem) { /* compact */
   .party-card { border-radius: 14px }
   header { padding: 0.125rem 0.6rem 0.5rem }
   header > :first-child { display: contents }

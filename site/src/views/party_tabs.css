@@ -26,7 +26,7 @@
 .miniature svg { width: 100%; height: var(--miniature-height, 6rem) }
 :global([aria-selected="true"]) > .miniature { border-color: light-dark(var(--flavor-deep), var(--flavor)) }
 
-@media (width < 60rem) and (height < 50rem), (height < 40rem) {
+@media (width < 60rem) and (height < 50rem), (height < 40rem) { /* compact */
   .party-tabs :global([role="tab"]) { min-height: 0 }
   .miniature { display: flex; align-items: center; justify-content: center; gap: 0.3rem; height: 2.25rem; padding: 0 0.125rem; font-size: 0.875rem; white-space: nowrap }
   .miniature svg { width: 2rem; height: 1.625rem }

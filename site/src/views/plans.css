@@ -12,12 +12,12 @@
 .narrow .switcher { --miniature-height: 3rem; display: block; margin-bottom: 0.5rem }
 .narrow .plans { grid-template-columns: minmax(0, 1fr) }
 
-@media (width < 60rem) and (height < 50rem), (height < 40rem) {
+@media (width < 60rem) and (height < 50rem), (height < 40rem) { /* compact */
   .plans { gap: 0.5rem }
   .narrow .switcher { margin-bottom: 0.25rem }
 }
 
-@media (37rem <= width < 60rem) and (height < 40rem) {
+@media (37rem <= width < 60rem) and (height < 40rem) { /* sideways */
   main { display: contents }
   .switcher { grid-area: tabs; margin-top: 0.25rem }
   .plans { grid-area: premise / plan / plan }

@@ -25,7 +25,7 @@ h2 { margin: 0; font: 700 1.55rem / 1.25 var(--font-heading) }
 
 footer { display: flex; justify-content: space-between }
 
-@media (width < 60rem) {
+@media (width < 60rem) { /* narrow */
   .serving { --miniature-height: 3.75rem; --table-height: max(22rem, 100dvh - 22rem); grid-template-columns: minmax(0, 1fr); gap: 0.25rem }
   .bill { gap: 0.75rem; padding: 1rem }
   h2 { font-size: 1.3rem }
@@ -33,7 +33,7 @@ footer { display: flex; justify-content: space-between }
 }
 
 /* On a phone that's on its side, and in any window as short, the words are small and beside the table. */
-@media (width >= 37rem) and (height < 40rem) {
+@media (width >= 37rem) and (height < 40rem) { /* low */
   .serving { --table-height: max(16rem, 100dvh - 3.5rem); grid-template-columns: minmax(0, var(--table-height)) clamp(20rem, 45vw, 26rem); gap: 0.5rem }
   .bill { gap: 0.375rem; padding: 0.5rem 0.625rem; border-radius: 14px; font-size: 0.875rem }
   h2 { font-size: 1.1rem }

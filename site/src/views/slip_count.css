@@ -14,11 +14,11 @@ span {
 
 .any { border-color: var(--alarm); background: var(--alarm); color: var(--paper) }
 
-@media (width < 60rem) {
+@media (width < 60rem) { /* narrow */
   span { margin-left: 0.375rem }
 }
 
 /* The title and a fresh cake's name leave little room in a window that's only just wide enough. */
-@media (60rem <= width < 76rem) {
+@media (60rem <= width < 76rem) { /* snug */
   span { font-size: 0.8125rem }
 }
