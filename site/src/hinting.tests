@@ -1,5 +1,5 @@
 import test_tabs { BrowserTab, css, open_tab }
-import ./testing/player { advice, drag, has_trial, icing, own_cuts, pencil_cuts, tap }
+import ./testing/player { advice, drag, footer, has_trial, icing, own_cuts, pencil_cuts, tap }
 import ./testing/saves { save_of, store_save }
 import ./testing/tray { a, b, d, line_b, line_d, tea_tray, tray_with }
 
@@ -14,7 +14,11 @@ test "the lesson starts with a hint, and moves on when it's followed" {
   expect tab.attribute(css("#board-six .to-cut"), "d") == "M200 200h100M100 200v100M300 200v100"
   expect tab.attribute(css("#board-six .to-ice"), "d") == ""
   expect tab.count(css(".sketch")) == 1
+
+  // This is the first move that README.md describes.
   tap(tab, "six", (1.5, 2.5))
+  expect footer(tab, "six") == "1 of 6 pieces finished"
+  for party in ["three", "four"] { expect icing(tab, party).contains("M226 226H374V274H226Z") }
 
   // Cutting the 1 beside that piece ices it for the party of four, which completes a share there.
   expect advice(tab).starts_with("Party of four. These squares make exactly one share.")
